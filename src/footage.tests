@@ -1,0 +1,33 @@
+// Makes grids of footage for the tests. It works out parity in its own way, from the brief's words.
+import sha256
+import ./layout { Cell, Shape }
+import ./manifest { Generation, Manifest }
+
+pub data Footage { generation: Generation, shape: Shape, blocks: Map<Cell, List<u8>> }
+
+pub fn cell(name: Str) -> Cell { Cell.from_name(name) else panic("that isn't a cell") }
+
+// Each block has eight bytes, which differ from those of other cells and generations.
+pub fn Footage.new(shape: Shape, generation: Generation = 1) -> Footage {
+  var blocks = Map.of(shape.cells(), at => (at, List.filled(8, u8(0))))
+  for row in 1..=shape.rows {
+    for column in 1..=shape.columns {
+      frame = sha256.sha256("{generation} {row} {column}")
+      for at in [Cell { row, column }, Cell { row, column: 0 }, Cell { row: 0, column }] {
+        for i, edit byte in blocks[at] { byte ^= frame[i] }
+      }
+    }
+  }
+
+  Footage { generation, shape, blocks }
+}
+
+pub fn Footage.manifest(self) -> Manifest {
+  Manifest {
+    grid: "reel",
+    generation: @generation,
+    shape: @shape,
+    block_size: 8,
+    checksums: Map.of(@shape.cells(), at => (at, sha256.sha256(@blocks[at]))),
+  }
+}

@@ -1,0 +1,53 @@
+// The geometry of a grid: which cells it has, and what they're called.
+
+pub const max_side = 16
+
+// Rows and columns of footage are numbered from 1, and 0 stands for parity. So (2, 0) is the parity
+// of row 2, and (0, 3) is the parity of column 3.
+pub type Index = Int where 0 <= it <= max_side
+pub type Side = Int where 1 <= it <= max_side
+
+pub data Cell { row: Index, column: Index }
+
+pub Cell is Ordered
+
+// The size of a grid, not counting its parity.
+pub data Shape { rows: Side, columns: Side }
+
+// The corner (0, 0) is empty, as there's no parity of the parities.
+pub fn Shape.has(self, cell: Cell) -> Bool {
+  cell.row <= @rows and cell.column <= @columns and (cell.row != 0 or cell.column != 0)
+}
+
+pub fn Shape.cell_count(self) -> Size { (@rows + 1) * (@columns + 1) - 1 }
+
+pub fn Shape.cells(self) -> List<Cell> {
+  var cells = List<Cell>()
+  for row in 0..=@rows {
+    for column in 0..=@columns {
+      cell = Cell { row, column }
+      if @has(cell) { cells.push(cell) }
+    }
+  }
+
+  cells
+}
+
+// Returns a name such as "2.3", or "2.p" for the parity of row 2.
+pub fn Cell.name(self) -> Text { "{index_name(@row)}.{index_name(@column)}" }
+
+pub fn Cell.from_name(name: Str) -> Cell? {
+  (row, column) = name.cut('.')
+  cell = Cell { row: try parse_index(row), column: try parse_index(try column) }
+  if cell.row == 0 and cell.column == 0 { none } else { cell }
+}
+
+fn index_name(index: Index) -> Text {
+  if index == 0 { "p" } else { "{index}" }
+}
+
+fn parse_index(word: Str) -> Index? {
+  if word == "p" { return 0 }
+  number = try Side.of(try word.parse_digits(10))
+  number
+}
