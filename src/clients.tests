@@ -1,14 +1,22 @@
 // Plays the peer's clients, against the real main on a simulated network, disk and clock.
 import codec
-import server/scenarios { write_bytes }
+import server/scenarios { close, write_bytes }
 import ./footage { Footage }
 
-pub const settings: List<Text> = ["--listen", "127.0.0.1:8090"]
+// The lab and the drives a to h each have a token.
+pub fn tokens_setting() -> Text {
+  "TOKENS=" + "lab a b c d e f g h".words().map(name => "{name}:{token_of(name)}").join(",")
+}
 
-// Sends a request on the named connection, which stays open. Returns the reply, which is empty if
-// there wasn't one.
+pub fn token_of(client: Str) -> Text { "the-secret-token-of-{client}" }
+
+// Signs in as `client` on a new connection, and sends a request. Returns the reply, which is empty
+// if there wasn't one.
 pub fn send(client: Str, request: Str) -> Text {
-  write_bytes(client, "{request}\n", 5s).bytes().utf8_lossy().trim_end()
+  connection = "{client}-{Random.below(1 << 40)}"
+  reply = write_bytes(connection, "AUTH {token_of(client)}\n{request}\n", 5s).bytes()
+  close(connection)
+  (reply.cut('\n').1 else []).utf8_lossy().trim_end()
 }
 
 pub fn record_request(footage: Footage) -> Text {

@@ -1,6 +1,6 @@
 // These tests run the real main on a simulated network, disk and clock.
 import server/scenarios { power_loss, start, write_bytes }
-import ./clients { record_request, send }
+import ./clients { record_request, send, token_of, tokens_setting }
 import ./footage { Footage }
 import ./layout { Shape }
 
@@ -9,7 +9,7 @@ with scenarios
 const square: Shape = Shape { rows: 2, columns: 2 }
 
 fn with_server(scenario: fn()) {
-  scenarios.run(main, settings: clients.settings.map(setting => setting[..]), scenario)
+  scenarios.run(main, settings: ["--listen", "127.0.0.1:8090", tokens_setting()], scenario)
 }
 
 test "a grid's generation only goes up, even after a power failure" {
@@ -17,11 +17,11 @@ test "a grid's generation only goes up, even after a power failure" {
     expect send("lab", record_request(Footage(square, 2))) == "OK"
     power_loss()
     start([])
-    expect send("later", record_request(Footage(square, 1))) == "ERR generation"
-    expect send("later", record_request(Footage(square, 2))) == "OK"
-    expect send("later", record_request(Footage(Shape { rows: 1, columns: 1 }, 2)))
+    expect send("lab", record_request(Footage(square, 1))) == "ERR generation"
+    expect send("lab", record_request(Footage(square, 2))) == "OK"
+    expect send("lab", record_request(Footage(Shape { rows: 1, columns: 1 }, 2)))
       == "ERR generation"
-    expect send("later", record_request(Footage(square, 3))) == "OK"
+    expect send("lab", record_request(Footage(square, 3))) == "OK"
   })
 }
 
@@ -38,7 +38,18 @@ test "a malformed record closes the connection" {
       ("\n2.2 ", "\n2.3 "),
       ("\n2.2 ", "\n2.2 00"),
     )
-    reply = write_bytes("lab", record_request(Footage(square)).replace(part, mistake) + "\n", 5s)
-    expect reply.bytes() == "ERR bad\n" and reply.is_closed()
+    request = record_request(Footage(square)).replace(part, mistake)
+    reply = write_bytes("lab", "AUTH {token_of("lab")}\n{request}\n", 5s)
+    expect reply.bytes() == "OK lab\nERR bad\n" and reply.is_closed()
+  })
+}
+
+test "nothing is done for a stranger, and only the lab may record a grid" {
+  with_server(() => {
+    request = record_request(Footage(square, 2))
+    reply = write_bytes("stranger", each("", "AUTH a-guess\n", "AUTH\n") + "{request}\n", 5s)
+    expect reply.bytes() == "ERR denied\n" and reply.is_closed()
+    expect send("a", request) == "ERR bad"
+    expect send("lab", record_request(Footage(square, 1))) == "OK"
   })
 }

@@ -9,6 +9,13 @@ const max_line_size = 1_024
 
 pub type LabRequest = | record(Manifest)
 
+// Reads a connection's first line.
+pub fn read_token(edit connection: listener.Connection) -> Text {
+  line = read_line(edit connection)
+  ["AUTH", token] = line.words().list()[..] else fail Rejection.denied
+  token
+}
+
 pub fn read_lab_request(edit connection: listener.Connection) -> LabRequest {
   line = read_line(edit connection)
   match line.words().list()[..] {

@@ -1,9 +1,12 @@
 // Handles one connection. A change gets its reply only once it's safely on disk.
 import error
 import net
+import server/auth_throttle
+import server/config
 import server/listener
 import server/rules
 import ./lab
+import ./manifest { Name }
 import ./protocol
 import ./rejection { Rejection }
 import ./state { database }
@@ -14,10 +17,18 @@ pub const options: listener.Options = listener.Options {
   shutdown_timeout: 4s,
 }
 
-pub fn handle_connection(edit connection: listener.Connection) {
+// The token with this name is the lab's. Every other token belongs to the drive that it names.
+const lab_name = "lab"
+
+pub fn handle_connection(edit connection: listener.Connection, tokens: config.Tokens) {
+  caller = sign_in(edit connection, tokens) catch Rejection(reason) {
+    return connection.send("ERR {reason.name}\n")
+  }
+
+  connection.send("OK {caller}\n")
   loop {
     connection.mark_idle()  // A shutdown doesn't wait for a connection that is between requests.
-    answer_lab(edit connection) catch e {
+    answer(edit connection, caller) catch e {
       match e {
         Rejection(reason) => {
           connection.send("ERR {reason.name}\n")
@@ -31,6 +42,19 @@ pub fn handle_connection(edit connection: listener.Connection) {
       }
     }
   }
+}
+
+fn sign_in(edit connection: listener.Connection, tokens: config.Tokens) -> Name {
+  connection.mark_idle()
+  token = protocol.read_token(edit connection)
+  match auth_throttle.verify_token_text(connection.socket, token, tokens) {
+    :valid(name) => Name.of(name) else panic("main has checked the tokens' names")
+    :invalid | :try_later => fail Rejection.denied
+  }
+}
+
+fn answer(edit connection: listener.Connection, caller: Name) {
+  if caller == lab_name { answer_lab(edit connection) } else { fail Rejection.bad }
 }
 
 fn answer_lab(edit connection: listener.Connection) {
