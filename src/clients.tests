@@ -19,11 +19,20 @@ pub fn send(client: Str, request: Str) -> Text {
   (reply.cut('\n').1 else []).utf8_lossy().trim_end()
 }
 
-pub fn record_request(footage: Footage) -> Text {
+// `homes` names the drive for each cell, in the order p.1, p.2, …, 1.p, 1.1, 1.2, … A cell has no
+// drive if it's left out or marked "-".
+pub fn record_request(footage: Footage, homes: Str = "") -> Text {
   var request = "RECORD reel {footage.generation} {footage.shape.rows} {footage.shape.columns} 8"
-  for at, checksum in footage.manifest().checksums {
-    request.add("\n{at.name()} {codec.hex(checksum)}")
+  checksums = footage.manifest().checksums
+  drives = homes.words().list()
+  for i, at in footage.shape.cells() {
+    request.add("\n{at.name()} {codec.hex(checksums[at])} {drives.get(i) else "-"}")
   }
 
   request
+}
+
+pub fn send_inventory(drive: Str, blocks: [Str], room: Int = 1_000) {
+  request = "INVENTORY {room} {blocks.size}" + blocks.map(block => "\n{block}").join("")
+  expect send(drive, request) == "OK"
 }

@@ -1,6 +1,6 @@
 // These tests run the real main on a simulated network, disk and clock.
 import server/scenarios { power_loss, start, write_bytes }
-import ./clients { record_request, send, token_of, tokens_setting }
+import ./clients { record_request, send, send_inventory, token_of, tokens_setting }
 import ./footage { Footage }
 import ./layout { Shape }
 
@@ -51,5 +51,30 @@ test "nothing is done for a stranger, and only the lab may record a grid" {
     expect reply.bytes() == "ERR denied\n" and reply.is_closed()
     expect send("a", request) == "ERR bad"
     expect send("lab", record_request(Footage(square, 1))) == "OK"
+  })
+}
+
+test "a drive holds what the lab put on it, until its next inventory says otherwise" {
+  with_server(() => {
+    send_inventory("a", [])
+    expect send("lab", record_request(Footage(square), "a b")) == "ERR missing"
+    send_inventory("b", ["other 4 1.1"], room: 5)
+    expect send("lab", record_request(Footage(square), "a b - - a")) == "OK"
+    power_loss()
+    start([])
+    expect send("lab", "DRIVES") == "OK 2\na 1000 2\nb 5 2"
+
+    send_inventory("a", ["reel 1 p.1", "reel 1 p.1"], room: 0)
+    expect send("lab", "DRIVES") == "OK 2\na 0 1\nb 5 2"
+  })
+}
+
+test "an inventory that's malformed or cut short changes nothing" {
+  with_server(() => {
+    send_inventory("a", ["reel 1 1.1"])
+    expect send("a", "INVENTORY 7 2\nreel 1 1.2") == ""
+    expect send("a", each("INVENTORY -1 0", "INVENTORY 7 250001", "INVENTORY 7 1\nreel 1 p.p"))
+      == "ERR bad"
+    expect send("lab", "DRIVES") == "OK 1\na 1000 1"
   })
 }

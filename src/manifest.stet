@@ -16,6 +16,11 @@ pub type BlockSize = Int where 1 <= it <= max_block_size
 // A block's SHA-256.
 pub type Checksum = [u8; 32]
 
+// Names one block, wherever its copies are.
+pub data BlockId { grid: Name, generation: Generation, cell: Cell }
+
+pub fn BlockId.name(self) -> Text { "{@grid} {@generation} {@cell.name()}" }
+
 pub data Manifest {
   grid: Name,
   generation: Generation,
@@ -27,4 +32,8 @@ pub data Manifest {
 // Returns whether there's a checksum for each cell of the grid, and for nothing else.
 pub fn Manifest.is_complete(self) -> Bool {
   @checksums.size == @shape.cell_count() and @checksums.all((cell, _) => @shape.has(cell))
+}
+
+pub fn Manifest.id_of(self, cell: Cell) -> BlockId {
+  BlockId { grid: @grid, generation: @generation, cell }
 }

@@ -2,12 +2,14 @@
 import codec
 import server/listener
 import ./layout { Cell, Shape, Side }
-import ./manifest { BlockSize, Checksum, Generation, Manifest, Name }
+import ./manifest { BlockId, BlockSize, Checksum, Generation, Manifest, Name }
 import ./rejection { Rejection }
 
 const max_line_size = 1_024
+const max_inventory_blocks = 250_000
 
-pub type LabRequest = | record(Manifest)
+pub type LabRequest = record(Manifest, homes: Map<Cell, Name>) | drives
+pub type AgentRequest = | inventory(room: Size, blocks: Set<BlockId>)
 
 // Reads a connection's first line.
 pub fn read_token(edit connection: listener.Connection) -> Text {
@@ -30,30 +32,62 @@ pub fn read_lab_request(edit connection: listener.Connection) -> LabRequest {
 
       read_record(edit connection, heading)
     }
+    ["DRIVES"] => :drives
+    else => fail Rejection.bad
+  }
+}
+
+pub fn read_agent_request(edit connection: listener.Connection) -> AgentRequest {
+  line = read_line(edit connection)
+  match line.words().list()[..] {
+    ["INVENTORY", room, count] =>
+      :inventory(parse_size(room), read_inventory(edit connection, parse_size(count)))
     else => fail Rejection.bad
   }
 }
 
 // Reads the line that follows a RECORD for each of its cells.
 fn read_record(edit connection: listener.Connection, take heading: Manifest) -> LabRequest {
-  var manifest = heading
+  var manifest = heading, homes = Map<Cell, Name>()
   for _ in 0..manifest.shape.cell_count() {
     line = read_line(edit connection)
-    [cell, checksum] = line.words().list()[..] else fail Rejection.bad
+    [cell, checksum, home] = line.words().list()[..] else fail Rejection.bad
     manifest.checksums[parse_cell(cell)] = parse_checksum(checksum)
+    if home != "-" { homes[parse_cell(cell)] = parse_name(home) }
   }
 
   if not manifest.is_complete() { fail Rejection.bad }
-  :record(manifest)
+  :record(manifest, homes)
+}
+
+fn read_inventory(edit connection: listener.Connection, count: Size) -> Set<BlockId> {
+  if count > max_inventory_blocks { fail Rejection.bad }
+  var blocks = Set<BlockId>()
+  for _ in 0..count {
+    line = read_line(edit connection)
+    [grid, generation, cell] = line.words().list()[..] else fail Rejection.bad
+    blocks.add(parse_id(grid, generation, cell))
+  }
+
+  blocks
 }
 
 fn read_line(edit connection: listener.Connection) -> Text {
   connection.read_line(max_line_size).into_text() else fail Rejection.bad
 }
 
+fn parse_id(grid: Str, generation: Str, cell: Str) -> BlockId {
+  BlockId {
+    grid: parse_name(grid),
+    generation: parse_generation(generation),
+    cell: parse_cell(cell),
+  }
+}
+
 fn parse_name(word: Str) -> Name { Name.of(word) else fail Rejection.bad }
 fn parse_cell(word: Str) -> Cell { Cell.from_name(word) else fail Rejection.bad }
 fn parse_number(word: Str) -> Int { word.parse_digits(10) else fail Rejection.bad }
+fn parse_size(word: Str) -> Size { Size.of(parse_number(word)) else fail Rejection.bad }
 fn parse_side(word: Str) -> Side { Side.of(parse_number(word)) else fail Rejection.bad }
 
 fn parse_generation(word: Str) -> Generation {

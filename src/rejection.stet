@@ -3,6 +3,7 @@ pub type Rejection =
   | bad         // The request can't be parsed.
   | denied      // The connection didn't begin with a valid token.
   | generation  // The block or the manifest is from the wrong generation.
+  | missing     // There's no such grid or drive.
   | full        // A quota has been reached.
 
 // After these, what follows on the connection can't be trusted to be a request.

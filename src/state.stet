@@ -1,13 +1,33 @@
 // The peer's tables, and the rules that every change to them has to follow.
 import server/saved_state
 import server/store
-import ./manifest { Manifest, Name }
+import ./layout { Cell }
+import ./manifest { BlockId, Generation, Manifest, Name }
 
 pub const max_grids = 10_000
+pub const max_drives = 1_000
+
+pub data Drive {
+  room: Size,  // how many more bytes it will take
+}
+
+// A copy is one block on one drive. The key keeps a grid's copies together.
+pub type CopyKey = (Name, Generation, Cell, Name)
+pub type Standing = | sound
+
+pub fn copy_key(id: BlockId, drive: Name) -> CopyKey { (id.grid, id.generation, id.cell, drive) }
+
+pub data CopyIndexes { drive: store.Index<Name> }
+
+pub CopyIndexes is store.Indexes<CopyKey, Standing> {
+  fn add_keys(edit self, key: CopyKey, _standing: Standing) { @drive.add(key.3) }
+}
 
 pub type State {
   // The latest generation of each grid.
   pub manifests: store.Table<Name, Manifest> = store.Table(max_rows: max_grids),
+  pub drives: store.Table<Name, Drive> = store.Table(max_rows: max_drives),
+  pub copies: store.Table<CopyKey, Standing, store.InMemory, CopyIndexes> = store.Table(),
 }
 
 pub State is store.Tables
@@ -15,6 +35,18 @@ pub State is store.Tables
 pub const database = saved_state.Database<State>.new()
 
 pub fn State.new() -> State { State {} }
+
+pub fn State.blocks_on(self, drive: Name) -> List<BlockId> {
+  keys = @copies.all_with_key(it => it.drive, drive).keys()
+  keys.map(((grid, generation, cell, _)) => BlockId { grid, generation, cell })
+}
+
+// Notes that a drive is said to hold a block.
+pub fn State.note_copy(edit self, id: BlockId, drive: Name) {
+  if not @copies.has(copy_key(id, drive)) { @copies.put(copy_key(id, drive), :sound) }
+}
+
+// ## Rules
 
 pub State is saved_state.Stored {
   // This runs after every change, and nothing is saved if a rule is broken.

@@ -5,11 +5,13 @@ import server/auth_throttle
 import server/config
 import server/listener
 import server/rules
+import ./agents
 import ./lab
 import ./manifest { Name }
 import ./protocol
 import ./rejection { Rejection }
-import ./state { database }
+import ./reports
+import ./state { database, State }
 
 pub const options: listener.Options = listener.Options {
   idle_timeout: 5m,
@@ -54,16 +56,39 @@ fn sign_in(edit connection: listener.Connection, tokens: config.Tokens) -> Name 
 }
 
 fn answer(edit connection: listener.Connection, caller: Name) {
-  if caller == lab_name { answer_lab(edit connection) } else { fail Rejection.bad }
+  reply = if caller == lab_name {
+    answer_lab(protocol.read_lab_request(edit connection))
+  } else {
+    answer_agent(caller, protocol.read_agent_request(edit connection))
+  }
+
+  connection.send(reply)
 }
 
-fn answer_lab(edit connection: listener.Connection) {
-  match protocol.read_lab_request(edit connection) {
-    :record(manifest) => {
-      database.change(rules.no_caller(), (state, _) => lab.record(edit state, manifest))
-      connection.send("OK\n")
-    }
+fn answer_lab(request: protocol.LabRequest) -> Text {
+  match request {
+    :record(manifest, homes) => confirm(state => lab.record(edit state, manifest, homes))
+    :drives => listing(reports.drives(database.state()))
   }
+}
+
+fn answer_agent(drive: Name, request: protocol.AgentRequest) -> Text {
+  match request {
+    :inventory(room, blocks) =>
+      confirm(state => agents.take_inventory(edit state, drive, room, blocks))
+  }
+}
+
+// Makes one change, and returns the reply once it's on disk.
+fn confirm(apply: pure fn(edit State) fails Rejection uses nothing) -> Text {
+  database.change(rules.no_caller(), (state, _) => apply(edit state))
+  "OK\n"
+}
+
+fn listing(lines: [Text]) -> Text {
+  var reply = "OK {lines.size}\n"
+  for line in lines { reply.add("{line}\n") }
+  reply
 }
 
 pub fn send_goodbye(socket: net.Conn, reason: listener.EndReason) {

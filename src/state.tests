@@ -1,0 +1,24 @@
+// These tests break each rule in `State.rules` on purpose, which the requests never do.
+import ./footage { Footage }
+import ./layout { Shape }
+
+const square: Shape = Shape { rows: 2, columns: 2 }
+
+// Returns whether the rules allow this edit, starting from a State with one grid in generation 1.
+fn is_allowed(make_edit: fn(edit State)) -> Bool {
+  var before = State.new()
+  before.manifests.put("reel", Footage(square).manifest())
+
+  var after = copy before, tx = saved_state.fake_tx("", Moment.epoch())
+  make_edit(edit after)
+  saved_state.run_rules(before, after, edit tx)
+  tx.broken_rule is none
+}
+
+test "a manifest can't be changed within its generation, or go back" {
+  expect is_allowed(state => state.manifests.put("reel", Footage(square, 2).manifest()))
+  expect not is_allowed(state => state.manifests.put("reel", Footage(square, 0).manifest()))
+  expect not is_allowed(state => {
+    _ = state.manifests.update("reel", manifest => { manifest.block_size = 9 })
+  })
+}
