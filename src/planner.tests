@@ -1,0 +1,99 @@
+import ./footage { cell, Footage }
+
+fn cells(names: Str) -> List<Cell> { names.words().map(name => cell(name)) }
+
+fn describe(plan: Plan) -> List<Text> {
+  plan.steps.map(step => "{step.target.name()} = {step.sources.map(at => at.name()).join(" ")}")
+}
+
+fn read_count(plan: Plan, missing: [Cell]) -> Int {
+  Set.of(plan.steps.flat_map(step => step.sources)).count(at => not missing.has(at))
+}
+
+const wide: Shape = Shape { rows: 2, columns: 3 }
+
+test "one lost block is rebuilt from its shorter line" {
+  expect describe(plan(wide, cells("1.2"))) == ["1.2 = p.2 2.2"]
+  expect describe(plan(wide, cells("1.p"))) == ["1.p = 1.1 1.2 1.3"]
+}
+
+test "a rebuilt block feeds the next repair" {
+  expect describe(plan(wide, cells("1.p 1.1"))) == ["1.1 = p.1 2.1", "1.p = 1.1 1.2 1.3"]
+}
+
+test "blocks that are in hand make their line the cheaper one" {
+  expect describe(plan(wide, cells("1.2"), cells("1.1 1.3"))) == ["1.2 = 1.p 1.1 1.3"]
+}
+
+test "a refuted line is avoided" {
+  column = plan(wide, cells("1.2")).steps[0].lines
+  by_row = plan(wide, cells("1.2"), refuted: [column])
+  expect describe(by_row) == ["1.2 = 1.p 1.1 1.3"]
+  expect plan(wide, cells("1.2"), refuted: [column, by_row.steps[0].lines]).unrecoverable
+    == cells("1.2")
+}
+
+test "a rectangle, or a block with both its parities, is named as unrecoverable" {
+  hopeless = cells(each("1.1 1.2 2.1 2.2", "p.1 1.p 1.1"))
+  result = plan(wide, hopeless + cells("2.3"))
+  expect result.unrecoverable == hopeless
+  expect describe(result) == ["2.3 = p.3 1.3"]
+}
+
+test "the largest grid's lost diagonal takes 192 reads, where rows alone would take 256" {
+  diagonal = List.filled_by(16, i => cell("{i + 1}.{i + 1}"))
+  expect read_count(plan(Shape { rows: 16, columns: 16 }, diagonal), diagonal) == 192
+}
+
+// ## Every loss in a small grid
+
+fn losses(shape: Shape, pattern: Int) -> List<Cell> {
+  var lost = List<Cell>()
+  for i, at in shape.cells() {
+    if ((pattern >> i) & 1) == 1 { lost.push(at) }
+  }
+
+  lost
+}
+
+fn expect_right_bytes(footage: Footage, plan: Plan) {
+  for step in plan.steps {
+    for i, byte in footage.blocks[step.target] {
+      var sum = u8(0)
+      for source in step.sources { sum ^= footage.blocks[source][i] }
+      expect sum == byte
+    }
+  }
+}
+
+// Tries every chain of rows and columns. Returns none if no chain rebuilds everything.
+fn fewest_reads(shape: Shape, lost: [Cell], left: [Cell], reads: Set<Cell>) -> Int? {
+  if left.is_empty() { return reads.size }
+  all = shape.cells()
+  rows = List.filled_by(shape.rows, i => all.filter(at => at.row == i + 1))
+  columns = List.filled_by(shape.columns, i => all.filter(at => at.column == i + 1))
+  ready = (rows + columns).filter(line => line.count(at => left.has(at)) == 1)
+  counts = ready.filter_map(
+    line => fewest_reads(
+      shape,
+      lost,
+      left.filter(at => not line.has(at)),
+      reads.union(Set.of(line.filter(at => not lost.has(at)))),
+    )
+  )
+  counts.min()
+}
+
+test "no chain of rows and columns reads less than the plan, and its steps give the right bytes" {
+  set_time_limit(120s)
+  (rows, columns) = each((1, 1), (1, 4), (2, 3), (3, 2), (3, 3))
+  footage = Footage(Shape { rows, columns })
+  for pattern in 0..1 << footage.shape.cell_count() {
+    lost = losses(footage.shape, pattern)
+    result = plan(footage.shape, lost)
+    expect_right_bytes(footage, result)
+    if lost.size <= 5 and fewest_reads(footage.shape, lost, lost, Set()) is some(fewest) {
+      expect result.unrecoverable.is_empty() and read_count(result, lost) == fewest
+    }
+  }
+}
