@@ -2,6 +2,7 @@
 //
 // A *line* is a row or a column with its parity block, and the exclusive-or of a line is zero. So a
 // line with one block missing gives that block back, which may leave only one missing in another.
+// When no line is in that state, several may still add up to something with one block missing.
 import ./layout { Cell, max_side, Shape }
 
 // A set of lines. Bit r is row r, and bit `max_side + c` is column c.
@@ -54,7 +55,11 @@ spec fn is_in_order(steps: [Step], missing: [Cell]) -> Bool {
 fn best_step(cells: [Cell], missing: [Cell], paid_for: Set<Cell>, refuted: [Lines]) -> Step? {
   claim if result is some(step) { step.sources.all(source => not missing.has(source)) }
 
-  choices = single_lines(missing).filter(choice => not refuted.has(choice.lines))
+  var choices = single_lines(missing).filter(choice => not refuted.has(choice.lines))
+  if choices.is_empty() {
+    choices = combined_lines(cells, missing).filter(choice => not refuted.has(choice.lines))
+  }
+
   best = try choices.min_by(
     choice => (
       choices.count(other => other.target == choice.target),
@@ -84,6 +89,45 @@ fn single_lines(missing: [Cell]) -> List<Choice> {
   }
 
   choices
+}
+
+// Think of each missing block as a link between its row and its column. If the target is the only
+// link between two groups of lines, then adding up either group cancels every other missing block.
+fn combined_lines(cells: [Cell], missing: [Cell]) -> List<Choice> {
+  claim every choice in result { is_ready(choice, missing) }
+
+  var all_lines = no_line, choices = List<Choice>()
+  for cell in cells { all_lines |= row_of(cell) | column_of(cell) }
+
+  for target in missing {
+    for start in [row_of(target), column_of(target)] {
+      group = linked_lines(start, target, missing) else break
+
+      // The lines outside a group add up to the same as it does.
+      lines = if (group & no_line) == 0 { group } else { all_lines & ~group }
+      choice = Choice { target, lines }
+      if is_ready(choice, missing) { choices.push(choice) }
+    }
+  }
+
+  choices
+}
+
+// Returns the lines that missing blocks other than the target link to `start`, or none if they link
+// the target's row to its column.
+fn linked_lines(start: Lines, target: Cell, missing: [Cell]) -> Lines? {
+  both_sides = row_of(target) | column_of(target)
+  var group = start
+  loop {
+    before = group
+    for cell in missing {
+      link = row_of(cell) | column_of(cell)
+      if cell != target and (group & link) != 0 { group |= link }
+      if (group & both_sides) == both_sides { return none }
+    }
+
+    if group == before { return group }
+  }
 }
 
 fn is_ready(choice: Choice, missing: [Cell]) -> Bool {

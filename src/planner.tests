@@ -40,6 +40,16 @@ test "a rectangle, or a block with both its parities, is named as unrecoverable"
   expect describe(result) == ["2.3 = p.3 1.3"]
 }
 
+test "a row's parity is rebuilt from the other parities when its row is beyond repair" {
+  result = plan(wide, cells("1.p 1.1 1.2 2.1 2.2"))
+  expect describe(result) == ["1.p = p.1 p.2 p.3 2.p"]
+}
+
+test "a block between two hopeless groups is rebuilt from several lines together" {
+  result = plan(Shape { rows: 3, columns: 3 }, cells("p.1 1.p 1.1 1.2 2.2 2.3 3.2 3.3"))
+  expect result.steps.map(step => step.target) == cells("1.2")
+}
+
 test "the largest grid's lost diagonal takes 192 reads, where rows alone would take 256" {
   diagonal = List.filled_by(16, i => cell("{i + 1}.{i + 1}"))
   expect read_count(plan(Shape { rows: 16, columns: 16 }, diagonal), diagonal) == 192
@@ -96,4 +106,38 @@ test "no chain of rows and columns reads less than the plan, and its steps give 
       expect result.unrecoverable.is_empty() and read_count(result, lost) == fewest
     }
   }
+}
+
+// Returns each way that blocks could differ with all the parity still right, as a bit for each
+// cell.
+fn invisible_changes(shape: Shape) -> List<Int> {
+  all = shape.cells()
+  List.filled_by(1 << all.size, pattern => pattern).filter(pattern => {
+    changed = losses(shape, pattern)
+    changed.all(at => {
+      (at.row == 0 or changed.count(other => other.row == at.row) % 2 == 0)
+        and (at.column == 0 or changed.count(other => other.column == at.column) % 2 == 0)
+    })
+  })
+}
+
+test "a block is unrecoverable only if the surviving blocks can't tell what it held" {
+  set_time_limit(120s)
+  (rows, columns) = each((1, 1), (4, 1), (2, 3), (3, 3))
+  shape = Shape { rows, columns }
+  changes = invisible_changes(shape)
+  for pattern in 0..1 << shape.cell_count() {
+    var unknowable = 0
+    for change in changes {
+      if (change & pattern) == change { unknowable |= change }
+    }
+
+    expect plan(shape, losses(shape, pattern)).unrecoverable == losses(shape, unknowable)
+  }
+}
+
+test "steps give the right bytes in grids of any size" (shape: Shape, picks: List<u16>) {
+  all = shape.cells()
+  lost = Set.of(picks.map(pick => all[Int(pick) % all.size])).keys()
+  expect_right_bytes(Footage(shape), plan(shape, lost))
 }
