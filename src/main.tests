@@ -78,3 +78,43 @@ test "an inventory that's malformed or cut short changes nothing" {
     expect send("lab", "DRIVES") == "OK 1\na 1000 1"
   })
 }
+
+// ## Surveys
+
+// Puts each of the square's eight blocks on a drive of its own:
+//
+//         .p  .1  .2
+//     p.       a   b
+//     1.   c   d   e
+//     2.   f   g   h
+fn set_up_square(footage: Footage = Footage(square)) {
+  for drive in "a b c d e f g h".words() { send_inventory(drive, [], room: 0) }
+  expect send("lab", record_request(footage, "a b c d e f g h")) == "OK"
+}
+
+fn wipe(drives: Str) {
+  for drive in drives.words() { send_inventory(drive, [], room: 0) }
+}
+
+test "the lab is told which blocks are missing, and which of them can't be recovered" {
+  with_server(() => {
+    expect send("lab", "STATUS reel") == "ERR missing"
+    set_up_square()
+    expect send("lab", "STATUS reel") == "OK 0"
+
+    wipe("a c d h")
+    expect send("lab", "GRIDS") == "OK 1\nreel 1 4 3"
+    expect send("lab", "STATUS reel")
+      == "OK 4\np.1 unrecoverable\n1.p unrecoverable\n1.1 unrecoverable\n2.2 waiting"
+  })
+}
+
+test "a block from before or after the recorded generation doesn't count as surviving" {
+  with_server(() => {
+    set_up_square(Footage(square, 2))
+    send_inventory("a", ["reel 1 p.1"], room: 0)
+    send_inventory("c", ["reel 3 1.p"], room: 0)
+    wipe("d")
+    expect send("lab", "GRIDS") == "OK 1\nreel 2 3 3"
+  })
+}

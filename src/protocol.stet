@@ -8,7 +8,7 @@ import ./rejection { Rejection }
 const max_line_size = 1_024
 const max_inventory_blocks = 250_000
 
-pub type LabRequest = record(Manifest, homes: Map<Cell, Name>) | drives
+pub type LabRequest = record(Manifest, homes: Map<Cell, Name>) | drives | grids | status(grid: Name)
 pub type AgentRequest = | inventory(room: Size, blocks: Set<BlockId>)
 
 // Reads a connection's first line.
@@ -33,6 +33,8 @@ pub fn read_lab_request(edit connection: listener.Connection) -> LabRequest {
       read_record(edit connection, heading)
     }
     ["DRIVES"] => :drives
+    ["GRIDS"] => :grids
+    ["STATUS", grid] => :status(parse_name(grid))
     else => fail Rejection.bad
   }
 }

@@ -3,6 +3,7 @@ import server/saved_state
 import server/store
 import ./layout { Cell }
 import ./manifest { BlockId, Generation, Manifest, Name }
+import ./rejection { Rejection }
 
 pub const max_grids = 10_000
 pub const max_drives = 1_000
@@ -35,6 +36,10 @@ pub State is store.Tables
 pub const database = saved_state.Database<State>.new()
 
 pub fn State.new() -> State { State {} }
+
+pub fn State.manifest(self, grid: Name) -> Manifest {
+  @manifests.get(grid) else fail Rejection.missing
+}
 
 pub fn State.blocks_on(self, drive: Name) -> List<BlockId> {
   keys = @copies.all_with_key(it => it.drive, drive).keys()

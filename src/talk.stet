@@ -1,4 +1,5 @@
 // Handles one connection. A change gets its reply only once it's safely on disk.
+import cores
 import error
 import net
 import server/auth_throttle
@@ -69,6 +70,12 @@ fn answer_lab(request: protocol.LabRequest) -> Text {
   match request {
     :record(manifest, homes) => confirm(state => lab.record(edit state, manifest, homes))
     :drives => listing(reports.drives(database.state()))
+    :status(grid) => listing(reports.status(database.state(), grid))
+    :grids => {
+      // This surveys every grid, so other connections take turns with it.
+      state = database.state()
+      listing(cores.compute(() => reports.grids(state)) else fail listener.EndReason.aborted)
+    }
   }
 }
 
