@@ -1,5 +1,6 @@
 // Makes grids of footage for the tests. It works out parity in its own way, from the brief's words.
 import sha256
+import ./blocks { Block }
 import ./layout { Cell, Shape }
 import ./manifest { Generation, Manifest }
 
@@ -31,3 +32,5 @@ pub fn Footage.manifest(self) -> Manifest {
     checksums: Map.of(@shape.cells(), at => (at, sha256.sha256(@blocks[at]))),
   }
 }
+
+pub fn Footage.block(self, at: Cell) -> Block { Block(@manifest().id_of(at), @blocks[at]) }
