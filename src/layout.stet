@@ -11,6 +11,11 @@ pub data Cell { row: Index, column: Index }
 
 pub Cell is Ordered
 
+// The parity blocks count as a row and a column of their own.
+pub fn Cell.shares_line_with(self, other: Cell) -> Bool {
+  @row == other.row or @column == other.column
+}
+
 // The size of a grid, not counting its parity.
 pub data Shape { rows: Side, columns: Side }
 
