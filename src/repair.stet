@@ -1,0 +1,141 @@
+// One generation of one grid while it's being repaired: the blocks in hand, and the work that's
+// left. Other modules can't reach the blocks except through these methods.
+import ./blocks { Block, is_genuine }
+import ./layout { Cell }
+import ./manifest { BlockId, Manifest, Name }
+import ./placement { Candidate }
+import ./planner { Lines, Step }
+import ./rejection { Rejection }
+import ./survey { Survey }
+
+pub type Repair {
+  pub readonly manifest: Manifest,
+  in_hand: Map<Cell, Block> = Map(),
+  pub readonly reads: Map<Cell, Name> = Map(),  // the blocks to be sent, and by whom
+  pub readonly steps: List<Step> = [],  // the blocks to be rebuilt, in order
+  pub readonly assignments: Map<Cell, Name> = Map(),  // the replacements to be stored, and by whom
+  pub readonly unplaced: List<Cell> = [],  // what could be rebuilt, but has nowhere to go
+  pub readonly unrecoverable: List<Cell> = [],
+}
+  // **Generations.** A repair only ever holds checked blocks of its own generation.
+  claim every cell, block in @in_hand { block.id.cell == cell and is_genuine(block, @manifest) }
+  claim every method { identical(@manifest, old @manifest) }
+
+pub fn Repair.new(take manifest: Manifest) -> Repair { Repair { manifest } }
+
+// Plans afresh from what survives now, making use of the blocks that are already in hand.
+pub fn Repair.replan(
+  edit self,
+  survey: Survey,
+  candidates: Map<Name, Candidate>,
+  refuted: [Lines] = [],
+) {
+  claim placement.is_spread_out(@assignments, candidates)
+
+  // No missing block is forgotten.
+  claim every cell in survey.missing {
+    @assignments.has(cell) or @unplaced.has(cell) or @unrecoverable.has(cell)
+  }
+
+  unknown = survey.missing.filter(cell => not @in_hand.has(cell))
+  plan = planner.plan(@manifest.shape, unknown, @in_hand.keys(), refuted)
+  recoverable = survey.missing.filter(cell => not plan.unrecoverable.has(cell))
+  @assignments = placement.place(recoverable, candidates, @assignments)
+  @unplaced = recoverable.filter(cell => not @assignments.has(cell))
+  @unrecoverable = plan.unrecoverable
+  @steps = steps_toward(@assignments.keys(), plan.steps)
+
+  sources = @steps.flat_map(step => step.sources)
+  to_read = sources.filter(cell => not @in_hand.has(cell) and not unknown.has(cell))
+  @reads = Map.of(to_read, cell => (cell, survey.holders[cell]))
+}
+
+// Leaves out the steps that lead only to blocks with nowhere to go, so that nothing is read for
+// them.
+fn steps_toward(goals: [Cell], steps: [Step]) -> List<Step> {
+  var needed = Set.of(goals)
+  for step in reverse steps {
+    if needed.has(step.target) { needed.extend(step.sources) }
+  }
+
+  steps.filter(step => needed.has(step.target))
+}
+
+pub fn Repair.is_finished(self) -> Bool { @assignments.is_empty() }
+
+// The memory that its blocks will take once they're all in hand.
+pub fn Repair.planned_bytes(self) -> Int {
+  (@in_hand.size + @reads.size + @steps.size) * @manifest.block_size
+}
+
+// ## The drives' part
+
+pub type Job = read(BlockId) | collect(BlockId)
+
+pub fn Repair.jobs_for(self, drive: Name) -> List<Job> {
+  var jobs = List<Job>()
+  for cell, holder in @assignments {
+    if holder == drive and @in_hand.has(cell) { jobs.push(:collect(@manifest.id_of(cell))) }
+  }
+
+  for cell, holder in @reads {
+    if holder == drive { jobs.push(:read(@manifest.id_of(cell))) }
+  }
+
+  jobs
+}
+
+// Takes a block that the drive was asked for. Returns false, and drops it, if it's damaged.
+pub fn Repair.receive(edit self, drive: Name, block: Block) -> Bool fails Rejection {
+  if block.id.generation != @manifest.generation { fail Rejection.generation }
+  if @reads.get(block.id.cell) != drive { fail Rejection.unwanted }
+  @accept(block)
+}
+
+// This is the only way out for a block.
+pub fn Repair.release(self, drive: Name, id: BlockId) -> Block fails Rejection {
+  // **Checksums.** A block is released only if it matches its recorded checksum, and only to the
+  // drive that it's assigned to.
+  claim if succeeds {
+    result.id == id and is_genuine(result, @manifest) and @assignments.get(id.cell) == drive
+  }
+
+  if id != @manifest.id_of(id.cell) { fail Rejection.generation }
+  if @assignments.get(id.cell) != drive { fail Rejection.unwanted }
+  @in_hand.get(id.cell) else fail Rejection.unwanted
+}
+
+pub fn Repair.note_stored(edit self, id: BlockId) {
+  if id.generation == @manifest.generation { @assignments.swap_remove(id.cell) }
+}
+
+// ## Rebuilding
+
+// A step with all that it needs, so that it can run while the repair moves on.
+pub type Work { pub readonly manifest: Manifest, pub readonly step: Step, sources: List<Block> }
+
+pub fn Repair.next_work(self) -> Work? {
+  step = try @steps.first_where(step => step.sources.all(cell => @in_hand.has(cell)))
+  Work { manifest: @manifest, step, sources: step.sources.map(cell => @in_hand[cell]) }
+}
+
+// Returns none if the result doesn't match its checksum, which means that the parity was wrong.
+pub fn Work.run(self) -> Block? {
+  blocks.rebuild(@manifest, @step.target, @sources) catch e {
+    match e {
+      :wrong_checksum => return none
+      :foreign_source => panic("a repair holds only checked blocks")
+    }
+  }
+}
+
+// Keeps a block that was read or rebuilt, unless it doesn't match this repair's manifest.
+pub fn Repair.accept(edit self, block: Block) -> Bool {
+  claim result == is_genuine(block, @manifest)
+
+  if not block.matches(@manifest) { return false }
+  @in_hand[block.id.cell] = block
+  @reads.swap_remove(block.id.cell)
+  @steps.retain(step => step.target != block.id.cell)
+  true
+}

@@ -1,0 +1,89 @@
+import ./footage { cell, Footage }
+import ./layout { Shape }
+import ./placement { Holding }
+
+const square: Shape = Shape { rows: 2, columns: 2 }
+
+// Every surviving block is on the drive "old".
+fn after_losing(names: Str) -> Survey {
+  missing = names.words().map(name => cell(name))
+  var holders = Map<Cell, Name>()
+  for at in square.cells() {
+    if not missing.has(at) { holders[at] = "old" }
+  }
+
+  Survey { holders, missing }
+}
+
+fn spares(x_holds: Str = "", y_holds: Str = "") -> Map<Name, Candidate> {
+  var candidates = Map<Name, Candidate>()
+  candidates["x"] = spare(x_holds)
+  candidates["y"] = spare(y_holds)
+  candidates
+}
+
+fn spare(names: Str) -> Candidate {
+  holdings = names.words().map(name => Holding { cell: cell(name), is_replaceable: false })
+  Candidate { room: 9, holdings }
+}
+
+fn planned(lost: Str, candidates: Map<Name, Candidate> = spares()) -> Repair {
+  var repair = Repair(Footage(square).manifest())
+  repair.replan(after_losing(lost), candidates)
+  repair
+}
+
+fn Repair.read_names(self) -> Text { @reads.keys().sorted().map(at => at.name()).join(" ") }
+
+fn Repair.run_all(edit self, footage: Footage) {
+  for at in @reads.keys() { expect @receive("old", footage.block(at)) }
+  while @next_work() is some(work) { expect work.run() is some(block) and @accept(block) }
+}
+
+test "a chain is read, rebuilt and released to its drives" {
+  footage = Footage(square)
+  var repair = planned("1.p 1.1")
+  expect repair.read_names() == "p.1 1.2 2.1"
+  expect repair.jobs_for("old").size == 3 and repair.jobs_for("x").is_empty()
+
+  parity = footage.block(cell("1.p"))
+  expect repair.release("x", parity.id) fails :unwanted
+  repair.run_all(footage)
+  expect repair.jobs_for("x") == [:collect(parity.id)]
+  expect repair.release("x", parity.id) == parity
+  expect repair.release("y", parity.id) fails :unwanted
+
+  for at in [cell("1.p"), cell("1.1")] {
+    expect not repair.is_finished()
+    repair.note_stored(footage.block(at).id)
+  }
+
+  expect repair.is_finished()
+}
+
+test "a block that's stale, damaged or unasked for isn't kept" {
+  footage = Footage(square)
+  var repair = planned("1.p")
+  expect repair.receive("old", Footage(square, 0).block(cell("1.1"))) fails :generation
+  expect repair.receive("old", footage.block(cell("2.2"))) fails :unwanted
+  expect repair.receive("x", footage.block(cell("1.1"))) fails :unwanted
+  expect not repair.receive("old", Block(footage.block(cell("1.1")).id, copy "rotten!!".bytes))
+  expect repair.in_hand.is_empty() and repair.read_names() == "1.1 1.2"
+}
+
+test "a block with nowhere to go is rebuilt only if another needs it" {
+  only_parity_fits = planned("1.p 1.1", spares("2.1", "2.1"))
+  expect only_parity_fits.unplaced == [cell("1.1")] and only_parity_fits.steps.size == 2
+
+  only_footage_fits = planned("1.p 1.1", spares("2.p", "2.p"))
+  expect only_footage_fits.unplaced == [cell("1.p")] and only_footage_fits.read_names() == "p.1 2.1"
+}
+
+test "a block in hand outlives its drive" {
+  footage = Footage(square)
+  var repair = planned("1.p 1.1")
+  expect repair.receive("old", footage.block(cell("p.1")))
+  repair.replan(after_losing("p.1 1.p 1.1"), spares())
+  expect repair.unrecoverable.is_empty() and repair.read_names() == "1.2 2.1"
+  expect repair.jobs_for("x") == [:collect(footage.block(cell("p.1")).id)]
+}
