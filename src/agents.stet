@@ -2,17 +2,33 @@
 // the request is rejected.
 import ./manifest { BlockId, Name }
 import ./rejection { Rejection }
+import ./repair { Job }
+import ./scheduler
 import ./state { copy_key, Drive, max_drives, State }
 
 // Replaces what the peer knows of a drive. Blocks of every grid and generation are noted, since the
 // lab may record them later.
 pub fn take_inventory(edit state: State, drive: Name, room: Size, blocks: Set<BlockId>) {
   if not state.drives.has(drive) and state.drives.size() >= max_drives { fail Rejection.full }
+  has_less_room = state.drives.get(drive) is some(before) and room < before.room
   state.drives.put(drive, Drive { room })
 
+  var changed = Set.of(if has_less_room { state.grids_assigned_to(drive) } else { [] })
   for id in state.blocks_on(drive) {
-    if not blocks.has(id) { state.copies.remove(copy_key(id, drive)) }
+    if blocks.has(id) { continue }
+    state.copies.remove(copy_key(id, drive))
+    changed.add(id.grid)
   }
 
-  for id in blocks { state.note_copy(id, drive) }
+  for id in blocks {
+    if state.note_copy(id, drive) { changed.add(id.grid) }
+  }
+
+  for grid in changed { scheduler.review(edit state, grid) }
+  scheduler.retry_unplaced(edit state)
+}
+
+pub fn jobs(state: State, drive: Name) -> List<Job> {
+  if not state.drives.has(drive) { fail Rejection.inventory }
+  state.repairs.all().map(row => row.value().jobs_for(drive)).flatten()
 }

@@ -3,9 +3,9 @@ import codec
 import server/scenarios { close, write_bytes }
 import ./footage { Footage }
 
-// The lab and the drives a to h each have a token.
+// The lab, the drives a to h, and the spare drives x and y each have a token.
 pub fn tokens_setting() -> Text {
-  "TOKENS=" + "lab a b c d e f g h".words().map(name => "{name}:{token_of(name)}").join(",")
+  "TOKENS=" + "lab a b c d e f g h x y".words().map(name => "{name}:{token_of(name)}").join(",")
 }
 
 pub fn token_of(client: Str) -> Text { "the-secret-token-of-{client}" }

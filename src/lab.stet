@@ -3,6 +3,7 @@
 import ./layout { Cell }
 import ./manifest { Manifest, Name }
 import ./rejection { Rejection }
+import ./scheduler
 import ./state { max_grids, State }
 
 // Records a new grid, or a rewrite of one. Each block is taken to be on its home drive until that
@@ -18,6 +19,8 @@ pub fn record(edit state: State, manifest: Manifest, homes: Map<Cell, Name>) {
   state.manifests.put(manifest.grid, manifest)
   for cell, drive in homes {
     if not state.drives.has(drive) { fail Rejection.missing }
-    state.note_copy(manifest.id_of(cell), drive)
+    _ = state.note_copy(manifest.id_of(cell), drive)
   }
+
+  scheduler.review(edit state, manifest.grid)
 }

@@ -7,6 +7,7 @@ import tasks
 import server/config
 import server/listener
 import server/saved_state
+import ./background
 import ./manifest { Name }
 import ./state { database }
 import ./talk
@@ -34,6 +35,7 @@ fn run_listener(options: Options, tokens: config.Tokens) {
     port => Console.line("listening on {options.listen.line_with_port(port)}"),
     connection => talk.handle_connection(edit connection, tokens),
     talk.send_goodbye,
+    background: background.run,
   )
   if not has_listened { tasks.quit(1) }
 }

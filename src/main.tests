@@ -105,7 +105,7 @@ test "the lab is told which blocks are missing, and which of them can't be recov
     wipe("a c d h")
     expect send("lab", "GRIDS") == "OK 1\nreel 1 4 3"
     expect send("lab", "STATUS reel")
-      == "OK 4\np.1 unrecoverable\n1.p unrecoverable\n1.1 unrecoverable\n2.2 waiting"
+      == "OK 4\np.1 unrecoverable\n1.p unrecoverable\n1.1 unrecoverable\n2.2 unplaced"
   })
 }
 
@@ -116,5 +116,51 @@ test "a block from before or after the recorded generation doesn't count as surv
     send_inventory("c", ["reel 3 1.p"], room: 0)
     wipe("d")
     expect send("lab", "GRIDS") == "OK 1\nreel 2 3 3"
+  })
+}
+
+// ## Plans
+
+test "a repair is planned once there's a drive for it, and again after a restart" {
+  with_server(() => {
+    set_up_square()
+    wipe("c d")
+    expect send("x", "POLL") == "ERR inventory"
+    expect send("a", "POLL") == "OK 0"
+
+    send_inventory("x", [])
+    expect send("lab", "STATUS reel") == "OK 2\n1.p rebuilding x from 1.1 1.2\n1.1 unplaced"
+    expect send("a", "POLL") == "OK 1\nSEND reel 1 p.1"
+    expect send("b", "POLL") == "OK 0"
+
+    power_loss()
+    start([])
+    expect send("a", "POLL") == "OK 1\nSEND reel 1 p.1"
+  })
+}
+
+test "an assignment is withdrawn if its drive gains a neighbor or a later copy, or fills up" {
+  with_server(() => {
+    set_up_square()
+    send_inventory("x", [])
+    wipe("c")
+    expect send("lab", "STATUS reel") == "OK 1\n1.p rebuilding x from 1.1 1.2"
+
+    (block, room) =
+      each(("reel 1 1.2", 99), ("reel 0 1.2", 99), ("reel 2 1.p", 99), ("reel 1 2.2", 7))
+    send_inventory("x", [block], room)
+    expect send("lab", "STATUS reel") == "OK 1\n1.p unplaced"
+    expect send("d", "POLL") == "OK 0"
+  })
+}
+
+test "a repair is called off if the block turns up" {
+  with_server(() => {
+    set_up_square()
+    send_inventory("x", [])
+    wipe("c")
+    send_inventory("c", ["reel 1 1.p"])
+    expect send("lab", "STATUS reel") == "OK 0"
+    expect send("d", "POLL") == "OK 0"
   })
 }

@@ -9,7 +9,7 @@ const max_line_size = 1_024
 const max_inventory_blocks = 250_000
 
 pub type LabRequest = record(Manifest, homes: Map<Cell, Name>) | drives | grids | status(grid: Name)
-pub type AgentRequest = | inventory(room: Size, blocks: Set<BlockId>)
+pub type AgentRequest = inventory(room: Size, blocks: Set<BlockId>) | poll
 
 // Reads a connection's first line.
 pub fn read_token(edit connection: listener.Connection) -> Text {
@@ -44,6 +44,7 @@ pub fn read_agent_request(edit connection: listener.Connection) -> AgentRequest 
   match line.words().list()[..] {
     ["INVENTORY", room, count] =>
       :inventory(parse_size(room), read_inventory(edit connection, parse_size(count)))
+    ["POLL"] => :poll
     else => fail Rejection.bad
   }
 }

@@ -4,6 +4,7 @@ pub type Rejection =
   | denied      // The connection didn't begin with a valid token.
   | generation  // The block or the manifest is from the wrong generation.
   | missing     // There's no such grid or drive.
+  | inventory   // The drive has to send its inventory first.
   | unwanted    // The drive has no such job, or no longer has it.
   | full        // A quota has been reached.
 

@@ -1,6 +1,8 @@
 // The lab's questions. Each answer is a list of lines.
+import ./layout { Cell }
 import ./manifest { Manifest, Name }
-import ./planner
+import ./repair { Repair }
+import ./scheduler
 import ./state { State }
 import ./survey { survey }
 
@@ -15,17 +17,24 @@ pub fn grids(state: State) -> List<Text> {
 }
 
 fn summary(state: State, manifest: Manifest) -> Text {
-  missing = survey(state, manifest).missing
-  unrecoverable = planner.plan(manifest.shape, missing).unrecoverable
-  "{manifest.grid} {manifest.generation} {missing.size} {unrecoverable.size}"
+  missing = survey(state, manifest).missing.size
+  unrecoverable = if missing == 0 { 0 } else { scheduler.draft(state, manifest).unrecoverable.size }
+  "{manifest.grid} {manifest.generation} {missing} {unrecoverable}"
 }
 
 // Names each of a grid's missing blocks, and says what will become of it.
 pub fn status(state: State, grid: Name) -> List<Text> {
   manifest = state.manifest(grid)
-  missing = survey(state, manifest).missing
-  unrecoverable = planner.plan(manifest.shape, missing).unrecoverable
-  missing.map(cell => {
-    "{cell.name()} {if unrecoverable.has(cell) { "unrecoverable" } else { "waiting" }}"
+  repair = state.repairs.get(grid) else scheduler.draft(state, manifest)
+  survey(state, manifest).missing.map(cell => {
+    "{cell.name()} {outlook(repair, cell, has_started: state.repairs.has(grid))}"
   })
+}
+
+fn outlook(repair: Repair, cell: Cell, has_started: Bool) -> Text {
+  if repair.unrecoverable.has(cell) { return "unrecoverable" }
+  drive = repair.assignments.get(cell) else return "unplaced"
+  if not has_started { return "waiting" }
+  step = repair.steps.first_where(step => step.target == cell) else return "ready {drive}"
+  "rebuilding {drive} from {step.sources.map(source => source.name()).join(" ")}"
 }

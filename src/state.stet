@@ -4,6 +4,7 @@ import server/store
 import ./layout { Cell }
 import ./manifest { BlockId, Generation, Manifest, Name }
 import ./rejection { Rejection }
+import ./repair { Repair }
 
 pub const max_grids = 10_000
 pub const max_drives = 1_000
@@ -24,11 +25,25 @@ pub CopyIndexes is store.Indexes<CopyKey, Standing> {
   fn add_keys(edit self, key: CopyKey, _standing: Standing) { @drive.add(key.3) }
 }
 
+// The queue is in the order of its tickets.
+pub data QueueIndexes { ticket: store.Index<Int> }
+
+pub QueueIndexes is store.Indexes<Name, Int> {
+  fn add_keys(edit self, _grid: Name, ticket: Int) { @ticket.add_unique(ticket) }
+}
+
 pub type State {
   // The latest generation of each grid.
   pub manifests: store.Table<Name, Manifest> = store.Table(max_rows: max_grids),
   pub drives: store.Table<Name, Drive> = store.Table(max_rows: max_drives),
   pub copies: store.Table<CopyKey, Standing, store.InMemory, CopyIndexes> = store.Table(),
+
+  // The rest isn't saved, since it can be worked out again, and the footage is still on the drives.
+  pub repairs: store.Table<Name, Repair, store.Unsaved> = store.Table(),
+  // The grids that may need a repair.
+  pub readonly queue: store.Table<Name, Int, store.Unsaved, QueueIndexes> = store.Table(),
+  // The grids with a block that no drive could take.
+  pub short_of_drives: store.Table<Name, Bool, store.Unsaved> = store.Table(),
 }
 
 pub State is store.Tables
@@ -46,9 +61,30 @@ pub fn State.blocks_on(self, drive: Name) -> List<BlockId> {
   keys.map(((grid, generation, cell, _)) => BlockId { grid, generation, cell })
 }
 
-// Notes that a drive is said to hold a block.
-pub fn State.note_copy(edit self, id: BlockId, drive: Name) {
-  if not @copies.has(copy_key(id, drive)) { @copies.put(copy_key(id, drive), :sound) }
+pub fn State.grids_assigned_to(self, drive: Name) -> List<Name> {
+  @repairs.all().keys().filter(grid => {
+    @repairs.read(grid, repair => repair.assignments.values().has(drive)) == true
+  })
+}
+
+// Notes that a drive is said to hold a block, and returns whether that's news.
+pub fn State.note_copy(edit self, id: BlockId, drive: Name) -> Bool {
+  if @copies.has(copy_key(id, drive)) { return false }
+  @copies.put(copy_key(id, drive), :sound)
+  true
+}
+
+// A grid that's already waiting keeps its place.
+pub fn State.enqueue(edit self, grid: Name) {
+  if @queue.has(grid) { return }
+  last_ticket = @queue.all_by(it => it.ticket).reversed().limit(1).values().first() else 0
+  @queue.put(grid, last_ticket + 1)
+}
+
+pub fn State.dequeue(edit self) -> Name? {
+  grid = copy try @queue.all_by(it => it.ticket).limit(1).keys().first()
+  @queue.remove(grid)
+  grid
 }
 
 // ## Rules

@@ -1,6 +1,7 @@
-// Works out which of a grid's blocks survive.
+// Works out which of a grid's blocks survive, and which drives could take replacements.
 import ./layout { Cell }
 import ./manifest { Manifest, Name }
+import ./placement { Candidate, Holding }
 import ./state { State }
 
 pub data Survey {
@@ -17,4 +18,42 @@ pub fn survey(state: State, manifest: Manifest) -> Survey {
   }
 
   Survey { holders, missing: manifest.shape.cells().filter(cell => not holders.has(cell)) }
+}
+
+pub fn candidates(state: State, manifest: Manifest) -> Map<Name, Candidate> {
+  promised = promised_bytes(state, except: manifest.grid)
+  var found = Map<Name, Candidate>()
+  for row in state.drives.all() {
+    spare_bytes = row.value().room - (promised.get(row.key()) else 0)
+    if spare_bytes >= manifest.block_size {
+      found[row.key()] = Candidate { room: spare_bytes / manifest.block_size, holdings: [] }
+    }
+  }
+
+  for row in state.copies.all().under(manifest.grid) {
+    (_, generation, cell, drive) = row.key()
+    edit candidate = found.get(drive) else continue
+
+    // A later generation belongs to a rewrite that the lab has yet to record.
+    candidate.holdings.push_unique(Holding {
+      cell,
+      is_replaceable: generation < manifest.generation,
+    })
+  }
+
+  found
+}
+
+// Returns the room on each drive that's been assigned to the replacements of other grids.
+fn promised_bytes(state: State, except: Name) -> Map<Name, Int> {
+  var promised = Map<Name, Int>()
+  for row in state.repairs.all() {
+    if row.key() == except { continue }
+    repair = row.value()
+    for _, drive in repair.assignments {
+      promised.get_or_insert(drive, 0) += repair.manifest.block_size
+    }
+  }
+
+  promised
 }

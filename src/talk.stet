@@ -11,6 +11,7 @@ import ./lab
 import ./manifest { Name }
 import ./protocol
 import ./rejection { Rejection }
+import ./repair { Job }
 import ./reports
 import ./state { database, State }
 
@@ -83,6 +84,14 @@ fn answer_agent(drive: Name, request: protocol.AgentRequest) -> Text {
   match request {
     :inventory(room, blocks) =>
       confirm(state => agents.take_inventory(edit state, drive, room, blocks))
+    :poll => listing(agents.jobs(database.state(), drive).map(job => job_line(job)))
+  }
+}
+
+fn job_line(job: Job) -> Text {
+  match job {
+    :read(id) => "SEND {id.name()}"
+    :collect(id) => "TAKE {id.name()}"
   }
 }
 

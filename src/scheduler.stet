@@ -1,0 +1,76 @@
+// Decides which grids are being repaired, and keeps their plans up to date.
+import ./manifest { Manifest, Name }
+import ./repair { Repair }
+import ./state { State }
+import ./survey
+
+// Another repair starts only while those under way are below both of these.
+const max_repairs = 64
+const max_repair_bytes = 1 << 30
+
+const grids_per_change = 32
+
+// Call this whenever something has changed for a grid. A repair that's under way is replanned at
+// once, so that it never acts on old news. Any other grid waits its turn.
+pub fn review(edit state: State, grid: Name) {
+  if state.repairs.has(grid) {
+    replan(edit state, grid)
+  } else if state.manifests.has(grid) {
+    state.enqueue(grid)
+  }
+}
+
+// Repairs aren't saved, so this finds them again after a restart.
+pub fn review_all(edit state: State) {
+  for grid in state.manifests.all().keys() { state.enqueue(grid) }
+}
+
+// Call this when a drive may have become able to take a replacement.
+pub fn retry_unplaced(edit state: State) {
+  for grid in state.short_of_drives.all().keys() { state.enqueue(grid) }
+}
+
+pub fn can_start_repair(state: State) -> Bool {
+  if state.queue.size() == 0 or state.repairs.size() >= max_repairs { return false }
+  state.repairs.all().map(row => row.value().planned_bytes()).sum() < max_repair_bytes
+}
+
+pub fn start_repairs(edit state: State) {
+  for _ in 0..grids_per_change {
+    if not can_start_repair(state) { return }
+    replan(edit state, state.dequeue() else panic("the queue isn't empty"))
+  }
+}
+
+fn replan(edit state: State, grid: Name) {
+  earlier = state.repairs.get(grid)?.assignments else Map()
+  state.short_of_drives.remove(grid)
+  match state.manifests.get(grid).map(manifest => draft(state, manifest)) {
+    some(repair) => {
+      if not repair.unplaced.is_empty() { state.short_of_drives.put(grid, true) }
+      if repair.is_finished() {
+        state.repairs.remove(grid)
+      } else {
+        state.repairs.put(grid, repair)
+      }
+    }
+    none => state.repairs.remove(grid)
+  }
+
+  // Room that was promised to this grid may now be free for another.
+  current = state.repairs.get(grid)?.assignments else Map()
+  if earlier.any((cell, drive) => current.get(cell) != drive) { retry_unplaced(edit state) }
+}
+
+// Returns what the grid's repair would be if it were planned now. After a rewrite it starts afresh.
+pub fn draft(state: State, manifest: Manifest) -> Repair {
+  var repair = Repair(manifest)
+  if state.repairs.get(manifest.grid) is some(earlier) and earlier.manifest == manifest {
+    repair = earlier
+  }
+
+  found = survey.survey(state, manifest)
+  candidates = if found.missing.is_empty() { Map() } else { survey.candidates(state, manifest) }
+  repair.replan(found, candidates)
+  repair
+}
