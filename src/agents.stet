@@ -1,5 +1,6 @@
 // The changes that a drive's agent may make. Each edits a draft of the State, which is discarded if
 // the request is rejected.
+import ./blocks { Block }
 import ./manifest { BlockId, Name }
 import ./rejection { Rejection }
 import ./repair { Job }
@@ -29,6 +30,31 @@ pub fn take_inventory(edit state: State, drive: Name, room: Size, blocks: Set<Bl
 }
 
 pub fn jobs(state: State, drive: Name) -> List<Job> {
-  if not state.drives.has(drive) { fail Rejection.inventory }
+  check_known(state, drive)
   state.repairs.all().map(row => row.value().jobs_for(drive)).flatten()
+}
+
+// Takes a block that the drive was asked for. Returns false if it's damaged, and plans around it.
+pub fn receive(edit state: State, drive: Name, block: Block) -> Bool {
+  check_known(state, drive)
+  check_generation(state, block.id)
+  edit repair = state.repairs.get_to_edit(block.id.grid) else fail Rejection.unwanted
+  is_sound = repair.receive(drive, block)
+  if not is_sound { report_damage(edit state, drive, block.id) }
+  is_sound
+}
+
+pub fn report_damage(edit state: State, drive: Name, id: BlockId) {
+  check_known(state, drive)
+  if not state.copies.has(copy_key(id, drive)) { fail Rejection.missing }
+  state.copies.put(copy_key(id, drive), :damaged)
+  scheduler.review(edit state, id.grid)
+}
+
+fn check_known(state: State, drive: Name) {
+  if not state.drives.has(drive) { fail Rejection.inventory }
+}
+
+fn check_generation(state: State, id: BlockId) {
+  if id.generation != state.manifest(id.grid).generation { fail Rejection.generation }
 }

@@ -12,11 +12,19 @@ pub fn token_of(client: Str) -> Text { "the-secret-token-of-{client}" }
 
 // Signs in as `client` on a new connection, and sends a request. Returns the reply, which is empty
 // if there wasn't one.
-pub fn send(client: Str, request: Str) -> Text {
+pub fn exchange(client: Str, request: [u8]) -> List<u8> {
   connection = "{client}-{Random.below(1 << 40)}"
-  reply = write_bytes(connection, "AUTH {token_of(client)}\n{request}\n", 5s).bytes()
+  reply = write_bytes(connection, concat(["AUTH {token_of(client)}\n", request]), 5s).bytes()
   close(connection)
-  (reply.cut('\n').1 else []).utf8_lossy().trim_end()
+  copy reply.cut('\n').1 else []
+}
+
+pub fn send(client: Str, request: Str) -> Text {
+  exchange(client, "{request}\n").utf8_lossy().trim_end()
+}
+
+pub fn send_block(drive: Str, id: Str, bytes: [u8]) -> Text {
+  exchange(drive, concat(["SEND {id} {bytes.size}\n", bytes])).utf8_lossy().trim_end()
 }
 
 // `homes` names the drive for each cell, in the order p.1, p.2, …, 1.p, 1.1, 1.2, … A cell has no

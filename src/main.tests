@@ -1,7 +1,7 @@
 // These tests run the real main on a simulated network, disk and clock.
 import server/scenarios { power_loss, start, write_bytes }
-import ./clients { record_request, send, send_inventory, token_of, tokens_setting }
-import ./footage { Footage }
+import ./clients { record_request, send, send_block, send_inventory, token_of, tokens_setting }
+import ./footage { cell, Footage }
 import ./layout { Shape }
 
 with scenarios
@@ -162,5 +162,59 @@ test "a repair is called off if the block turns up" {
     send_inventory("c", ["reel 1 1.p"])
     expect send("lab", "STATUS reel") == "OK 0"
     expect send("d", "POLL") == "OK 0"
+  })
+}
+
+// ## Reads
+
+fn send_cell(drive: Str, name: Str, footage: Footage = Footage(square)) -> Text {
+  send_block(drive, "reel {footage.generation} {name}", footage.blocks[cell(name)])
+}
+
+// Leaves 1.1 to be rebuilt for x, from 1.p on c and 1.2 on e.
+fn lose_one_block(footage: Footage = Footage(square)) {
+  set_up_square(footage)
+  send_inventory("x", [])
+  wipe("d")
+  expect send("lab", "STATUS reel") == "OK 1\n1.1 rebuilding x from 1.p 1.2"
+}
+
+test "a block is taken once, and only from the drive that was asked for it" {
+  with_server(() => {
+    lose_one_block()
+    expect send_cell("e", "1.p") == "ERR unwanted"
+    expect send_block("c", "other 1 1.p", "12345678") == "ERR missing"
+    expect send("c", "SEND reel 1 1.p 16777217") == "ERR bad"
+    expect send_cell("c", "1.p") == "OK"
+    expect send_cell("c", "1.p") == "ERR unwanted"
+    expect send("c", "POLL") == "OK 0"
+  })
+}
+
+test "a damaged source is planned around, and stays damaged while its drive still lists it" {
+  with_server(() => {
+    lose_one_block()
+    match each(none, "rotten!!", "short", "") {
+      some(bytes) => expect send_block("c", "reel 1 1.p", bytes) == "ERR checksum"
+      none => expect send("c", "DAMAGED reel 1 1.p") == "OK"
+    }
+
+    send_inventory("c", ["reel 1 1.p"])
+    expect send("lab", "STATUS reel") == "OK 2\n1.p unplaced\n1.1 rebuilding x from p.1 2.1"
+
+    send_inventory("c", [])
+    expect send("lab", "STATUS reel")
+      == "OK 2\n1.p rebuilding c from 1.1 1.2\n1.1 rebuilding x from p.1 2.1"
+    expect send("c", "DAMAGED reel 1 1.p") == "ERR missing"
+  })
+}
+
+test "a rewrite throws away the blocks in hand, and refuses those that were on their way" {
+  with_server(() => {
+    lose_one_block()
+    expect send_cell("c", "1.p") == "OK"
+    expect send("lab", record_request(Footage(square, 2), "a b c - e f g h")) == "OK"
+    expect send_cell("e", "1.2") == "ERR generation"
+    expect send("c", "POLL") == "OK 1\nSEND reel 2 1.p"
   })
 }

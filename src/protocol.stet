@@ -1,15 +1,22 @@
 // Reads a request from a connection. README.md describes the protocol.
 import codec
+import cores
 import server/listener
+import ./blocks { Block }
 import ./layout { Cell, Shape, Side }
-import ./manifest { BlockId, BlockSize, Checksum, Generation, Manifest, Name }
+import ./manifest { BlockId, BlockSize, Checksum, Generation, Manifest, max_block_size, Name }
 import ./rejection { Rejection }
 
 const max_line_size = 1_024
 const max_inventory_blocks = 250_000
 
 pub type LabRequest = record(Manifest, homes: Map<Cell, Name>) | drives | grids | status(grid: Name)
-pub type AgentRequest = inventory(room: Size, blocks: Set<BlockId>) | poll
+
+pub type AgentRequest =
+  | inventory(room: Size, blocks: Set<BlockId>)
+  | poll
+  | send(Block)
+  | damaged(BlockId)
 
 // Reads a connection's first line.
 pub fn read_token(edit connection: listener.Connection) -> Text {
@@ -45,6 +52,9 @@ pub fn read_agent_request(edit connection: listener.Connection) -> AgentRequest 
     ["INVENTORY", room, count] =>
       :inventory(parse_size(room), read_inventory(edit connection, parse_size(count)))
     ["POLL"] => :poll
+    ["SEND", grid, generation, cell, size] =>
+      :send(read_block(edit connection, parse_id(grid, generation, cell), parse_size(size)))
+    ["DAMAGED", grid, generation, cell] => :damaged(parse_id(grid, generation, cell))
     else => fail Rejection.bad
   }
 }
@@ -73,6 +83,12 @@ fn read_inventory(edit connection: listener.Connection, count: Size) -> Set<Bloc
   }
 
   blocks
+}
+
+fn read_block(edit connection: listener.Connection, id: BlockId, size: Size) -> Block {
+  if size > max_block_size { fail Rejection.bad }
+  bytes = connection.read_exact(size)
+  cores.compute(() => Block(id, bytes)) else fail listener.EndReason.aborted
 }
 
 fn read_line(edit connection: listener.Connection) -> Text {

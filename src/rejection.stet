@@ -3,7 +3,8 @@ pub type Rejection =
   | bad         // The request can't be parsed.
   | denied      // The connection didn't begin with a valid token.
   | generation  // The block or the manifest is from the wrong generation.
-  | missing     // There's no such grid or drive.
+  | checksum    // The block doesn't match its recorded checksum.
+  | missing     // There's no such grid, drive or copy.
   | inventory   // The drive has to send its inventory first.
   | unwanted    // The drive has no such job, or no longer has it.
   | full        // A quota has been reached.

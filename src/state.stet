@@ -15,7 +15,10 @@ pub data Drive {
 
 // A copy is one block on one drive. The key keeps a grid's copies together.
 pub type CopyKey = (Name, Generation, Cell, Name)
-pub type Standing = | sound
+
+pub type Standing =
+  | sound
+  | damaged  // It couldn't be read, or didn't match its checksum.
 
 pub fn copy_key(id: BlockId, drive: Name) -> CopyKey { (id.grid, id.generation, id.cell, drive) }
 
@@ -67,7 +70,8 @@ pub fn State.grids_assigned_to(self, drive: Name) -> List<Name> {
   })
 }
 
-// Notes that a drive is said to hold a block, and returns whether that's news.
+// Notes that a drive is said to hold a block, and returns whether that's news. A damaged copy stays
+// damaged, since listing a block doesn't show that it can be read.
 pub fn State.note_copy(edit self, id: BlockId, drive: Name) -> Bool {
   if @copies.has(copy_key(id, drive)) { return false }
   @copies.put(copy_key(id, drive), :sound)

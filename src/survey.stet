@@ -14,7 +14,7 @@ pub fn survey(state: State, manifest: Manifest) -> Survey {
   var holders = Map<Cell, Name>()
   for row in state.copies.all().under((manifest.grid, manifest.generation)) {
     (_, _, cell, drive) = row.key()
-    holders[cell] = drive
+    if row.value() is :sound { holders[cell] = drive }
   }
 
   Survey { holders, missing: manifest.shape.cells().filter(cell => not holders.has(cell)) }

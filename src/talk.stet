@@ -85,6 +85,12 @@ fn answer_agent(drive: Name, request: protocol.AgentRequest) -> Text {
     :inventory(room, blocks) =>
       confirm(state => agents.take_inventory(edit state, drive, room, blocks))
     :poll => listing(agents.jobs(database.state(), drive).map(job => job_line(job)))
+    :send(block) => {
+      // The change has to succeed either way, so that damage is remembered.
+      is_sound = change(state => agents.receive(edit state, drive, block))
+      if is_sound { "OK\n" } else { fail Rejection.checksum }
+    }
+    :damaged(id) => confirm(state => agents.report_damage(edit state, drive, id))
   }
 }
 
@@ -95,9 +101,14 @@ fn job_line(job: Job) -> Text {
   }
 }
 
-// Makes one change, and returns the reply once it's on disk.
-fn confirm(apply: pure fn(edit State) fails Rejection uses nothing) -> Text {
+// Runs `apply` on a draft of the State, and waits until its edits are on disk. If it fails, they're
+// discarded.
+fn change<T: Copy + Owned>(apply: pure fn(edit State) -> T fails Rejection uses nothing) -> T {
   database.change(rules.no_caller(), (state, _) => apply(edit state))
+}
+
+fn confirm(apply: pure fn(edit State) fails Rejection uses nothing) -> Text {
+  change(apply)
   "OK\n"
 }
 
