@@ -1,13 +1,30 @@
 // The work that no request waits for.
+import cores
 import tasks
 import server/rules
 import ./scheduler
 import ./state { database, State }
 
-pub fn run() {
+pub fn run() { _ = tasks.all(start_repairs, rebuild_blocks) }
+
+fn start_repairs() {
   change(state => scheduler.review_all(edit state))
   while wait_until(state => scheduler.can_start_repair(state)) {
     change(state => scheduler.start_repairs(edit state))
+  }
+}
+
+// Blocks are combined on another thread, so that requests don't wait for it.
+fn rebuild_blocks() {
+  while wait_until(state => scheduler.next_work(state) is not none) {
+    work = scheduler.next_work(database.state()) else continue
+    rebuilt = cores.compute(() => work.run()) else continue
+    if rebuilt is none {
+      id = work.manifest.id_of(work.step.target)
+      Log.line("withheld {id.name()}: its parity gave a block with the wrong checksum")
+    }
+
+    change(state => scheduler.finish_work(edit state, work, rebuilt))
   }
 }
 

@@ -17,6 +17,7 @@ pub fn record(edit state: State, manifest: Manifest, homes: Map<Cell, Name>) {
   }
 
   state.manifests.put(manifest.grid, manifest)
+  state.refuted.remove(manifest.grid)
   for cell, drive in homes {
     if not state.drives.has(drive) { fail Rejection.missing }
     _ = state.note_copy(manifest.id_of(cell), drive)

@@ -218,3 +218,39 @@ test "a rewrite throws away the blocks in hand, and refuses those that were on t
     expect send("c", "POLL") == "OK 1\nSEND reel 2 1.p"
   })
 }
+
+// ## Rebuilding
+
+test "a block is offered to its drive once its sources have arrived" {
+  with_server(() => {
+    lose_one_block()
+    expect send_cell("c", "1.p") == "OK"
+    expect send("x", "POLL") == "OK 0"
+    expect send_cell("e", "1.2") == "OK"
+    expect send("x", "POLL") == "OK 1\nTAKE reel 1 1.1"
+    expect send("lab", "STATUS reel") == "OK 1\n1.1 ready x"
+  })
+}
+
+// The lab has worked these parities out wrongly, and recorded the checksums of what it got.
+fn with_wrong_parity(names: Str) -> Footage {
+  var footage = Footage(square)
+  for name in names.words() { footage.blocks[cell(name)][0] ^= 1 }
+  footage
+}
+
+test "if a row's parity gives the wrong block, the column is tried, and then it's given up" {
+  with_server(() => {
+    (wrong, outcome) = each(("1.p", "ready x"), ("1.p p.1", "unrecoverable"))
+    footage = with_wrong_parity(wrong)
+    lose_one_block(footage)
+    expect send_cell("c", "1.p", footage) == "OK" and send_cell("e", "1.2", footage) == "OK"
+    expect send("x", "POLL") == "OK 0"
+    expect send_cell("a", "p.1", footage) == "OK" and send_cell("g", "2.1", footage) == "OK"
+    expect send("lab", "STATUS reel") == "OK 1\n1.1 {outcome}"
+
+    // A rewrite has new parity, so its row is trusted again.
+    expect send("lab", record_request(Footage(square, 2), "a b c - e f g h")) == "OK"
+    expect send("lab", "STATUS reel") == "OK 1\n1.1 rebuilding x from 1.p 1.2"
+  })
+}

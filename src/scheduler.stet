@@ -1,6 +1,7 @@
 // Decides which grids are being repaired, and keeps their plans up to date.
+import ./blocks { Block }
 import ./manifest { Manifest, Name }
-import ./repair { Repair }
+import ./repair { Repair, Work }
 import ./state { State }
 import ./survey
 
@@ -71,6 +72,34 @@ pub fn draft(state: State, manifest: Manifest) -> Repair {
 
   found = survey.survey(state, manifest)
   candidates = if found.missing.is_empty() { Map() } else { survey.candidates(state, manifest) }
-  repair.replan(found, candidates)
+  repair.replan(found, candidates, state.refuted.get(manifest.grid) else [])
   repair
+}
+
+// ## Rebuilding
+
+pub fn next_work(state: State) -> Work? {
+  for row in state.repairs.all() {
+    if row.value().next_work() is some(work) { return work }
+  }
+
+  none
+}
+
+// `rebuilt` is none if it didn't match its checksum, and then the planner looks for another way.
+pub fn finish_work(edit state: State, work: Work, rebuilt: Block?) {
+  grid = work.manifest.grid
+
+  // The grid may have been rewritten while the work ran.
+  if state.manifests.get(grid) != work.manifest { return }
+
+  match rebuilt {
+    some(block) => _ = state.repairs.update(grid, repair => {
+      if not repair.accept(block) { panic("a rebuilt block matches its manifest") }
+    })
+    none => {
+      state.refuted.put(grid, (state.refuted.get(grid) else []) + [work.step.lines])
+      review(edit state, grid)
+    }
+  }
 }

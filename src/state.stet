@@ -3,6 +3,7 @@ import server/saved_state
 import server/store
 import ./layout { Cell }
 import ./manifest { BlockId, Generation, Manifest, Name }
+import ./planner { Lines }
 import ./rejection { Rejection }
 import ./repair { Repair }
 
@@ -47,6 +48,8 @@ pub type State {
   pub readonly queue: store.Table<Name, Int, store.Unsaved, QueueIndexes> = store.Table(),
   // The grids with a block that no drive could take.
   pub short_of_drives: store.Table<Name, Bool, store.Unsaved> = store.Table(),
+  // For each grid's latest generation, the lines whose parity gave a wrong block.
+  pub refuted: store.Table<Name, List<Lines>, store.Unsaved> = store.Table(),
 }
 
 pub State is store.Tables
