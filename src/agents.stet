@@ -1,6 +1,6 @@
 // The changes that a drive's agent may make. Each edits a draft of the State, which is discarded if
 // the request is rejected.
-import ./blocks { Block }
+import ./blocks { Block, is_genuine }
 import ./manifest { BlockId, Name }
 import ./rejection { Rejection }
 import ./repair { Job }
@@ -49,6 +49,41 @@ pub fn report_damage(edit state: State, drive: Name, id: BlockId) {
   if not state.copies.has(copy_key(id, drive)) { fail Rejection.missing }
   state.copies.put(copy_key(id, drive), :damaged)
   scheduler.review(edit state, id.grid)
+}
+
+// From here on the drive counts as holding the block, even if the peer crashes before it hears
+// back.
+pub fn release(edit state: State, drive: Name, id: BlockId) -> Block {
+  // **Checksums.** What's handed over matches the manifest that the lab last recorded.
+  claim if succeeds {
+    result.id == id and state.manifests.get(id.grid) is some(latest) and is_genuine(result, latest)
+  }
+
+  check_known(state, drive)
+  check_generation(state, id)
+  repair = state.repairs.get(id.grid) else fail Rejection.unwanted
+  block = repair.release(drive, id)
+  manifest = state.manifest(id.grid)
+  if not block.matches(manifest) { panic("a rewrite ends the repair of the generation before") }
+  state.copies.put(copy_key(id, drive), :released(manifest.block_size))
+  block
+}
+
+// This is safe to repeat, and works even if the repair has been called off since the block was
+// taken.
+pub fn confirm_stored(edit state: State, drive: Name, id: BlockId) {
+  check_known(state, drive)
+  match state.copies.get(copy_key(id, drive)) {
+    some(:released(size)) => {
+      state.copies.put(copy_key(id, drive), :sound)
+
+      // An inventory may have lowered the room since it was promised.
+      _ = state.drives.update(drive, it => { it.room = max(it.room - size, 0) })
+      scheduler.note_stored(edit state, drive, id)
+    }
+    some(:sound) => {}
+    some(:damaged) | none => fail Rejection.unwanted
+  }
 }
 
 fn check_known(state: State, drive: Name) {

@@ -1,6 +1,8 @@
 // These tests run the real main on a simulated network, disk and clock.
 import server/scenarios { power_loss, start, write_bytes }
-import ./clients { record_request, send, send_block, send_inventory, token_of, tokens_setting }
+import ./clients {
+  exchange, record_request, send, send_block, send_inventory, token_of, tokens_setting,
+}
 import ./footage { cell, Footage }
 import ./layout { Shape }
 
@@ -252,5 +254,66 @@ test "if a row's parity gives the wrong block, the column is tried, and then it'
     // A rewrite has new parity, so its row is trusted again.
     expect send("lab", record_request(Footage(square, 2), "a b c - e f g h")) == "OK"
     expect send("lab", "STATUS reel") == "OK 1\n1.1 rebuilding x from 1.p 1.2"
+  })
+}
+
+// ## Replacements
+
+fn rebuild_one_block() {
+  lose_one_block()
+  expect send_cell("c", "1.p") == "OK" and send_cell("e", "1.2") == "OK"
+}
+
+fn expect_to_take(drive: Str, name: Str) {
+  expect exchange(drive, "TAKE reel 1 {name}\n")
+    == concat(["OK 8\n", Footage(square).blocks[cell(name)]])
+}
+
+test "a replacement goes only to its drive, and counts once it's stored" {
+  with_server(() => {
+    rebuild_one_block()
+    expect send("d", "TAKE reel 1 1.1") == "ERR unwanted"
+    expect send("x", each("TAKE reel 1 1.p", "STORED reel 1 1.1")) == "ERR unwanted"
+    for _ in 0..2 { expect_to_take("x", "1.1") }
+    expect send("lab", "GRIDS") == "OK 1\nreel 1 1 0"
+
+    for _ in 0..2 { expect send("x", "STORED reel 1 1.1") == "OK" }
+    expect send("lab", "GRIDS") == "OK 1\nreel 1 0 0"
+    expect send("lab", "DRIVES").ends_with("\nx 992 1")
+    expect send("x", "POLL") == "OK 0"
+  })
+}
+
+test "an inventory can confirm a replacement, or show that it never arrived" {
+  with_server(() => {
+    rebuild_one_block()
+    expect_to_take("x", "1.1")
+    send_inventory("x", [])
+    expect send("x", "POLL") == "OK 1\nTAKE reel 1 1.1"
+    expect_to_take("x", "1.1")
+    send_inventory("x", ["reel 1 1.1"])
+    expect send("lab", "STATUS reel") == "OK 0"
+  })
+}
+
+test "a block that was rebuilt before a rewrite isn't released after it" {
+  with_server(() => {
+    rebuild_one_block()
+    expect send("lab", record_request(Footage(square, 2), "a b c - e f g h")) == "OK"
+    expect send("x", "TAKE reel 1 1.1") == "ERR generation"
+    expect send("x", "TAKE reel 2 1.1") == "ERR unwanted"
+  })
+}
+
+test "a drive that has taken a block gets none of its neighbors, even after a power failure" {
+  with_server(() => {
+    rebuild_one_block()
+    expect_to_take("x", "1.1")
+    power_loss()
+    start([])
+    send_inventory("d", ["reel 1 1.1"], room: 0)
+    wipe("e")
+    expect send("lab", "STATUS reel") == "OK 1\n1.2 unplaced"
+    expect send("x", "STORED reel 1 1.1") == "OK"
   })
 }

@@ -63,6 +63,7 @@ fn Placement.find_drive(edit self, cell: Cell, edit moved: Set<Cell>) -> Bool {
     if moved.has(other) { continue }
     @assignments.swap_remove(other)
     if @assign(cell, drive) {
+      // allow(may-not-terminate): each call adds a cell to `moved`, and none is moved twice.
       if @find_drive(other, edit moved) { return true }
       @assignments.swap_remove(cell)
     }

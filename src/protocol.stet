@@ -17,6 +17,8 @@ pub type AgentRequest =
   | poll
   | send(Block)
   | damaged(BlockId)
+  | collect(BlockId)
+  | stored(BlockId)
 
 // Reads a connection's first line.
 pub fn read_token(edit connection: listener.Connection) -> Text {
@@ -55,6 +57,8 @@ pub fn read_agent_request(edit connection: listener.Connection) -> AgentRequest 
     ["SEND", grid, generation, cell, size] =>
       :send(read_block(edit connection, parse_id(grid, generation, cell), parse_size(size)))
     ["DAMAGED", grid, generation, cell] => :damaged(parse_id(grid, generation, cell))
+    ["TAKE", grid, generation, cell] => :collect(parse_id(grid, generation, cell))
+    ["STORED", grid, generation, cell] => :stored(parse_id(grid, generation, cell))
     else => fail Rejection.bad
   }
 }

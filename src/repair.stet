@@ -105,8 +105,11 @@ pub fn Repair.release(self, drive: Name, id: BlockId) -> Block fails Rejection {
   @in_hand.get(id.cell) else fail Rejection.unwanted
 }
 
-pub fn Repair.note_stored(edit self, id: BlockId) {
-  if id.generation == @manifest.generation { @assignments.swap_remove(id.cell) }
+// Returns false if the repair wasn't waiting for that.
+pub fn Repair.note_stored(edit self, drive: Name, id: BlockId) -> Bool {
+  if not @jobs_for(drive).has(:collect(id)) { return false }
+  @assignments.swap_remove(id.cell)
+  true
 }
 
 // ## Rebuilding

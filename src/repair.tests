@@ -55,7 +55,8 @@ test "a chain is read, rebuilt and released to its drives" {
 
   for at in [cell("1.p"), cell("1.1")] {
     expect not repair.is_finished()
-    repair.note_stored(footage.block(at).id)
+    expect not repair.note_stored("old", footage.block(at).id)
+    expect repair.note_stored(repair.assignments[at], footage.block(at).id)
   }
 
   expect repair.is_finished()

@@ -1,6 +1,6 @@
 // Decides which grids are being repaired, and keeps their plans up to date.
 import ./blocks { Block }
-import ./manifest { Manifest, Name }
+import ./manifest { BlockId, Manifest, Name }
 import ./repair { Repair, Work }
 import ./state { State }
 import ./survey
@@ -74,6 +74,15 @@ pub fn draft(state: State, manifest: Manifest) -> Repair {
   candidates = if found.missing.is_empty() { Map() } else { survey.candidates(state, manifest) }
   repair.replan(found, candidates, state.refuted.get(manifest.grid) else [])
   repair
+}
+
+// A replacement that arrives as planned changes nothing for the rest of the plan.
+pub fn note_stored(edit state: State, drive: Name, id: BlockId) {
+  if edit state.repairs.get_to_edit(id.grid) is some(repair) {
+    if repair.note_stored(drive, id) and not repair.is_finished() { return }
+  }
+
+  review(edit state, id.grid)
 }
 
 // ## Rebuilding

@@ -2,7 +2,7 @@
 import server/saved_state
 import server/store
 import ./layout { Cell }
-import ./manifest { BlockId, Generation, Manifest, Name }
+import ./manifest { BlockId, BlockSize, Generation, Manifest, Name }
 import ./planner { Lines }
 import ./rejection { Rejection }
 import ./repair { Repair }
@@ -19,7 +19,8 @@ pub type CopyKey = (Name, Generation, Cell, Name)
 
 pub type Standing =
   | sound
-  | damaged  // It couldn't be read, or didn't match its checksum.
+  | damaged              // It couldn't be read, or didn't match its checksum.
+  | released(BlockSize)  // The drive has taken this replacement, but hasn't said that it's stored.
 
 pub fn copy_key(id: BlockId, drive: Name) -> CopyKey { (id.grid, id.generation, id.cell, drive) }
 
@@ -76,7 +77,7 @@ pub fn State.grids_assigned_to(self, drive: Name) -> List<Name> {
 // Notes that a drive is said to hold a block, and returns whether that's news. A damaged copy stays
 // damaged, since listing a block doesn't show that it can be read.
 pub fn State.note_copy(edit self, id: BlockId, drive: Name) -> Bool {
-  if @copies.has(copy_key(id, drive)) { return false }
+  if @copies.get(copy_key(id, drive)) is some(:sound | :damaged) { return false }
   @copies.put(copy_key(id, drive), :sound)
   true
 }
@@ -100,6 +101,12 @@ pub State is saved_state.Stored {
   // This runs after every change, and nothing is saved if a rule is broken.
   fn rules(before: State, after: State, edit tx: saved_state.Tx) {
     tx.guard_rule("a manifest only gives way to a later one", generations_rise(before, after))
+    tx.guard_rule(
+      "a replacement is from the latest generation, and is alone in its lines on its drive",
+      after.copies.all_changes(before.copies, (key, _, now) => {
+        now is not some(:released(_)) or is_fit_to_release(after, key)
+      }),
+    )
   }
 }
 
@@ -108,4 +115,12 @@ fn generations_rise(before: State, after: State) -> Bool {
     (some(was), some(now)) => now.generation > was.generation
     else => true
   })
+}
+
+fn is_fit_to_release(state: State, key: CopyKey) -> Bool {
+  (grid, generation, cell, drive) = key
+  state.manifests.get(grid)?.generation == generation
+    and state.copies.all().under(grid).keys().all(((_, _, other, holder)) => {
+      holder != drive or other == cell or (other.row != cell.row and other.column != cell.column)
+    })
 }

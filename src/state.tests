@@ -1,5 +1,5 @@
 // These tests break each rule in `State.rules` on purpose, which the requests never do.
-import ./footage { Footage }
+import ./footage { cell, Footage }
 import ./layout { Shape }
 
 const square: Shape = Shape { rows: 2, columns: 2 }
@@ -21,4 +21,17 @@ test "a manifest can't be changed within its generation, or go back" {
   expect not is_allowed(state => {
     _ = state.manifests.update("reel", manifest => { manifest.block_size = 9 })
   })
+}
+
+fn may_release(generation: Generation, beside: Str) -> Bool {
+  is_allowed(state => {
+    state.copies.put(("reel", 0, cell(beside), "x"), :damaged)
+    state.copies.put(("reel", generation, cell("1.1"), "x"), :released(8))
+  })
+}
+
+test "a replacement can't be released beside a neighbor, or from another generation" {
+  expect may_release(1, beside: each("2.2", "1.1"))
+  expect not may_release(1, beside: each("1.2", "2.1", "1.p", "p.1"))
+  expect not may_release(2, beside: "2.2")
 }

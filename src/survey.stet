@@ -34,11 +34,11 @@ pub fn candidates(state: State, manifest: Manifest) -> Map<Name, Candidate> {
     (_, generation, cell, drive) = row.key()
     edit candidate = found.get(drive) else continue
 
-    // A later generation belongs to a rewrite that the lab has yet to record.
-    candidate.holdings.push_unique(Holding {
-      cell,
-      is_replaceable: generation < manifest.generation,
-    })
+    // A later generation belongs to a rewrite that the lab has yet to record. A damaged copy has to
+    // be deleted first, or an inventory couldn't tell it from its replacement.
+    is_replaceable = generation < manifest.generation
+      or (generation == manifest.generation and row.value() is :released(_))
+    candidate.holdings.push_unique(Holding { cell, is_replaceable })
   }
 
   found

@@ -7,6 +7,7 @@ import server/config
 import server/listener
 import server/rules
 import ./agents
+import ./blocks { Block }
 import ./lab
 import ./manifest { Name }
 import ./protocol
@@ -57,6 +58,8 @@ fn sign_in(edit connection: listener.Connection, tokens: config.Tokens) -> Name 
   }
 }
 
+type Reply = done | listing(List<Text>) | block(Block)
+
 fn answer(edit connection: listener.Connection, caller: Name) {
   reply = if caller == lab_name {
     answer_lab(protocol.read_lab_request(edit connection))
@@ -64,33 +67,42 @@ fn answer(edit connection: listener.Connection, caller: Name) {
     answer_agent(caller, protocol.read_agent_request(edit connection))
   }
 
-  connection.send(reply)
-}
-
-fn answer_lab(request: protocol.LabRequest) -> Text {
-  match request {
-    :record(manifest, homes) => confirm(state => lab.record(edit state, manifest, homes))
-    :drives => listing(reports.drives(database.state()))
-    :status(grid) => listing(reports.status(database.state(), grid))
-    :grids => {
-      // This surveys every grid, so other connections take turns with it.
-      state = database.state()
-      listing(cores.compute(() => reports.grids(state)) else fail listener.EndReason.aborted)
+  match reply {
+    :done => connection.send("OK\n")
+    :listing(lines) => connection.send("OK {lines.size}\n" + lines.map(line => "{line}\n").join(""))
+    :block(block) => {
+      connection.send("OK {block.bytes.value.size}\n")
+      connection.send(block.bytes.value)
     }
   }
 }
 
-fn answer_agent(drive: Name, request: protocol.AgentRequest) -> Text {
+fn answer_lab(request: protocol.LabRequest) -> Reply {
+  match request {
+    :record(manifest, homes) => confirm(state => lab.record(edit state, manifest, homes))
+    :drives => :listing(reports.drives(database.state()))
+    :status(grid) => :listing(reports.status(database.state(), grid))
+    :grids => {
+      // This surveys every grid, so other connections take turns with it.
+      state = database.state()
+      :listing(cores.compute(() => reports.grids(state)) else fail listener.EndReason.aborted)
+    }
+  }
+}
+
+fn answer_agent(drive: Name, request: protocol.AgentRequest) -> Reply {
   match request {
     :inventory(room, blocks) =>
       confirm(state => agents.take_inventory(edit state, drive, room, blocks))
-    :poll => listing(agents.jobs(database.state(), drive).map(job => job_line(job)))
+    :poll => :listing(agents.jobs(database.state(), drive).map(job => job_line(job)))
     :send(block) => {
       // The change has to succeed either way, so that damage is remembered.
       is_sound = change(state => agents.receive(edit state, drive, block))
-      if is_sound { "OK\n" } else { fail Rejection.checksum }
+      if is_sound { :done } else { fail Rejection.checksum }
     }
     :damaged(id) => confirm(state => agents.report_damage(edit state, drive, id))
+    :collect(id) => :block(change(state => agents.release(edit state, drive, id)))
+    :stored(id) => confirm(state => agents.confirm_stored(edit state, drive, id))
   }
 }
 
@@ -107,15 +119,9 @@ fn change<T: Copy + Owned>(apply: pure fn(edit State) -> T fails Rejection uses 
   database.change(rules.no_caller(), (state, _) => apply(edit state))
 }
 
-fn confirm(apply: pure fn(edit State) fails Rejection uses nothing) -> Text {
+fn confirm(apply: pure fn(edit State) fails Rejection uses nothing) -> Reply {
   change(apply)
-  "OK\n"
-}
-
-fn listing(lines: [Text]) -> Text {
-  var reply = "OK {lines.size}\n"
-  for line in lines { reply.add("{line}\n") }
-  reply
+  :done
 }
 
 pub fn send_goodbye(socket: net.Conn, reason: listener.EndReason) {
