@@ -11,10 +11,18 @@ import ./state { copy_key, Drive, max_drives, State }
 // lab may record them later.
 pub fn take_inventory(edit state: State, drive: Name, room: Size, blocks: Set<BlockId>) {
   if not state.drives.has(drive) and state.drives.size() >= max_drives { fail Rejection.full }
-  has_less_room = state.drives.get(drive) is some(before) and room < before.room
-  state.drives.put(drive, Drive { room })
+  var changed = Set<Name>()
+  if state.drives.get(drive) is some(before) {
+    if not before.is_up {
+      changed = state.grids_relying_on(drive)
+    } else if room < before.room {
+      changed.extend(state.grids_assigned_to(drive))
+    }
+  }
 
-  var changed = Set.of(if has_less_room { state.grids_assigned_to(drive) } else { [] })
+  state.drives.put(drive, Drive { room })
+  _ = poll(edit state, drive)
+
   for id in state.blocks_on(drive) {
     if blocks.has(id) { continue }
     state.copies.remove(copy_key(id, drive))
@@ -29,25 +37,31 @@ pub fn take_inventory(edit state: State, drive: Name, room: Size, blocks: Set<Bl
   scheduler.retry_unplaced(edit state)
 }
 
-pub fn jobs(state: State, drive: Name) -> List<Job> {
-  check_known(state, drive)
-  state.repairs.all().map(row => row.value().jobs_for(drive)).flatten()
+// Returns the drive's jobs. A drive that has some is only heard from when it does one, so that an
+// agent that's stuck can't hold up a repair by polling.
+pub fn poll(edit state: State, drive: Name) -> List<Job> {
+  check_up(state, drive)
+  jobs = state.repairs.all().map(row => row.value().jobs_for(drive)).flatten()
+  if jobs.is_empty() { state.quiet_since.remove(drive) }
+  jobs
 }
 
 // Takes a block that the drive was asked for. Returns false if it's damaged, and plans around it.
 pub fn receive(edit state: State, drive: Name, block: Block) -> Bool {
-  check_known(state, drive)
+  check_up(state, drive)
   check_generation(state, block.id)
   edit repair = state.repairs.get_to_edit(block.id.grid) else fail Rejection.unwanted
   is_sound = repair.receive(drive, block)
+  state.quiet_since.remove(drive)
   if not is_sound { report_damage(edit state, drive, block.id) }
   is_sound
 }
 
 pub fn report_damage(edit state: State, drive: Name, id: BlockId) {
-  check_known(state, drive)
+  check_up(state, drive)
   if not state.copies.has(copy_key(id, drive)) { fail Rejection.missing }
   state.copies.put(copy_key(id, drive), :damaged)
+  state.quiet_since.remove(drive)
   scheduler.review(edit state, id.grid)
 }
 
@@ -59,7 +73,7 @@ pub fn release(edit state: State, drive: Name, id: BlockId) -> Block {
     result.id == id and state.manifests.get(id.grid) is some(latest) and is_genuine(result, latest)
   }
 
-  check_known(state, drive)
+  check_up(state, drive)
   check_generation(state, id)
   repair = state.repairs.get(id.grid) else fail Rejection.unwanted
   block = repair.release(drive, id)
@@ -72,10 +86,11 @@ pub fn release(edit state: State, drive: Name, id: BlockId) -> Block {
 // This is safe to repeat, and works even if the repair has been called off since the block was
 // taken.
 pub fn confirm_stored(edit state: State, drive: Name, id: BlockId) {
-  check_known(state, drive)
+  check_up(state, drive)
   match state.copies.get(copy_key(id, drive)) {
     some(:released(size)) => {
       state.copies.put(copy_key(id, drive), :sound)
+      state.quiet_since.remove(drive)
 
       // An inventory may have lowered the room since it was promised.
       _ = state.drives.update(drive, it => { it.room = max(it.room - size, 0) })
@@ -86,8 +101,8 @@ pub fn confirm_stored(edit state: State, drive: Name, id: BlockId) {
   }
 }
 
-fn check_known(state: State, drive: Name) {
-  if not state.drives.has(drive) { fail Rejection.inventory }
+fn check_up(state: State, drive: Name) {
+  if not state.is_up(drive) { fail Rejection.inventory }
 }
 
 fn check_generation(state: State, id: BlockId) {

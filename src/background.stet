@@ -4,13 +4,16 @@ import tasks
 import server/rules
 import ./scheduler
 import ./state { database, State }
+import ./watchdog
 
-pub fn run() { _ = tasks.all(start_repairs, rebuild_blocks) }
+pub fn run(patience: Duration) {
+  _ = tasks.all(start_repairs, rebuild_blocks, () => watch_drives(patience))
+}
 
 fn start_repairs() {
-  change(state => scheduler.review_all(edit state))
+  _ = change(state => scheduler.review_all(edit state))
   while wait_until(state => scheduler.can_start_repair(state)) {
-    change(state => scheduler.start_repairs(edit state))
+    _ = change(state => scheduler.start_repairs(edit state))
   }
 }
 
@@ -24,7 +27,19 @@ fn rebuild_blocks() {
       Log.line("withheld {id.name()}: its parity gave a block with the wrong checksum")
     }
 
-    change(state => scheduler.finish_work(edit state, work, rebuilt))
+    _ = change(state => scheduler.finish_work(edit state, work, rebuilt))
+  }
+}
+
+fn watch_drives(patience: Duration) {
+  while tasks.sleep(1s) is :woke {
+    now = Clock.monotonic()
+    overdue = change(state => watchdog.overdue_drives(edit state, now, patience)) else return
+    for drive in overdue {
+      if change(state => watchdog.mark_down(edit state, drive)) == true {
+        Log.line("drive {drive} has gone quiet, so its blocks count as missing")
+      }
+    }
   }
 }
 
@@ -36,13 +51,15 @@ fn wait_until(is_due: pure fn(State) -> Bool) -> Bool {
   news.key.wait_until(forever, () => news.is_due())
 }
 
-// Keeps trying until the change is made, or the server is stopping.
-fn change(apply: pure fn(edit State) uses nothing) {
+// Keeps trying until the change is made. Returns none if the server is stopping.
+fn change<T: Copy + Owned>(apply: pure fn(edit State) -> T uses nothing) -> T? {
   loop {
-    return database.change(rules.no_caller(), (state, _) => apply(edit state)) catch e {
-      if tasks.is_canceled() { return }
+    result = database.change(rules.no_caller(), (state, _) => apply(edit state)) catch e {
+      if tasks.is_canceled() { return none }
       Log.line("can't save a change, and will try again: {e}")
-      if tasks.sleep(1s) is :woke { continue } else { return }
+      if tasks.sleep(1s) is :woke { continue } else { return none }
     }
+
+    return result
   }
 }

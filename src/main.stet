@@ -14,8 +14,9 @@ import ./talk
 
 // Rebuilds lost blocks of footage from row and column parity.
 data Options is cli.Cli {
-  listen: net.Address,  // where the lab and the drive agents connect
-  data: cli.File?,      // the folder for the peer's records (data by default)
+  listen: net.Address,       // where the lab and the drive agents connect
+  data: cli.File?,           // the folder for the peer's records (data by default)
+  patience: Duration = 10m,  // how long a drive may be quiet before its blocks count as missing
 }
 
 fn read_tokens() -> config.Tokens {
@@ -35,7 +36,7 @@ fn run_listener(options: Options, tokens: config.Tokens) {
     port => Console.line("listening on {options.listen.line_with_port(port)}"),
     connection => talk.handle_connection(edit connection, tokens),
     talk.send_goodbye,
-    background: background.run,
+    background: () => background.run(options.patience),
   )
   if not has_listened { tasks.quit(1) }
 }
@@ -43,6 +44,10 @@ fn run_listener(options: Options, tokens: config.Tokens) {
 fn main() {
   system.private_file_modes()  // so that this machine's other users can't read what it saves
   options = cli.read<Options>("parity-peer")
+  if options.patience < 1s {
+    fail cli.invalid("parity-peer", "--patience has to be at least 1s")
+  }
+
   tokens = read_tokens()
   data: Path = options.data?.path() else "data"
   with saved_state.Store = database.open_in(data) {

@@ -1,5 +1,5 @@
 // These tests run the real main on a simulated network, disk and clock.
-import server/scenarios { power_loss, start, write_bytes }
+import server/scenarios { power_loss, start, wait, write_bytes }
 import ./clients {
   exchange, record_request, send, send_block, send_inventory, token_of, tokens_setting,
 }
@@ -64,10 +64,10 @@ test "a drive holds what the lab put on it, until its next inventory says otherw
     expect send("lab", record_request(Footage(square), "a b - - a")) == "OK"
     power_loss()
     start([])
-    expect send("lab", "DRIVES") == "OK 2\na 1000 2\nb 5 2"
+    expect send("lab", "DRIVES") == "OK 2\na up 1000 2\nb up 5 2"
 
     send_inventory("a", ["reel 1 p.1", "reel 1 p.1"], room: 0)
-    expect send("lab", "DRIVES") == "OK 2\na 0 1\nb 5 2"
+    expect send("lab", "DRIVES") == "OK 2\na up 0 1\nb up 5 2"
   })
 }
 
@@ -77,7 +77,7 @@ test "an inventory that's malformed or cut short changes nothing" {
     expect send("a", "INVENTORY 7 2\nreel 1 1.2") == ""
     expect send("a", each("INVENTORY -1 0", "INVENTORY 7 250001", "INVENTORY 7 1\nreel 1 p.p"))
       == "ERR bad"
-    expect send("lab", "DRIVES") == "OK 1\na 1000 1"
+    expect send("lab", "DRIVES") == "OK 1\na up 1000 1"
   })
 }
 
@@ -279,7 +279,7 @@ test "a replacement goes only to its drive, and counts once it's stored" {
 
     for _ in 0..2 { expect send("x", "STORED reel 1 1.1") == "OK" }
     expect send("lab", "GRIDS") == "OK 1\nreel 1 0 0"
-    expect send("lab", "DRIVES").ends_with("\nx 992 1")
+    expect send("lab", "DRIVES").ends_with("\nx up 992 1")
     expect send("x", "POLL") == "OK 0"
   })
 }
@@ -315,5 +315,60 @@ test "a drive that has taken a block gets none of its neighbors, even after a po
     wipe("e")
     expect send("lab", "STATUS reel") == "OK 1\n1.2 unplaced"
     expect send("x", "STORED reel 1 1.1") == "OK"
+  })
+}
+
+// ## Quiet drives
+
+// Twelve minutes pass, and these drives poll halfway through.
+fn outlast_patience(polling: Str) {
+  wait(6m)
+  for drive in polling.words() { expect send(drive, "POLL").starts_with("OK") }
+  wait(6m)
+}
+
+test "a quiet drive's blocks are rebuilt, until it comes back with an inventory" {
+  with_server(() => {
+    set_up_square()
+    send_inventory("x", [])
+    outlast_patience(polling: "a b c e f g h x")
+    expect send("lab", "DRIVES").contains("\nd down 0 1\ne up")
+    expect send("lab", "STATUS reel") == "OK 1\n1.1 rebuilding x from 1.p 1.2"
+
+    power_loss()
+    start([])
+    expect send("d", "POLL") == "ERR inventory"
+    send_inventory("d", ["reel 1 1.1"])
+    expect send("lab", "STATUS reel") == "OK 0"
+    expect send("c", "POLL") == "OK 0"
+  })
+}
+
+test "a drive that polls but never does its job is planned around" {
+  with_server(() => {
+    lose_one_block()
+    expect send_cell("c", "1.p") == "OK"
+    outlast_patience(polling: "a b c e f g h x")
+    expect send("lab", "STATUS reel") == "OK 2\n1.1 rebuilding x from p.1 2.1\n1.2 unplaced"
+  })
+}
+
+test "a replacement that's never collected goes to another drive, without more reads" {
+  with_server(() => {
+    rebuild_one_block()
+    send_inventory("y", [])
+    outlast_patience(polling: "a b c e f g h x y")
+    expect send("lab", "STATUS reel") == "OK 1\n1.1 ready y"
+  })
+}
+
+test "the time that the peer was off doesn't count against a drive" {
+  with_server(() => {
+    set_up_square()
+    power_loss()
+    wait(1h)
+    start([])
+    wait(1m)
+    expect send("lab", "STATUS reel") == "OK 0"
   })
 }

@@ -8,7 +8,7 @@ import ./survey { survey }
 
 pub fn drives(state: State) -> List<Text> {
   state.drives.all().to_list().map(((name, drive)) => {
-    "{name} {drive.room} {state.copies.count_by(it => it.drive, name)}"
+    "{name} {if drive.is_up { "up" } else { "down" }} {drive.room} {state.copies.count_by(it => it.drive, name)}"
   })
 }
 

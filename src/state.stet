@@ -12,6 +12,7 @@ pub const max_drives = 1_000
 
 pub data Drive {
   room: Size,  // how many more bytes it will take
+  is_up: Bool = true,
 }
 
 // A copy is one block on one drive. The key keeps a grid's copies together.
@@ -51,6 +52,8 @@ pub type State {
   pub short_of_drives: store.Table<Name, Bool, store.Unsaved> = store.Table(),
   // For each grid's latest generation, the lines whose parity gave a wrong block.
   pub refuted: store.Table<Name, List<Lines>, store.Unsaved> = store.Table(),
+  // A drive's row is removed whenever it's heard from, and the watchdog adds it again.
+  pub quiet_since: store.Table<Name, MonotonicTime, store.Unsaved> = store.Table(),
 }
 
 pub State is store.Tables
@@ -63,6 +66,8 @@ pub fn State.manifest(self, grid: Name) -> Manifest {
   @manifests.get(grid) else fail Rejection.missing
 }
 
+pub fn State.is_up(self, drive: Name) -> Bool { @drives.get(drive)?.is_up else false }
+
 pub fn State.blocks_on(self, drive: Name) -> List<BlockId> {
   keys = @copies.all_with_key(it => it.drive, drive).keys()
   keys.map(((grid, generation, cell, _)) => BlockId { grid, generation, cell })
@@ -72,6 +77,11 @@ pub fn State.grids_assigned_to(self, drive: Name) -> List<Name> {
   @repairs.all().keys().filter(grid => {
     @repairs.read(grid, repair => repair.assignments.values().has(drive)) == true
   })
+}
+
+// The grids that have a copy on the drive, or are about to.
+pub fn State.grids_relying_on(self, drive: Name) -> Set<Name> {
+  Set.of(@blocks_on(drive).map(id => id.grid) + @grids_assigned_to(drive))
 }
 
 // Notes that a drive is said to hold a block, and returns whether that's news. A damaged copy stays

@@ -14,7 +14,7 @@ pub fn survey(state: State, manifest: Manifest) -> Survey {
   var holders = Map<Cell, Name>()
   for row in state.copies.all().under((manifest.grid, manifest.generation)) {
     (_, _, cell, drive) = row.key()
-    if row.value() is :sound { holders[cell] = drive }
+    if row.value() is :sound and state.is_up(drive) { holders[cell] = drive }
   }
 
   Survey { holders, missing: manifest.shape.cells().filter(cell => not holders.has(cell)) }
@@ -25,7 +25,7 @@ pub fn candidates(state: State, manifest: Manifest) -> Map<Name, Candidate> {
   var found = Map<Name, Candidate>()
   for row in state.drives.all() {
     spare_bytes = row.value().room - (promised.get(row.key()) else 0)
-    if spare_bytes >= manifest.block_size {
+    if row.value().is_up and spare_bytes >= manifest.block_size {
       found[row.key()] = Candidate { room: spare_bytes / manifest.block_size, holdings: [] }
     }
   }

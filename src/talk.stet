@@ -94,7 +94,7 @@ fn answer_agent(drive: Name, request: protocol.AgentRequest) -> Reply {
   match request {
     :inventory(room, blocks) =>
       confirm(state => agents.take_inventory(edit state, drive, room, blocks))
-    :poll => :listing(agents.jobs(database.state(), drive).map(job => job_line(job)))
+    :poll => :listing(change(state => agents.poll(edit state, drive)).map(job => job_line(job)))
     :send(block) => {
       // The change has to succeed either way, so that damage is remembered.
       is_sound = change(state => agents.receive(edit state, drive, block))
