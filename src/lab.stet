@@ -4,7 +4,7 @@ import ./layout { Cell }
 import ./manifest { Manifest, Name }
 import ./rejection { Rejection }
 import ./scheduler
-import ./state { max_grids, State }
+import ./state { copy_key, max_grids, State }
 
 // Records a new grid, or a rewrite of one. Each block is taken to be on its home drive until that
 // drive's next inventory. Sending the same manifest again changes nothing.
@@ -12,6 +12,8 @@ pub fn record(edit state: State, manifest: Manifest, homes: Map<Cell, Name>) {
   if state.manifests.get(manifest.grid) is some(current) {
     if manifest == current { return }
     if manifest.generation <= current.generation { fail Rejection.generation }
+  } else if state.forgotten.get(manifest.grid) is some(last) and manifest.generation <= last {
+    fail Rejection.generation
   } else if state.manifests.size() >= max_grids {
     fail Rejection.full
   }
@@ -24,4 +26,24 @@ pub fn record(edit state: State, manifest: Manifest, homes: Map<Cell, Name>) {
   }
 
   scheduler.review(edit state, manifest.grid)
+}
+
+// Stops guarding a grid. Its copies stay on record for as long as their drives list them.
+pub fn forget(edit state: State, grid: Name) {
+  state.forgotten.put(grid, state.manifest(grid).generation)
+  state.manifests.remove(grid)
+  state.refuted.remove(grid)
+  state.short_of_drives.remove(grid)
+  scheduler.review(edit state, grid)
+}
+
+// Forgets a drive, so that its blocks are rebuilt without waiting for it to go quiet.
+pub fn retire(edit state: State, drive: Name) {
+  if not state.drives.has(drive) { fail Rejection.missing }
+  grids = state.grids_relying_on(drive)
+  for id in state.blocks_on(drive) { state.copies.remove(copy_key(id, drive)) }
+
+  state.drives.remove(drive)
+  state.quiet_since.remove(drive)
+  for grid in grids { scheduler.review(edit state, grid) }
 }

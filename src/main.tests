@@ -372,3 +372,30 @@ test "the time that the peer was off doesn't count against a drive" {
     expect send("lab", "STATUS reel") == "OK 0"
   })
 }
+
+// ## Retiring and forgetting
+
+test "a retired drive is planned around at once" {
+  with_server(() => {
+    lose_one_block()
+    send_inventory("y", [])
+    expect send("lab", "RETIRE x") == "OK"
+    expect send("lab", "RETIRE x") == "ERR missing"
+    expect send("lab", "RETIRE h") == "OK"
+    expect send("lab", "STATUS reel")
+      == "OK 2\n1.1 rebuilding y from 1.p 1.2\n2.2 rebuilding y from p.2 1.2"
+    expect send("x", "POLL") == "ERR inventory"
+  })
+}
+
+test "a forgotten grid's repair ends, and its generation is never used again" {
+  with_server(() => {
+    rebuild_one_block()
+    expect send("lab", "FORGET reel") == "OK"
+    expect send("x", "POLL") == "OK 0"
+    expect send("x", "TAKE reel 1 1.1") == "ERR missing"
+    expect send("lab", "GRIDS") == "OK 0"
+    expect send("lab", record_request(Footage(square, 1))) == "ERR generation"
+    expect send("lab", record_request(Footage(square, 2))) == "OK"
+  })
+}

@@ -10,7 +10,13 @@ import ./rejection { Rejection }
 const max_line_size = 1_024
 const max_inventory_blocks = 250_000
 
-pub type LabRequest = record(Manifest, homes: Map<Cell, Name>) | drives | grids | status(grid: Name)
+pub type LabRequest =
+  | record(Manifest, homes: Map<Cell, Name>)
+  | forget(grid: Name)
+  | retire(drive: Name)
+  | drives
+  | grids
+  | status(grid: Name)
 
 pub type AgentRequest =
   | inventory(room: Size, blocks: Set<BlockId>)
@@ -41,6 +47,8 @@ pub fn read_lab_request(edit connection: listener.Connection) -> LabRequest {
 
       read_record(edit connection, heading)
     }
+    ["FORGET", grid] => :forget(parse_name(grid))
+    ["RETIRE", drive] => :retire(parse_name(drive))
     ["DRIVES"] => :drives
     ["GRIDS"] => :grids
     ["STATUS", grid] => :status(parse_name(grid))

@@ -41,6 +41,8 @@ pub QueueIndexes is store.Indexes<Name, Int> {
 pub type State {
   // The latest generation of each grid.
   pub manifests: store.Table<Name, Manifest> = store.Table(max_rows: max_grids),
+  // The last generation of each grid that's been forgotten, so that its number is never used again.
+  pub forgotten: store.Table<Name, Generation> = store.Table(),
   pub drives: store.Table<Name, Drive> = store.Table(max_rows: max_drives),
   pub copies: store.Table<CopyKey, Standing, store.InMemory, CopyIndexes> = store.Table(),
 
@@ -121,9 +123,11 @@ pub State is saved_state.Stored {
 }
 
 fn generations_rise(before: State, after: State) -> Bool {
-  after.manifests.all_changes(before.manifests, (_, earlier, later) => match (earlier, later) {
+  after.manifests.all_changes(before.manifests, (grid, earlier, later) => match (earlier, later) {
     (some(was), some(now)) => now.generation > was.generation
-    else => true
+    (some(was), none) => after.forgotten.get(grid) == was.generation
+    (none, some(now)) => before.forgotten.get(grid) is not some(last) or now.generation > last
+    (none, none) => true
   })
 }
 

@@ -23,6 +23,14 @@ test "a manifest can't be changed within its generation, or go back" {
   })
 }
 
+test "a manifest can't be removed without its generation being kept" {
+  expect not is_allowed(state => state.manifests.remove("reel"))
+  expect is_allowed(state => {
+    state.manifests.remove("reel")
+    state.forgotten.put("reel", 1)
+  })
+}
+
 fn may_release(generation: Generation, beside: Str) -> Bool {
   is_allowed(state => {
     state.copies.put(("reel", 0, cell(beside), "x"), :damaged)

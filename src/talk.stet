@@ -80,6 +80,8 @@ fn answer(edit connection: listener.Connection, caller: Name) {
 fn answer_lab(request: protocol.LabRequest) -> Reply {
   match request {
     :record(manifest, homes) => confirm(state => lab.record(edit state, manifest, homes))
+    :forget(grid) => confirm(state => lab.forget(edit state, grid))
+    :retire(drive) => confirm(state => lab.retire(edit state, drive))
     :drives => :listing(reports.drives(database.state()))
     :status(grid) => :listing(reports.status(database.state(), grid))
     :grids => {
