@@ -1,0 +1,70 @@
+import ./agents
+import ./footage { cell, Footage }
+import ./lab
+import ./layout { Cell, Shape }
+import ./reports
+
+fn grid_name(number: Int) -> Name { Name.of("g{number}") else panic("a bad name") }
+
+fn parity_homes() -> Map<Cell, Name> {
+  var homes = Map<Cell, Name>()
+  for name in ["1.p", "p.1"] { homes[cell(name)] = "old" }
+  homes
+}
+
+// Each grid has lost its one block of footage, which can only go to the drive "spare".
+fn with_damaged_grids(count: Size, room: Size, block_size: manifest.BlockSize = 8) -> State {
+  var state = State.new()
+  agents.take_inventory(edit state, "old", 0, Set())
+  agents.take_inventory(edit state, "spare", room, Set())
+
+  template = Footage(Shape { rows: 1, columns: 1 }).manifest()
+  for number in 0..count {
+    lab.record(
+      edit state,
+      Manifest { ..template, grid: grid_name(number), block_size },
+      parity_homes(),
+    )
+  }
+
+  while can_start_repair(state) { start_repairs(edit state) }
+  state
+}
+
+test "grids wait their turn when many are damaged" {
+  var state = with_damaged_grids(100, room: 1_000)
+  expect state.repairs.size() == 64
+  expect reports.status(state, "g64") == ["1.1 waiting"]
+
+  lab.forget(edit state, "g0")
+  start_repairs(edit state)
+  expect state.repairs.has("g64") and not state.repairs.has("g65")
+}
+
+test "large blocks leave memory for fewer repairs" {
+  expect with_damaged_grids(100, room: 1 << 40, block_size: 16 << 20).repairs.size() == 32
+}
+
+test "a drive's room isn't promised twice, and is offered again if a repair is called off" {
+  var state = with_damaged_grids(3, room: 23)
+  expect state.repairs.all().keys() == ["g0", "g1"]
+  expect reports.status(state, "g2") == ["1.1 unplaced"]
+
+  lab.forget(edit state, "g0")
+  start_repairs(edit state)
+  expect state.repairs.all().keys() == ["g1", "g2"]
+}
+
+test "a step that ran across a rewrite leaves no trace in the new generation" {
+  var state = with_damaged_grids(1, room: 8)
+  footage = Footage(Shape { rows: 1, columns: 1 })
+  [:read(id)] = agents.poll(edit state, "old")[..] else panic("there should be one read")
+  expect agents.receive(edit state, "old", Block(id, footage.blocks[id.cell]))
+  work = next_work(state) else panic("there should be work")
+
+  // The bytes are the same, so only the generation tells the two apart.
+  lab.record(edit state, Manifest { ..work.manifest, generation: 2 }, parity_homes())
+  finish_work(edit state, work, if each(true, false) { work.run() } else { none })
+  expect agents.poll(edit state, "spare").is_empty()
+  expect reports.status(state, "g0") == ["1.1 rebuilding spare from 1.p"]
+}
