@@ -1,5 +1,6 @@
 // These tests run the real main on a simulated network, disk and clock.
-import server/scenarios { power_loss, start, wait, write_bytes }
+import tasks
+import server/scenarios { checkpoint, power_loss, send_sigterm, start, wait, write_bytes }
 import ./clients {
   exchange, record_request, send, send_block, send_inventory, token_of, tokens_setting,
 }
@@ -397,5 +398,86 @@ test "a forgotten grid's repair ends, and its generation is never used again" {
     expect send("lab", "GRIDS") == "OK 0"
     expect send("lab", record_request(Footage(square, 1))) == "ERR generation"
     expect send("lab", record_request(Footage(square, 2))) == "OK"
+  })
+}
+
+// ## Races and failures
+
+test "when the last source races a rewrite, nothing old is released as new" {
+  with_server(() => {
+    lose_one_block()
+    expect send_cell("c", "1.p") == "OK"
+    rewritten = Footage(square, 2)
+    (sent, recorded) = simulate(
+      only: [],
+      () => tasks.all(
+        () => send_cell("e", "1.2"),
+        () => send("lab", record_request(rewritten, "a b c - e f g h")),
+      ),
+    )
+    expect sent is "OK" | "ERR generation" and recorded == "OK"
+    expect send("x", "POLL") == "OK 0"
+
+    replies =
+      tasks.all(() => send_cell("c", "1.p", rewritten), () => send_cell("e", "1.2", rewritten))
+    expect replies == ("OK", "OK")
+    expect exchange("x", "TAKE reel 2 1.1\n") == concat(["OK 8\n", rewritten.blocks[cell("1.1")]])
+  })
+}
+
+test "when two blocks of a row are lost at once, they go to different drives" {
+  with_server(() => {
+    set_up_square()
+    send_inventory("x", [], room: 1_000_000)
+    send_inventory("y", [])
+    _ = simulate(only: [], () => tasks.map(["d", "e"], drive => wipe(drive)))
+    status = send("lab", "STATUS reel")
+    expect status.count("rebuilding x") == 1 and status.count("rebuilding y") == 1
+  })
+}
+
+// This runs many times, each with a different fault inside `simulate`: a crash, a power loss, a
+// full disk or a failed sync, at each write and sync in turn.
+test "whatever fails, a confirmed replacement is remembered, and any other is made again" {
+  set_time_limit(120s)
+  with_server(() => {
+    rebuild_one_block()
+    (taken, stored) =
+      simulate(() => (exchange("x", "TAKE reel 1 1.1\n"), send("x", "STORED reel 1 1.1")))
+
+    // A drive that got the bytes is on record as holding them.
+    if taken.starts_with("OK") { expect send("lab", "DRIVES").ends_with(" 1") }
+
+    if stored != "OK" {
+      send_inventory("x", [])
+      for (drive, name) in [("c", "1.p"), ("e", "1.2")] {
+        if send(drive, "POLL") != "OK 0" { expect send_cell(drive, name) == "OK" }
+      }
+
+      expect_to_take("x", "1.1")
+      expect send("x", "STORED reel 1 1.1") == "OK"
+    }
+
+    expect send("lab", "STATUS reel") == "OK 0"
+  })
+}
+
+test "whatever fails, a rewrite is recorded whole or not at all" {
+  set_time_limit(120s)
+  with_server(() => {
+    set_up_square()
+    reply = simulate(() => send("lab", record_request(Footage(square, 2), "a b c - e f g h")))
+    grids = send("lab", "GRIDS")
+    expect grids == "OK 1\nreel 2 1 0" or (grids == "OK 1\nreel 1 0 0" and reply != "OK")
+  })
+}
+
+test "a shutdown waits for neither an idle agent nor a repair" {
+  with_server(() => {
+    lose_one_block()
+    expect write_bytes("idle", "AUTH {token_of("a")}\n", 1s).bytes() == "OK a\n"
+    since = checkpoint()
+    send_sigterm()
+    expect since.exit_codes() == [0] and checkpoint().at - since.at < 1_000
   })
 }
