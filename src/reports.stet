@@ -17,9 +17,9 @@ pub fn grids(state: State) -> List<Text> {
 }
 
 fn summary(state: State, manifest: Manifest) -> Text {
-  missing = survey(state, manifest).missing.size
-  unrecoverable = if missing == 0 { 0 } else { scheduler.draft(state, manifest).unrecoverable.size }
-  "{manifest.grid} {manifest.generation} {missing} {unrecoverable}"
+  found = survey(state, manifest)
+  unrecoverable = scheduler.unrecoverable(state, manifest, found)
+  "{manifest.grid} {manifest.generation} {found.missing.size} {unrecoverable.size}"
 }
 
 // Names each of a grid's missing blocks, and says what will become of it.

@@ -1,15 +1,18 @@
 // Decides which grids are being repaired, and keeps their plans up to date.
 import ./blocks { Block }
+import ./layout { Cell }
 import ./manifest { BlockId, Manifest, Name }
+import ./placement { Candidate }
 import ./repair { Repair, Work }
 import ./state { State }
-import ./survey
+import ./survey { Survey }
 
 // Another repair starts only while those under way are below both of these.
 const max_repairs = 64
 const max_repair_bytes = 1 << 30
 
-const grids_per_change = 32
+// Other changes wait while a batch is planned, which can take a few milliseconds for each grid.
+const grids_per_change = 8
 
 // Call this whenever something has changed for a grid. A repair that's under way is replanned at
 // once, so that it never acts on old news. Any other grid waits its turn.
@@ -63,15 +66,30 @@ fn replan(edit state: State, grid: Name) {
   if earlier.any((cell, drive) => current.get(cell) != drive) { retry_unplaced(edit state) }
 }
 
-// Returns what the grid's repair would be if it were planned now. After a rewrite it starts afresh.
+// Returns what the grid's repair would be if it were planned now.
 pub fn draft(state: State, manifest: Manifest) -> Repair {
+  found = survey.survey(state, manifest)
+  candidates = if found.missing.is_empty() { Map() } else { survey.candidates(state, manifest) }
+  draft_for(state, manifest, found, candidates)
+}
+
+// This is quicker than a whole draft, since it doesn't look for drives.
+pub fn unrecoverable(state: State, manifest: Manifest, found: Survey) -> List<Cell> {
+  draft_for(state, manifest, found, candidates: Map()).unrecoverable
+}
+
+fn draft_for(
+  state: State,
+  manifest: Manifest,
+  found: Survey,
+  candidates: Map<Name, Candidate>,
+) -> Repair {
+  // After a rewrite, nothing is carried over.
   var repair = Repair(manifest)
   if state.repairs.get(manifest.grid) is some(earlier) and earlier.manifest == manifest {
     repair = earlier
   }
 
-  found = survey.survey(state, manifest)
-  candidates = if found.missing.is_empty() { Map() } else { survey.candidates(state, manifest) }
   repair.replan(found, candidates, state.refuted.get(manifest.grid) else [])
   repair
 }
