@@ -1,5 +1,6 @@
 // The work that no request waits for.
 import cores
+import runtime
 import tasks
 import server/rules
 import ./scheduler
@@ -10,10 +11,17 @@ pub fn run(patience: Duration) {
   _ = tasks.all(start_repairs, rebuild_blocks, () => watch_drives(patience))
 }
 
+// The rest of the memory is for the records, the blocks in transit, and the repair that goes over.
+fn repair_budget() -> Int {
+  limit = runtime.read(:memory_limit) else return scheduler.max_budget
+  min(limit / 8, scheduler.max_budget)
+}
+
 fn start_repairs() {
+  budget = repair_budget()
   _ = change(state => scheduler.review_all(edit state))
-  while wait_until(state => scheduler.can_start_repair(state)) {
-    _ = change(state => scheduler.start_repairs(edit state))
+  while wait_until(state => scheduler.can_start_repair(state, budget)) {
+    _ = change(state => scheduler.start_repairs(edit state, budget))
   }
 }
 

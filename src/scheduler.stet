@@ -7,9 +7,8 @@ import ./repair { Repair, Work }
 import ./state { State }
 import ./survey { Survey }
 
-// Another repair starts only while those under way are below both of these.
 const max_repairs = 64
-const max_repair_bytes = 1 << 30
+pub const max_budget = 1 << 30
 
 // Other changes wait while a batch is planned, which can take a few milliseconds for each grid.
 const grids_per_change = 8
@@ -34,14 +33,16 @@ pub fn retry_unplaced(edit state: State) {
   for grid in state.short_of_drives.all().keys() { state.enqueue(grid) }
 }
 
-pub fn can_start_repair(state: State) -> Bool {
+// Another repair starts only while those under way will hold fewer bytes than the budget. If too
+// many started, they could each get part of their blocks and leave no memory for the rest.
+pub fn can_start_repair(state: State, budget: Int = max_budget) -> Bool {
   if state.queue.size() == 0 or state.repairs.size() >= max_repairs { return false }
-  state.repairs.all().map(row => row.value().planned_bytes()).sum() < max_repair_bytes
+  state.repairs.all().map(row => row.value().planned_bytes()).sum() < budget
 }
 
-pub fn start_repairs(edit state: State) {
+pub fn start_repairs(edit state: State, budget: Int = max_budget) {
   for _ in 0..grids_per_change {
-    if not can_start_repair(state) { return }
+    if not can_start_repair(state, budget) { return }
     replan(edit state, state.dequeue() else panic("the queue isn't empty"))
   }
 }

@@ -6,11 +6,11 @@ PORT = int(os.environ["PORT"])
 PATTERN_SIZE = 64
 
 
-def start_peer(drives):
+def start_peer(drives, **settings):
     tokens = ",".join(f"{name}:the-secret-token-of-{name}" for name in ["lab", *drives])
     peer = subprocess.Popen(
         [os.environ["PROGRAM"], "--listen", f"127.0.0.1:{PORT}"],
-        env={**os.environ, "TOKENS": tokens},
+        env={**os.environ, **settings, "TOKENS": tokens},
         stdout=subprocess.PIPE,
     )
     assert peer.stdout.readline().startswith(b"listening on"), "the peer didn't start"
