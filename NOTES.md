@@ -6,6 +6,8 @@
   reading: they all do. The cost is that a drive with leftovers is passed over until it deletes them.
 - **Who makes the parity?** The brief has the lab arrange its grids, so the lab records a checksum
   for every block, parity included. The peer never makes up a checksum of its own.
+- **Should the peer refuse a grid that the lab has laid out badly,** with two blocks of a row on one
+  drive? The brief's rule is about replacements, so we accept it, rather than leave it unguarded.
 
 ## Rules that must always hold
 1. A rebuilt block is released only if it matches its recorded checksum.
@@ -15,3 +17,24 @@
 4. Every lost block is either in the plan or named as unrecoverable, and a block that the parity can
    bring back is never given up on.
 5. What the peer has confirmed survives a crash, and an interrupted repair starts again by itself.
+
+## Other rules
+- A generation covers the whole grid. After a rewrite, even an unchanged block counts only under the
+  new number.
+- A grid's generation numbers are never used again, even after `FORGET`.
+- `RECORD` may name only drives that have sent an inventory. A block is taken to be on its drive
+  until that drive's next inventory.
+- The peer never asks a drive to delete anything.
+- A copy that was found to be damaged stays so until an inventory leaves it out. Until then its drive
+  doesn't get the replacement, and nor does a drive that has a later generation of the same cell.
+- A drive counts as holding a replacement from the moment that it takes it, but the block counts as
+  missing until `STORED` or an inventory confirms it.
+- A drive that has jobs is only heard from when it finishes one. If it only polls, it goes down like
+  a silent one. A drive that's down comes back with its next inventory.
+- A replacement goes to the drive with the fewest of that grid's blocks, and then the most room. One
+  with nowhere to go isn't rebuilt unless another needs it, and is tried again after each inventory.
+- If sound blocks add up to the wrong checksum, that parity is avoided until the grid is rewritten or
+  the peer restarts. The peer logs it, and tries another way.
+- Damaged grids are repaired in the order that they were noticed, up to 64 at a time. Another starts
+  only while those under way need less than 1 GiB, and less than an eighth of the memory limit.
+- Footage is never saved on the peer, so after a restart it asks for a repair's blocks again.
