@@ -19,6 +19,9 @@ data Options is cli.Cli {
   patience: Duration = 10m,  // how long a drive may be quiet before its blocks count as missing
 }
 
+// One change has to hold the longest inventory, and the removal of all that it replaces.
+const store_options: saved_state.Options = saved_state.Options { max_change_bytes: 256 << 20 }
+
 fn read_tokens() -> config.Tokens {
   tokens = config.tokens_from_env("TOKENS")
   if tokens.names().any(name => Name.of(name) is none) {
@@ -50,7 +53,7 @@ fn main() {
 
   tokens = read_tokens()
   data: Path = options.data?.path() else "data"
-  with saved_state.Store = database.open_in(data) {
+  with saved_state.Store = database.open_in(data, store_options) {
     database.upkeep().run(() => run_listener(options, tokens))
   }
 }
