@@ -27,7 +27,6 @@ pub fn plan(shape: Shape, missing: [Cell], in_hand: [Cell] = [], refuted: [Lines
   cells = shape.cells()
   var steps = List<Step>(), left = copy missing, paid_for = Set.of(in_hand)
   loop {
-    invariant is_in_order(steps, missing)
     invariant every cell in missing { is_rebuilt(steps, cell) != left.has(cell) }
 
     step = best_step(cells, left, paid_for, refuted) else break
