@@ -30,7 +30,8 @@
 - A drive counts as holding a replacement from the moment that it takes it, but the block counts as
   missing until `STORED` or an inventory confirms it.
 - A drive that has jobs is only heard from when it finishes one. If it only polls, it goes down like
-  a silent one. A drive that's down comes back with its next inventory.
+  a silent one. A drive that's down comes back with its next inventory, and is then trusted to do its
+  jobs again, so an agent that can't read a block has to say `DAMAGED`.
 - A replacement goes to the drive with the fewest of that grid's blocks, and then the most room. One
   with nowhere to go isn't rebuilt unless another needs it, and is tried again after each inventory.
 - If sound blocks add up to the wrong checksum, that parity is avoided until the grid is rewritten or

@@ -21,7 +21,7 @@ pub fn take_inventory(edit state: State, drive: Name, room: Size, blocks: Set<Bl
   }
 
   state.drives.put(drive, Drive { room })
-  _ = poll(edit state, drive)
+  _ = poll(edit state, drive)  // As a sign of life, an inventory counts for the same as a poll.
 
   for id in state.blocks_on(drive) {
     if blocks.has(id) { continue }
