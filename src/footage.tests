@@ -34,3 +34,10 @@ pub fn Footage.manifest(self) -> Manifest {
 }
 
 pub fn Footage.block(self, at: Cell) -> Block { Block(@manifest().id_of(at), @blocks[at]) }
+
+// Changes a block without the rest of its lines. Each cell gets a different mistake, so that no two
+// cancel out.
+pub fn Footage.spoil(edit self, at: Cell) {
+  mistake = sha256.sha256("a mistake in {at.name()}")
+  for i, edit byte in @blocks[at] { byte ^= mistake[i] }
+}

@@ -1,3 +1,5 @@
+import random
+import ./algebra
 import ./footage { cell, Footage }
 
 fn cells(names: Str) -> List<Cell> { names.words().map(name => cell(name)) }
@@ -140,4 +142,89 @@ test "steps give the right bytes in grids of any size" (shape: Shape, picks: Lis
   all = shape.cells()
   lost = Set.of(picks.map(pick => all[Int(pick) % all.size])).keys()
   expect_right_bytes(Footage(shape), plan(shape, lost))
+}
+
+// ## Wrong parity, and large grids
+
+fn sum_of(footage: Footage, sources: [Cell]) -> u64 {
+  var sum = u64(0)
+  for at in sources {
+    sum ^= footage.blocks[at].be64(0) else panic("a block has eight bytes")
+  }
+
+  sum
+}
+
+// Follows the plan as a repair does, and plans again whenever a step gives the wrong bytes.
+fn given_up(footage: Footage, lost: [Cell]) -> List<Cell> {
+  var left = copy lost, refuted = List<Lines>()
+  loop {
+    result = plan(footage.shape, left, refuted: refuted)
+    failed = result.steps.find_where(step => sum_of(footage, step.sources + [step.target]) != 0)
+      else return result.unrecoverable
+    left.retain(at => result.steps[..failed].all(step => step.target != at))
+    expect not refuted.has(result.steps[failed].lines)
+    refuted.push(result.steps[failed].lines)
+  }
+}
+
+fn parities(shape: Shape) -> List<Cell> {
+  shape.cells().filter(at => at.row == 0 or at.column == 0)
+}
+
+fn with_mistakes(shape: Shape, wrong: [Cell]) -> Footage {
+  var footage = Footage(shape)
+  for at in wrong { footage.spoil(at) }
+  footage
+}
+
+test "whichever parities are wrong in a small grid, the others bring back all that they can" {
+  set_time_limit(120s)
+  wrong = parities(wide).filter(_ => each(false, true))
+  footage = with_mistakes(wide, wrong)
+  for pattern in 0..1 << wide.cell_count() {
+    lost = losses(wide, pattern)
+    expect given_up(footage, lost) == algebra.undetermined(wide, lost, wrong)
+  }
+}
+
+test "in grids of any size, only what the sound parity can't determine is given up" (
+  drawn: Shape,
+  seed: u64,
+) {
+  set_time_limit(120s)
+  var rng = random.new(seed)
+  for shape in [drawn, Shape { rows: 16, columns: 16 }] {
+    // With about as many losses as lines, there are both long chains and hopeless groups.
+    var lost = shape.cells(), wrong = parities(shape)
+    rng.shuffle(edit lost)
+    lost.truncate(wrong.size / 2 + rng.below(wrong.size + 1))
+    rng.shuffle(edit wrong)
+    wrong.truncate(rng.below(5))
+
+    expect given_up(Footage(shape), lost) == algebra.undetermined(shape, lost)
+    expect given_up(with_mistakes(shape, wrong), lost) == algebra.undetermined(shape, lost, wrong)
+  }
+}
+
+// Returns the blocks that are left over in each sum of lines whose bytes really do come to zero.
+fn true_sums(footage: Footage) -> List<List<Cell>> {
+  shape = footage.shape
+  sums = List.filled_by(1 << (shape.rows + shape.columns), chosen => shape.cells().filter(at => {
+    (at.row != 0 and ((chosen >> (at.row - 1)) & 1) == 1)
+      != (at.column != 0 and ((chosen >> (shape.rows + at.column - 1)) & 1) == 1)
+  }))
+
+  sums.filter(sum => sum_of(footage, sum) == 0)
+}
+
+// Its row and its column are both wrong, but their sum is right.
+test "if one block changed after its parity was made, no sum of lines does better than the plan" {
+  set_time_limit(120s)
+  footage = with_mistakes(wide, cells(each("1.1", "1.3", "2.2")))
+  sums = true_sums(footage)
+  for pattern in 0..1 << wide.cell_count() {
+    left = given_up(footage, losses(wide, pattern))
+    expect sums.all(sum => sum.count(at => left.has(at)) != 1)
+  }
 }
