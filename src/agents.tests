@@ -1,38 +1,76 @@
 // Plays a whole lab against the State, with real bytes on its drives, through generated mishaps.
-// The checks look at what's on the drives, and not at the peer's own records.
+// The checks look at what's on the drives, and not at the peer's own records of them.
 import server/saved_state
+import ./algebra
 import ./footage { Footage }
 import ./lab
 import ./layout { Cell, Shape }
+import ./manifest { BlockSize }
 import ./repair { Work }
 import ./reports
 import ./watchdog
 
-const shape: Shape = Shape { rows: 2, columns: 3 }
+table Grid | title: Name | block_size: BlockSize {
+  reel     | "reel"      | 8
+  reel2    | "reel2"     | 12  // Its name begins with the other's, to catch a walk that takes in both.
+}
 
-// The footage starts on the first four drives.
+// A rewrite may change a grid's shape.
+table Layout | shape: Shape {
+  wide       | Shape { rows: 2, columns: 3 }
+  tall       | Shape { rows: 3, columns: 1 }
+  square     | Shape { rows: 3, columns: 3 }
+}
+
+// The lab writes its footage to the first four drives.
 type DriveNumber = Int where 0 <= it < 6
+
+// The new generation fails to reach the drive that's skipped.
+data Rewrite {
+  layout: Layout = :wide,
+  skipping: DriveNumber = 0,
+  shift: DriveNumber = 0,
+  wrong_parity: (u8?, u8?) = (none, none),
+}
 
 type Event =
   | wipe(DriveNumber)
-  | rot(DriveNumber, position: u8)
+  | rot(DriveNumber, position: u8, is_noticed: Bool)
+  | tidy(DriveNumber)
   | go_quiet(DriveNumber)
+  | retire(DriveNumber)
   | report(DriveNumber)
   | poll(DriveNumber)
   | do_job(DriveNumber, confirms: Bool)
-  | rewrite(skipping: DriveNumber, shift: DriveNumber)
+  | confirm(DriveNumber)
+  | rewrite(Grid, Rewrite)
+  | list_early(Grid, Rewrite)
+  | record(Grid)
+  | forget(Grid)
   | plan
   | begin_rebuild
   | end_rebuild
-  | everyone_works
+  | everyone_works(confirms: Bool)
+  | settle
   | restart
 
-// An agent works from its last poll, which may be out of date.
-type Agent { name: Name, disk: Map<BlockId, List<u8>> = Map(), jobs: List<Job> = [] }
+type Agent {
+  name: Name,
+  disk: Map<BlockId, List<u8>> = Map(),
+  jobs: List<Job> = [],               // from its last poll, which may be out of date
+  unconfirmed: Set<BlockId> = Set(),  // what it has taken, but hasn't said that it's stored
+  presence: Presence = :up,
+}
+
+type Presence = up | quiet | retired
+
+// One generation of a grid. The lab records the checksums of its wrong parity blocks as they are.
+data Edition { footage: Footage, wrong_parity: List<Cell> }
 
 type World {
   state: State = State.new(),
-  footage: Footage = Footage(shape, 0),
+  written: Map<Name, Edition> = Map(),
+  recorded: Map<Name, Edition> = Map(),
   agents: List<Agent> = [],
   work: Work? = none,
 }
@@ -47,6 +85,66 @@ fn change<T: Owned>(edit state: State, apply: fn(edit State) -> T fails Rejectio
   result
 }
 
+// ## The lab
+
+// The old generations stay on the drives.
+fn World.write(edit self, grid: Grid, how: Rewrite) {
+  generation = (@written.get(grid.title)?.footage.generation else 0) + 1
+  var footage = Footage(how.layout.shape, generation, grid.title, grid.block_size)
+  parities = footage.shape.cells().filter(at => at.row == 0 or at.column == 0)
+  var wrong_parity = List<Cell>()
+  for pick in [how.wrong_parity.0, how.wrong_parity.1] {
+    if pick is some(position) {
+      wrong_parity.push_unique(parities[Int(position) % parities.size])
+    }
+  }
+
+  for at in wrong_parity { footage.spoil(at) }
+
+  for at, bytes in footage.blocks {
+    number = (at.row + at.column + how.shift) % 4
+    if number != how.skipping { @agents[number].disk[id_in(footage, at)] = bytes }
+  }
+
+  @written[grid.title] = Edition { footage, wrong_parity }
+}
+
+fn id_in(footage: Footage, cell: Cell) -> BlockId {
+  BlockId { grid: footage.grid, generation: footage.generation, cell }
+}
+
+// Records what was last written. That's refused only if it has been recorded and then forgotten.
+fn World.record(edit self, grid: Grid) {
+  edition = copy @written[grid.title]
+  manifest = edition.footage.manifest()
+  var homes = Map<Cell, Name>()
+  for agent in @agents {
+    if agent.presence is :retired { continue }
+    for at in manifest.shape.cells() {
+      if agent.disk.has(manifest.id_of(at)) { homes[at] = agent.name }
+    }
+  }
+
+  is_spent = @state.forgotten.get(grid.title) == manifest.generation
+  expect (change(edit @state, state => lab.record(edit state, manifest, homes)) is none) == is_spent
+  if not is_spent { @recorded[grid.title] = edition }
+}
+
+fn World.forget(edit self, grid: Grid) {
+  reply = change(edit @state, state => lab.forget(edit state, grid.title))
+  expect (reply is not none) == @recorded.has(grid.title)
+  @recorded.swap_remove(grid.title)
+}
+
+fn World.retire(edit self, number: Int) {
+  edit agent = @agents[number]
+  reply = change(edit @state, state => lab.retire(edit state, agent.name))
+  expect (reply is none) == (agent.presence is :retired)
+  agent.presence = :retired
+}
+
+// ## The agents
+
 fn World.add_drives(edit self, count: Size) {
   for _ in 0..count {
     @agents.push(Agent { name: Name.of("d{@agents.size}") else panic("a bad name") })
@@ -55,25 +153,33 @@ fn World.add_drives(edit self, count: Size) {
 }
 
 fn World.report(edit self, number: Int) {
-  agent = @agents[number]
+  edit agent = @agents[number]
   expect change(edit @state, state => {
     take_inventory(edit state, agent.name, 1_000, Set.of(agent.disk.keys()))
   }) is not none
+
+  agent.presence = :up
+  agent.unconfirmed.clear()
 }
 
-// The old generation stays on the drives, and the new one fails to reach the drive that's skipped.
-fn World.rewrite(edit self, skipping: Int, shift: Int) {
-  @footage = Footage(shape, @footage.generation + 1)
-  manifest = @footage.manifest()
-  var homes = Map<Cell, Name>()
-  for at, bytes in @footage.blocks {
-    number = (at.row + at.column + shift) % 4
-    if number == skipping { continue }
-    @agents[number].disk[manifest.id_of(at)] = bytes
-    homes[at] = @agents[number].name
+fn World.rot(edit self, number: Int, position: Int, is_noticed: Bool) {
+  edit agent = @agents[number]
+  if agent.disk.is_empty() { return }
+  id = copy agent.disk.keys()[position % agent.disk.size]
+  agent.disk[id][0] +%= 1
+  if is_noticed {
+    _ = change(edit @state, state => report_damage(edit state, agent.name, id))
   }
+}
 
-  expect change(edit @state, state => lab.record(edit state, manifest, homes)) is not none
+// Deletes what's damaged or out of date.
+fn World.tidy(edit self, number: Int) {
+  editions = @written.values() + @recorded.values()
+  @agents[number].disk.retain((id, bytes) => editions.any(edition => {
+    id == id_in(edition.footage, id.cell) and edition.footage.blocks[id.cell] == bytes
+  }))
+
+  @report(number)
 }
 
 fn World.poll(edit self, number: Int) {
@@ -81,7 +187,7 @@ fn World.poll(edit self, number: Int) {
   @agents[number].jobs = change(edit @state, state => poll(edit state, name)) else []
 }
 
-fn World.do_job(edit self, number: Int, confirms: Bool = true) {
+fn World.do_job(edit self, number: Int, confirms: Bool) {
   edit agent = @agents[number]
   match agent.jobs.pop() else return {
     :read(id) => {
@@ -92,29 +198,56 @@ fn World.do_job(edit self, number: Int, confirms: Bool = true) {
       block = change(edit @state, state => release(edit state, agent.name, id)) else return
 
       // It's the footage as it is now, and its drive has nothing else from its row or column.
-      expect id.generation == @footage.generation and block.bytes.value == @footage.blocks[id.cell]
-      for held, _ in agent.disk {
-        expect held.cell == id.cell
-          or (held.cell.row != id.cell.row and held.cell.column != id.cell.column)
-      }
+      footage = @recorded[id.grid].footage
+      expect id.generation == footage.generation and block.bytes.value == footage.blocks[id.cell]
+      expect not agent.disk.any((held, _) => are_neighbors(held, id))
 
       agent.disk[id] = block.bytes.value
-      if confirms {
-        _ = change(edit @state, state => confirm_stored(edit state, agent.name, id))
-      }
+      agent.unconfirmed.add(id)
+      if confirms { @confirm(number) }
     }
   }
+}
+
+fn World.confirm(edit self, number: Int) {
+  edit agent = @agents[number]
+  for id in agent.unconfirmed {
+    _ = change(edit @state, state => confirm_stored(edit state, agent.name, id))
+  }
+
+  agent.unconfirmed.clear()
+}
+
+// ## The peer
+
+fn World.plan(edit self) {
+  _ = change(edit @state, state => scheduler.start_repairs(edit state))
 }
 
 fn World.end_rebuild(edit self) {
   work = @work.take() else return
   rebuilt = work.run()
-  expect rebuilt is not none
-  scheduler.finish_work(edit @state, work, rebuilt)
+  if @recorded.get(work.manifest.grid) is some(edition)
+      and edition.footage.generation == work.manifest.generation {
+    expect rebuilt is not none or not edition.wrong_parity.is_empty()
+  }
+
+  _ = change(edit @state, state => scheduler.finish_work(edit state, work, rebuilt))
 }
 
-fn World.everyone_works(edit self) {
-  scheduler.start_repairs(edit @state)
+fn World.restart(edit self) {
+  var saved = State.new()
+  saved.manifests = copy @state.manifests
+  saved.forgotten = copy @state.forgotten
+  saved.drives = copy @state.drives
+  saved.copies = copy @state.copies
+  @state = saved
+  @work = none
+  scheduler.review_all(edit @state)
+}
+
+fn World.everyone_works(edit self, confirms: Bool) {
+  @plan()
   @end_rebuild()
   while scheduler.next_work(@state) is some(work) {
     @work = work
@@ -123,19 +256,86 @@ fn World.everyone_works(edit self) {
 
   for number in 0..@agents.size {
     @poll(number)
-    while not @agents[number].jobs.is_empty() { @do_job(number) }
+    while not @agents[number].jobs.is_empty() { @do_job(number, confirms) }
   }
 }
 
-fn World.restart(edit self) {
-  var saved = State.new()
-  saved.manifests = copy @state.manifests
-  saved.drives = copy @state.drives
-  saved.copies = copy @state.copies
-  @state = saved
-  @work = none
-  scheduler.review_all(edit @state)
+// With no more mishaps, and no inventories to remind it, the peer gets to the end of its work.
+fn World.settle(edit self) {
+  for number in 0..@agents.size { @confirm(number) }
+
+  var rounds = 0
+  while @state.repairs.size() > 0 or @state.queue.size() > 0 {
+    rounds += 1
+    expect rounds <= 22
+    @everyone_works(confirms: true)
+    @check_repairs()
+  }
+
+  for _, edition in @recorded { @check_what_is_left(edition) }
 }
+
+// ## The checks
+
+fn are_neighbors(a: BlockId, b: BlockId) -> Bool {
+  a.grid == b.grid and (a.cell.row == b.cell.row) != (a.cell.column == b.cell.column)
+}
+
+// Each repair is of the latest generation, and assigns no block to a drive that has a neighbor of
+// it, or is to get one.
+fn World.check_repairs(self) {
+  repairs = @state.repairs.all().values()
+  for repair in repairs {
+    expect @recorded.get(repair.manifest.grid)?.footage.generation == repair.manifest.generation
+  }
+
+  for agent in @agents {
+    assigned = repairs.flat_map(repair => repair.assignments.filter_map((at, drive) => {
+      if drive == agent.name { repair.manifest.id_of(at) } else { none }
+    }))
+
+    for id in assigned {
+      expect not (agent.disk.keys() + assigned).any(other => are_neighbors(other, id))
+      expect agent.presence is :up
+    }
+  }
+}
+
+// The peer names the blocks that are still missing, and has a good reason for each.
+fn World.check_what_is_left(self, edition: Edition) {
+  footage = edition.footage
+  report = reports.status(@state, footage.grid) catch _ { panic("the grid is recorded") }
+  lost = footage.shape.cells().filter(at => report.any(line => line.starts_with("{at.name()} ")))
+  unplaced = lost.filter(at => report.has("{at.name()} unplaced"))
+  given_up = lost.filter(at => report.has("{at.name()} unrecoverable"))
+  expect unplaced.size + given_up.size == report.size
+
+  // Wrong parity only shows when a block is rebuilt, and one with nowhere to go isn't.
+  hopeless = algebra.undetermined(footage.shape, lost, edition.wrong_parity)
+  expect given_up.all(at => hopeless.has(at))
+  expect algebra.undetermined(footage.shape, lost).all(at => given_up.has(at))
+
+  working = @agents.filter(agent => agent.presence is :up)
+  for at, bytes in footage.blocks {
+    id = id_in(footage, at)
+    if lost.has(at) {
+      expect working.all(agent => agent.disk.get(id) != bytes)
+      expect given_up.has(at) or not working.any(agent => agent.could_take(id))
+    } else {
+      expect working.any(agent => agent.disk.has(id))
+    }
+  }
+}
+
+// A damaged or later copy of the same cell is in the way, as a neighbor is.
+fn Agent.could_take(self, id: BlockId) -> Bool {
+  not @disk.any((held, _) => {
+    are_neighbors(held, id)
+      or (held.grid == id.grid and held.cell == id.cell and held.generation >= id.generation)
+  })
+}
+
+// ## The runs
 
 fn World.apply(edit self, event: Event) {
   match event {
@@ -143,52 +343,65 @@ fn World.apply(edit self, event: Event) {
       @agents[number].disk.clear()
       @report(number)
     }
-    :rot(number, position) => {
-      edit disk = @agents[number].disk
-      if not disk.is_empty() { disk[disk.keys()[Int(position) % disk.size]][0] +%= 1 }
-    }
-    :go_quiet(number) => {
+    :rot(number, position, is_noticed) => @rot(number, position, is_noticed)
+    :tidy(number) => @tidy(number)
+    :go_quiet(number) => if @agents[number].presence is :up {
       _ = watchdog.overdue_drives(edit @state, MonotonicTime.distant_past(), 1s)
-      _ = watchdog.mark_down(edit @state, @agents[number].name)
+      expect watchdog.mark_down(edit @state, @agents[number].name)
+      @agents[number].presence = :quiet
     }
+    :retire(number) => @retire(number)
     :report(number) => @report(number)
     :poll(number) => @poll(number)
     :do_job(number, confirms) => @do_job(number, confirms)
-    :rewrite(skipping, shift) => @rewrite(skipping, shift)
-    :plan => scheduler.start_repairs(edit @state)
+    :confirm(number) => @confirm(number)
+    :rewrite(grid, how) => {
+      @write(grid, how)
+      @record(grid)
+    }
+    :list_early(grid, how) => {
+      @write(grid, how)
+      for number in 0..4 { @report(number) }
+    }
+    :record(grid) => @record(grid)
+    :forget(grid) => @forget(grid)
+    :plan => @plan()
     :begin_rebuild => @work = scheduler.next_work(@state)
     :end_rebuild => @end_rebuild()
-    :everyone_works => @everyone_works()
+    :everyone_works(confirms) => @everyone_works(confirms)
+    :settle => @settle()
     :restart => @restart()
   }
+
+  @check_repairs()
+}
+
+fn play(events: [Event]) {
+  var world = World {}
+  world.add_drives(6)
+  for grid in Grid.all { world.apply(:rewrite(grid, Rewrite {})) }
+  for event in events { world.apply(event) }
+  world.settle()
+
+  // Every drive comes back, and there's a spare for each cell.
+  world.add_drives(Layout.square.shape.cell_count())
+  for number in 0..6 { world.report(number) }
+  world.settle()
 }
 
 test "whatever happens, only true blocks are released, and all that can be is repaired" (
   events: List<Event>,
 ) {
   set_time_limit(120s)
-  var world = World {}
-  world.add_drives(6)
-  world.rewrite(skipping: 0, shift: 0)
-  for event in events { world.apply(event) }
+  play(events)
+}
 
-  // With enough spares and no more mishaps, the peer gets to the end of its work.
-  world.add_drives(shape.cell_count())
-  for number in 0..6 { world.report(number) }
-  for _ in 0..2 * shape.cell_count() { world.everyone_works() }
-  expect world.state.repairs.size() == 0 and world.state.queue.size() == 0
-
-  report = reports.status(world.state, "reel")
-  lost = shape.cells().filter(at => report.has("{at.name()} unrecoverable"))
-  expect lost.size == report.size
-  for at in shape.cells() {
-    id = world.footage.manifest().id_of(at)
-    if lost.has(at) {
-      expect world.agents.all(agent => agent.disk.get(id) != world.footage.blocks[at])
-      expect at.row == 0 or lost.count(other => other.row == at.row) > 1
-      expect at.column == 0 or lost.count(other => other.column == at.column) > 1
-    } else {
-      expect world.agents.any(agent => agent.disk.has(id))
-    }
-  }
+// A repair takes several rounds of work, which a list of any events seldom has.
+test "the same holds in a long run, where the mishaps strike in the middle of repairs" (
+  turns: [(Event, Bool); 40],
+) {
+  set_time_limit(120s)
+  var events = List<Event>()
+  for (event, confirms) in turns { events.extend([:everyone_works(confirms), event]) }
+  play(events)
 }

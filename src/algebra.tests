@@ -9,8 +9,13 @@ pub fn undetermined(shape: Shape, lost: [Cell], wrong: [Cell] = []) -> List<Cell
   var equations = List<Set<Cell>>()
   for parity in shape.cells() {
     if wrong.has(parity) { continue }
-    if parity.column == 0 { equations.push(Set.of(lost.filter(at => at.row == parity.row))) }
-    if parity.row == 0 { equations.push(Set.of(lost.filter(at => at.column == parity.column))) }
+    if parity.column == 0 {
+      equations.push(Set.of(lost.filter(at => at.row == parity.row)))
+    }
+
+    if parity.row == 0 {
+      equations.push(Set.of(lost.filter(at => at.column == parity.column)))
+    }
   }
 
   // Gauss-Jordan elimination.

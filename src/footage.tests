@@ -2,33 +2,44 @@
 import sha256
 import ./blocks { Block }
 import ./layout { Cell, Shape }
-import ./manifest { Generation, Manifest }
+import ./manifest { BlockSize, Generation, Manifest, Name }
 
-pub data Footage { generation: Generation, shape: Shape, blocks: Map<Cell, List<u8>> }
+pub data Footage {
+  grid: Name,
+  generation: Generation,
+  shape: Shape,
+  block_size: BlockSize,
+  blocks: Map<Cell, List<u8>>,
+}
 
 pub fn cell(name: Str) -> Cell { Cell.from_name(name) else panic("that isn't a cell") }
 
-// Each block has eight bytes, which differ from those of other cells and generations.
-pub fn Footage.new(shape: Shape, generation: Generation = 1) -> Footage {
-  var blocks = Map.of(shape.cells(), at => (at, List.filled(8, u8(0))))
+// Each block has up to 32 bytes, which differ from those of other cells, generations and grids.
+pub fn Footage.new(
+  shape: Shape,
+  generation: Generation = 1,
+  grid: Name = "reel",
+  block_size: BlockSize = 8,
+) -> Footage {
+  var blocks = Map.of(shape.cells(), at => (at, List.filled(block_size, u8(0))))
   for row in 1..=shape.rows {
     for column in 1..=shape.columns {
-      frame = sha256.sha256("{generation} {row} {column}")
+      frame = sha256.sha256("{grid} {generation} {row} {column}")
       for at in [Cell { row, column }, Cell { row, column: 0 }, Cell { row: 0, column }] {
         for i, edit byte in blocks[at] { byte ^= frame[i] }
       }
     }
   }
 
-  Footage { generation, shape, blocks }
+  Footage { grid, generation, shape, block_size, blocks }
 }
 
 pub fn Footage.manifest(self) -> Manifest {
   Manifest {
-    grid: "reel",
+    grid: @grid,
     generation: @generation,
     shape: @shape,
-    block_size: 8,
+    block_size: @block_size,
     checksums: Map.of(@shape.cells(), at => (at, sha256.sha256(@blocks[at]))),
   }
 }
