@@ -27,8 +27,8 @@
 - The peer never asks a drive to delete anything.
 - A copy that was found to be damaged stays so until an inventory leaves it out. Until then its drive
   doesn't get the replacement, and nor does a drive that has a later generation of the same cell.
-- A drive counts as holding a replacement from the moment that it takes it, but the block counts as
-  missing until `STORED` or an inventory confirms it.
+- A drive counts as holding a replacement, and as having that much less room, from the moment that
+  it takes it. But the block counts as missing until `STORED` or an inventory confirms it.
 - A drive that has jobs is only heard from when it finishes one. If it only polls, it goes down like
   a silent one. A drive that's down comes back with its next inventory, and is then trusted to do its
   jobs again, so an agent that can't read a block has to say `DAMAGED`.

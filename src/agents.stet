@@ -65,8 +65,8 @@ pub fn report_damage(edit state: State, drive: Name, id: BlockId) {
   scheduler.review(edit state, id.grid)
 }
 
-// From here on the drive counts as holding the block, even if the peer crashes before it hears
-// back.
+// From here on the drive counts as holding the block, and as having that much less room, even if
+// the repair is called off or the peer crashes before it hears back.
 pub fn release(edit state: State, drive: Name, id: BlockId) -> Block {
   // **Checksums.** What's handed over matches the manifest that the lab last recorded.
   claim if succeeds {
@@ -79,6 +79,10 @@ pub fn release(edit state: State, drive: Name, id: BlockId) -> Block {
   block = repair.release(drive, id)
   manifest = state.manifest(id.grid)
   if not block.matches(manifest) { panic("a rewrite ends the repair of the generation before") }
+  if not state.has_taken(drive, id) {
+    _ = state.drives.update(drive, it => { it.room -= manifest.block_size })
+  }
+
   state.copies.put(copy_key(id, drive), :released(manifest.block_size))
   block
 }
@@ -88,12 +92,9 @@ pub fn release(edit state: State, drive: Name, id: BlockId) -> Block {
 pub fn confirm_stored(edit state: State, drive: Name, id: BlockId) {
   check_up(state, drive)
   match state.copies.get(copy_key(id, drive)) {
-    some(:released(size)) => {
+    some(:released(_)) => {
       state.copies.put(copy_key(id, drive), :sound)
       state.quiet_since.remove(drive)
-
-      // An inventory may have lowered the room since it was promised.
-      _ = state.drives.update(drive, it => { it.room = max(it.room - size, 0) })
       scheduler.note_stored(edit state, drive, id)
     }
     some(:sound) => {}

@@ -5,14 +5,14 @@ import ./algebra
 import ./footage { Footage }
 import ./lab
 import ./layout { Cell, Shape }
-import ./manifest { BlockSize }
 import ./repair { Work }
 import ./reports
 import ./watchdog
 
-table Grid | title: Name | block_size: BlockSize {
-  reel     | "reel"      | 8
-  reel2    | "reel2"     | 12  // Its name begins with the other's, to catch a walk that takes in both.
+// One name begins with the other, to catch a walk that takes in both.
+table Grid | title: Name {
+  reel     | "reel"
+  reel2    | "reel2"
 }
 
 // A rewrite may change a grid's shape.
@@ -25,9 +25,13 @@ table Layout | shape: Shape {
 // The lab writes its footage to the first four drives.
 type DriveNumber = Int where 0 <= it < 6
 
+// A drive has room for only a few replacements, so the grids have to compete for it.
+type Room = Int where 0 <= it <= 32
+
 // The new generation fails to reach the drive that's skipped.
 data Rewrite {
   layout: Layout = :wide,
+  has_small_blocks: Bool = false,
   skipping: DriveNumber = 0,
   shift: DriveNumber = 0,
   wrong_parity: (u8?, u8?) = (none, none),
@@ -37,6 +41,7 @@ type Event =
   | wipe(DriveNumber)
   | rot(DriveNumber, position: u8, is_noticed: Bool)
   | tidy(DriveNumber)
+  | set_room(DriveNumber, Room)
   | go_quiet(DriveNumber)
   | retire(DriveNumber)
   | report(DriveNumber)
@@ -56,6 +61,7 @@ type Event =
 
 type Agent {
   name: Name,
+  room: Room = 20,
   disk: Map<BlockId, List<u8>> = Map(),
   jobs: List<Job> = [],               // from its last poll, which may be out of date
   unconfirmed: Set<BlockId> = Set(),  // what it has taken, but hasn't said that it's stored
@@ -90,7 +96,8 @@ fn change<T: Owned>(edit state: State, apply: fn(edit State) -> T fails Rejectio
 // The old generations stay on the drives.
 fn World.write(edit self, grid: Grid, how: Rewrite) {
   generation = (@written.get(grid.title)?.footage.generation else 0) + 1
-  var footage = Footage(how.layout.shape, generation, grid.title, grid.block_size)
+  block_size = if how.has_small_blocks { 5 } else { 8 }
+  var footage = Footage(how.layout.shape, generation, grid.title, block_size)
   parities = footage.shape.cells().filter(at => at.row == 0 or at.column == 0)
   var wrong_parity = List<Cell>()
   for pick in [how.wrong_parity.0, how.wrong_parity.1] {
@@ -155,7 +162,7 @@ fn World.add_drives(edit self, count: Size) {
 fn World.report(edit self, number: Int) {
   edit agent = @agents[number]
   expect change(edit @state, state => {
-    take_inventory(edit state, agent.name, 1_000, Set.of(agent.disk.keys()))
+    take_inventory(edit state, agent.name, agent.room, Set.of(agent.disk.keys()))
   }) is not none
 
   agent.presence = :up
@@ -201,6 +208,11 @@ fn World.do_job(edit self, number: Int, confirms: Bool) {
       footage = @recorded[id.grid].footage
       expect id.generation == footage.generation and block.bytes.value == footage.blocks[id.cell]
       expect not agent.disk.any((held, _) => are_neighbors(held, id))
+
+      if not agent.disk.has(id) {
+        expect agent.room >= footage.block_size
+        agent.room -= footage.block_size
+      }
 
       agent.disk[id] = block.bytes.value
       agent.unconfirmed.add(id)
@@ -282,7 +294,7 @@ fn are_neighbors(a: BlockId, b: BlockId) -> Bool {
 }
 
 // Each repair is of the latest generation, and assigns no block to a drive that has a neighbor of
-// it, or is to get one.
+// it, or is to get one. Together they promise no drive more than will fit.
 fn World.check_repairs(self) {
   repairs = @state.repairs.all().values()
   for repair in repairs {
@@ -298,6 +310,9 @@ fn World.check_repairs(self) {
       expect not (agent.disk.keys() + assigned).any(other => are_neighbors(other, id))
       expect agent.presence is :up
     }
+
+    to_come = assigned.filter(id => not agent.disk.has(id))
+    expect to_come.sum(id => Int(@recorded[id.grid].footage.block_size)) <= agent.room
   }
 }
 
@@ -320,7 +335,7 @@ fn World.check_what_is_left(self, edition: Edition) {
     id = id_in(footage, at)
     if lost.has(at) {
       expect working.all(agent => agent.disk.get(id) != bytes)
-      expect given_up.has(at) or not working.any(agent => agent.could_take(id))
+      expect given_up.has(at) or not working.any(agent => agent.could_take(id, bytes.size))
     } else {
       expect working.any(agent => agent.disk.has(id))
     }
@@ -328,8 +343,8 @@ fn World.check_what_is_left(self, edition: Edition) {
 }
 
 // A damaged or later copy of the same cell is in the way, as a neighbor is.
-fn Agent.could_take(self, id: BlockId) -> Bool {
-  not @disk.any((held, _) => {
+fn Agent.could_take(self, id: BlockId, size: Size) -> Bool {
+  size <= @room and not @disk.any((held, _) => {
     are_neighbors(held, id)
       or (held.grid == id.grid and held.cell == id.cell and held.generation >= id.generation)
   })
@@ -345,6 +360,10 @@ fn World.apply(edit self, event: Event) {
     }
     :rot(number, position, is_noticed) => @rot(number, position, is_noticed)
     :tidy(number) => @tidy(number)
+    :set_room(number, room) => {
+      @agents[number].room = room
+      @report(number)
+    }
     :go_quiet(number) => if @agents[number].presence is :up {
       _ = watchdog.overdue_drives(edit @state, MonotonicTime.distant_past(), 1s)
       expect watchdog.mark_down(edit @state, @agents[number].name)
@@ -404,4 +423,9 @@ test "the same holds in a long run, where the mishaps strike in the middle of re
   var events = List<Event>()
   for (event, confirms) in turns { events.extend([:everyone_works(confirms), event]) }
   play(events)
+}
+
+test "the room that a drive's unconfirmed replacements take isn't promised to another grid" {
+  mishap: Event = each(:restart, :forget(:reel))
+  play([:everyone_works(false), :everyone_works(false), mishap, :plan])
 }

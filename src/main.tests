@@ -319,6 +319,27 @@ test "a drive that has taken a block gets none of its neighbors, even after a po
   })
 }
 
+test "a replacement uses up its drive's room from when it's taken, and only once" {
+  with_server(() => {
+    rebuild_one_block()
+    send_inventory("x", [], room: 8)
+    expect_to_take("x", "1.1")
+
+    // The drive is full, but keeps its job when the grid is planned again.
+    wipe("h")
+    expect send("lab", "STATUS reel") == "OK 2\n1.1 ready x\n2.2 unplaced"
+    expect_to_take("x", "1.1")
+
+    // The block turns up, so the replacement is no longer wanted, but it's still on the drive.
+    send_inventory("d", ["reel 1 1.1"], room: 0)
+    power_loss()
+    start([])
+    expect send("lab", "STATUS reel") == "OK 1\n2.2 unplaced"
+    expect send("x", "{each("STORED", "DAMAGED")} reel 1 1.1") == "OK"
+    expect send("lab", "DRIVES").ends_with("\nx up 0 1")
+  })
+}
+
 // ## Quiet drives
 
 // Twelve minutes pass, and these drives poll halfway through.

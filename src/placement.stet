@@ -6,8 +6,12 @@ import ./manifest { Name }
 // the same cell may go on its drive.
 pub data Holding { cell: Cell, is_replaceable: Bool }
 
-// A drive that could take replacements. Its room is counted in blocks.
-pub data Candidate { room: Size, holdings: List<Holding> }
+// A drive that could take replacements.
+pub data Candidate {
+  room: Size,  // in blocks
+  holdings: List<Holding>,
+  taken: List<Cell> = [],  // the replacements that it has collected, which need no more room
+}
 
 type Placement { candidates: Map<Name, Candidate>, assignments: Map<Cell, Name> = Map() }
   claim is_spread_out(@assignments, @candidates)
@@ -83,7 +87,7 @@ fn Placement.assign(edit self, cell: Cell, drive: Name) -> Bool {
 fn Placement.allows(self, cell: Cell, drive: Name) -> Bool {
   candidate = @candidates.get(drive) else return false
   candidate.holdings.all(held => held.leaves_room_for(cell))
-    and @assigned_count(drive) < candidate.room
+    and (candidate.taken.has(cell) or room_needed(@assignments, drive, candidate) < candidate.room)
     and @assignments.all((other, holder) => holder != drive or not other.shares_line_with(cell))
 }
 
@@ -91,10 +95,10 @@ pub fn Holding.leaves_room_for(self, cell: Cell) -> Bool {
   if @cell == cell { @is_replaceable } else { not @cell.shares_line_with(cell) }
 }
 
-fn Placement.assigned_count(self, drive: Name) -> Int {
-  @assignments.count((_, holder) => holder == drive)
+fn room_needed(assignments: Map<Cell, Name>, drive: Name, candidate: Candidate) -> Int {
+  assignments.count((cell, holder) => holder == drive and not candidate.taken.has(cell))
 }
 
 fn Placement.load(self, drive: Name) -> Int {
-  @candidates[drive].holdings.size + @assigned_count(drive)
+  @candidates[drive].holdings.size + @assignments.count((_, holder) => holder == drive)
 }

@@ -71,6 +71,7 @@ test "a row's replacements all get a drive whenever that's possible" {
 test "no drive is given more than it has room for" (wanted: Set<Cell>, drives: List<Candidate>) {
   assignments = place(wanted.keys(), numbered(drives))
   for i, drive in drives {
-    expect assignments.count((_, name) => name == drive_name(i)) <= drive.room
+    expect assignments.count((at, name) => name == drive_name(i) and not drive.taken.has(at))
+      <= drive.room
   }
 }

@@ -70,6 +70,10 @@ pub fn State.manifest(self, grid: Name) -> Manifest {
 
 pub fn State.is_up(self, drive: Name) -> Bool { @drives.get(drive)?.is_up else false }
 
+pub fn State.has_taken(self, drive: Name, id: BlockId) -> Bool {
+  @copies.get(copy_key(id, drive)) is some(:released(_))
+}
+
 pub fn State.blocks_on(self, drive: Name) -> List<BlockId> {
   keys = @copies.all_with_key(it => it.drive, drive).keys()
   keys.map(((grid, generation, cell, _)) => BlockId { grid, generation, cell })

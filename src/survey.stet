@@ -24,33 +24,38 @@ pub fn candidates(state: State, manifest: Manifest) -> Map<Name, Candidate> {
   promised = promised_bytes(state, except: manifest.grid)
   var found = Map<Name, Candidate>()
   for row in state.drives.all() {
-    spare_bytes = row.value().room - (promised.get(row.key()) else 0)
-    if row.value().is_up and spare_bytes >= manifest.block_size {
-      found[row.key()] = Candidate { room: spare_bytes / manifest.block_size, holdings: [] }
-    }
+    if not row.value().is_up { continue }
+
+    // An inventory may have just lowered the room below what's promised.
+    spare_bytes = max(row.value().room - (promised.get(row.key()) else 0), 0)
+    found[row.key()] = Candidate { room: spare_bytes / manifest.block_size, holdings: [] }
   }
 
   for row in state.copies.all().under(manifest.grid) {
     (_, generation, cell, drive) = row.key()
     edit candidate = found.get(drive) else continue
+    is_taken = generation == manifest.generation and row.value() is :released(_)
+    if is_taken { candidate.taken.push(cell) }
 
     // A later generation belongs to a rewrite that the lab has yet to record. A damaged copy has to
     // be deleted first, or an inventory couldn't tell it from its replacement.
-    is_replaceable = generation < manifest.generation
-      or (generation == manifest.generation and row.value() is :released(_))
+    is_replaceable = generation < manifest.generation or is_taken
     candidate.holdings.push_unique(Holding { cell, is_replaceable })
   }
 
+  found.retain((_, candidate) => candidate.room > 0 or not candidate.taken.is_empty())
   found
 }
 
-// Returns the room on each drive that's been assigned to the replacements of other grids.
+// Returns the room on each drive that's been assigned to the replacements of other grids, and that
+// it has yet to take.
 fn promised_bytes(state: State, except: Name) -> Map<Name, Int> {
   var promised = Map<Name, Int>()
   for row in state.repairs.all() {
     if row.key() == except { continue }
     repair = row.value()
-    for _, drive in repair.assignments {
+    for cell, drive in repair.assignments {
+      if state.has_taken(drive, repair.manifest.id_of(cell)) { continue }
       promised.get_or_insert(drive, 0) += repair.manifest.block_size
     }
   }
