@@ -1,7 +1,7 @@
 // Decides which grids are being repaired, and keeps their plans up to date.
 import ./blocks { Block }
 import ./layout { Cell }
-import ./manifest { BlockId, Manifest, Name }
+import ./manifest { BlockId, BlockSize, Manifest, Name }
 import ./placement { Candidate }
 import ./repair { Repair, Work }
 import ./state { State }
@@ -48,7 +48,7 @@ pub fn start_repairs(edit state: State, budget: Int = max_budget) {
 }
 
 fn replan(edit state: State, grid: Name) {
-  earlier = state.repairs.get(grid)?.assignments else Map()
+  earlier = promises(state, grid)
   state.short_of_drives.remove(grid)
   match state.manifests.get(grid).map(manifest => draft(state, manifest)) {
     some(repair) => {
@@ -63,8 +63,13 @@ fn replan(edit state: State, grid: Name) {
   }
 
   // Room that was promised to this grid may now be free for another.
-  current = state.repairs.get(grid)?.assignments else Map()
-  if earlier.any((cell, drive) => current.get(cell) != drive) { retry_unplaced(edit state) }
+  if not promises(state, grid).has_all(earlier) { retry_unplaced(edit state) }
+}
+
+// Returns each of the grid's replacements, with its drive and the room that it needs there.
+fn promises(state: State, grid: Name) -> Set<(Cell, Name, BlockSize)> {
+  repair = state.repairs.get(grid) else return Set()
+  Set.of(repair.assignments.map((cell, drive) => (cell, drive, repair.manifest.block_size)))
 }
 
 // Returns what the grid's repair would be if it were planned now.

@@ -68,3 +68,13 @@ test "a step that ran across a rewrite leaves no trace in the new generation" {
   expect agents.poll(edit state, "spare").is_empty()
   expect reports.status(state, "g0") == ["1.1 rebuilding spare from 1.p"]
 }
+
+test "the room that a rewrite with smaller blocks frees is offered to another grid" {
+  var state = with_damaged_grids(2, room: 12)
+  expect state.repairs.all().keys() == ["g0"]
+
+  smaller = Manifest { ..state.manifest("g0"), generation: 2, block_size: 4 }
+  lab.record(edit state, smaller, parity_homes())
+  start_repairs(edit state)
+  expect state.repairs.all().keys() == ["g0", "g1"]
+}
