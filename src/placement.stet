@@ -15,19 +15,59 @@ pub data Candidate {
 
 type Placement { candidates: Map<Name, Candidate>, assignments: Map<Cell, Name> = Map() }
   claim is_spread_out(@assignments, @candidates)
+  claim is_within_room(@assignments, @candidates)
 
 // No drive is assigned a block if it holds another from that row or column, or is to get one.
 pub spec fn is_spread_out(assignments: Map<Cell, Name>, candidates: Map<Name, Candidate>) -> Bool {
   every cell, drive in assignments {
     candidates.get(drive) is some(candidate)
-      and every held in candidate.holdings { held.cell == cell or are_apart(held.cell, cell) }
-      and every other, other_drive in assignments {
-        other == cell or other_drive != drive or are_apart(other, cell)
-      }
+      and holds_nothing_in_the_way(candidate, cell)
+      and gets_no_neighbor(assignments, drive, cell)
+  }
+}
+
+spec fn holds_nothing_in_the_way(candidate: Candidate, cell: Cell) -> Bool {
+  every held in candidate.holdings {
+    if held.cell == cell { held.is_replaceable } else { are_apart(held.cell, cell) }
+  }
+}
+
+pub spec fn gets_no_neighbor(assignments: Map<Cell, Name>, drive: Name, cell: Cell) -> Bool {
+  every other, other_drive in assignments {
+    other == cell or other_drive != drive or are_apart(other, cell)
   }
 }
 
 pub spec fn are_apart(a: Cell, b: Cell) -> Bool { a.row != b.row and a.column != b.column }
+
+spec fn room_left(assignments: Map<Cell, Name>, drive: Name, candidate: Candidate) -> Int {
+  candidate.room - assignments.entry_list()
+    .count(entry => entry.value == drive and not candidate.taken.has(entry.key))
+}
+
+spec fn is_within_room(assignments: Map<Cell, Name>, candidates: Map<Name, Candidate>) -> Bool {
+  every drive, candidate in candidates { room_left(assignments, drive, candidate) >= 0 }
+}
+
+// No drive could take the cell on top of what it's been assigned.
+pub spec fn has_nowhere_to_go(
+  cell: Cell,
+  assignments: Map<Cell, Name>,
+  candidates: Map<Name, Candidate>,
+) -> Bool {
+  every drive, candidate in candidates { not could_take(assignments, drive, candidate, cell) }
+}
+
+spec fn could_take(
+  assignments: Map<Cell, Name>,
+  drive: Name,
+  candidate: Candidate,
+  cell: Cell,
+) -> Bool {
+  holds_nothing_in_the_way(candidate, cell)
+    and gets_no_neighbor(assignments, drive, cell)
+    and (candidate.taken.has(cell) or room_left(assignments, drive, candidate) > 0)
+}
 
 // Leaves out a cell if no drive can be found for it. The `earlier` assignments are kept if they're
 // still allowed and aren't in the way, as their drives may be about to collect them.
@@ -39,6 +79,14 @@ pub fn place(
   // **Placement.** Losing one drive mustn't cost a row or a column two blocks.
   claim is_spread_out(result, candidates)
 
+  // No drive is given more than it has room for.
+  claim is_within_room(result, candidates)
+
+  // A cell is left out only if no drive could take it as well.
+  claim every cell in cells {
+    result.has(cell) or has_nowhere_to_go(cell, result, candidates)
+  }
+
   var placement = Placement { candidates }
   for cell in cells {
     if earlier.get(cell) is some(drive) { _ = placement.assign(cell, drive) }
@@ -49,19 +97,26 @@ pub fn place(
     if not placement.assignments.has(cell) { _ = placement.find_drive(cell, edit moved) }
   }
 
+  // The moves for later cells may have cleared a drive for one that was passed over.
+  for done, cell in cells {
+    invariant identical(placement.candidates, candidates)
+    invariant every seen in cells[..done] {
+      placement.assignments.has(seen) or has_nowhere_to_go(seen, placement.assignments, candidates)
+    }
+
+    if not placement.assignments.has(cell) { _ = placement.assign_to_best(cell) }
+  }
+
   placement.assignments
 }
 
-// Assigns the cell to the drive with the least of this grid, and then the most room. If no drive
-// will do, it tries moving other replacements out of the way. Returns false if nothing changed.
+// Assigns the cell to a drive, moving other replacements out of the way if it has to. Returns false
+// if nothing changed.
 fn Placement.find_drive(edit self, cell: Cell, edit moved: Set<Cell>) -> Bool {
   claim identical(@candidates, old @candidates)
 
   moved.add(cell)
-  allowed = @candidates.keys().filter(drive => @allows(cell, drive))
-  if allowed.min_by(drive => (@load(drive), -@candidates[drive].room)) is some(best) {
-    return @assign(cell, best)
-  }
+  if @assign_to_best(cell) { return true }
 
   for other, drive in copy @assignments {
     if moved.has(other) { continue }
@@ -78,6 +133,13 @@ fn Placement.find_drive(edit self, cell: Cell, edit moved: Set<Cell>) -> Bool {
   false
 }
 
+// The best drive is the one with the least of this grid, and then the most room.
+fn Placement.assign_to_best(edit self, cell: Cell) -> Bool {
+  allowed = @candidates.keys().filter(drive => @allows(cell, drive))
+  best = allowed.min_by(drive => (@load(drive), -@candidates[drive].room)) else return false
+  @assign(cell, best)
+}
+
 fn Placement.assign(edit self, cell: Cell, drive: Name) -> Bool {
   if not @allows(cell, drive) { return false }
   @assignments[cell] = drive
@@ -85,6 +147,11 @@ fn Placement.assign(edit self, cell: Cell, drive: Name) -> Bool {
 }
 
 fn Placement.allows(self, cell: Cell, drive: Name) -> Bool {
+  claim result
+    == (@candidates.get(drive) is some(candidate)
+      and could_take(@assignments, drive, candidate, cell)
+      and @assignments.get(cell) != drive)
+
   candidate = @candidates.get(drive) else return false
   candidate.holdings.all(held => held.leaves_room_for(cell))
     and (candidate.taken.has(cell) or room_needed(@assignments, drive, candidate) < candidate.room)

@@ -51,6 +51,12 @@ test "replacements move over for one that has only one place to go" {
   expect placed("1.1 1.2 1.3", drives) == "d1 d2 d0"
 }
 
+test "a cell that was passed over gets the drive that later moves have cleared" {
+  drives = [holding(""), holding("3.1 3.3"), holding("1.3 3.3")]
+  earlier = Map.of(cells("1.2 2.1"), at => (at, drive_name(0)))
+  expect placed("1.1 1.2 2.1 2.3 3.2", drives, earlier) == "d0 d1 d2 d0 d0"
+}
+
 test "a row's replacements all get a drive whenever that's possible" {
   for pattern in 0..1 << 9 {
     // Each bit says whether one of three drives holds a block from one of three columns.
