@@ -27,9 +27,17 @@ pub fn Shape.has(self, cell: Cell) -> Bool {
 pub fn Shape.cell_count(self) -> Size { (@rows + 1) * (@columns + 1) - 1 }
 
 pub fn Shape.cells(self) -> List<Cell> {
+  claim every cell: Cell { result.has(cell) == @has(cell) }
+
   var cells = List<Cell>()
   for row in 0..=@rows {
+    invariant every cell: Cell { cells.has(cell) == (@has(cell) and cell.row < row) }
+
     for column in 0..=@columns {
+      invariant every seen: Cell {
+        cells.has(seen) == (@has(seen) and (seen.row, seen.column) < (row, column))
+      }
+
       cell = Cell { row, column }
       if @has(cell) { cells.push(cell) }
     }

@@ -5,6 +5,8 @@
 // When no line is in that state, several may still add up to something with one block missing.
 import ./layout { Cell, max_side, Shape }
 
+part proofs/planner
+
 // A set of lines. Bit r is row r, and bit `max_side + c` is column c.
 pub type Lines = u64
 
@@ -19,10 +21,19 @@ pub fn plan(shape: Shape, missing: [Cell], in_hand: [Cell] = [], refuted: [Lines
   // No step needs a missing block, unless an earlier step has rebuilt it.
   claim is_in_order(result.steps, missing)
 
+  // A step's target and sources are just the blocks that are left when its lines are added up.
+  claim every step in result.steps { is_sum_of_lines(step, shape) }
+
   // No missing block is forgotten, and none is both planned and given up on.
   claim every cell in missing {
     is_rebuilt(result.steps, cell) != result.unrecoverable.has(cell)
   }
+
+  // **Nothing recoverable is given up.** If any set of lines would give one of the blocks that are
+  // left, then it includes a set whose parity is known to be wrong.
+  claim is_hopeless(result.unrecoverable, refuted)
+
+  claim every cell in result.unrecoverable { missing.has(cell) }
 
   cells = shape.cells()
   var steps = List<Step>(), left = copy missing, paid_for = Set.of(in_hand)
@@ -39,6 +50,13 @@ pub fn plan(shape: Shape, missing: [Cell], in_hand: [Cell] = [], refuted: [Lines
   Plan { steps, unrecoverable: left }
 }
 
+spec fn is_sum_of_lines(step: Step, shape: Shape) -> Bool {
+  is_in_sum(step.target, step.lines) and every cell: Cell {
+    step.sources.has(cell)
+      == (shape.has(cell) and cell != step.target and is_in_sum(cell, step.lines))
+  }
+}
+
 spec fn is_rebuilt(steps: [Step], cell: Cell) -> Bool {
   any step in steps { step.target == cell }
 }
@@ -49,10 +67,43 @@ spec fn is_in_order(steps: [Step], missing: [Cell]) -> Bool {
   }
 }
 
+pub spec fn is_hopeless(lost: [Cell], refuted: [Lines]) -> Bool {
+  every target in lost {
+    every lines: Lines {
+      if would_give(lines, target, lost) {
+        any wrong in refuted { includes(lines, wrong) }
+      }
+    }
+  }
+}
+
+// The target is the only lost block in the sum of these lines.
+spec fn would_give(lines: Lines, target: Cell, lost: [Cell]) -> Bool {
+  is_in_sum(target, lines) and every cell in lost { cell == target or not is_in_sum(cell, lines) }
+}
+
+// The cell is in just one of the lines, so it doesn't cancel out.
+spec fn is_in_sum(cell: Cell, lines: Lines) -> Bool {
+  (cell.row != 0 and has_bit(lines, cell.row))
+    != (cell.column != 0 and has_bit(lines, max_side + cell.column))
+}
+
+spec fn has_bit(lines: Lines, bit: Int) -> Bool { 0 <= bit < 64 and ((lines >> bit) & 1) == 1 }
+
+spec fn includes(lines: Lines, part: Lines) -> Bool { (lines & part) == part }
+
 // A block that has only one way to be rebuilt goes first. Its reads can't be avoided, and knowing
 // them shows whether a row or a column is cheaper for a block that has the choice.
 fn best_step(cells: [Cell], missing: [Cell], paid_for: Set<Cell>, refuted: [Lines]) -> Step? {
   claim if result is some(step) { step.sources.all(source => not missing.has(source)) }
+  claim if result is some(step) {
+    is_in_sum(step.target, step.lines) and every cell: Cell {
+      step.sources.has(cell)
+        == (cells.has(cell) and cell != step.target and is_in_sum(cell, step.lines))
+    }
+  }
+
+  claim if result is none { is_hopeless(missing, refuted) }
 
   var choices = single_lines(missing).filter(choice => not refuted.has(choice.lines))
   if choices.is_empty() {
@@ -83,7 +134,7 @@ fn single_lines(missing: [Cell]) -> List<Choice> {
   for target in missing {
     for lines in [row_of(target), column_of(target)] {
       choice = Choice { target, lines }
-      if lines != no_line and is_ready(choice, missing) { choices.push(choice) }
+      if is_ready(choice, missing) { choices.push(choice) }
     }
   }
 
@@ -94,34 +145,71 @@ fn single_lines(missing: [Cell]) -> List<Choice> {
 // link between two groups of lines, then adding up either group cancels every other missing block.
 fn combined_lines(cells: [Cell], missing: [Cell]) -> List<Choice> {
   claim every choice in result { is_ready(choice, missing) }
+  claim every target in missing { has_every_way(result, target, missing) }
 
   var all_lines = no_line, choices = List<Choice>()
   for cell in cells { all_lines |= row_of(cell) | column_of(cell) }
 
-  for target in missing {
-    for start in [row_of(target), column_of(target)] {
-      group = linked_lines(start, target, missing) else break
+  for done, target in missing {
+    invariant every seen in missing[..done] { has_every_way(choices, seen, missing) }
 
-      // The lines outside a group add up to the same as it does.
-      lines = if (group & no_line) == 0 { group } else { all_lines & ~group }
-      choice = Choice { target, lines }
-      if is_ready(choice, missing) { choices.push(choice) }
-    }
+    choices.append(choices_for(target, missing, all_lines))
   }
 
   choices
 }
 
+fn choices_for(target: Cell, missing: [Cell], all_lines: Lines) -> List<Choice> {
+  claim every choice in result { is_ready(choice, missing) }
+  claim has_every_way(result, target, missing)
+
+  proof each_way_separates(target, missing)
+  row_side = linked_lines(row_of(target), target, missing) else return []
+  column_side = linked_lines(column_of(target), target, missing) else return []
+
+  // The lines outside a group add up to the same as it does.
+  choices = [row_side, column_side].map(group => {
+    Choice { target, lines: if (group & no_line) == 0 { group } else { all_lines & ~group } }
+  })
+
+  proof one_side_will_do(row_side, column_side, target, missing)
+  ready = choices.filter(choice => is_ready(choice, missing))
+  prove if is_ready(Choice { target, lines: row_side }, missing) {
+    ready.has(choices[0]) and choices[0].lines == row_side
+  }
+
+  prove if is_ready(Choice { target, lines: column_side }, missing) {
+    ready.has(choices[1]) and choices[1].lines == column_side
+  }
+
+  ready
+}
+
 // Returns the lines that missing blocks other than the target link to `start`, or none if they link
 // the target's row to its column.
 fn linked_lines(start: Lines, target: Cell, missing: [Cell]) -> Lines? {
+  claim if result is some(group) { is_least_group(group, start, target, missing) }
+  claim if result is none {
+    every side: Lines {
+      not (separates(side, target, missing) and includes(side, start))
+    }
+  }
+
   both_sides = row_of(target) | column_of(target)
   var group = start
   loop {
+    invariant is_forced(group, start, target, missing) and includes(group, start)
+
     before = group
-    for cell in missing {
+    for done, cell in missing {
+      invariant is_forced(group, start, target, missing) and includes(group, before)
+      invariant if group == before { is_closed(group, target, missing[..done]) }
+
       link = row_of(cell) | column_of(cell)
+      proof link_is_forced(cell, group, start, target, missing)
+      proof left_over_adds_a_line(cell, group, before)
       if cell != target and (group & link) != 0 { group |= link }
+      proof no_side_has_both(target, group)
       if (group & both_sides) == both_sides { return none }
     }
 
@@ -130,14 +218,25 @@ fn linked_lines(start: Lines, target: Cell, missing: [Cell]) -> Lines? {
 }
 
 fn is_ready(choice: Choice, missing: [Cell]) -> Bool {
-  missing.all(cell => not is_source(cell, choice))
+  claim result
+    == ((choice.lines & no_line) == 0 and would_give(choice.lines, choice.target, missing))
+
+  (choice.lines & no_line) == 0
+    and is_left_over(choice.target, choice.lines)
+    and missing.all(cell => not is_source(cell, choice))
+}
+
+fn is_source(cell: Cell, choice: Choice) -> Bool {
+  is_left_over(cell, choice.lines) and cell != choice.target
 }
 
 // A block that's in two of the lines cancels out.
-fn is_source(cell: Cell, choice: Choice) -> Bool {
-  is_in_row = (row_of(cell) & choice.lines) != 0
-  is_in_column = (column_of(cell) & choice.lines) != 0
-  is_in_row != is_in_column and cell != choice.target
+fn is_left_over(cell: Cell, lines: Lines) -> Bool {
+  claim if (lines & no_line) == 0 { result == is_in_sum(cell, lines) }
+
+  is_in_row = (row_of(cell) & lines) != 0
+  is_in_column = (column_of(cell) & lines) != 0
+  is_in_row != is_in_column
 }
 
 // A row's parity is in no column, and a column's is in no row. This stands in for the line that
