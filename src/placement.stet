@@ -45,7 +45,7 @@ spec fn room_left(assignments: Map<Cell, Name>, drive: Name, candidate: Candidat
     .count(entry => entry.value == drive and not candidate.taken.has(entry.key))
 }
 
-spec fn is_within_room(assignments: Map<Cell, Name>, candidates: Map<Name, Candidate>) -> Bool {
+pub spec fn is_within_room(assignments: Map<Cell, Name>, candidates: Map<Name, Candidate>) -> Bool {
   every drive, candidate in candidates { room_left(assignments, drive, candidate) >= 0 }
 }
 

@@ -31,11 +31,17 @@ pub fn Repair.replan(
   refuted: [Lines] = [],
 ) {
   claim placement.is_spread_out(@assignments, candidates)
+  claim placement.is_within_room(@assignments, candidates)
 
   // No missing block is forgotten.
   claim every cell in survey.missing {
     @assignments.has(cell) or @unplaced.has(cell) or @unrecoverable.has(cell)
   }
+
+  // None is given up on, or left without a drive, if that can be helped.
+  claim planner.is_hopeless(@unrecoverable, refuted)
+  claim every cell in @unrecoverable { survey.missing.has(cell) and not @in_hand.has(cell) }
+  claim every cell in @unplaced { placement.has_nowhere_to_go(cell, @assignments, candidates) }
 
   unknown = survey.missing.filter(cell => not @in_hand.has(cell))
   plan = planner.plan(@manifest.shape, unknown, @in_hand.keys(), refuted)

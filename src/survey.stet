@@ -1,8 +1,8 @@
 // Works out which of a grid's blocks survive, and which drives could take replacements.
 import ./layout { Cell }
-import ./manifest { Manifest, Name }
+import ./manifest { BlockId, Manifest, Name }
 import ./placement { Candidate, Holding }
-import ./state { State }
+import ./state { CopyKey, State }
 
 pub data Survey {
   holders: Map<Cell, Name>,  // a drive that each surviving block can be read from
@@ -11,8 +11,29 @@ pub data Survey {
 
 // Only copies from the manifest's own generation count, whatever the others contain.
 pub fn survey(state: State, manifest: Manifest) -> Survey {
+  // A block is missing just when no drive that's up has a sound copy on record.
+  claim every cell: Cell {
+    result.missing.has(cell) == (manifest.shape.has(cell) and not result.holders.has(cell))
+  }
+
+  claim every cell, drive in result.holders {
+    can_be_read(state, (manifest.grid, manifest.generation, cell, drive))
+  }
+
+  claim every key: CopyKey {
+    if key.0 == manifest.grid and key.1 == manifest.generation and can_be_read(state, key) {
+      result.holders.has(key.2)
+    }
+  }
+
   var holders = Map<Cell, Name>()
   for row in state.copies.all().under((manifest.grid, manifest.generation)) {
+    invariant every key: CopyKey {
+      if key.0 == manifest.grid and key.1 == manifest.generation and can_be_read(state, key) {
+        _rest.rows_left().has(key) or holders.has(key.2)
+      }
+    }
+
     (_, _, cell, drive) = row.key()
     if row.value() is :sound and state.is_up(drive) { holders[cell] = drive }
   }
@@ -20,7 +41,26 @@ pub fn survey(state: State, manifest: Manifest) -> Survey {
   Survey { holders, missing: manifest.shape.cells().filter(cell => not holders.has(cell)) }
 }
 
+spec fn can_be_read(state: State, key: CopyKey) -> Bool {
+  state.copies.row(key) is some(:sound) and state.drives.row(key.3) is some(drive) and drive.is_up
+}
+
+// If the copy's drive is a candidate, the copy is among its holdings.
+spec fn shows(candidates: Map<Name, Candidate>, key: CopyKey) -> Bool {
+  if candidates.get(key.3) is some(candidate) {
+    any held in candidate.holdings { held.cell == key.2 }
+  } else {
+    true
+  }
+}
+
 pub fn candidates(state: State, manifest: Manifest) -> Map<Name, Candidate> {
+  // **Placement.** A candidate shows every copy of the grid's blocks that it's on record as
+  // holding, whatever its generation or standing.
+  claim every key: CopyKey {
+    if key.0 == manifest.grid and state.copies.row(key) is not none { shows(result, key) }
+  }
+
   promised = promised_bytes(state, except: manifest.grid)
   var found = Map<Name, Candidate>()
   for row in state.drives.all() {
@@ -32,6 +72,12 @@ pub fn candidates(state: State, manifest: Manifest) -> Map<Name, Candidate> {
   }
 
   for row in state.copies.all().under(manifest.grid) {
+    invariant every key: CopyKey {
+      if key.0 == manifest.grid and state.copies.row(key) is not none {
+        _rest.rows_left().has(key) or shows(found, key)
+      }
+    }
+
     (_, generation, cell, drive) = row.key()
     edit candidate = found.get(drive) else continue
     is_taken = generation == manifest.generation and row.value() is :released(_)
