@@ -10,6 +10,8 @@ import ./state { copy_key, Drive, max_drives, State }
 // Replaces what the peer knows of a drive. Blocks of every grid and generation are noted, since the
 // lab may record them later.
 pub fn take_inventory(edit state: State, drive: Name, room: Size, blocks: Set<BlockId>) {
+  claim if succeeds and (old state).is_valid() { state.is_valid() }
+
   if not state.drives.has(drive) and state.drives.size() >= max_drives { fail Rejection.full }
   var changed = Set<Name>()
   if state.drives.get(drive) is some(before) {
@@ -24,16 +26,29 @@ pub fn take_inventory(edit state: State, drive: Name, room: Size, blocks: Set<Bl
   _ = poll(edit state, drive)  // As a sign of life, an inventory counts for the same as a poll.
 
   for id in state.blocks_on(drive) {
+    invariant if (old state).is_valid() { state.is_valid() }
+
     if blocks.has(id) { continue }
     state.copies.remove(copy_key(id, drive))
     changed.add(id.grid)
   }
 
   for id in blocks {
+    invariant if (old state).is_valid() {
+      every grid: Name { changed.has(grid) or state.is_valid_for(grid) }
+    }
+
     if state.note_copy(id, drive) { changed.add(id.grid) }
   }
 
-  for grid in changed { scheduler.review(edit state, grid) }
+  for grid in changed {
+    invariant if (old state).is_valid() {
+      every other: Name { _rest.has(other) or state.is_valid_for(other) }
+    }
+
+    scheduler.review(edit state, grid)
+  }
+
   scheduler.retry_unplaced(edit state)
 }
 
@@ -48,16 +63,21 @@ pub fn poll(edit state: State, drive: Name) -> List<Job> {
 
 // Takes a block that the drive was asked for. Returns false if it's damaged, and plans around it.
 pub fn receive(edit state: State, drive: Name, block: Block) -> Bool {
+  claim if succeeds and (old state).is_valid() { state.is_valid() }
+
   check_up(state, drive)
   check_generation(state, block.id)
-  edit repair = state.repairs.get_to_edit(block.id.grid) else fail Rejection.unwanted
+  var repair = state.repairs.get(block.id.grid) else fail Rejection.unwanted
   is_sound = repair.receive(drive, block)
+  state.repairs.put(block.id.grid, repair)
   state.quiet_since.remove(drive)
   if not is_sound { report_damage(edit state, drive, block.id) }
   is_sound
 }
 
 pub fn report_damage(edit state: State, drive: Name, id: BlockId) {
+  claim if succeeds and (old state).is_valid() { state.is_valid() }
+
   check_up(state, drive)
   if not state.copies.has(copy_key(id, drive)) { fail Rejection.missing }
   state.copies.put(copy_key(id, drive), :damaged)
@@ -68,6 +88,8 @@ pub fn report_damage(edit state: State, drive: Name, id: BlockId) {
 // From here on the drive counts as holding the block, and as having that much less room, even if
 // the repair is called off or the peer crashes before it hears back.
 pub fn release(edit state: State, drive: Name, id: BlockId) -> Block {
+  claim if succeeds and (old state).is_valid() { state.is_valid() }
+
   // **Checksums.** What's handed over matches the manifest that the lab last recorded.
   claim if succeeds {
     result.id == id and state.manifests.get(id.grid) is some(latest) and is_genuine(result, latest)
@@ -90,6 +112,8 @@ pub fn release(edit state: State, drive: Name, id: BlockId) -> Block {
 // This is safe to repeat, and works even if the repair has been called off since the block was
 // taken.
 pub fn confirm_stored(edit state: State, drive: Name, id: BlockId) {
+  claim if succeeds and (old state).is_valid() { state.is_valid() }
+
   check_up(state, drive)
   match state.copies.get(copy_key(id, drive)) {
     some(:released(_)) => {

@@ -9,6 +9,8 @@ import ./state { copy_key, max_grids, State }
 // Records a new grid, or a rewrite of one. Each block is taken to be on its home drive until that
 // drive's next inventory. Sending the same manifest again changes nothing.
 pub fn record(edit state: State, manifest: Manifest, homes: Map<Cell, Name>) {
+  claim if succeeds and (old state).is_valid() { state.is_valid() }
+
   if state.manifests.get(manifest.grid) is some(current) {
     if manifest == current { return }
     if manifest.generation <= current.generation { fail Rejection.generation }
@@ -21,6 +23,10 @@ pub fn record(edit state: State, manifest: Manifest, homes: Map<Cell, Name>) {
   state.manifests.put(manifest.grid, manifest)
   state.refuted.remove(manifest.grid)
   for cell, drive in homes {
+    invariant if (old state).is_valid() {
+      every other: Name { other == manifest.grid or state.is_valid_for(other) }
+    }
+
     if not state.drives.has(drive) { fail Rejection.missing }
     _ = state.note_copy(manifest.id_of(cell), drive)
   }
@@ -30,6 +36,8 @@ pub fn record(edit state: State, manifest: Manifest, homes: Map<Cell, Name>) {
 
 // Stops guarding a grid. Its copies stay on record for as long as their drives list them.
 pub fn forget(edit state: State, grid: Name) {
+  claim if succeeds and (old state).is_valid() { state.is_valid() }
+
   state.forgotten.put(grid, state.manifest(grid).generation)
   state.manifests.remove(grid)
   state.refuted.remove(grid)
@@ -39,6 +47,8 @@ pub fn forget(edit state: State, grid: Name) {
 
 // Forgets a drive, so that its blocks are rebuilt without waiting for it to go quiet.
 pub fn retire(edit state: State, drive: Name) {
+  claim if succeeds and (old state).is_valid() { state.is_valid() }
+
   if not state.drives.has(drive) { fail Rejection.missing }
   grids = state.grids_relying_on(drive)
   for id in state.blocks_on(drive) { state.copies.remove(copy_key(id, drive)) }

@@ -19,6 +19,8 @@ pub type Repair {
 }
   // **Generations.** A repair only ever holds checked blocks of its own generation.
   claim every cell, block in @in_hand { block.id.cell == cell and is_genuine(block, @manifest) }
+  // **Placement.** It never assigns one drive two blocks of a row or a column.
+  claim every cell, drive in @assignments { placement.gets_no_neighbor(@assignments, drive, cell) }
   claim every method { identical(@manifest, old @manifest) }
 
 pub fn Repair.new(take manifest: Manifest) -> Repair { Repair { manifest } }
@@ -93,6 +95,8 @@ pub fn Repair.jobs_for(self, drive: Name) -> List<Job> {
 
 // Takes a block that the drive was asked for. Returns false, and drops it, if it's damaged.
 pub fn Repair.receive(edit self, drive: Name, block: Block) -> Bool fails Rejection {
+  claim identical(@assignments, old @assignments)
+
   if block.id.generation != @manifest.generation { fail Rejection.generation }
   if @reads.get(block.id.cell) != drive { fail Rejection.unwanted }
   @accept(block)
@@ -113,6 +117,8 @@ pub fn Repair.release(self, drive: Name, id: BlockId) -> Block fails Rejection {
 
 // Returns false if the repair wasn't waiting for that.
 pub fn Repair.note_stored(edit self, drive: Name, id: BlockId) -> Bool {
+  claim every cell, holder in @assignments { (old @assignments).get(cell) == holder }
+
   if not @jobs_for(drive).has(:collect(id)) { return false }
   @assignments.swap_remove(id.cell)
   true

@@ -16,6 +16,12 @@ const grids_per_change = 8
 // Call this whenever something has changed for a grid. A repair that's under way is replanned at
 // once, so that it never acts on old news. Any other grid waits its turn.
 pub fn review(edit state: State, grid: Name) {
+  // Whatever has happened to the grid's records, its repair obeys the rules afterward.
+  claim state.is_valid_for(grid)
+  claim every other: Name {
+    if (old state).is_valid_for(other) { state.is_valid_for(other) }
+  }
+
   if state.repairs.has(grid) {
     replan(edit state, grid)
   } else if state.manifests.has(grid) {
@@ -41,6 +47,8 @@ pub fn can_start_repair(state: State, budget: Int = max_budget) -> Bool {
 }
 
 pub fn start_repairs(edit state: State, budget: Int = max_budget) {
+  claim if (old state).is_valid() { state.is_valid() }
+
   for _ in 0..grids_per_change {
     if not can_start_repair(state, budget) { return }
     replan(edit state, state.dequeue() else panic("the queue isn't empty"))
@@ -48,10 +56,17 @@ pub fn start_repairs(edit state: State, budget: Int = max_budget) {
 }
 
 fn replan(edit state: State, grid: Name) {
+  claim state.is_valid_for(grid)
+  claim every other: Name {
+    if (old state).is_valid_for(other) { state.is_valid_for(other) }
+  }
+
   earlier = promises(state, grid)
   state.short_of_drives.remove(grid)
-  match state.manifests.get(grid).map(manifest => draft(state, manifest)) {
-    some(repair) => {
+  match state.manifests.get(grid) {
+    some(manifest) => {
+      if manifest.grid != grid { panic("a manifest is saved under its own grid's name") }
+      repair = draft(state, manifest)
       if not repair.unplaced.is_empty() { state.short_of_drives.put(grid, true) }
       if repair.is_finished() {
         state.repairs.remove(grid)
@@ -74,6 +89,9 @@ fn promises(state: State, grid: Name) -> Set<(Cell, Name, BlockSize)> {
 
 // Returns what the grid's repair would be if it were planned now.
 pub fn draft(state: State, manifest: Manifest) -> Repair {
+  claim result.manifest == manifest
+  claim state.is_clear_of_copies(manifest.grid, result.assignments)
+
   found = survey.survey(state, manifest)
   candidates = if found.missing.is_empty() { Map() } else { survey.candidates(state, manifest) }
   draft_for(state, manifest, found, candidates)
@@ -90,6 +108,9 @@ fn draft_for(
   found: Survey,
   candidates: Map<Name, Candidate>,
 ) -> Repair {
+  claim result.manifest == manifest
+  claim placement.is_spread_out(result.assignments, candidates)
+
   // After a rewrite, nothing is carried over.
   var repair = Repair(manifest)
   if state.repairs.get(manifest.grid) is some(earlier) and earlier.manifest == manifest {
@@ -102,11 +123,14 @@ fn draft_for(
 
 // A replacement that arrives as planned changes nothing for the rest of the plan.
 pub fn note_stored(edit state: State, drive: Name, id: BlockId) {
-  if edit state.repairs.get_to_edit(id.grid) is some(repair) {
-    if repair.note_stored(drive, id) and not repair.is_finished() { return }
-  }
+  claim if (old state).is_valid() { state.is_valid() }
 
-  review(edit state, id.grid)
+  var is_on_course = false
+  _ = state.repairs.update(id.grid, repair => {
+    is_on_course = repair.note_stored(drive, id) and not repair.is_finished()
+  })
+
+  if not is_on_course { review(edit state, id.grid) }
 }
 
 // ## Rebuilding
@@ -121,6 +145,8 @@ pub fn next_work(state: State) -> Work? {
 
 // `rebuilt` is none if it didn't match its checksum, and then the planner looks for another way.
 pub fn finish_work(edit state: State, work: Work, rebuilt: Block?) {
+  claim if (old state).is_valid() { state.is_valid() }
+
   grid = work.manifest.grid
 
   // The grid may have been rewritten while the work ran.

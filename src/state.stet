@@ -3,6 +3,7 @@ import server/saved_state
 import server/store
 import ./layout { Cell }
 import ./manifest { BlockId, BlockSize, Generation, Manifest, Name }
+import ./placement { gets_no_neighbor }
 import ./planner { Lines }
 import ./rejection { Rejection }
 import ./repair { Repair }
@@ -93,6 +94,9 @@ pub fn State.grids_relying_on(self, drive: Name) -> Set<Name> {
 // Notes that a drive is said to hold a block, and returns whether that's news. A damaged copy stays
 // damaged, since listing a block doesn't show that it can be read.
 pub fn State.note_copy(edit self, id: BlockId, drive: Name) -> Bool {
+  claim @copies.differs_only_at(old @copies, copy_key(id, drive))
+  claim result or identical(self, old self)
+
   if @copies.get(copy_key(id, drive)) is some(:sound | :damaged) { return false }
   @copies.put(copy_key(id, drive), :sound)
   true
@@ -123,7 +127,41 @@ pub State is saved_state.Stored {
         now is not some(:released(_)) or is_fit_to_release(after, key)
       }),
     )
+
+    // This is proved of every change, and never runs.
+    if not tx.skips_proof {
+      proved require if before.is_valid() { after.is_valid() }
+    }
   }
+}
+
+pub spec fn State.is_valid(self) -> Bool {
+  every grid: Name { @is_valid_for(grid) }
+}
+
+pub spec fn State.is_valid_for(self, grid: Name) -> Bool {
+  @repairs.row(grid) is not some(repair)
+    or (@is_latest(grid, repair.manifest) and @is_clear_of_copies(grid, repair.assignments))
+}
+
+// **Generations.** A repair works from the manifest that the lab last recorded.
+pub spec fn State.is_latest(self, grid: Name, manifest: Manifest) -> Bool {
+  @manifests.row(grid) is some(latest) and manifest == latest
+}
+
+// **Placement.** No drive is assigned a block while it's on record as holding another from that row
+// or column, of any generation or standing.
+pub spec fn State.is_clear_of_copies(self, grid: Name, assignments: Map<Cell, Name>) -> Bool {
+  every key: CopyKey {
+    if key.0 == grid and @copies.row(key) is not none {
+      gets_no_neighbor(assignments, key.3, key.2)
+    }
+  }
+}
+
+// Repairs aren't saved, so the peer starts out valid whatever its saved records say.
+pub proof fn starts_valid(saved: State) {
+  claim State { ..saved, repairs: store.Table() }.is_valid()
 }
 
 fn generations_rise(before: State, after: State) -> Bool {

@@ -21,6 +21,8 @@ pub fn overdue_drives(edit state: State, now: MonotonicTime, patience: Duration)
 // The drive's blocks count as missing until it sends an inventory. Returns false if it has called
 // since it was found to be overdue.
 pub fn mark_down(edit state: State, name: Name) -> Bool {
+  claim if (old state).is_valid() { state.is_valid() }
+
   if not state.quiet_since.has(name) { return false }
   _ = state.drives.update(name, drive => { drive.is_up = false })
   for grid in state.grids_relying_on(name) { scheduler.review(edit state, grid) }
