@@ -5,7 +5,7 @@ import ./manifest { BlockId, Name }
 import ./rejection { Rejection }
 import ./repair { Job }
 import ./scheduler
-import ./state { copy_key, Drive, max_drives, State }
+import ./state { copy_key, CopyKey, Drive, max_drives, State }
 
 // Replaces what the peer knows of a drive. Blocks of every grid and generation are noted, since the
 // lab may record them later.
@@ -93,6 +93,15 @@ pub fn release(edit state: State, drive: Name, id: BlockId) -> Block {
   // **Checksums.** What's handed over matches the manifest that the lab last recorded.
   claim if succeeds {
     result.id == id and state.manifests.get(id.grid) is some(latest) and is_genuine(result, latest)
+  }
+
+  // **Placement.** It's the only block of its row or its column that's on record for this drive.
+  claim if succeeds and (old state).is_valid() {
+    every key: CopyKey {
+      if key.0 == id.grid and key.3 == drive and state.copies.row(key) is not none {
+        key.2 == id.cell or (key.2.row != id.cell.row and key.2.column != id.cell.column)
+      }
+    }
   }
 
   check_up(state, drive)

@@ -120,7 +120,10 @@ pub fn State.dequeue(edit self) -> Name? {
 pub State is saved_state.Stored {
   // This runs after every change, and nothing is saved if a rule is broken.
   fn rules(before: State, after: State, edit tx: saved_state.Tx) {
-    tx.guard_rule("a manifest only gives way to a later one", generations_rise(before, after))
+    kept_order =
+      tx.keeps_rule("a manifest only gives way to a later one", generations_rise(before, after))
+    proved require kept_order
+
     tx.guard_rule(
       "a replacement is from the latest generation, and is alone in its lines on its drive",
       after.copies.all_changes(before.copies, (key, _, now) => {

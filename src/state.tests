@@ -4,10 +4,12 @@ import ./layout { Shape }
 
 const square: Shape = Shape { rows: 2, columns: 2 }
 
-// Returns whether the rules allow this edit, starting from a State with one grid in generation 1.
+// Returns whether the rules allow this edit, starting from a State with one grid in generation 1,
+// and another that was forgotten in generation 1.
 fn is_allowed(make_edit: fn(edit State)) -> Bool {
   var before = State.new()
   before.manifests.put("reel", Footage(square).manifest())
+  before.forgotten.put("gone", 1)
 
   var after = copy before, tx = saved_state.fake_tx("", Moment.epoch())
   make_edit(edit after)
@@ -29,6 +31,12 @@ test "a manifest can't be removed without its generation being kept" {
     state.manifests.remove("reel")
     state.forgotten.put("reel", 1)
   })
+}
+
+test "a forgotten grid can come back only in a later generation" {
+  generation: Generation = each(0, 1, 2)
+  manifest = Footage(square, generation, "gone").manifest()
+  expect is_allowed(state => state.manifests.put("gone", manifest)) == (generation == 2)
 }
 
 fn may_release(generation: Generation, beside: Str) -> Bool {
