@@ -297,6 +297,16 @@ test "an inventory can confirm a replacement, or show that it never arrived" {
   })
 }
 
+test "a replacement that turned out to be damaged can't be confirmed" {
+  with_server(() => {
+    rebuild_one_block()
+    expect_to_take("x", "1.1")
+    expect send("x", "DAMAGED reel 1 1.1") == "OK"
+    expect send("x", "STORED reel 1 1.1") == "ERR unwanted"
+    expect send("lab", "STATUS reel") == "OK 1\n1.1 unplaced"
+  })
+}
+
 test "a block that was rebuilt before a rewrite isn't released after it" {
   with_server(() => {
     rebuild_one_block()
@@ -375,6 +385,31 @@ test "a drive that polls but never does its job is planned around" {
   })
 }
 
+test "a drive is heard from when it finishes a job, though it doesn't poll" {
+  with_server(() => {
+    job = each("SEND", "DAMAGED", "STORED")
+    drive = if job == "STORED" { "x" } else { "c" }
+    if job == "STORED" {
+      rebuild_one_block()
+      expect_to_take("x", "1.1")
+    } else {
+      lose_one_block()
+    }
+
+    wait(6m)
+    reply = match job {
+      "SEND" => send_cell(drive, "1.p")
+      "DAMAGED" => send(drive, "DAMAGED reel 1 1.p")
+      else => send(drive, "STORED reel 1 1.1")
+    }
+
+    expect reply == "OK"
+    wait(6m)
+    drives = send("lab", "DRIVES")
+    expect drives.contains("\n{drive} up ") and drives.count(" up ") == 1
+  })
+}
+
 test "a replacement that's never collected goes to another drive, without more reads" {
   with_server(() => {
     rebuild_one_block()
@@ -423,6 +458,23 @@ test "a forgotten grid's repair ends, and its generation is never used again" {
 }
 
 // ## Races and failures
+
+test "damage, a retirement and a forgotten generation are all remembered after a power failure" {
+  with_server(() => {
+    set_up_square()
+    expect send("c", "DAMAGED reel 1 1.p") == "OK"
+    expect send("lab", "RETIRE h") == "OK"
+    power_loss()
+    start([])
+    expect send("lab", "STATUS reel") == "OK 2\n1.p unplaced\n2.2 unplaced"
+
+    expect send("lab", "FORGET reel") == "OK"
+    power_loss()
+    start([])
+    expect send("lab", "GRIDS") == "OK 0"
+    expect send("lab", record_request(Footage(square, 1))) == "ERR generation"
+  })
+}
 
 test "when the last source races a rewrite, nothing old is released as new" {
   with_server(() => {

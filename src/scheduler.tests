@@ -78,3 +78,17 @@ test "the room that a rewrite with smaller blocks frees is offered to another gr
   start_repairs(edit state)
   expect state.repairs.all().keys() == ["g0", "g1"]
 }
+
+test "a replacement that has been taken isn't also counted as promised" {
+  var state = with_damaged_grids(1, room: 16)
+  footage = Footage(Shape { rows: 1, columns: 1 })
+  [:read(source)] = agents.poll(edit state, "old")[..] else panic("there should be one read")
+  expect agents.receive(edit state, "old", Block(source, footage.blocks[source.cell]))
+  work = next_work(state) else panic("there should be work")
+  finish_work(edit state, work, work.run())
+  _ = agents.release(edit state, "spare", work.manifest.id_of(cell("1.1")))
+
+  lab.record(edit state, footage.manifest(), parity_homes())
+  start_repairs(edit state)
+  expect state.repairs.all().keys() == ["g0", "reel"]
+}
