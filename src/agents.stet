@@ -26,8 +26,6 @@ pub fn take_inventory(edit state: State, drive: Name, room: Size, blocks: Set<Bl
   _ = poll(edit state, drive)  // As a sign of life, an inventory counts for the same as a poll.
 
   for id in state.blocks_on(drive) {
-    invariant if (old state).is_valid() { state.is_valid() }
-
     if blocks.has(id) { continue }
     state.copies.remove(copy_key(id, drive))
     changed.add(id.grid)

@@ -31,8 +31,6 @@ pub fn Shape.cells(self) -> List<Cell> {
 
   var cells = List<Cell>()
   for row in 0..=@rows {
-    invariant every cell: Cell { cells.has(cell) == (@has(cell) and cell.row < row) }
-
     for column in 0..=@columns {
       invariant every seen: Cell {
         cells.has(seen) == (@has(seen) and (seen.row, seen.column) < (row, column))

@@ -33,6 +33,7 @@ pub fn plan(shape: Shape, missing: [Cell], in_hand: [Cell] = [], refuted: [Lines
   // left, then it includes a set whose parity is known to be wrong.
   claim is_hopeless(result.unrecoverable, refuted)
 
+  // Only a missing block is named as unrecoverable.
   claim every cell in result.unrecoverable { missing.has(cell) }
 
   cells = shape.cells()
@@ -150,11 +151,7 @@ fn combined_lines(cells: [Cell], missing: [Cell]) -> List<Choice> {
   var all_lines = no_line, choices = List<Choice>()
   for cell in cells { all_lines |= row_of(cell) | column_of(cell) }
 
-  for done, target in missing {
-    invariant every seen in missing[..done] { has_every_way(choices, seen, missing) }
-
-    choices.append(choices_for(target, missing, all_lines))
-  }
+  for target in missing { choices.append(choices_for(target, missing, all_lines)) }
 
   choices
 }
@@ -173,16 +170,7 @@ fn choices_for(target: Cell, missing: [Cell], all_lines: Lines) -> List<Choice> 
   })
 
   proof one_side_will_do(row_side, column_side, target, missing)
-  ready = choices.filter(choice => is_ready(choice, missing))
-  prove if is_ready(Choice { target, lines: row_side }, missing) {
-    ready.has(choices[0]) and choices[0].lines == row_side
-  }
-
-  prove if is_ready(Choice { target, lines: column_side }, missing) {
-    ready.has(choices[1]) and choices[1].lines == column_side
-  }
-
-  ready
+  choices.filter(choice => is_ready(choice, missing))
 }
 
 // Returns the lines that missing blocks other than the target link to `start`, or none if they link

@@ -112,7 +112,11 @@ proof fn one_side_will_do(row_side: Lines, column_side: Lines, target: Cell, mis
     }
   } by {
     way_separates(lines, target, missing)
+
+    // The lines have either the target's row,
     least_group_will_do(lines, row_side, row_of(target), target, missing)
+
+    // or its column.
     least_group_will_do(lines, column_side, column_of(target), target, missing)
   }
 }
@@ -136,7 +140,5 @@ proof fn least_group_will_do(
   if includes(lines & ~no_line, start) {
     prove includes(lines & ~no_line, group)
     prove includes(lines, group) and (group & no_line) == 0
-    prove is_left_over(target, group)
-    prove every cell: Cell { is_left_over(cell, group) == is_in_sum(cell, group) }
   }
 }
