@@ -99,11 +99,12 @@ fn promised_bytes(state: State, except: Name) -> Map<Name, Int> {
   var promised = Map<Name, Int>()
   for row in state.repairs.all() {
     if row.key() == except { continue }
-    repair = row.value()
-    for cell, drive in repair.assignments {
-      if state.has_taken(drive, repair.manifest.id_of(cell)) { continue }
-      promised.get_or_insert(drive, 0) += repair.manifest.block_size
-    }
+    row.read(
+      repair => for cell, drive in repair.assignments {
+        if state.has_taken(drive, repair.manifest.id_of(cell)) { continue }
+        promised.get_or_insert(drive, 0) += repair.manifest.block_size
+      }
+    )
   }
 
   promised
