@@ -1,6 +1,10 @@
 # Notes
 
 ## Open questions
+- **Does rule 4 cover wrong parities that cancel out?** If 1.2 and 2.1 both changed after the parity
+  was made, a lost 1.1 is named as unrecoverable, since its row and its column are both wrong. Yet
+  row 1 and column 2 together would give it. Finding such a sum means reading the whole grid and
+  searching its wrong lines, so we count only on the parity that's right.
 - **What counts as another block from the same row or column?** The brief doesn't say whether old
   or damaged copies count, or whether two row parities share a column. We take the cautious
   reading: they all do. The cost is that a drive with leftovers is passed over until it deletes them.

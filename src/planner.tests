@@ -228,3 +228,10 @@ test "if one block changed after its parity was made, no sum of lines does bette
     expect sums.all(sum => sum.count(at => left.has(at)) != 1)
   }
 }
+
+// NOTES.md has this as an open question.
+test "if two blocks changed, the plan doesn't search for wrong lines that cancel out" {
+  footage = with_mistakes(wide, cells("1.2 2.1"))
+  expect sum_of(footage, cells("1.1")) == sum_of(footage, cells("1.p 1.3 p.2 2.2"))
+  expect given_up(footage, cells("1.1")) == cells("1.1")
+}
