@@ -429,3 +429,18 @@ test "the room that a drive's unconfirmed replacements take isn't promised to an
   mishap: Event = each(:restart, :forget(:reel))
   play([:everyone_works(false), :everyone_works(false), mishap, :plan])
 }
+
+test "a block isn't left waiting for good, after wrong parity has ended its repair" {
+  work: Event = :everyone_works(false)
+  how = Rewrite {
+    layout: :tall,
+    has_small_blocks: true,
+    skipping: 1,
+    shift: 1,
+    wrong_parity: (3, 0),
+  }
+
+  refute_two_lines: List<Event> = [work, work, :rewrite(:reel2, how), work, work, work]
+  lose_more: List<Event> = [:wipe(0), :everyone_works(true), work, work]
+  play(refute_two_lines + lose_more)
+}

@@ -69,6 +69,9 @@ fn replan(edit state: State, grid: Name) {
       repair = draft(state, manifest)
       if not repair.unplaced.is_empty() { state.short_of_drives.put(grid, true) }
       if repair.is_finished() {
+        // The blocks in hand sway which lines a plan tries. If some parity is wrong, a plan without
+        // them may have another try to make, so the grid gets one more look.
+        if state.repairs.has(grid) and state.refuted.has(grid) { state.enqueue(grid) }
         state.repairs.remove(grid)
       } else {
         state.repairs.put(grid, repair)
