@@ -79,6 +79,7 @@ type World {
   recorded: Map<Name, Edition> = Map(),
   agents: List<Agent> = [],
   work: Work? = none,
+  budget: Int = scheduler.max_budget,
 }
 
 // Applies a change as the store does. Returns none if it's rejected.
@@ -233,7 +234,7 @@ fn World.confirm(edit self, number: Int) {
 // ## The peer
 
 fn World.plan(edit self) {
-  _ = change(edit @state, state => scheduler.start_repairs(edit state))
+  _ = change(edit @state, state => scheduler.start_repairs(edit state, @budget))
 }
 
 fn World.end_rebuild(edit self) {
@@ -294,9 +295,13 @@ fn are_neighbors(a: BlockId, b: BlockId) -> Bool {
 }
 
 // Each repair is of the latest generation, and assigns no block to a drive that has a neighbor of
-// it, or is to get one. Together they promise no drive more than will fit.
+// it, or is to get one. Together they promise no drive more than will fit, and all but the largest
+// fit in the memory budget.
 fn World.check_repairs(self) {
   repairs = @state.repairs.all().values()
+  held = repairs.map(repair => repair.bytes_in_hand())
+  expect held.sum() - (held.max() else 0) < @budget
+
   for repair in repairs {
     expect @recorded.get(repair.manifest.grid)?.footage.generation == repair.manifest.generation
   }
@@ -395,8 +400,8 @@ fn World.apply(edit self, event: Event) {
   @check_repairs()
 }
 
-fn play(events: [Event]) {
-  var world = World {}
+fn play(events: [Event], budget: Int = scheduler.max_budget) {
+  var world = World { budget }
   world.add_drives(6)
   for grid in Grid.all { world.apply(:rewrite(grid, Rewrite {})) }
   for event in events { world.apply(event) }
@@ -423,6 +428,19 @@ test "the same holds in a long run, where the mishaps strike in the middle of re
   var events = List<Event>()
   for (event, confirms) in turns { events.extend([:everyone_works(confirms), event]) }
   play(events)
+}
+
+// A grid has from 35 to 120 bytes.
+type TightBudget = Int where 1 <= it <= 80
+
+test "the same holds when the repairs don't all fit in memory" (
+  turns: [(Event, Bool); 40],
+  budget: TightBudget,
+) {
+  set_time_limit(120s)
+  var events = List<Event>()
+  for (event, confirms) in turns { events.extend([:everyone_works(confirms), event]) }
+  play(events, budget)
 }
 
 test "the room that a drive's unconfirmed replacements take isn't promised to another grid" {

@@ -71,9 +71,11 @@ fn steps_toward(goals: [Cell], steps: [Step]) -> List<Step> {
 
 pub fn Repair.is_finished(self) -> Bool { @assignments.is_empty() }
 
+pub fn Repair.bytes_in_hand(self) -> Int { @in_hand.size * @manifest.block_size }
+
 // The memory that its blocks will take once they're all in hand.
 pub fn Repair.planned_bytes(self) -> Int {
-  (@in_hand.size + @reads.size + @steps.size) * @manifest.block_size
+  @bytes_in_hand() + (@reads.size + @steps.size) * @manifest.block_size
 }
 
 // ## The drives' part
