@@ -41,5 +41,7 @@
 - If sound blocks add up to the wrong checksum, that parity is avoided until the grid is rewritten or
   the peer restarts. The peer logs it, and tries another way.
 - Damaged grids are repaired in the order that they were noticed, up to 64 at a time. Another starts
-  only while those under way need less than 1 GiB, and less than an eighth of the memory limit.
+  only while those under way have been allowed less than 1 GiB, and less than an eighth of the memory
+  limit. One whose plan grows shows as `waiting` until the same holds of the others, and then goes
+  ahead of those that haven't started. It keeps its blocks meanwhile.
 - Footage is never saved on the peer, so after a restart it asks for a repair's blocks again.

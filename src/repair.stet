@@ -11,6 +11,7 @@ import ./survey { Survey }
 pub type Repair {
   pub readonly manifest: Manifest,
   in_hand: Map<Cell, Block> = Map(),
+  allowance: Int = 0,  // how many blocks the scheduler has set memory aside for
   pub readonly reads: Map<Cell, Name> = Map(),  // the blocks to be sent, and by whom
   pub readonly steps: List<Step> = [],  // the blocks to be rebuilt, in order
   pub readonly assignments: Map<Cell, Name> = Map(),  // the replacements to be stored, and by whom
@@ -21,6 +22,8 @@ pub type Repair {
   claim every cell, block in @in_hand { block.id.cell == cell and is_genuine(block, @manifest) }
   // **Placement.** It never assigns one drive two blocks of a row or a column.
   claim every cell, drive in @assignments { placement.gets_no_neighbor(@assignments, drive, cell) }
+  // **Memory.** It never holds more blocks than it's been allowed.
+  claim @in_hand.size <= @allowance
   claim every method { identical(@manifest, old @manifest) }
 
 pub fn Repair.new(take manifest: Manifest) -> Repair { Repair { manifest } }
@@ -56,6 +59,7 @@ pub fn Repair.replan(
   sources = @steps.flat_map(step => step.sources)
   to_read = sources.filter(cell => not @in_hand.has(cell) and not unknown.has(cell))
   @reads = Map.of(to_read, cell => (cell, survey.holders[cell]))
+  @allowance = min(@allowance, @planned_blocks())
 }
 
 // Leaves out the steps that lead only to blocks with nowhere to go, so that nothing is read for
@@ -71,12 +75,18 @@ fn steps_toward(goals: [Cell], steps: [Step]) -> List<Step> {
 
 pub fn Repair.is_finished(self) -> Bool { @assignments.is_empty() }
 
-pub fn Repair.bytes_in_hand(self) -> Int { @in_hand.size * @manifest.block_size }
+// ## Memory
 
-// The memory that its blocks will take once they're all in hand.
-pub fn Repair.planned_bytes(self) -> Int {
-  @bytes_in_hand() + (@reads.size + @steps.size) * @manifest.block_size
-}
+pub fn Repair.bytes_in_hand(self) -> Int { @in_hand.size * @manifest.block_size }
+pub fn Repair.allowed_bytes(self) -> Int { @allowance * @manifest.block_size }
+
+// While its plan needs more than it's allowed, a repair takes in no blocks. It keeps those that it
+// has, since one may be the last copy, and still hands over any that are ready.
+pub fn Repair.needs_memory(self) -> Bool { @planned_blocks() > @allowance }
+
+pub fn Repair.allow_whole_plan(edit self) { @allowance = @planned_blocks() }
+
+fn Repair.planned_blocks(self) -> Int { @in_hand.size + @reads.size + @steps.size }
 
 // ## The drives' part
 
@@ -88,6 +98,7 @@ pub fn Repair.jobs_for(self, drive: Name) -> List<Job> {
     if holder == drive and @in_hand.has(cell) { jobs.push(:collect(@manifest.id_of(cell))) }
   }
 
+  if @needs_memory() { return jobs }
   for cell, holder in @reads {
     if holder == drive { jobs.push(:read(@manifest.id_of(cell))) }
   }
@@ -100,8 +111,10 @@ pub fn Repair.receive(edit self, drive: Name, block: Block) -> Bool fails Reject
   claim identical(@assignments, old @assignments)
 
   if block.id.generation != @manifest.generation { fail Rejection.generation }
-  if @reads.get(block.id.cell) != drive { fail Rejection.unwanted }
+  if @reads.get(block.id.cell) != drive or @needs_memory() { fail Rejection.unwanted }
+  if not block.matches(@manifest) { return false }
   @accept(block)
+  true
 }
 
 // This is the only way out for a block.
@@ -132,6 +145,7 @@ pub fn Repair.note_stored(edit self, drive: Name, id: BlockId) -> Bool {
 pub type Work { pub readonly manifest: Manifest, pub readonly step: Step, sources: List<Block> }
 
 pub fn Repair.next_work(self) -> Work? {
+  if @needs_memory() { return none }
   step = try @steps.first_where(step => step.sources.all(cell => @in_hand.has(cell)))
   Work { manifest: @manifest, step, sources: step.sources.map(cell => @in_hand[cell]) }
 }
@@ -146,13 +160,17 @@ pub fn Work.run(self) -> Block? {
   }
 }
 
-// Keeps a block that was read or rebuilt, unless it doesn't match this repair's manifest.
-pub fn Repair.accept(edit self, block: Block) -> Bool {
-  claim result == is_genuine(block, @manifest)
+// Keeps a block that was read or rebuilt. The plan may have changed while it was being rebuilt, and
+// then it's dropped if there's no memory set aside for it.
+pub fn Repair.accept(edit self, block: Block) {
+  claim identical(@assignments, old @assignments)
 
-  if not block.matches(@manifest) { return false }
-  @in_hand[block.id.cell] = block
-  @reads.swap_remove(block.id.cell)
-  @steps.retain(step => step.target != block.id.cell)
-  true
+  if not block.matches(@manifest) { panic("a block is checked when it's read or rebuilt") }
+  cell = block.id.cell
+  is_planned = @reads.has(cell) or @steps.any(step => step.target == cell)
+  if not is_planned or @needs_memory() { return }
+
+  @in_hand[cell] = block
+  @reads.swap_remove(cell)
+  @steps.retain(step => step.target != cell)
 }

@@ -30,6 +30,7 @@ fn spare(names: Str) -> Candidate {
 fn planned(lost: Str, candidates: Map<Name, Candidate> = spares()) -> Repair {
   var repair = Repair(Footage(square).manifest())
   repair.replan(after_losing(lost), candidates)
+  repair.allow_whole_plan()
   repair
 }
 
@@ -37,7 +38,11 @@ fn Repair.read_names(self) -> Text { @reads.keys().sorted().map(at => at.name())
 
 fn Repair.run_all(edit self, footage: Footage) {
   for at in @reads.keys() { expect @receive("old", footage.block(at)) }
-  while @next_work() is some(work) { expect work.run() is some(block) and @accept(block) }
+  while @next_work() is some(work) {
+    block = work.run() else panic("the parity is right")
+    @accept(block)
+    expect @in_hand.has(block.id.cell)
+  }
 }
 
 test "a chain is read, rebuilt and released to its drives" {
@@ -87,4 +92,33 @@ test "a block in hand outlives its drive" {
   repair.replan(after_losing("p.1 1.p 1.1"), spares())
   expect repair.unrecoverable.is_empty() and repair.read_names() == "1.2 2.1"
   expect repair.jobs_for("x") == [:collect(footage.block(cell("p.1")).id)]
+}
+
+test "a repair whose plan has grown takes in nothing until it's allowed, but hands over what's ready" {
+  footage = Footage(square)
+  var repair = planned("1.p")
+  repair.run_all(footage)
+  repair.replan(after_losing("1.p 2.1"), spares())
+  expect repair.jobs_for("old").is_empty()
+  expect repair.receive("old", footage.block(cell("p.1"))) fails :unwanted
+  expect repair.release("x", footage.block(cell("1.p")).id) == footage.block(cell("1.p"))
+
+  repair.allow_whole_plan()
+  expect repair.jobs_for("old") == [:read(footage.block(cell("p.1")).id)]
+}
+
+test "a step that ends while its repair waits for memory is done again later" {
+  footage = Footage(square)
+  var repair = planned("1.p")
+  for at in repair.reads.keys() { expect repair.receive("old", footage.block(at)) }
+  work = repair.next_work() else panic("there should be work")
+  block = work.run() else panic("the parity is right")
+
+  repair.replan(after_losing("1.p 2.1"), spares())
+  repair.accept(block)
+  expect repair.bytes_in_hand() == 16 and repair.next_work() is none
+
+  repair.allow_whole_plan()
+  repair.run_all(footage)
+  expect repair.release("x", block.id) == block
 }

@@ -26,15 +26,13 @@ fn summary(state: State, manifest: Manifest) -> Text {
 pub fn status(state: State, grid: Name) -> List<Text> {
   manifest = state.manifest(grid)
   repair = state.repairs.get(grid) else scheduler.draft(state, manifest)
-  survey(state, manifest).missing.map(cell => {
-    "{cell.name()} {outlook(repair, cell, has_started: state.repairs.has(grid))}"
-  })
+  survey(state, manifest).missing.map(cell => "{cell.name()} {outlook(repair, cell)}")
 }
 
-fn outlook(repair: Repair, cell: Cell, has_started: Bool) -> Text {
+fn outlook(repair: Repair, cell: Cell) -> Text {
   if repair.unrecoverable.has(cell) { return "unrecoverable" }
   drive = repair.assignments.get(cell) else return "unplaced"
-  if not has_started { return "waiting" }
   step = repair.steps.first_where(step => step.target == cell) else return "ready {drive}"
+  if repair.needs_memory() { return "waiting" }  // That includes a draft, which hasn't started.
   "rebuilding {drive} from {step.sources.map(source => source.name()).join(" ")}"
 }

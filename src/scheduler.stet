@@ -39,11 +39,29 @@ pub fn retry_unplaced(edit state: State) {
   for grid in state.short_of_drives.all().keys() { state.enqueue(grid) }
 }
 
-// Another repair starts only while those under way will hold fewer bytes than the budget. If too
-// many started, they could each get part of their blocks and leave no memory for the rest.
+// A repair starts, or goes on with a larger plan, only while the others are allowed fewer bytes
+// than the budget. Otherwise they could each get part of their blocks and leave no memory for the
+// rest. They can't all be left waiting, since the last one to be given memory can always have more.
 pub fn can_start_repair(state: State, budget: Int = max_budget) -> Bool {
-  if state.queue.size() == 0 or state.repairs.size() >= max_repairs { return false }
-  state.repairs.all().map(row => row.value().planned_bytes()).sum() < budget
+  next_to_resume(state, budget) is not none
+    or (state.queue.size() > 0
+      and state.repairs.size() < max_repairs
+      and allowed_bytes(state) < budget)
+}
+
+fn next_to_resume(state: State, budget: Int) -> Name? {
+  total = allowed_bytes(state)
+  for row in state.repairs.all() {
+    if row.read(repair => repair.needs_memory() and total - repair.allowed_bytes() < budget) {
+      return row.key()
+    }
+  }
+
+  none
+}
+
+fn allowed_bytes(state: State) -> Int {
+  state.repairs.all().map(row => row.read(repair => repair.allowed_bytes())).sum()
 }
 
 pub fn start_repairs(edit state: State, budget: Int = max_budget) {
@@ -51,7 +69,9 @@ pub fn start_repairs(edit state: State, budget: Int = max_budget) {
 
   for _ in 0..grids_per_change {
     if not can_start_repair(state, budget) { return }
-    replan(edit state, state.dequeue() else panic("the queue isn't empty"))
+    grid = next_to_resume(state, budget) else state.dequeue() else panic("the queue isn't empty")
+    replan(edit state, grid)
+    _ = state.repairs.update(grid, repair => repair.allow_whole_plan())
   }
 }
 
@@ -156,9 +176,7 @@ pub fn finish_work(edit state: State, work: Work, rebuilt: Block?) {
   if state.manifests.get(grid) != work.manifest { return }
 
   match rebuilt {
-    some(block) => _ = state.repairs.update(grid, repair => {
-      if not repair.accept(block) { panic("a rebuilt block matches its manifest") }
-    })
+    some(block) => _ = state.repairs.update(grid, repair => repair.accept(block))
     none => {
       state.refuted.put(grid, (state.refuted.get(grid) else []) + [work.step.lines])
       review(edit state, grid)

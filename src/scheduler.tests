@@ -64,6 +64,7 @@ test "a step that ran across a rewrite leaves no trace in the new generation" {
 
   // The bytes are the same, so only the generation tells the two apart.
   lab.record(edit state, Manifest { ..work.manifest, generation: 2 }, parity_homes())
+  start_repairs(edit state)
   finish_work(edit state, work, if each(true, false) { work.run() } else { none })
   expect agents.poll(edit state, "spare").is_empty()
   expect reports.status(state, "g0") == ["1.1 rebuilding spare from 1.p"]
@@ -91,4 +92,25 @@ test "a replacement that has been taken isn't also counted as promised" {
   lab.record(edit state, footage.manifest(), parity_homes())
   start_repairs(edit state)
   expect state.repairs.all().keys() == ["g0", "reel"]
+}
+
+test "repairs that have outgrown the budget take turns, ahead of those that haven't started" {
+  var state = with_damaged_grids(3, room: 1_000)
+  for grid in ["g0", "g1", "g2"].map(name => state.manifest(name)) {
+    lab.record(edit state, Manifest { ..grid, generation: 2, block_size: 100 }, parity_homes())
+  }
+
+  lab.record(
+    edit state,
+    Footage(Shape { rows: 1, columns: 1 }, grid: "a").manifest(),
+    parity_homes(),
+  )
+  start_repairs(edit state, budget: 400)
+  expect ["g0", "g1", "g2", "a"].map(grid => reports.status(state, grid)[0].ends_with(" waiting"))
+    == [false, false, true, true]
+
+  lab.forget(edit state, "g0")
+  start_repairs(edit state, budget: 400)
+  expect reports.status(state, "g2") == ["1.1 rebuilding spare from 1.p"]
+  expect reports.status(state, "a") == ["1.1 waiting"]
 }
