@@ -445,6 +445,19 @@ test "a retired drive is planned around at once" {
   })
 }
 
+test "a damaged copy stays damaged if its drive is retired and comes back" {
+  with_server(() => {
+    set_up_square()
+    expect send("c", "DAMAGED reel 1 1.p") == "OK"
+    expect send("lab", "RETIRE c") == "OK"
+    send_inventory("c", ["reel 1 1.p"])
+    expect send("lab", "STATUS reel") == "OK 1\n1.p unplaced"
+
+    send_inventory("c", [])
+    expect send("lab", "STATUS reel") == "OK 1\n1.p rebuilding c from 1.1 1.2"
+  })
+}
+
 test "a forgotten grid's repair ends, and its generation is never used again" {
   with_server(() => {
     rebuild_one_block()
