@@ -65,6 +65,8 @@ type Agent {
   disk: Map<BlockId, List<u8>> = Map(),
   jobs: List<Job> = [],               // from its last poll, which may be out of date
   unconfirmed: Set<BlockId> = Set(),  // what it has taken, but hasn't said that it's stored
+  // the damage that the peer has been shown, and that it still lists
+  exposed: Set<BlockId> = Set(),
   presence: Presence = :up,
 }
 
@@ -168,6 +170,7 @@ fn World.report(edit self, number: Int) {
 
   agent.presence = :up
   agent.unconfirmed.clear()
+  agent.exposed.retain(id => agent.disk.has(id))
 }
 
 fn World.rot(edit self, number: Int, position: Int, is_noticed: Bool) {
@@ -175,8 +178,9 @@ fn World.rot(edit self, number: Int, position: Int, is_noticed: Bool) {
   if agent.disk.is_empty() { return }
   id = copy agent.disk.keys()[position % agent.disk.size]
   agent.disk[id][0] +%= 1
-  if is_noticed {
-    _ = change(edit @state, state => report_damage(edit state, agent.name, id))
+  if is_noticed
+      and change(edit @state, state => report_damage(edit state, agent.name, id)) is not none {
+    agent.exposed.add(id)
   }
 }
 
@@ -200,7 +204,8 @@ fn World.do_job(edit self, number: Int, confirms: Bool) {
   match agent.jobs.pop() else return {
     :read(id) => {
       bytes = agent.disk.get(id) else return
-      _ = change(edit @state, state => receive(edit state, agent.name, Block(id, bytes)))
+      is_sound = change(edit @state, state => receive(edit state, agent.name, Block(id, bytes)))
+      if is_sound == false { agent.exposed.add(id) }
     }
     :collect(id) => {
       block = change(edit @state, state => release(edit state, agent.name, id)) else return
@@ -342,7 +347,7 @@ fn World.check_what_is_left(self, edition: Edition) {
       expect working.all(agent => agent.disk.get(id) != bytes)
       expect given_up.has(at) or not working.any(agent => agent.could_take(id, bytes.size))
     } else {
-      expect working.any(agent => agent.disk.has(id))
+      expect working.any(agent => agent.disk.has(id) and not agent.exposed.has(id))
     }
   }
 }
