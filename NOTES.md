@@ -29,8 +29,9 @@
 - `RECORD` may name only drives that have sent an inventory. A block is taken to be on its drive
   until that drive's next inventory.
 - The peer never asks a drive to delete anything.
-- A copy that was found to be damaged stays so until an inventory leaves it out. Until then its drive
-  doesn't get the replacement, and nor does a drive that has a later generation of the same cell.
+- A copy that was found to be damaged stays so until an inventory leaves it out, even if its drive is
+  retired and comes back. Until then its drive doesn't get the replacement, and nor does a drive that
+  has a later generation of the same cell.
 - A drive counts as holding a replacement, and as having that much less room, from the moment that
   it takes it. But the block counts as missing until `STORED` or an inventory confirms it.
 - A drive that has jobs is only heard from when it finishes one. If it only polls, it goes down like

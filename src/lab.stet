@@ -51,7 +51,11 @@ pub fn retire(edit state: State, drive: Name) {
 
   if not state.drives.has(drive) { fail Rejection.missing }
   grids = state.grids_relying_on(drive)
-  for id in state.blocks_on(drive) { state.copies.remove(copy_key(id, drive)) }
+  for id in state.blocks_on(drive) {
+    // If the drive comes back, its inventory won't say which copies are damaged.
+    key = copy_key(id, drive)
+    if state.copies.get(key) is not some(:damaged) { state.copies.remove(key) }
+  }
 
   state.drives.remove(drive)
   state.quiet_since.remove(drive)
