@@ -410,6 +410,36 @@ test "a drive is heard from when it finishes a job, though it doesn't poll" {
   })
 }
 
+test "a drive is heard from when its inventory finishes a job" {
+  with_server(() => {
+    drive = each("x", "c")
+    if drive == "x" {
+      rebuild_one_block()
+      expect_to_take("x", "1.1")
+    } else {
+      lose_one_block()
+    }
+
+    // Either x has stored its replacement, or c no longer has the block that it was asked for.
+    wait(6m)
+    if drive == "x" { send_inventory("x", ["reel 1 1.1"]) } else { wipe("c") }
+    wait(6m)
+    expect send("lab", "DRIVES").contains("\n{drive} up ")
+  })
+}
+
+test "a drive that reports other damage but never does its job is planned around" {
+  with_server(() => {
+    lose_one_block()
+    send_inventory("e", ["reel 1 1.2", "other 1 1.1"], room: 0)
+    expect send_cell("c", "1.p") == "OK"
+    wait(6m)
+    expect send("e", "DAMAGED other 1 1.1") == "OK"
+    wait(6m)
+    expect send("lab", "DRIVES").contains("\ne down ")
+  })
+}
+
 test "a replacement that's never collected goes to another drive, without more reads" {
   with_server(() => {
     rebuild_one_block()
