@@ -34,9 +34,11 @@
   has a later generation of the same cell.
 - A drive counts as holding a replacement, and as having that much less room, from the moment that
   it takes it. But the block counts as missing until `STORED` or an inventory confirms it.
-- A drive that has jobs is only heard from when it finishes one. If it only polls, it goes down like
-  a silent one. A drive that's down comes back with its next inventory, and is then trusted to do its
-  jobs again, so an agent that can't read a block has to say `DAMAGED`.
+- A drive that has jobs is only heard from when it finishes one: it sends the block, confirms the
+  replacement, or reports that either is damaged or that the block is gone. An inventory can do that
+  too. If it only polls, or talks of other blocks, it goes down like a silent one.
+- A drive that's down comes back with its next inventory, and is then trusted to do its jobs again,
+  so an agent that can't read a block has to say `DAMAGED`.
 - A replacement goes to the drive with the fewest of that grid's blocks, and then the most room. One
   with nowhere to go isn't rebuilt unless another needs it, and is tried again after each inventory.
 - If sound blocks add up to the wrong checksum, that parity is avoided until the grid is rewritten or

@@ -23,7 +23,13 @@ pub fn take_inventory(edit state: State, drive: Name, room: Size, blocks: Set<Bl
   }
 
   state.drives.put(drive, Drive { room })
-  _ = poll(edit state, drive)  // As a sign of life, an inventory counts for the same as a poll.
+
+  // As a sign of life, an inventory counts for the same as a poll, unless it finishes a job.
+  jobs = poll(edit state, drive)
+  has_lost_source = jobs.any(job => job is :read(id) and not blocks.has(id))
+  if has_lost_source or blocks.any(id => state.has_taken(drive, id)) {
+    state.quiet_since.remove(drive)
+  }
 
   for id in state.blocks_on(drive) {
     if blocks.has(id) { continue }
@@ -78,8 +84,12 @@ pub fn report_damage(edit state: State, drive: Name, id: BlockId) {
 
   check_up(state, drive)
   if not state.copies.has(copy_key(id, drive)) { fail Rejection.missing }
+
+  // As with an inventory, this counts for the same as a poll unless it finishes a job.
+  jobs = poll(edit state, drive)
+  if jobs.has(:read(id)) or state.has_taken(drive, id) { state.quiet_since.remove(drive) }
+
   state.copies.put(copy_key(id, drive), :damaged)
-  state.quiet_since.remove(drive)
   scheduler.review(edit state, id.grid)
 }
 
