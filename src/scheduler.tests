@@ -114,3 +114,33 @@ test "repairs that have outgrown the budget take turns, ahead of those that have
   expect reports.status(state, "g2") == ["1.1 rebuilding spare from 1.p"]
   expect reports.status(state, "a") == ["1.1 waiting"]
 }
+
+// ## Limits
+
+test "the 1,001st drive is refused, but a known one can still report" {
+  var state = State.new()
+  for number in 0..1_000 {
+    agents.take_inventory(edit state, grid_name(number), 0, Set())
+  }
+
+  expect agents.take_inventory(edit state, "another", 0, Set()) fails :full
+  agents.take_inventory(edit state, "g0", 8, Set())
+
+  lab.retire(edit state, "g0")
+  agents.take_inventory(edit state, "another", 0, Set())
+}
+
+test "the 10,001st grid is refused, but a known one can still be rewritten" {
+  set_time_limit(120s)
+  var state = State.new()
+  template = Footage(Shape { rows: 1, columns: 1 }).manifest()
+  for number in 0..10_000 {
+    lab.record(edit state, Manifest { ..template, grid: grid_name(number) }, Map())
+  }
+
+  expect lab.record(edit state, template, Map()) fails :full
+  lab.record(edit state, Manifest { ..template, grid: "g0", generation: 2 }, Map())
+
+  lab.forget(edit state, "g0")
+  lab.record(edit state, template, Map())
+}
