@@ -1,6 +1,24 @@
 # Notes
 
 ## Open questions
+- **Should the peer keep a rebuilt block that has nowhere to go?** If a block is ready, its sources
+  are then lost, and its drive fills up or goes down, the peer holds the last copy. With no other
+  drive to take it, the repair ends and the block is named as unrecoverable, even if room turns up a
+  moment later. Keeping it would tie up memory and a repair's slot for as long as there's no room.
+- **Should `RETIRE` last?** An agent that's still running undoes it with its next inventory. The
+  alternative is to refuse that drive until the lab lets it back in, which needs a new request.
+- **Should a repeated `RECORD` that names other drives be refused?** We take it for a retry, and
+  ignore its drives. To tell the two apart, the peer would have to save the drives first given.
+- **Should replacements fill one spare before the next?** We spread them, which can spoil every spare
+  for a later loss. With a 16 × 16 grid on 17 drives and two blank spares, the first lost drive is
+  split over both, and 15 of the 17 blocks of the second are then unplaced.
+- **Must the peer place as many blocks as can be placed?** It doesn't search every arrangement. In
+  random trials it never fell short with blank spares, but in about 1 of 100 tight cases it left a
+  block unplaced that another arrangement had room for.
+- **Should a drive that keeps failing its jobs be passed over?** An agent that answers each
+  `ERR inventory`, but never sends its block or says `DAMAGED`, holds up the repair meanwhile, though
+  the column would serve as well as the row. The alternative is to count that copy as damaged, which
+  could have a slow drive's sound blocks named as unrecoverable.
 - **Does rule 4 cover wrong parities that cancel out?** If 1.2 and 2.1 both changed after the parity
   was made, a lost 1.1 is named as unrecoverable, since its row and its column are both wrong. Yet
   row 1 and column 2 together would give it. Finding such a sum means reading the whole grid and
@@ -28,6 +46,8 @@
 - A grid's generation numbers are never used again, even after `FORGET`.
 - `RECORD` may name only drives that have sent an inventory. A block is taken to be on its drive
   until that drive's next inventory.
+- A `RECORD` that repeats the latest generation and its checksums is answered `OK` and changes
+  nothing, whatever drives it names.
 - The peer never asks a drive to delete anything.
 - A copy that was found to be damaged stays so until an inventory leaves it out, even if its drive is
   retired and comes back. Until then its drive doesn't get the replacement, and nor does a drive that
