@@ -1,7 +1,8 @@
 // Plays the peer's clients, against the real main on a simulated network, disk and clock.
 import codec
 import server/scenarios { close, write_bytes }
-import ./footage { Footage }
+import ./footage { cell, Footage }
+import ./layout { Cell }
 
 // The lab, the drives a to h, and the spare drives x and y each have a token.
 pub fn tokens_setting() -> Text {
@@ -30,7 +31,8 @@ pub fn send_block(drive: Str, id: Str, bytes: [u8]) -> Text {
 // `homes` names the drive for each cell, in the order p.1, p.2, …, 1.p, 1.1, 1.2, … A cell has no
 // drive if it's left out or marked "-".
 pub fn record_request(footage: Footage, homes: Str = "") -> Text {
-  var request = "RECORD reel {footage.generation} {footage.shape.rows} {footage.shape.columns} 8"
+  sizes = "{footage.shape.rows} {footage.shape.columns} {footage.block_size}"
+  var request = "RECORD {footage.grid} {footage.generation} {sizes}"
   checksums = footage.manifest().checksums
   drives = homes.words().list()
   for i, at in footage.shape.cells() {
@@ -43,4 +45,31 @@ pub fn record_request(footage: Footage, homes: Str = "") -> Text {
 pub fn send_inventory(drive: Str, blocks: [Str], room: Int = 1_000) {
   request = "INVENTORY {room} {blocks.size}" + blocks.map(block => "\n{block}").join("")
   expect send(drive, request) == "OK"
+}
+
+// Has the drives do their jobs for this footage until none is left, or `limit` replacements have
+// been stored. Returns those replacements in order of their cells, as in "1.p on y, 1.1 on x".
+pub fn do_jobs(drives: Str, footage: Footage, limit: Int = Int.max_value()) -> Text {
+  var stored = List<(Cell, Text)>(), is_busy = true
+  while is_busy {
+    is_busy = false
+    for drive in drives.words() {
+      for job in send(drive, "POLL").lines()[1..] {
+        [verb, grid, generation, name] = job.words().list()[..] else panic("that isn't a job")
+        if grid != footage.grid or stored.size == limit { continue }
+        is_busy = true
+        id = "{grid} {generation} {name}"
+        bytes = footage.blocks[cell(name)]
+        if verb == "SEND" {
+          expect send_block(drive, id, bytes) == "OK"
+        } else {
+          expect exchange(drive, "{job}\n") == concat(["OK {bytes.size}\n", bytes])
+          expect send(drive, "STORED {id}") == "OK"
+          stored.push((cell(name), "{name} on {drive}"))
+        }
+      }
+    }
+  }
+
+  stored.sorted().map(((_, line)) => line).join(", ")
 }

@@ -2,7 +2,7 @@
 import tasks
 import server/scenarios { checkpoint, power_loss, send_sigterm, start, wait, write_bytes }
 import ./clients {
-  exchange, record_request, send, send_block, send_inventory, token_of, tokens_setting,
+  do_jobs, exchange, record_request, send, send_block, send_inventory, token_of, tokens_setting,
 }
 import ./footage { cell, Footage }
 import ./layout { Shape }
@@ -347,6 +347,71 @@ test "a replacement uses up its drive's room from when it's taken, and only once
     expect send("lab", "STATUS reel") == "OK 1\n2.2 unplaced"
     expect send("x", "{each("STORED", "DAMAGED")} reel 1 1.1") == "OK"
     expect send("lab", "DRIVES").ends_with("\nx up 0 1")
+  })
+}
+
+// ## Kept blocks
+
+const all_drives = "a b c d e f g h x y"
+
+// 1.1 is ready, and then both of its parities are lost and its drive fills up.
+fn leave_last_copy_with_peer() {
+  rebuild_one_block()
+  expect send("lab", "STATUS reel") == "OK 1\n1.1 ready x"
+  expect send("lab", "RETIRE c") == "OK" and send("lab", "RETIRE a") == "OK"
+  send_inventory("x", [], room: 0)
+}
+
+test "the last copy of a block is kept until there's room, and brings back the rest" {
+  with_server(() => {
+    leave_last_copy_with_peer()
+    expect send("lab", "STATUS reel") == "OK 3\np.1 unplaced\n1.p unplaced\n1.1 unplaced"
+    expect send("lab", "GRIDS") == "OK 1\nreel 1 3 0"
+
+    for spare in ["x", "y"] { send_inventory(spare, []) }
+    expect do_jobs(all_drives, Footage(square)) == "p.1 on x, 1.p on x, 1.1 on y"
+    expect send("lab", "GRIDS") == "OK 1\nreel 1 0 0"
+  })
+}
+
+test "a rewrite, FORGET or a restart drops the kept blocks" {
+  with_server(() => {
+    leave_last_copy_with_peer()
+    cause = each("rewrite", "forget", "restart")
+    if cause == "restart" {
+      power_loss()
+      start([])
+    } else {
+      if cause == "forget" { expect send("lab", "FORGET reel") == "OK" }
+      expect send("lab", record_request(Footage(square, 2), "- b - - e f g h")) == "OK"
+    }
+
+    for spare in ["x", "y"] { send_inventory(spare, []) }
+    expect send("lab", "STATUS reel")
+      == "OK 3\np.1 unrecoverable\n1.p unrecoverable\n1.1 unrecoverable"
+    for spare in ["x", "y"] { expect send(spare, "POLL") == "OK 0" }
+  })
+}
+
+test "grids that are only keeping blocks leave room for other repairs" {
+  set_time_limit(120s)
+  with_server(() => {
+    wipe("a b c d e f g h")
+    send_inventory("x", [])
+    for number in 0..64 {
+      footage = Footage(square, grid: Name.of("g{number}") else panic("a bad name"))
+      expect send("lab", record_request(footage, "a b c - e f g h")) == "OK"
+      expect do_jobs("c e", footage) == ""
+    }
+
+    expect send("lab", "RETIRE c") == "OK" and send("lab", "RETIRE a") == "OK"
+    send_inventory("x", [], room: 0)
+    send_inventory("y", [], room: 7)
+
+    small = Footage(square, block_size: 7)
+    expect send("lab", record_request(small, "b h d - e f g b")) == "OK"
+    expect do_jobs(all_drives, small) == "1.1 on y"
+    expect send("lab", "GRIDS").count(" 1 3 0\n") == 64
   })
 }
 
