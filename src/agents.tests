@@ -82,6 +82,7 @@ type World {
   agents: List<Agent> = [],
   work: Work? = none,
   budget: Int = scheduler.max_budget,
+  last_in_hand: List<BlockId> = [],  // what the peer held when it was last checked
 }
 
 // Applies a change as the store does. Returns none if it's rejected.
@@ -261,26 +262,33 @@ fn World.restart(edit self) {
   saved.copies = copy @state.copies
   @state = saved
   @work = none
+  @last_in_hand = []
   scheduler.review_all(edit @state)
 }
 
 fn World.everyone_works(edit self, confirms: Bool) {
   @plan()
   @end_rebuild()
+  @check_what_was_dropped()
   while scheduler.next_work(@state) is some(work) {
     @work = work
     @end_rebuild()
+    @check_what_was_dropped()
   }
 
   for number in 0..@agents.size {
     @poll(number)
-    while not @agents[number].jobs.is_empty() { @do_job(number, confirms) }
+    while not @agents[number].jobs.is_empty() {
+      @do_job(number, confirms)
+      @check_what_was_dropped()
+    }
   }
 }
 
 // With no more mishaps, and no inventories to remind it, the peer gets to the end of its work.
 fn World.settle(edit self) {
   for number in 0..@agents.size { @confirm(number) }
+  @check_what_was_dropped()
 
   var rounds = 0
   while @state.repairs.size() > 0 or @state.queue.size() > 0 {
@@ -326,6 +334,34 @@ fn World.check_repairs(self) {
   }
 }
 
+fn World.in_hand(self) -> List<BlockId> {
+  @state.repairs.all()
+    .values()
+    .flat_map(repair => { repair.cells_in_hand().map(at => repair.manifest.id_of(at)) })
+}
+
+// A copy that has rotted unnoticed counts, since the peer can't know better.
+fn World.is_on_a_drive(self, id: BlockId) -> Bool {
+  @agents.any(agent => agent.presence is :up and agent.disk.has(id) and not agent.exposed.has(id))
+}
+
+// Short of a restart, a rewrite or FORGET, the peer lets go of a block only if the drives have it,
+// or their right parity gives it.
+fn World.check_what_was_dropped(edit self) {
+  in_hand = @in_hand()
+  for id in @last_in_hand {
+    if in_hand.has(id) or @is_on_a_drive(id) { continue }
+    edition = @recorded.get(id.grid) else continue
+    footage = edition.footage
+    if footage.generation != id.generation { continue }
+
+    lost = footage.shape.cells().filter(at => not @is_on_a_drive(id_in(footage, at)))
+    expect not algebra.undetermined(footage.shape, lost, edition.wrong_parity).has(id.cell)
+  }
+
+  @last_in_hand = in_hand
+}
+
 // The peer names the blocks that are still missing, and has a good reason for each.
 fn World.check_what_is_left(self, edition: Edition) {
   footage = edition.footage
@@ -347,7 +383,7 @@ fn World.check_what_is_left(self, edition: Edition) {
       expect working.all(agent => agent.disk.get(id) != bytes)
       expect given_up.has(at) or not working.any(agent => agent.could_take(id, bytes.size))
     } else {
-      expect working.any(agent => agent.disk.has(id) and not agent.exposed.has(id))
+      expect @is_on_a_drive(id)
     }
   }
 }
@@ -403,6 +439,7 @@ fn World.apply(edit self, event: Event) {
   }
 
   @check_repairs()
+  @check_what_was_dropped()
 }
 
 fn play(events: [Event], budget: Int = scheduler.max_budget) {

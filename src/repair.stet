@@ -77,6 +77,7 @@ pub fn Repair.is_finished(self) -> Bool { @assignments.is_empty() }
 
 // ## Memory
 
+pub fn Repair.cells_in_hand(self) -> List<Cell> { @in_hand.keys() }
 pub fn Repair.bytes_in_hand(self) -> Int { @in_hand.size * @manifest.block_size }
 pub fn Repair.allowed_bytes(self) -> Int { @allowance * @manifest.block_size }
 
