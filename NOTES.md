@@ -1,10 +1,9 @@
 # Notes
 
 ## Open questions
-- **Should the peer keep a rebuilt block that has nowhere to go?** If a block is ready, its sources
-  are then lost, and its drive fills up or goes down, the peer holds the last copy. With no other
-  drive to take it, the repair ends and the block is named as unrecoverable, even if room turns up a
-  moment later. Keeping it would tie up memory and a repair's slot for as long as there's no room.
+- **May the peer drop a block that only untried parity can give again?** That parity may be wrong,
+  which would show only once the block was gone. Rule 6 comes first, so we keep it. The cost is that
+  some blocks which the drives could have given take up memory until there's room for them.
 - **Should `RETIRE` last?** An agent that's still running undoes it with its next inventory. The
   alternative is to refuse that drive until the lab lets it back in, which needs a new request.
 - **Should a repeated `RECORD` that names other drives be refused?** We take it for a retry, and
@@ -39,6 +38,8 @@
 4. Every lost block is either in the plan or named as unrecoverable, and a block that the parity can
    bring back is never given up on.
 5. What the peer has confirmed survives a crash, and an interrupted repair starts again by itself.
+6. While it runs, the peer never drops the only means of recovering a block of a guarded grid's
+   latest generation.
 
 ## Other rules
 - A generation covers the whole grid. After a rewrite, even an unchanged block counts only under the
@@ -66,5 +67,10 @@
 - Damaged grids are repaired in the order that they were noticed, up to 64 at a time. Another starts
   only while those under way have been allowed less than 1 GiB, and less than an eighth of the memory
   limit. One whose plan grows shows as `waiting` until the same holds of the others, and then goes
-  ahead of those that haven't started. It keeps its blocks meanwhile.
+  ahead of those that haven't started. It keeps its blocks meanwhile, unless kept blocks leave all
+  the repairs waiting for each other. Then some drop what the drives can give again, and read it
+  later.
+- A missing block that's in hand has the first pick of the drives, and is offered however busy the
+  peer is. The rest of its grid's repair waits for a place and for memory, ahead of those that haven't
+  started, and is promised no room until then.
 - Footage is never saved on the peer, so after a restart it asks for a repair's blocks again.

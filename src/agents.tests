@@ -5,6 +5,7 @@ import ./algebra
 import ./footage { Footage }
 import ./lab
 import ./layout { Cell, Shape }
+import ./manifest { Manifest }
 import ./repair { Work }
 import ./reports
 import ./watchdog
@@ -291,14 +292,26 @@ fn World.settle(edit self) {
   @check_what_was_dropped()
 
   var rounds = 0
-  while @state.repairs.size() > 0 or @state.queue.size() > 0 {
+  while @has_work() {
     rounds += 1
     expect rounds <= 22
     @everyone_works(confirms: true)
     @check_repairs()
   }
 
-  for _, edition in @recorded { @check_what_is_left(edition) }
+  // All that's still in memory is missing from the drives, and has to fill it for a repair to wait.
+  kept = @in_hand()
+  expect not kept.any(id => @is_on_a_drive(id))
+  is_memory_full = kept.sum(id => Int(@recorded[id.grid].footage.block_size)) >= @budget
+  for _, edition in @recorded { @check_what_is_left(edition, is_memory_full) }
+}
+
+fn World.has_work(self) -> Bool {
+  scheduler.can_start_repair(@state, @budget)
+    or scheduler.next_work(@state) is not none
+    or @state.repairs.all().values().any(repair => {
+      @agents.any(agent => not repair.jobs_for(agent.name).is_empty())
+    })
 }
 
 // ## The checks
@@ -320,18 +333,20 @@ fn World.check_repairs(self) {
   }
 
   for agent in @agents {
-    assigned = repairs.flat_map(repair => repair.assignments.filter_map((at, drive) => {
-      if drive == agent.name { repair.manifest.id_of(at) } else { none }
-    }))
-
+    assigned = repairs.flat_map(repair => ids_for(agent, repair.manifest, repair.assignments))
     for id in assigned {
       expect not (agent.disk.keys() + assigned).any(other => are_neighbors(other, id))
       expect agent.presence is :up
     }
 
-    to_come = assigned.filter(id => not agent.disk.has(id))
+    promised = repairs.flat_map(repair => ids_for(agent, repair.manifest, repair.promises()))
+    to_come = promised.filter(id => not agent.disk.has(id))
     expect to_come.sum(id => Int(@recorded[id.grid].footage.block_size)) <= agent.room
   }
+}
+
+fn ids_for(agent: Agent, manifest: Manifest, drives: Map<Cell, Name>) -> List<BlockId> {
+  drives.filter_map((at, drive) => if drive == agent.name { manifest.id_of(at) } else { none })
 }
 
 fn World.in_hand(self) -> List<BlockId> {
@@ -363,25 +378,27 @@ fn World.check_what_was_dropped(edit self) {
 }
 
 // The peer names the blocks that are still missing, and has a good reason for each.
-fn World.check_what_is_left(self, edition: Edition) {
+fn World.check_what_is_left(self, edition: Edition, is_memory_full: Bool) {
   footage = edition.footage
   report = reports.status(@state, footage.grid) catch _ { panic("the grid is recorded") }
   lost = footage.shape.cells().filter(at => report.any(line => line.starts_with("{at.name()} ")))
   unplaced = lost.filter(at => report.has("{at.name()} unplaced"))
   given_up = lost.filter(at => report.has("{at.name()} unrecoverable"))
-  expect unplaced.size + given_up.size == report.size
+  unknown = lost.filter(at => not @in_hand().has(id_in(footage, at)))
+  waiting = unknown.filter(at => is_memory_full and report.has("{at.name()} waiting"))
+  expect unplaced.size + given_up.size + waiting.size == report.size
 
   // Wrong parity only shows when a block is rebuilt, and one with nowhere to go isn't.
-  hopeless = algebra.undetermined(footage.shape, lost, edition.wrong_parity)
+  hopeless = algebra.undetermined(footage.shape, unknown, edition.wrong_parity)
   expect given_up.all(at => hopeless.has(at))
-  expect algebra.undetermined(footage.shape, lost).all(at => given_up.has(at))
+  expect algebra.undetermined(footage.shape, unknown).all(at => given_up.has(at))
 
   working = @agents.filter(agent => agent.presence is :up)
   for at, bytes in footage.blocks {
     id = id_in(footage, at)
     if lost.has(at) {
       expect working.all(agent => agent.disk.get(id) != bytes)
-      expect given_up.has(at) or not working.any(agent => agent.could_take(id, bytes.size))
+      expect not (unplaced.has(at) and working.any(agent => agent.could_take(id, bytes.size)))
     } else {
       expect @is_on_a_drive(id)
     }

@@ -374,6 +374,29 @@ test "the last copy of a block is kept until there's room, and brings back the r
   })
 }
 
+test "a block with nowhere to go is dropped once the drives can give it again" {
+  with_server(() => {
+    leave_last_copy_with_peer()
+    send_inventory("c", ["reel 1 1.p"], room: 0)
+    send_inventory("a", ["reel 1 p.1"], room: 0)
+    send_inventory("x", [])
+    expect send("lab", "STATUS reel") == "OK 1\n1.1 rebuilding x from 1.p 1.2"
+  })
+}
+
+test "a block isn't dropped on the word of parity that hasn't been tried" {
+  with_server(() => {
+    footage = with_wrong_parity("p.1")
+    lose_one_block(footage)
+    expect do_jobs("c e", footage) == ""
+    expect send("lab", "RETIRE c") == "OK"
+    send_inventory("x", [], room: 0)
+
+    for spare in ["x", "y"] { send_inventory(spare, []) }
+    expect do_jobs(all_drives, footage) == "1.p on x, 1.1 on y"
+  })
+}
+
 test "a rewrite, FORGET or a restart drops the kept blocks" {
   with_server(() => {
     leave_last_copy_with_peer()

@@ -1,16 +1,21 @@
 // One generation of one grid while it's being repaired: the blocks in hand, and the work that's
 // left. Other modules can't reach the blocks except through these methods.
+//
+// A repair is *active* from when the scheduler gives it a turn until it has nothing left to store.
+// At other times it only keeps the blocks that the drives can't give again, and hands them over.
 import ./blocks { Block, is_genuine }
 import ./layout { Cell }
 import ./manifest { BlockId, Manifest, Name }
 import ./placement { Candidate }
-import ./planner { Lines, Step }
+import ./planner { Lines, Plan, Step }
 import ./rejection { Rejection }
 import ./survey { Survey }
 
 pub type Repair {
   pub readonly manifest: Manifest,
+  pub readonly is_active: Bool = false,
   in_hand: Map<Cell, Block> = Map(),
+  sound_sums: Map<Lines, List<Cell>> = Map(),  // the sums that have given a right block
   allowance: Int = 0,  // how many blocks the scheduler has set memory aside for
   pub readonly reads: Map<Cell, Name> = Map(),  // the blocks to be sent, and by whom
   pub readonly steps: List<Step> = [],  // the blocks to be rebuilt, in order
@@ -48,18 +53,38 @@ pub fn Repair.replan(
   claim every cell in @unrecoverable { survey.missing.has(cell) and not @in_hand.has(cell) }
   claim every cell in @unplaced { placement.has_nowhere_to_go(cell, @assignments, candidates) }
 
-  unknown = survey.missing.filter(cell => not @in_hand.has(cell))
-  plan = planner.plan(@manifest.shape, unknown, @in_hand.keys(), refuted)
+  @plan_with_blocks_in_hand(survey, candidates, refuted)
+  if @is_finished() { @set_aside() }
+  if not @is_active and @drop_spare_blocks(survey) {
+    @plan_with_blocks_in_hand(survey, candidates, refuted)
+  }
+}
+
+fn Repair.plan_with_blocks_in_hand(
+  edit self,
+  survey: Survey,
+  candidates: Map<Name, Candidate>,
+  refuted: [Lines],
+) {
+  plan = @plan(survey, refuted)
   recoverable = survey.missing.filter(cell => not plan.unrecoverable.has(cell))
-  @assignments = placement.place(recoverable, candidates, @assignments)
+
+  // A block that's in hand may be the last copy, so it has the first pick of the drives.
+  in_order = recoverable.sorted_by(cell => not @in_hand.has(cell))
+  @assignments = placement.place(in_order, candidates, @promises())
   @unplaced = recoverable.filter(cell => not @assignments.has(cell))
   @unrecoverable = plan.unrecoverable
   @steps = steps_toward(@assignments.keys(), plan.steps)
 
   sources = @steps.flat_map(step => step.sources)
-  to_read = sources.filter(cell => not @in_hand.has(cell) and not unknown.has(cell))
+  to_read = sources.filter(cell => not @in_hand.has(cell) and not survey.missing.has(cell))
   @reads = Map.of(to_read, cell => (cell, survey.holders[cell]))
   @allowance = min(@allowance, @planned_blocks())
+}
+
+pub fn Repair.plan(self, survey: Survey, refuted: [Lines]) -> Plan {
+  unknown = survey.missing.filter(cell => not @in_hand.has(cell))
+  planner.plan(@manifest.shape, unknown, @in_hand.keys(), refuted)
 }
 
 // Leaves out the steps that lead only to blocks with nowhere to go, so that nothing is read for
@@ -75,6 +100,51 @@ fn steps_toward(goals: [Cell], steps: [Step]) -> List<Step> {
 
 pub fn Repair.is_finished(self) -> Bool { @assignments.is_empty() }
 
+// The assignments that have room set aside for them. One that has to wait for a turn has none, or
+// it could take the room of the very blocks that it's waiting for.
+pub fn Repair.promises(self) -> Map<Cell, Name> {
+  var promises = copy @assignments
+  promises.retain((cell, _) => @is_active or @in_hand.has(cell))
+  promises
+}
+
+// ## Keeping blocks
+
+// The next `replan` drops the blocks that needn't be kept.
+pub fn Repair.set_aside(edit self) {
+  @is_active = false
+  @allowance = @in_hand.size
+}
+
+pub fn Repair.has_unplaced_block_in_hand(self) -> Bool { @unplaced.any(cell => @in_hand.has(cell)) }
+
+// Keeps the blocks that are about to be collected, and those that the drives may not give again.
+// Returns whether there were any others.
+fn Repair.drop_spare_blocks(edit self, survey: Survey) -> Bool {
+  at_risk = @at_risk(survey)
+  count = @in_hand.size
+  @in_hand.retain((cell, _) => at_risk.has(cell) or @assignments.has(cell))
+  @allowance = @in_hand.size
+  @in_hand.size < count
+}
+
+// Parity that hasn't been tried may be wrong, and that would only show once the block was gone. So
+// this counts on just the sums that have given a right block.
+fn Repair.at_risk(self, survey: Survey) -> Set<Cell> {
+  sums = @sound_sums.values()
+  var at_risk = Set.of(survey.missing)
+  while sums.first_where(sum => sum.count(cell => at_risk.has(cell)) == 1) is some(sum) {
+    at_risk.retain(cell => not sum.has(cell))
+  }
+
+  at_risk
+}
+
+// Call this when a step has given a block that matches its checksum.
+pub fn Repair.note_sound(edit self, step: Step) {
+  @sound_sums[step.lines] = step.sources + [step.target]
+}
+
 // ## Memory
 
 pub fn Repair.cells_in_hand(self) -> List<Cell> { @in_hand.keys() }
@@ -85,7 +155,11 @@ pub fn Repair.allowed_bytes(self) -> Int { @allowance * @manifest.block_size }
 // has, since one may be the last copy, and still hands over any that are ready.
 pub fn Repair.needs_memory(self) -> Bool { @planned_blocks() > @allowance }
 
-pub fn Repair.allow_whole_plan(edit self) { @allowance = @planned_blocks() }
+// It takes no turn to hand over blocks that are already in hand.
+pub fn Repair.allow_whole_plan(edit self) {
+  if @needs_memory() { @is_active = true }
+  @allowance = @planned_blocks()
+}
 
 fn Repair.planned_blocks(self) -> Int { @in_hand.size + @reads.size + @steps.size }
 

@@ -2,7 +2,6 @@
 import ./blocks { Block }
 import ./layout { Cell }
 import ./manifest { BlockId, BlockSize, Manifest, Name }
-import ./placement { Candidate }
 import ./repair { Repair, Work }
 import ./state { State }
 import ./survey { Survey }
@@ -34,30 +33,49 @@ pub fn review_all(edit state: State) {
   for grid in state.manifests.all().keys() { state.enqueue(grid) }
 }
 
-// Call this when a drive may have become able to take a replacement.
+// Call this when a drive may have become able to take a replacement. A block that's in hand doesn't
+// queue, since the queue may be waiting for its memory.
 pub fn retry_unplaced(edit state: State) {
-  for grid in state.short_of_drives.all().keys() { state.enqueue(grid) }
+  for grid in state.short_of_drives.all().keys() {
+    if state.repairs.read(grid, repair => repair.has_unplaced_block_in_hand()) == true {
+      state.retries.put(grid, true)
+    } else {
+      state.enqueue(grid)
+    }
+  }
+}
+
+type Turn = retry(Name) | resume(Name) | start | set_aside(Name)
+
+pub fn can_start_repair(state: State, budget: Int = max_budget) -> Bool {
+  next_turn(state, budget) is not none
 }
 
 // A repair starts, or goes on with a larger plan, only while the others are allowed fewer bytes
 // than the budget. Otherwise they could each get part of their blocks and leave no memory for the
-// rest. They can't all be left waiting, since the last one to be given memory can always have more.
-pub fn can_start_repair(state: State, budget: Int = max_budget) -> Bool {
-  next_to_resume(state, budget) is not none
-    or (state.queue.size() > 0
-      and state.repairs.size() < max_repairs
-      and allowed_bytes(state) < budget)
-}
+// rest.
+fn next_turn(state: State, budget: Int) -> Turn? {
+  if state.retries.all().limit(1).keys().first() is some(grid) { return :retry(grid) }
 
-fn next_to_resume(state: State, budget: Int) -> Name? {
   total = allowed_bytes(state)
+  active = state.repairs.all().filter(row => row.read(repair => repair.is_active))
+  has_place = active.size < max_repairs
   for row in state.repairs.all() {
-    if row.read(repair => repair.needs_memory() and total - repair.allowed_bytes() < budget) {
-      return row.key()
-    }
+    can_resume = row.read(repair => {
+      repair.needs_memory()
+        and total - repair.allowed_bytes() < budget
+        and (repair.is_active or has_place)
+    })
+
+    if can_resume { return :resume(row.key()) }
   }
 
-  none
+  if state.queue.size() > 0 and has_place and total < budget { return :start }
+
+  // Kept blocks can leave all the active repairs waiting for each other. Then they give way one by
+  // one, until one can go on or there's nothing in memory but kept blocks.
+  is_stalled = active.all(row => row.read(repair => repair.needs_memory()))
+  if is_stalled { :set_aside((try active.last()).key()) } else { none }
 }
 
 fn allowed_bytes(state: State) -> Int {
@@ -68,11 +86,27 @@ pub fn start_repairs(edit state: State, budget: Int = max_budget) {
   claim if (old state).is_valid() { state.is_valid() }
 
   for _ in 0..grids_per_change {
-    if not can_start_repair(state, budget) { return }
-    grid = next_to_resume(state, budget) else state.dequeue() else panic("the queue isn't empty")
-    replan(edit state, grid)
-    _ = state.repairs.update(grid, repair => repair.allow_whole_plan())
+    match next_turn(state, budget) else return {
+      :retry(grid) => replan(edit state, grid)
+      :resume(grid) => give_turn(edit state, grid)
+      :start => {
+        grid = state.dequeue() else panic("the queue isn't empty")
+        give_turn(edit state, grid)
+      }
+      :set_aside(grid) => {
+        _ = state.repairs.update(grid, repair => repair.set_aside())
+        replan(edit state, grid)
+        retry_unplaced(edit state)  // It has given up its promised room too.
+      }
+    }
   }
+}
+
+fn give_turn(edit state: State, grid: Name) {
+  claim if (old state).is_valid() { state.is_valid() }
+
+  replan(edit state, grid)
+  _ = state.repairs.update(grid, repair => repair.allow_whole_plan())
 }
 
 fn replan(edit state: State, grid: Name) {
@@ -83,15 +117,13 @@ fn replan(edit state: State, grid: Name) {
 
   earlier = promises(state, grid)
   state.short_of_drives.remove(grid)
+  state.retries.remove(grid)
   match state.manifests.get(grid) {
     some(manifest) => {
       if manifest.grid != grid { panic("a manifest is saved under its own grid's name") }
       repair = draft(state, manifest)
       if not repair.unplaced.is_empty() { state.short_of_drives.put(grid, true) }
-      if repair.is_finished() {
-        // The blocks in hand sway which lines a plan tries. If some parity is wrong, a plan without
-        // them may have another try to make, so the grid gets one more look.
-        if state.repairs.has(grid) and state.refuted.has(grid) { state.enqueue(grid) }
+      if repair.is_finished() and repair.bytes_in_hand() == 0 {
         state.repairs.remove(grid)
       } else {
         state.repairs.put(grid, repair)
@@ -107,7 +139,7 @@ fn replan(edit state: State, grid: Name) {
 // Returns each of the grid's replacements, with its drive and the room that it needs there.
 fn promises(state: State, grid: Name) -> Set<(Cell, Name, BlockSize)> {
   repair = state.repairs.get(grid) else return Set()
-  Set.of(repair.assignments.map((cell, drive) => (cell, drive, repair.manifest.block_size)))
+  Set.of(repair.promises().map((cell, drive) => (cell, drive, repair.manifest.block_size)))
 }
 
 // Returns what the grid's repair would be if it were planned now.
@@ -117,40 +149,34 @@ pub fn draft(state: State, manifest: Manifest) -> Repair {
 
   found = survey.survey(state, manifest)
   candidates = if found.missing.is_empty() { Map() } else { survey.candidates(state, manifest) }
-  draft_for(state, manifest, found, candidates)
-}
-
-// This is quicker than a whole draft, since it doesn't look for drives.
-pub fn unrecoverable(state: State, manifest: Manifest, found: Survey) -> List<Cell> {
-  draft_for(state, manifest, found, candidates: Map()).unrecoverable
-}
-
-fn draft_for(
-  state: State,
-  manifest: Manifest,
-  found: Survey,
-  candidates: Map<Name, Candidate>,
-) -> Repair {
-  claim result.manifest == manifest
-  claim placement.is_spread_out(result.assignments, candidates)
-
-  // After a rewrite, nothing is carried over.
-  var repair = Repair(manifest)
-  if state.repairs.get(manifest.grid) is some(earlier) and earlier.manifest == manifest {
-    repair = earlier
-  }
-
+  var repair = repair_so_far(state, manifest)
   repair.replan(found, candidates, state.refuted.get(manifest.grid) else [])
   repair
 }
 
-// A replacement that arrives as planned changes nothing for the rest of the plan.
+// This is quicker than a whole draft, since it doesn't look for drives.
+pub fn unrecoverable(state: State, manifest: Manifest, found: Survey) -> List<Cell> {
+  repair_so_far(state, manifest).plan(found, state.refuted.get(manifest.grid) else []).unrecoverable
+}
+
+// After a rewrite, nothing is carried over.
+fn repair_so_far(state: State, manifest: Manifest) -> Repair {
+  claim result.manifest == manifest
+
+  if state.repairs.get(manifest.grid) is some(earlier) and earlier.manifest == manifest {
+    return earlier
+  }
+
+  Repair(manifest)
+}
+
+// A replacement that arrives as planned changes nothing for the rest of an active repair's plan.
 pub fn note_stored(edit state: State, drive: Name, id: BlockId) {
   claim if (old state).is_valid() { state.is_valid() }
 
   var is_on_course = false
   _ = state.repairs.update(id.grid, repair => {
-    is_on_course = repair.note_stored(drive, id) and not repair.is_finished()
+    is_on_course = repair.note_stored(drive, id) and repair.is_active and not repair.is_finished()
   })
 
   if not is_on_course { review(edit state, id.grid) }
@@ -176,7 +202,10 @@ pub fn finish_work(edit state: State, work: Work, rebuilt: Block?) {
   if state.manifests.get(grid) != work.manifest { return }
 
   match rebuilt {
-    some(block) => _ = state.repairs.update(grid, repair => repair.accept(block))
+    some(block) => _ = state.repairs.update(grid, repair => {
+      repair.note_sound(work.step)
+      repair.accept(block)
+    })
     none => {
       state.refuted.put(grid, (state.refuted.get(grid) else []) + [work.step.lines])
       review(edit state, grid)

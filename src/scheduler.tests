@@ -115,6 +115,99 @@ test "repairs that have outgrown the budget take turns, ahead of those that have
   expect reports.status(state, "a") == ["1.1 waiting"]
 }
 
+// ## Kept blocks
+
+fn block_of(grid: Name, name: Str) -> Block {
+  bytes = Footage(Shape { rows: 1, columns: 1 }).blocks[cell(name)]
+  Block(BlockId { grid, generation: 1, cell: cell(name) }, bytes)
+}
+
+fn rebuild_from_row(edit state: State, grid: Name) {
+  expect agents.receive(edit state, "old", block_of(grid, "1.p"))
+  work = next_work(state) else panic("there should be work")
+  finish_work(edit state, work, work.run())
+}
+
+// The grid "kept" has nothing left on the drives. The peer has its 1.p and 1.1, which take 16
+// bytes, and "spare" has no room for them.
+fn with_kept_blocks() -> State {
+  var state = with_damaged_grids(0, room: 8)
+  template = Footage(Shape { rows: 1, columns: 1 }).manifest()
+  lab.record(edit state, Manifest { ..template, grid: "kept" }, parity_homes())
+  start_repairs(edit state)
+  rebuild_from_row(edit state, "kept")
+  for name in ["1.p", "p.1"] {
+    agents.report_damage(edit state, "old", block_of("kept", name).id)
+  }
+
+  agents.take_inventory(edit state, "spare", 0, Set())
+  start_repairs(edit state)
+  expect reports.status(state, "kept") == ["p.1 unplaced", "1.p unplaced", "1.1 unplaced"]
+  state
+}
+
+// Its blocks are half the size of the kept ones.
+fn record_small(edit state: State, grid: Name) {
+  footage = Footage(Shape { rows: 1, columns: 1 }, grid: grid, block_size: 4)
+  lab.record(edit state, footage.manifest(), parity_homes())
+}
+
+test "kept blocks that fill the budget hold up other repairs, but are still handed over" {
+  var state = with_kept_blocks()
+  agents.take_inventory(edit state, "spare", 4, Set())
+  record_small(edit state, "other")
+  start_repairs(edit state, budget: 16)
+  expect reports.status(state, "other") == ["1.1 waiting"]
+
+  agents.take_inventory(edit state, "roomy", 8, Set())
+  start_repairs(edit state, budget: 16)
+  id = block_of("kept", "1.p").id
+  expect agents.poll(edit state, "roomy") == [:collect(id)]
+
+  // The row that gave 1.1 is whole again, so nothing has to be kept.
+  _ = agents.release(edit state, "roomy", id)
+  agents.confirm_stored(edit state, "roomy", id)
+  start_repairs(edit state, budget: 16)
+  expect reports.status(state, "other") == ["1.1 rebuilding spare from 1.p"]
+  expect not state.repairs.has("kept")
+}
+
+test "a kept block is offered while all 64 places are taken, but the rest of its grid waits" {
+  var state = with_kept_blocks()
+  for number in 0..64 {
+    record_small(edit state, grid_name(number))
+    agents.take_inventory(edit state, grid_name(number), 4, Set())
+  }
+
+  while can_start_repair(state) { start_repairs(edit state) }
+  agents.take_inventory(edit state, "spare", 16, Set())
+  start_repairs(edit state)
+  expect reports.status(state, "kept") == ["p.1 waiting", "1.p ready spare", "1.1 unplaced"]
+
+  lab.forget(edit state, "g0")
+  start_repairs(edit state)
+  expect reports.status(state, "kept")[0] == "p.1 rebuilding spare from 1.1"
+}
+
+test "repairs don't wait for each other for good, when kept blocks take part of the budget" {
+  var state = with_kept_blocks()
+  agents.take_inventory(edit state, "spare", 4, Set())
+  agents.take_inventory(edit state, "spare2", 4, Set())
+  for grid in [grid_name(0), grid_name(1)] { record_small(edit state, grid) }
+  start_repairs(edit state)
+
+  // Each grid loses p.1 too, so its plan grows from 8 bytes to 12.
+  for number in 0..2 {
+    agents.take_inventory(edit state, grid_name(number), 4, Set())
+    id = BlockId { grid: grid_name(number), generation: 1, cell: cell("p.1") }
+    agents.report_damage(edit state, "old", id)
+  }
+
+  expect agents.poll(edit state, "old").is_empty()
+  while can_start_repair(state, budget: 20) { start_repairs(edit state, budget: 20) }
+  expect agents.poll(edit state, "old").size == 1
+}
+
 // ## Limits
 
 test "the 1,001st drive is refused, but a known one can still report" {

@@ -47,12 +47,14 @@ pub type State {
   pub drives: store.Table<Name, Drive> = store.Table(max_rows: max_drives),
   pub copies: store.Table<CopyKey, Standing, store.InMemory, CopyIndexes> = store.Table(),
 
-  // The rest isn't saved, since it can be worked out again, and the footage is still on the drives.
+  // The rest isn't saved. It can be worked out again, apart from the blocks that repairs keep.
   pub repairs: store.Table<Name, Repair, store.Unsaved> = store.Table(),
   // The grids that may need a repair.
   pub readonly queue: store.Table<Name, Int, store.Unsaved, QueueIndexes> = store.Table(),
   // The grids with a block that no drive could take.
   pub short_of_drives: store.Table<Name, Bool, store.Unsaved> = store.Table(),
+  // Those of them that have such a block in hand, and should look for a drive without queuing.
+  pub retries: store.Table<Name, Bool, store.Unsaved> = store.Table(),
   // For each grid's latest generation, the lines whose parity gave a wrong block.
   pub refuted: store.Table<Name, List<Lines>, store.Unsaved> = store.Table(),
   // A drive's row is removed whenever it's heard from, and the watchdog adds it again.

@@ -100,7 +100,7 @@ fn promised_bytes(state: State, except: Name) -> Map<Name, Int> {
   for row in state.repairs.all() {
     if row.key() == except { continue }
     row.read(
-      repair => for cell, drive in repair.assignments {
+      repair => for cell, drive in repair.promises() {
         if state.has_taken(drive, repair.manifest.id_of(cell)) { continue }
         promised.get_or_insert(drive, 0) += repair.manifest.block_size
       }
