@@ -4,9 +4,10 @@ import server/scenarios { close, write_bytes }
 import ./footage { cell, Footage }
 import ./layout { Cell }
 
-// The lab, the drives a to h, and the spare drives x and y each have a token.
+// The lab, the drives a to q, and the spare drives x and y each have a token.
 pub fn tokens_setting() -> Text {
-  "TOKENS=" + "lab a b c d e f g h x y".words().map(name => "{name}:{token_of(name)}").join(",")
+  names = "lab a b c d e f g h i j k l m n o p q x y".words()
+  "TOKENS=" + names.map(name => "{name}:{token_of(name)}").join(",")
 }
 
 pub fn token_of(client: Str) -> Text { "the-secret-token-of-{client}" }

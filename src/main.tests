@@ -1,6 +1,6 @@
 // These tests run the real main on a simulated network, disk and clock.
 import tasks
-import server/scenarios { checkpoint, power_loss, send_sigterm, start, wait, write_bytes }
+import server/scenarios { checkpoint, kill, power_loss, send_sigterm, start, wait, write_bytes }
 import ./clients {
   do_jobs, exchange, record_request, send, send_block, send_inventory, token_of, tokens_setting,
 }
@@ -347,6 +347,63 @@ test "a replacement uses up its drive's room from when it's taken, and only once
     expect send("lab", "STATUS reel") == "OK 1\n2.2 unplaced"
     expect send("x", "{each("STORED", "DAMAGED")} reel 1 1.1") == "OK"
     expect send("lab", "DRIVES").ends_with("\nx up 0 1")
+  })
+}
+
+// ## Spares
+
+// Puts cell r.c on drive (r - c) mod (rows + 1), where a is drive 0, and adds two blank spares.
+// Returns all the drives.
+fn set_up_diagonals(footage: Footage) -> List<Text> {
+  count = footage.shape.rows + 1
+  drives = List.filled_by(count, number => "{Char(u8('a' + number))}") + ["x", "y"]
+  for drive in drives { send_inventory(drive, []) }
+  homes = footage.shape.cells().map(at => drives[(at.row - at.column).floor_mod(count)])
+  expect send("lab", record_request(footage, homes.join(" "))) == "OK"
+  drives
+}
+
+fn retire(drive: Str, edit drives: List<Text>) {
+  expect send("lab", "RETIRE {drive}") == "OK"
+  drives.retain(name => name != drive)
+}
+
+test "two spares cover two lost drives" {
+  with_server(() => {
+    footage = Footage(Shape { rows: 3, columns: 3 })
+    var working = set_up_diagonals(footage)
+    retire("b", edit working)
+    expect do_jobs(working.join(" "), footage) == "p.3 on x, 1.p on x, 2.1 on x, 3.2 on x"
+    retire("c", edit working)
+    expect do_jobs(working.join(" "), footage) == "p.2 on y, 1.3 on y, 2.p on y, 3.1 on y"
+    expect send("lab", "GRIDS") == "OK 1\nreel 1 0 0"
+  })
+}
+
+test "a lost drive's last block joins the others after a restart" {
+  set_time_limit(120s)
+  with_server(() => {
+    footage = Footage(Shape { rows: 16, columns: 16 })
+    var working = set_up_diagonals(footage)
+    retire("b", edit working)
+    expect do_jobs(working.join(" "), footage, limit: 16).count(" on x") == 16
+    kill()
+    start([])
+    expect do_jobs(working.join(" "), footage).count(" on x") == 1
+
+    retire("c", edit working)
+    expect do_jobs(working.join(" "), footage).count(" on y") == 17
+    expect send("lab", "GRIDS") == "OK 1\nreel 1 0 0"
+  })
+}
+
+test "a grid with one block to a drive gets a blank spare for a lone replacement" {
+  with_server(() => {
+    for drive in "a b c d e f g h".words() { send_inventory(drive, [], room: 1_000_000) }
+    send_inventory("x", [])
+    expect send("lab", record_request(Footage(square), "a b c d e f g h")) == "OK"
+    expect send("lab", "RETIRE d") == "OK"
+    expect do_jobs("a b c e f g h x", Footage(square)) == "1.1 on x"
   })
 }
 
