@@ -115,6 +115,63 @@ test "repairs that have outgrown the budget take turns, ahead of those that have
   expect reports.status(state, "a") == ["1.1 waiting"]
 }
 
+// ## Spares
+
+// Returns the drives that end up with the missing blocks. The peer restarts, and so forgets its
+// assignments, after it has stored `before_restart` of them.
+fn replace_missing(edit state: State, manifest: Manifest, before_restart: Size) -> Set<Name> {
+  var used = Set<Name>()
+  for count in [before_restart, manifest.shape.cell_count()] {
+    for entry in draft(state, manifest).assignments.entry_list().first_items(count) {
+      _ = state.note_copy(manifest.id_of(entry.key), entry.value)
+      used.add(entry.value)
+    }
+  }
+
+  expect survey.survey(state, manifest).missing.is_empty()
+  used
+}
+
+test "each lost drive uses up one blank spare at most, wherever a restart falls" (
+  shape: Shape,
+  extra_drives: u8,
+  have_room: Bool,
+  losses: [(u8, u8); 3],
+) {
+  set_time_limit(120s)
+  drive_count = max(shape.rows, shape.columns) + 1 + Int(extra_drives) % 8
+  homes = Map.of(shape.cells(), at => (at, grid_name((at.row - at.column).floor_mod(drive_count))))
+  var state = State.new(), drives = Set.of(homes.values()).keys()
+  var blank = List.filled_by(losses.size, number => grid_name(100 + number))
+  for drive in drives + blank {
+    agents.take_inventory(
+      edit state,
+      drive,
+      if have_room or blank.has(drive) { 999 } else { 0 },
+      Set(),
+    )
+  }
+
+  manifest = Footage(shape).manifest()
+  lab.record(edit state, manifest, homes)
+  for (pick, progress) in losses {
+    lost = drives.remove(Int(pick) % drives.size)
+    var before_restart = Int(progress) % state.blocks_on(lost).size
+
+    // Halfway through the only drive that had two blocks, the records are just those of a grid with
+    // one block to a drive. README.md gives that as a limit.
+    if state.blocks_on(lost).size == 2 and drives.all(drive => state.blocks_on(drive).size == 1) {
+      before_restart = 0
+    }
+
+    lab.retire(edit state, lost)
+    used = replace_missing(edit state, manifest, before_restart)
+    expect blank.count(spare => used.has(spare)) <= 1
+    drives.extend(blank.filter(spare => used.has(spare)))
+    blank.retain(spare => not used.has(spare))
+  }
+}
+
 // ## Kept blocks
 
 fn block_of(grid: Name, name: Str) -> Block {
