@@ -8,9 +8,6 @@
   alternative is to refuse that drive until the lab lets it back in, which needs a new request.
 - **Should a repeated `RECORD` that names other drives be refused?** We take it for a retry, and
   ignore its drives. To tell the two apart, the peer would have to save the drives first given.
-- **Should replacements fill one spare before the next?** We spread them, which can spoil every spare
-  for a later loss. With a 16 × 16 grid on 17 drives and two blank spares, the first lost drive is
-  split over both, and 15 of the 17 blocks of the second are then unplaced.
 - **Must the peer place as many blocks as can be placed?** It doesn't search every arrangement. In
   random trials it never fell short with blank spares, but in about 1 of 100 tight cases it left a
   block unplaced that another arrangement had room for.
@@ -60,8 +57,9 @@
   too. If it only polls, or talks of other blocks, it goes down like a silent one.
 - A drive that's down comes back with its next inventory, and is then trusted to do its jobs again,
   so an agent that can't read a block has to say `DAMAGED`.
-- A replacement goes to the drive with the fewest of that grid's blocks, and then the most room. One
-  with nowhere to go isn't rebuilt unless another needs it, and is tried again after each inventory.
+- Among the drives that README.md's rule on spares leaves, a replacement goes to the one with the
+  fewest of that grid's blocks, and then the most room. One with nowhere to go isn't rebuilt unless
+  another needs it, and is tried again after each inventory.
 - If sound blocks add up to the wrong checksum, that parity is avoided until the grid is rewritten or
   the peer restarts. The peer logs it, and tries another way.
 - Damaged grids are repaired in the order that they were noticed, up to 64 at a time. Another starts

@@ -6,14 +6,18 @@ import ./manifest { Name }
 // the same cell may go on its drive.
 pub data Holding { cell: Cell, is_replaceable: Bool }
 
-// A drive that could take replacements.
+// A drive that could take replacements, or that shows how the grid is laid out.
 pub data Candidate {
   room: Size,  // in blocks
   holdings: List<Holding>,
   taken: List<Cell> = [],  // the replacements that it has collected, which need no more room
 }
 
-type Placement { candidates: Map<Name, Candidate>, assignments: Map<Cell, Name> = Map() }
+type Placement {
+  candidates: Map<Name, Candidate>,
+  assignments: Map<Cell, Name> = Map(),
+  saves_blanks: Bool = true,  // A drive with nothing of the grid is the last choice.
+}
   claim is_spread_out(@assignments, @candidates)
   claim is_within_room(@assignments, @candidates)
 
@@ -92,6 +96,9 @@ pub fn place(
     if earlier.get(cell) is some(drive) { _ = placement.assign(cell, drive) }
   }
 
+  is_lone = cells.count(cell => not placement.assignments.has(cell)) == 1
+  if is_lone and placement.has_one_block_to_a_drive() { placement.saves_blanks = false }
+
   for cell in cells {
     var moved = Set<Cell>()
     if not placement.assignments.has(cell) { _ = placement.find_drive(cell, edit moved) }
@@ -133,10 +140,15 @@ fn Placement.find_drive(edit self, cell: Cell, edit moved: Set<Cell>) -> Bool {
   false
 }
 
-// The best drive is the one with the least of this grid, and then the most room.
+// A lost drive's blocks share no line, so once a blank spare has one of them it can take the rest.
+// Beyond that, the best drive is the one with the least of this grid, and then the most room.
 fn Placement.assign_to_best(edit self, cell: Cell) -> Bool {
   allowed = @candidates.keys().filter(drive => @allows(cell, drive))
-  best = allowed.min_by(drive => (@load(drive), -@candidates[drive].room)) else return false
+  best = allowed.min_by(drive => {
+    load = @load(drive)
+    (@saves_blanks and load == 0, load, -@candidates[drive].room)
+  }) else return false
+
   @assign(cell, best)
 }
 
@@ -168,4 +180,11 @@ fn room_needed(assignments: Map<Cell, Name>, drive: Name, candidate: Candidate) 
 
 fn Placement.load(self, drive: Name) -> Int {
   @candidates[drive].holdings.size + @assignments.count((_, holder) => holder == drive)
+}
+
+// Old copies don't count, and a replacement that's been taken counts as an assignment.
+fn Placement.has_one_block_to_a_drive(self) -> Bool {
+  @candidates.all((drive, candidate) => {
+    @load(drive) - candidate.holdings.count(held => held.is_replaceable) <= 1
+  })
 }

@@ -1,4 +1,5 @@
 import ./footage { cell }
+import ./layout { Shape, Side }
 
 fn cells(names: Str) -> List<Cell> { names.words().map(name => cell(name)) }
 
@@ -36,8 +37,29 @@ test "a drive's own copy of the block has to be replaceable" {
   expect placed("1.1", [holding("1.1", is_replaceable: true)]) == "d0"
 }
 
-test "the drive with the least of the grid is chosen, and then the one with the most room" {
+test "a lone replacement gets the roomiest blank drive, if the grid has one block to a drive" {
   expect placed("1.1", [holding("2.2"), holding("", room: 1), holding("", room: 2)]) == "d2"
+  expect placed("1.1", [holding("2.2 3.3", is_replaceable: true), holding("")]) == "d1"
+
+  // The other one has its drive already.
+  earlier = Map.of_pairs([(cell("1.1"), drive_name(0))])
+  expect placed("1.1 2.2", [holding(""), holding("")], earlier) == "d0 d1"
+}
+
+test "otherwise a blank drive comes last, after the one with the least of the grid and the most room" {
+  drives = [holding(""), holding("2.2 3.3"), holding("2.3", room: 1), holding("3.2", room: 2)]
+  expect placed("1.1", drives) == "d3"
+  expect placed("1.1", [holding(""), holding("2.3"), holding("2.2 3.3", room: 0)]) == "d1"
+  expect placed("1.1 2.2", [holding(""), holding("")]) == "d0 d0"
+}
+
+test "two blank spares take any two diagonals that are lost at once" (side: Side, a: u8, b: u8) {
+  count = side + 1
+  lost = Shape { rows: side, columns: side }.cells().filter(at => {
+    [a, b].any(pick => (at.row - at.column - pick).floor_mod(count) == 0)
+  })
+
+  expect place(lost, numbered([holding("", room: 17), holding("", room: 17)])).size == lost.size
 }
 
 test "an earlier assignment is kept only while it's allowed" {

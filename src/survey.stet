@@ -89,7 +89,7 @@ pub fn candidates(state: State, manifest: Manifest) -> Map<Name, Candidate> {
     candidate.holdings.push_unique(Holding { cell, is_replaceable })
   }
 
-  found.retain((_, candidate) => candidate.room > 0 or not candidate.taken.is_empty())
+  found.retain((_, candidate) => candidate.room > 0 or not candidate.holdings.is_empty())
   found
 }
 
