@@ -605,6 +605,51 @@ test "the time that the peer was off doesn't count against a drive" {
   })
 }
 
+// ## Stuck drives
+
+// The other drives do their jobs, while e polls but never sends 1.2. It goes down, and answers
+// ERR inventory at once.
+fn let_e_go_down_and_return() {
+  for _ in 0..2 {
+    expect do_jobs("a b c d f g h x y", Footage(square)) == ""
+    expect send("e", "POLL") == "OK 1\nSEND reel 1 1.2"
+    wait(6m)
+  }
+
+  expect send("e", "POLL") == "ERR inventory"
+  send_inventory("e", ["reel 1 1.2"], room: 0)
+}
+
+test "a copy that its drive never sends is passed over, even when the drive is back" {
+  with_server(() => {
+    lose_one_block()
+    send_inventory("y", [])
+    let_e_go_down_and_return()
+    expect send("lab", "STATUS reel") == "OK 1\n1.1 rebuilding x from p.1 2.1"
+    expect send("e", "POLL") == "OK 0"
+
+    expect do_jobs(all_drives, Footage(square)) == "1.1 on x"
+    expect send("lab", "DRIVES").contains("\ne up ")
+    expect send("lab", "GRIDS") == "OK 1\nreel 1 0 0"
+  })
+}
+
+test "a stuck drive is asked again and again if there's no other way" {
+  with_server(() => {
+    lose_one_block()
+    send_inventory("y", [])
+    wipe("a b")
+    for _ in 0..3 {
+      let_e_go_down_and_return()
+      expect send("e", "POLL") == "OK 1\nSEND reel 1 1.2"
+      expect send("lab", "GRIDS") == "OK 1\nreel 1 3 0"
+    }
+
+    expect do_jobs(all_drives, Footage(square)) == "p.1 on x, p.2 on y, 1.1 on y"
+    expect send("lab", "GRIDS") == "OK 1\nreel 1 0 0"
+  })
+}
+
 // ## Retiring and forgetting
 
 test "a retired drive is planned around at once" {
