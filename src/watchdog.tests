@@ -1,9 +1,11 @@
 import ./agents
+import ./algebra
 import ./blocks { Block }
 import ./footage { cell, Footage }
 import ./lab
 import ./layout { Cell, Shape }
 import ./manifest { BlockId }
+import ./reports
 
 test "a drive that calls just after it's found to be overdue stays up" {
   var state = State.new()
@@ -117,4 +119,139 @@ test "a drive with jobs is overdue just when it has finished none for the whole 
     if turn.finishes_job { last_finished = now }
     expect overdue_drives(edit state, now, 2m).has("busy") == (now - last_finished >= 2m)
   }
+}
+
+// ## Drives that come back, and still don't send
+
+// How many times a copy's drive goes down before it sends the copy.
+table Pace | delays: Int {
+  prompt   | 0
+  late     | 1
+  later    | 2
+  stuck    | 1_000
+}
+
+type SmallSide = Int where 1 <= it <= 3
+
+// One grid whose agents answer each ERR inventory at once, with a spare for each cell.
+type Lab {
+  state: State,
+  footage: Footage,
+  drives: List<Name>,
+  lost: List<Cell>,
+  delays: Map<BlockCopy, Int>,
+  undone: Set<BlockCopy> = Set(),  // the SENDs that a drive has gone down on, and hasn't done since
+}
+
+data BlockCopy { drive: Name, cell: Cell }
+
+fn drive_name(number: Int) -> Name { Name.of("d{number}") else panic("a bad name") }
+
+// A cell whose pace is none has been lost.
+fn Lab.new(shape: Shape, paces: [Pace?], drive_count: Int) -> Lab {
+  var state = State.new(), homes = Map<Cell, Name>(), delays = Map<BlockCopy, Int>()
+  drives = List.filled_by(drive_count + shape.cell_count(), number => drive_name(number))
+  for number, drive in drives {
+    agents.take_inventory(edit state, drive, if number < drive_count { 0 } else { 999 }, Set())
+  }
+
+  for i, at in shape.cells() {
+    pace = paces[i] else continue
+    homes[at] = drives[i % drive_count]
+    delays[BlockCopy { drive: homes[at], cell: at }] = pace.delays
+  }
+
+  footage = Footage(shape)
+  lab.record(edit state, footage.manifest(), homes)
+  Lab { state, footage, drives, lost: shape.cells().filter(at => not homes.has(at)), delays }
+}
+
+fn Lab.run_peer(edit self) {
+  loop {
+    while scheduler.can_start_repair(@state) { scheduler.start_repairs(edit @state) }
+    work = scheduler.next_work(@state) else return
+    scheduler.finish_work(edit @state, work, work.run())
+  }
+}
+
+// Does the first job that any drive is willing to do. Returns false if there's none.
+fn Lab.do_job(edit self) -> Bool {
+  for drive in copy @drives {
+    for job in agents.poll(edit @state, drive) {
+      match job {
+        :read(id) => {
+          source = BlockCopy { drive, cell: id.cell }
+          if (@delays.get(source) else 0) > 0 { continue }
+          expect agents.receive(edit @state, drive, @footage.block(id.cell))
+          @undone.swap_remove(source)
+        }
+        :collect(id) => {
+          expect agents.release(edit @state, drive, id) == @footage.block(id.cell)
+          agents.confirm_stored(edit @state, drive, id)
+          @lost.retain(at => at != id.cell)
+        }
+      }
+
+      return true
+    }
+  }
+
+  false
+}
+
+fn Lab.sends_asked_for(self) -> List<BlockCopy> {
+  repair = @state.repairs.get(@footage.grid) else return []
+  repair.reads.map((at, drive) => BlockCopy { drive, cell: at })
+}
+
+fn Lab.go_down_and_return(edit self, drive: Name) {
+  for source in @sends_asked_for() {
+    if source.drive != drive { continue }
+    @undone.add(source)
+    @delays[source] -= 1
+  }
+
+  _ = overdue_drives(edit @state, MonotonicTime.distant_past(), 1s)
+  expect mark_down(edit @state, drive)
+  agents.take_inventory(edit @state, drive, 0, Set.of(@state.blocks_on(drive)))
+}
+
+// The lost blocks that can't be worked out, if these others aren't to be had either.
+fn Lab.out_of_reach(self, without: [Cell]) -> List<Cell> {
+  in_hand = @state.repairs.get(@footage.grid)?.cells_in_hand() else []
+  unknown = (@lost + without).filter(at => not in_hand.has(at))
+  algebra.undetermined(@footage.shape, unknown).filter(at => @lost.has(at))
+}
+
+fn Lab.check(self) {
+  hopeless = @out_of_reach(without: [])
+  expect reports.grids(@state) == ["reel 1 {@lost.size} {hopeless.size}"]
+
+  // An undone SEND is asked for just when some block can't be had without one.
+  is_needed = @out_of_reach(without: @undone.map(source => source.cell)) != hopeless
+  expect @sends_asked_for().any(source => @undone.has(source)) == is_needed
+}
+
+test "whichever copies are stuck, all that can be repaired without them is, and nothing is given up" (
+  rows: SmallSide,
+  columns: SmallSide,
+  paces: [Pace?; 15],
+  shares_drives: Bool,
+) {
+  set_time_limit(120s)
+  shape = Shape { rows, columns }
+  var world = Lab(shape, paces, if shares_drives { 4 } else { shape.cell_count() })
+  for _ in 0..60 {
+    loop {
+      world.run_peer()
+      world.check()
+      if not world.do_job() { break }
+    }
+
+    overdue = Set.of(world.sends_asked_for().map(source => source.drive))
+    for drive in overdue { world.go_down_and_return(drive) }
+  }
+
+  stuck = world.delays.filter_map((source, delays) => if delays > 100 { source.cell } else { none })
+  expect world.lost == world.out_of_reach(without: stuck)
 }
