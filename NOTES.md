@@ -11,10 +11,6 @@
 - **Must the peer place as many blocks as can be placed?** It doesn't search every arrangement. In
   random trials it never fell short with blank spares, but in about 1 of 100 tight cases it left a
   block unplaced that another arrangement had room for.
-- **Should a drive that keeps failing its jobs be passed over?** An agent that answers each
-  `ERR inventory`, but never sends its block or says `DAMAGED`, holds up the repair meanwhile, though
-  the column would serve as well as the row. The alternative is to count that copy as damaged, which
-  could have a slow drive's sound blocks named as unrecoverable.
 - **Does rule 4 cover wrong parities that cancel out?** If 1.2 and 2.1 both changed after the parity
   was made, a lost 1.1 is named as unrecoverable, since its row and its column are both wrong. Yet
   row 1 and column 2 together would give it. Finding such a sum means reading the whole grid and
@@ -37,6 +33,7 @@
 5. What the peer has confirmed survives a crash, and an interrupted repair starts again by itself.
 6. While it runs, the peer never drops the only means of recovering a block of a guarded grid's
    latest generation.
+7. Passing over a stuck drive never makes a block unrecoverable.
 
 ## Other rules
 - A generation covers the whole grid. After a rewrite, even an unchanged block counts only under the
@@ -55,8 +52,13 @@
 - A drive that has jobs is only heard from when it finishes one: it sends the block, confirms the
   replacement, or reports that either is damaged or that the block is gone. An inventory can do that
   too. If it only polls, or talks of other blocks, it goes down like a silent one.
-- A drive that's down comes back with its next inventory, and is then trusted to do its jobs again,
-  so an agent that can't read a block has to say `DAMAGED`.
+- A drive that's down comes back with its next inventory. Apart from its last resorts, it's then
+  trusted to do its jobs again.
+- If last resorts can't be avoided, those that have gone unsent the fewest times are tried first, so
+  each way gets its turn. One stays a last resort even if its drive is retired and comes back.
+- A last resort may be rebuilt on the way to a missing block, and then `STATUS` names it as a source
+  although its drive isn't asked. It isn't replaced while its drive is up. When the peer decides what
+  to keep, it doesn't count on the drives for one.
 - Among the drives that README.md's rule on spares leaves, a replacement goes to the one with the
   fewest of that grid's blocks, and then the most room. One with nowhere to go isn't rebuilt unless
   another needs it, and is tried again after each inventory.

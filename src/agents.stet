@@ -60,7 +60,7 @@ pub fn take_inventory(edit state: State, drive: Name, room: Size, blocks: Set<Bl
 // agent that's stuck can't hold up a repair by polling.
 pub fn poll(edit state: State, drive: Name) -> List<Job> {
   check_up(state, drive)
-  jobs = state.repairs.all().map(row => row.value().jobs_for(drive)).flatten()
+  jobs = state.jobs_for(drive)
   if jobs.is_empty() { state.quiet_since.remove(drive) }
   jobs
 }
@@ -75,7 +75,13 @@ pub fn receive(edit state: State, drive: Name, block: Block) -> Bool {
   is_sound = repair.receive(drive, block)
   state.repairs.put(block.id.grid, repair)
   state.quiet_since.remove(drive)
-  if not is_sound { report_damage(edit state, drive, block.id) }
+  was_last_resort = state.note_sent(block.id, drive)
+  if not is_sound {
+    report_damage(edit state, drive, block.id)
+  } else if was_last_resort {
+    scheduler.review(edit state, block.id.grid)  // The plan may now do without another one.
+  }
+
   is_sound
 }
 

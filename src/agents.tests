@@ -83,7 +83,8 @@ type World {
   agents: List<Agent> = [],
   work: Work? = none,
   budget: Int = scheduler.max_budget,
-  last_in_hand: List<BlockId> = [],  // what the peer held when it was last checked
+  last_in_hand: List<BlockId> = [],   // what the peer held when it was last checked
+  ever_unsent: Set<BlockId> = Set(),  // what a drive had been asked for when it went quiet
 }
 
 // Applies a change as the store does. Returns none if it's rejected.
@@ -173,6 +174,16 @@ fn World.report(edit self, number: Int) {
   agent.presence = :up
   agent.unconfirmed.clear()
   agent.exposed.retain(id => agent.disk.has(id))
+}
+
+fn World.go_quiet(edit self, number: Int) {
+  edit agent = @agents[number]
+  if agent.presence is not :up { return }
+  _ = watchdog.overdue_drives(edit @state, MonotonicTime.distant_past(), 1s)
+  unsent = watchdog.overdue_drives(edit @state, Clock.monotonic(), 1s)[agent.name]
+  expect watchdog.mark_down(edit @state, agent.name, unsent)
+  agent.presence = :quiet
+  @ever_unsent.extend(unsent)
 }
 
 fn World.rot(edit self, number: Int, position: Int, is_noticed: Bool) {
@@ -299,9 +310,10 @@ fn World.settle(edit self) {
     @check_repairs()
   }
 
-  // All that's still in memory is missing from the drives, and has to fill it for a repair to wait.
+  // The drives can't be relied on for what's still in memory, which has to be full if a repair
+  // waits.
   kept = @in_hand()
-  expect not kept.any(id => @is_on_a_drive(id))
+  expect not kept.any(id => @is_on_a_drive(id) and not @ever_unsent.has(id))
   is_memory_full = kept.sum(id => Int(@recorded[id.grid].footage.block_size)) >= @budget
   for _, edition in @recorded { @check_what_is_left(edition, is_memory_full) }
 }
@@ -427,11 +439,7 @@ fn World.apply(edit self, event: Event) {
       @agents[number].room = room
       @report(number)
     }
-    :go_quiet(number) => if @agents[number].presence is :up {
-      _ = watchdog.overdue_drives(edit @state, MonotonicTime.distant_past(), 1s)
-      expect watchdog.mark_down(edit @state, @agents[number].name)
-      @agents[number].presence = :quiet
-    }
+    :go_quiet(number) => @go_quiet(number)
     :retire(number) => @retire(number)
     :report(number) => @report(number)
     :poll(number) => @poll(number)

@@ -43,8 +43,8 @@ fn watch_drives(patience: Duration) {
   while tasks.sleep(1s) is :woke {
     now = Clock.monotonic()
     overdue = change(state => watchdog.overdue_drives(edit state, now, patience)) else return
-    for drive in overdue {
-      if change(state => watchdog.mark_down(edit state, drive)) == true {
+    for drive, unsent in overdue {
+      if change(state => watchdog.mark_down(edit state, drive, unsent)) == true {
         Log.line("drive {drive} has gone quiet, so its blocks count as missing")
       }
     }

@@ -22,6 +22,7 @@ pub fn record(edit state: State, manifest: Manifest, homes: Map<Cell, Name>) {
 
   state.manifests.put(manifest.grid, manifest)
   state.refuted.remove(manifest.grid)
+  state.unsent.remove(manifest.grid)
   for cell, drive in homes {
     invariant if (old state).is_valid() {
       every other: Name { other == manifest.grid or state.is_valid_for(other) }
@@ -41,6 +42,7 @@ pub fn forget(edit state: State, grid: Name) {
   state.forgotten.put(grid, state.manifest(grid).generation)
   state.manifests.remove(grid)
   state.refuted.remove(grid)
+  state.unsent.remove(grid)
   state.short_of_drives.remove(grid)
   scheduler.review(edit state, grid)
 }

@@ -610,6 +610,7 @@ test "the time that the peer was off doesn't count against a drive" {
 // The other drives do their jobs, while e polls but never sends 1.2. It goes down, and answers
 // ERR inventory at once.
 fn let_e_go_down_and_return() {
+  send_inventory("y", [])
   for _ in 0..2 {
     expect do_jobs("a b c d f g h x y", Footage(square)) == ""
     expect send("e", "POLL") == "OK 1\nSEND reel 1 1.2"
@@ -623,7 +624,6 @@ fn let_e_go_down_and_return() {
 test "a copy that its drive never sends is passed over, even when the drive is back" {
   with_server(() => {
     lose_one_block()
-    send_inventory("y", [])
     let_e_go_down_and_return()
     expect send("lab", "STATUS reel") == "OK 1\n1.1 rebuilding x from p.1 2.1"
     expect send("e", "POLL") == "OK 0"
@@ -634,10 +634,82 @@ test "a copy that its drive never sends is passed over, even when the drive is b
   })
 }
 
-test "a stuck drive is asked again and again if there's no other way" {
+test "a copy is a last resort until the grid is rewritten or the peer restarts" {
+  with_server(() => {
+    lose_one_block()
+    let_e_go_down_and_return()
+    cause = each("retire", "repeat", "rewrite", "restart")
+    if cause == "retire" {
+      expect send("lab", "RETIRE e") == "OK"
+      send_inventory("e", ["reel 1 1.2"], room: 0)
+    } else if cause == "restart" {
+      power_loss()
+      start([])
+    } else {
+      footage = Footage(square, if cause == "repeat" { 1 } else { 2 })
+      expect send("lab", record_request(footage, "a b c - e f g h")) == "OK"
+    }
+
+    sources = if cause is "retire" | "repeat" { "p.1 2.1" } else { "1.p 1.2" }
+    expect send("lab", "STATUS reel") == "OK 1\n1.1 rebuilding x from {sources}"
+  })
+}
+
+test "a copy that's delivered is no longer a last resort" {
+  with_server(() => {
+    lose_one_block()
+    wipe("a b")
+    let_e_go_down_and_return()
+    expect send_cell("e", "1.2") == "OK"
+
+    // The repair is called off, and starts again when the column is whole.
+    wipe("x y")
+    send_inventory("a", ["reel 1 p.1"], room: 0)
+    send_inventory("b", ["reel 1 p.2"], room: 0)
+    send_inventory("x", [])
+    expect send("lab", "STATUS reel") == "OK 1\n1.1 rebuilding x from 1.p 1.2"
+  })
+}
+
+test "another copy of a last resort is read in its place" {
+  with_server(() => {
+    lose_one_block()
+    let_e_go_down_and_return()
+    other = each("d", "y")
+    send_inventory(other, ["reel 1 1.2"], room: 0)
+    expect send(other, "POLL") == "OK 1\nSEND reel 1 1.2"
+  })
+}
+
+test "a last resort is rebuilt, if that saves asking for it" {
+  with_server(() => {
+    lose_one_block()
+    wipe("a")
+    let_e_go_down_and_return()
+    expect do_jobs("a b c d f g h x y", Footage(square)) == "p.1 on y, 1.1 on x"
+  })
+}
+
+test "a kept block isn't dropped because its stuck drive comes back" {
   with_server(() => {
     lose_one_block()
     send_inventory("y", [])
+    expect send_cell("c", "1.p") == "OK"
+    outlast_patience(polling: "a b c d e f g h x y")
+    expect do_jobs("a b g h", Footage(square)) == ""
+    expect send("lab", "STATUS reel") == "OK 2\n1.1 ready x\n1.2 ready y"
+
+    // Nothing but e and the peer can give 1.2 now.
+    wipe("b c x y")
+    send_inventory("e", ["reel 1 1.2"], room: 0)
+    expect send("lab", "RETIRE e") == "OK"
+    expect send("lab", "GRIDS") == "OK 1\nreel 1 4 0"
+  })
+}
+
+test "a stuck drive is asked again and again if there's no other way" {
+  with_server(() => {
+    lose_one_block()
     wipe("a b")
     for _ in 0..3 {
       let_e_go_down_and_return()

@@ -17,7 +17,17 @@ pub data Plan { steps: List<Step>, unrecoverable: List<Cell> }
 
 // Plans the repair of the `missing` cells. Blocks that are `in_hand` cost nothing to read, and no
 // step relies on a set of lines that has been `refuted` by giving a wrong block.
-pub fn plan(shape: Shape, missing: [Cell], in_hand: [Cell] = [], refuted: [Lines] = []) -> Plan {
+//
+// The `last_resorts` are surviving cells, each with the number of times that it hasn't been sent.
+// They're treated as missing until there's no other way forward, so there may be steps for them
+// that nothing needs. Those that have failed least are let in first, so each way gets its turn.
+pub fn plan(
+  shape: Shape,
+  missing: [Cell],
+  in_hand: [Cell] = [],
+  refuted: [Lines] = [],
+  last_resorts: Map<Cell, Int> = Map(),
+) -> Plan {
   // No step needs a missing block, unless an earlier step has rebuilt it.
   claim is_in_order(result.steps, missing)
 
@@ -38,11 +48,18 @@ pub fn plan(shape: Shape, missing: [Cell], in_hand: [Cell] = [], refuted: [Lines
 
   cells = shape.cells()
   var steps = List<Step>(), left = copy missing, paid_for = Set.of(in_hand)
-  loop {
+  var avoided = last_resorts.keys().filter(cell => not paid_for.has(cell))
+  while not left.is_empty() {
     invariant every cell in missing { is_rebuilt(steps, cell) != left.has(cell) }
 
-    step = best_step(cells, left, paid_for, refuted) else break
+    step = best_step(cells, copy left + copy avoided, avoided, paid_for, refuted) else {
+      fewest = avoided.map(cell => last_resorts[cell]).min() else break
+      avoided.retain(cell => last_resorts[cell] > fewest)
+      continue
+    }
+
     left.retain(cell => cell != step.target)
+    avoided.retain(cell => cell != step.target)
     paid_for.extend(step.sources)
     paid_for.add(step.target)
     steps.push(step)
@@ -94,8 +111,15 @@ spec fn has_bit(lines: Lines, bit: Int) -> Bool { 0 <= bit < 64 and ((lines >> b
 spec fn includes(lines: Lines, part: Lines) -> Bool { (lines & part) == part }
 
 // A block that has only one way to be rebuilt goes first. Its reads can't be avoided, and knowing
-// them shows whether a row or a column is cheaper for a block that has the choice.
-fn best_step(cells: [Cell], missing: [Cell], paid_for: Set<Cell>, refuted: [Lines]) -> Step? {
+// them shows whether a row or a column is cheaper for a block that has the choice. Those of the
+// missing blocks that are only `avoided` go last, as they may not be needed.
+fn best_step(
+  cells: [Cell],
+  missing: [Cell],
+  avoided: [Cell],
+  paid_for: Set<Cell>,
+  refuted: [Lines],
+) -> Step? {
   claim if result is some(step) { step.sources.all(source => not missing.has(source)) }
   claim if result is some(step) {
     is_in_sum(step.target, step.lines) and every cell: Cell {
@@ -113,6 +137,7 @@ fn best_step(cells: [Cell], missing: [Cell], paid_for: Set<Cell>, refuted: [Line
 
   best = try choices.min_by(
     choice => (
+      avoided.has(choice.target),
       choices.count(other => other.target == choice.target),
       cells.count(cell => is_source(cell, choice) and not paid_for.has(cell)),
     )

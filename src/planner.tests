@@ -144,6 +144,39 @@ test "steps give the right bytes in grids of any size" (shape: Shape, picks: Lis
   expect_right_bytes(Footage(shape), plan(shape, lost))
 }
 
+// ## Last resorts
+
+test "of two ways that need a last resort, the one that has failed less is taken" {
+  var counts = Map.of(cells("1.p p.2 2.p p.1 p.3"), at => (at, 1))
+  (worse, sources) = each(("1.p", "p.2 2.2"), ("p.2", "1.p 1.1 1.3"))
+  counts.increment(cell(worse))
+  expect describe(plan(wide, cells("1.2"), last_resorts: counts)).has("1.2 = {sources}")
+}
+
+test "a block depends on a last resort only if it has to, and none is given up for one" {
+  set_time_limit(120s)
+  footage = Footage(Shape { rows: 2, columns: 2 })
+  for lost_pattern in 0..1 << 8 {
+    for stuck_pattern in 0..1 << 8 {
+      if (lost_pattern & stuck_pattern) != 0 { continue }
+      lost = losses(footage.shape, lost_pattern)
+      stuck = losses(footage.shape, stuck_pattern)
+      result = plan(footage.shape, lost, last_resorts: Map.of(stuck, at => (at, 1 + at.row)))
+      expect_right_bytes(footage, result)
+      expect result.unrecoverable == algebra.undetermined(footage.shape, lost)
+
+      var out_of_reach = lost + stuck
+      for step in result.steps {
+        if step.sources.any(at => out_of_reach.has(at)) { continue }
+        out_of_reach.retain(at => at != step.target)
+      }
+
+      expect out_of_reach.filter(at => lost.has(at))
+        == algebra.undetermined(footage.shape, lost + stuck).filter(at => lost.has(at))
+    }
+  }
+}
+
 // ## Wrong parity, and large grids
 
 fn sum_of(footage: Footage, sources: [Cell]) -> u64 {

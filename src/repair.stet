@@ -77,14 +77,15 @@ fn Repair.plan_with_blocks_in_hand(
   @steps = steps_toward(@assignments.keys(), plan.steps)
 
   sources = @steps.flat_map(step => step.sources)
-  to_read = sources.filter(cell => not @in_hand.has(cell) and not survey.missing.has(cell))
+  rebuilt = @steps.map(step => step.target)
+  to_read = sources.filter(cell => not @in_hand.has(cell) and not rebuilt.has(cell))
   @reads = Map.of(to_read, cell => (cell, survey.holders[cell]))
   @allowance = min(@allowance, @planned_blocks())
 }
 
 pub fn Repair.plan(self, survey: Survey, refuted: [Lines]) -> Plan {
   unknown = survey.missing.filter(cell => not @in_hand.has(cell))
-  planner.plan(@manifest.shape, unknown, @in_hand.keys(), refuted)
+  planner.plan(@manifest.shape, unknown, @in_hand.keys(), refuted, survey.last_resorts)
 }
 
 // Leaves out the steps that lead only to blocks with nowhere to go, so that nothing is read for
@@ -129,10 +130,10 @@ fn Repair.drop_spare_blocks(edit self, survey: Survey) -> Bool {
 }
 
 // Parity that hasn't been tried may be wrong, and that would only show once the block was gone. So
-// this counts on just the sums that have given a right block.
+// this counts on just the sums that have given a right block. Nor does it count on a last resort.
 fn Repair.at_risk(self, survey: Survey) -> Set<Cell> {
   sums = @sound_sums.values()
-  var at_risk = Set.of(survey.missing)
+  var at_risk = Set.of(survey.missing + survey.last_resorts.keys())
   while sums.first_where(sum => sum.count(cell => at_risk.has(cell)) == 1) is some(sum) {
     at_risk.retain(cell => not sum.has(cell))
   }

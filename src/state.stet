@@ -6,7 +6,7 @@ import ./manifest { BlockId, BlockSize, Generation, Manifest, Name }
 import ./placement { gets_no_neighbor }
 import ./planner { Lines }
 import ./rejection { Rejection }
-import ./repair { Repair }
+import ./repair { Job, Repair }
 
 pub const max_grids = 10_000
 pub const max_drives = 1_000
@@ -57,6 +57,9 @@ pub type State {
   pub retries: store.Table<Name, Bool, store.Unsaved> = store.Table(),
   // For each grid's latest generation, the lines whose parity gave a wrong block.
   pub refuted: store.Table<Name, List<Lines>, store.Unsaved> = store.Table(),
+  // For each grid's latest generation, the copies that are a last resort, and how many times each
+  // one's drive has gone down without sending it.
+  pub unsent: store.Table<Name, Map<(Cell, Name), Int>, store.Unsaved> = store.Table(),
   // A drive's row is removed whenever it's heard from, and the watchdog adds it again.
   pub quiet_since: store.Table<Name, MonotonicTime, store.Unsaved> = store.Table(),
 }
@@ -101,6 +104,25 @@ pub fn State.note_copy(edit self, id: BlockId, drive: Name) -> Bool {
 
   if @copies.get(copy_key(id, drive)) is some(:sound | :damaged) { return false }
   @copies.put(copy_key(id, drive), :sound)
+  true
+}
+
+pub fn State.jobs_for(self, drive: Name) -> List<Job> {
+  @repairs.all().map(row => row.value().jobs_for(drive)).flatten()
+}
+
+pub fn State.note_unsent(edit self, id: BlockId, drive: Name) {
+  if @manifests.read(id.grid, manifest => manifest.generation) != id.generation { return }
+  var counts = @unsent.get(id.grid) else Map()
+  counts.increment((id.cell, drive))
+  @unsent.put(id.grid, counts)
+}
+
+// Returns whether the copy was a last resort until now.
+pub fn State.note_sent(edit self, id: BlockId, drive: Name) -> Bool {
+  var counts = @unsent.get(id.grid) else return false
+  if counts.swap_remove((id.cell, drive)) is none { return false }
+  @unsent.put(id.grid, counts)
   true
 }
 

@@ -7,6 +7,8 @@ import ./state { CopyKey, State }
 pub data Survey {
   holders: Map<Cell, Name>,  // a drive that each surviving block can be read from
   missing: List<Cell>,
+  // The blocks whose every copy has been left unsent, and how often their holder has done that.
+  last_resorts: Map<Cell, Int> = Map(),
 }
 
 // Only copies from the manifest's own generation count, whatever the others contain.
@@ -26,6 +28,7 @@ pub fn survey(state: State, manifest: Manifest) -> Survey {
     }
   }
 
+  unsent = state.unsent.get(manifest.grid) else Map()
   var holders = Map<Cell, Name>()
   for row in state.copies.all().under((manifest.grid, manifest.generation)) {
     invariant every key: CopyKey {
@@ -35,10 +38,22 @@ pub fn survey(state: State, manifest: Manifest) -> Survey {
     }
 
     (_, _, cell, drive) = row.key()
-    if row.value() is :sound and state.is_up(drive) { holders[cell] = drive }
+    if row.value() is not :sound or not state.is_up(drive) { continue }
+    if holders.get(cell) is some(other)
+        and (unsent.get((cell, other)) else 0) < (unsent.get((cell, drive)) else 0) {
+      continue
+    }
+
+    holders[cell] = drive
   }
 
-  Survey { holders, missing: manifest.shape.cells().filter(cell => not holders.has(cell)) }
+  var last_resorts = Map<Cell, Int>()
+  for (cell, drive), count in unsent {
+    if holders.get(cell) == drive { last_resorts[cell] = count }
+  }
+
+  missing = manifest.shape.cells().filter(cell => not holders.has(cell))
+  Survey { holders, missing, last_resorts }
 }
 
 spec fn can_be_read(state: State, key: CopyKey) -> Bool {

@@ -1,16 +1,23 @@
 // Notices drives that have gone quiet, since a dead drive can't call to say so.
-import ./manifest { Name }
+import ./manifest { BlockId, Name }
 import ./scheduler
 import ./state { State }
 
 // Call this regularly. It starts the clock for each drive that has been heard from since the last
 // call, and returns those whose time is up. So after a restart, every drive gets the full time.
-pub fn overdue_drives(edit state: State, now: MonotonicTime, patience: Duration) -> List<Name> {
-  var overdue = List<Name>()
+//
+// Each comes with the blocks that it has yet to send. They're listed now, since marking one drive
+// down can withdraw another's jobs.
+pub fn overdue_drives(
+  edit state: State,
+  now: MonotonicTime,
+  patience: Duration,
+) -> Map<Name, List<BlockId>> {
+  var overdue = Map<Name, List<BlockId>>()
   for (name, drive) in state.drives.all().to_list() {
     if not drive.is_up { continue }
     match state.quiet_since.get(name) {
-      some(since) => if now - since >= patience { overdue.push(name) }
+      some(since) => if now - since >= patience { overdue[name] = blocks_to_send(state, name) }
       none => state.quiet_since.put(name, now)
     }
   }
@@ -18,12 +25,17 @@ pub fn overdue_drives(edit state: State, now: MonotonicTime, patience: Duration)
   overdue
 }
 
-// The drive's blocks count as missing until it sends an inventory. Returns false if it has called
-// since it was found to be overdue.
-pub fn mark_down(edit state: State, name: Name) -> Bool {
+fn blocks_to_send(state: State, drive: Name) -> List<BlockId> {
+  state.jobs_for(drive).filter_map(job => if job is :read(id) { id } else { none })
+}
+
+// The drive's blocks count as missing until it sends an inventory, and the `unsent` ones are a last
+// resort after that. Returns false if it has called since it was found to be overdue.
+pub fn mark_down(edit state: State, name: Name, unsent: [BlockId] = []) -> Bool {
   claim if (old state).is_valid() { state.is_valid() }
 
   if not state.quiet_since.has(name) { return false }
+  for id in unsent { state.note_unsent(id, name) }
   _ = state.drives.update(name, drive => { drive.is_up = false })
   for grid in state.grids_relying_on(name) { scheduler.review(edit state, grid) }
 

@@ -13,7 +13,7 @@ test "a drive that calls just after it's found to be overdue stays up" {
   agents.take_inventory(edit state, "silent", 0, Set())
   now = Clock.monotonic()
   expect overdue_drives(edit state, now, 1m).is_empty()
-  expect overdue_drives(edit state, now + 1m, 1m) == ["late", "silent"]
+  expect overdue_drives(edit state, now + 1m, 1m).keys() == ["late", "silent"]
 
   expect agents.poll(edit state, "late").is_empty()
   expect not mark_down(edit state, "late") and state.is_up("late")
@@ -121,6 +121,19 @@ test "a drive with jobs is overdue just when it has finished none for the whole 
   }
 }
 
+test "a SEND that was overdue before a rewrite doesn't count against the new generation" {
+  var state = State.new()
+  for drive in ["helper", "slow", "spare"] { agents.take_inventory(edit state, drive, 8, Set()) }
+  record_without_footage(edit state, tiny_grid("reel"), row_parity_on: "slow")
+  _ = overdue_drives(edit state, MonotonicTime.distant_past(), 1s)
+  unsent = overdue_drives(edit state, Clock.monotonic(), 1s)["slow"]
+  expect unsent.size == 1
+
+  record_without_footage(edit state, Footage { ..tiny_grid("reel"), generation: 2 }, "slow")
+  expect mark_down(edit state, "slow", unsent)
+  expect not state.unsent.has("reel")
+}
+
 // ## Drives that come back, and still don't send
 
 // How many times a copy's drive goes down before it sends the copy.
@@ -204,16 +217,20 @@ fn Lab.sends_asked_for(self) -> List<BlockCopy> {
   repair.reads.map((at, drive) => BlockCopy { drive, cell: at })
 }
 
-fn Lab.go_down_and_return(edit self, drive: Name) {
-  for source in @sends_asked_for() {
-    if source.drive != drive { continue }
+// Every drive that has a SEND left goes down, and comes back at once.
+fn Lab.outlast_patience(edit self) {
+  sends = @sends_asked_for()
+  for source in sends {
     @undone.add(source)
     @delays[source] -= 1
   }
 
   _ = overdue_drives(edit @state, MonotonicTime.distant_past(), 1s)
-  expect mark_down(edit @state, drive)
-  agents.take_inventory(edit @state, drive, 0, Set.of(@state.blocks_on(drive)))
+  for drive, unsent in overdue_drives(edit @state, Clock.monotonic(), 1s) {
+    if not sends.any(source => source.drive == drive) { continue }
+    expect mark_down(edit @state, drive, unsent)
+    agents.take_inventory(edit @state, drive, 0, Set.of(@state.blocks_on(drive)))
+  }
 }
 
 // The lost blocks that can't be worked out, if these others aren't to be had either.
@@ -248,8 +265,7 @@ test "whichever copies are stuck, all that can be repaired without them is, and 
       if not world.do_job() { break }
     }
 
-    overdue = Set.of(world.sends_asked_for().map(source => source.drive))
-    for drive in overdue { world.go_down_and_return(drive) }
+    world.outlast_patience()
   }
 
   stuck = world.delays.filter_map((source, delays) => if delays > 100 { source.cell } else { none })
