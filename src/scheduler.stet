@@ -33,30 +33,28 @@ pub fn review_all(edit state: State) {
   for grid in state.manifests.all().keys() { state.enqueue(grid) }
 }
 
-// Call this when a drive may have become able to take a replacement. A block that's in hand doesn't
-// queue, since the queue may be waiting for its memory.
+// Call this when a drive may have become able to take a replacement. Blocks that are in hand have
+// a queue of their own, since the other may be waiting for their memory.
 pub fn retry_unplaced(edit state: State) {
   for grid in state.short_of_drives.all().keys() {
     if state.repairs.read(grid, repair => repair.has_unplaced_block_in_hand()) == true {
-      state.retries.put(grid, true)
+      state.enqueue_retry(grid)
     } else {
       state.enqueue(grid)
     }
   }
 }
 
-type Turn = retry(Name) | resume(Name) | start | set_aside(Name)
+type Turn = resume(Name) | start | set_aside(Name)
 
 pub fn can_start_repair(state: State, budget: Int = max_budget) -> Bool {
-  next_turn(state, budget) is not none
+  state.retries.size() > 0 or next_turn(state, budget) is not none
 }
 
 // A repair starts, or goes on with a larger plan, only while the others are allowed fewer bytes
 // than the budget. Otherwise they could each get part of their blocks and leave no memory for the
 // rest.
 fn next_turn(state: State, budget: Int) -> Turn? {
-  if state.retries.all().limit(1).keys().first() is some(grid) { return :retry(grid) }
-
   total = allowed_bytes(state)
   active = state.repairs.all().filter(row => row.read(repair => repair.is_active))
   has_place = active.size < max_repairs
@@ -85,9 +83,14 @@ fn allowed_bytes(state: State) -> Int {
 pub fn start_repairs(edit state: State, budget: Int = max_budget) {
   claim if (old state).is_valid() { state.is_valid() }
 
+  // Every inventory adds retries, so the others can't wait for there to be none.
+  for _ in 0..grids_per_change {
+    grid = state.dequeue_retry() else break
+    review(edit state, grid)
+  }
+
   for _ in 0..grids_per_change {
     match next_turn(state, budget) else return {
-      :retry(grid) => replan(edit state, grid)
       :resume(grid) => give_turn(edit state, grid)
       :start => {
         grid = state.dequeue() else panic("the queue isn't empty")
@@ -117,7 +120,6 @@ fn replan(edit state: State, grid: Name) {
 
   earlier = promises(state, grid)
   state.short_of_drives.remove(grid)
-  state.retries.remove(grid)
   match state.manifests.get(grid) {
     some(manifest) => {
       if manifest.grid != grid { panic("a manifest is saved under its own grid's name") }

@@ -185,20 +185,22 @@ fn rebuild_from_row(edit state: State, grid: Name) {
   finish_work(edit state, work, work.run())
 }
 
-// The grid "kept" has nothing left on the drives. The peer has its 1.p and 1.1, which take 16
+// These grids have nothing left on the drives. The peer has each one's 1.p and 1.1, which take 16
 // bytes, and "spare" has no room for them.
-fn with_kept_blocks() -> State {
-  var state = with_damaged_grids(0, room: 8)
+fn with_kept_blocks(grids: [Name] = ["kept"]) -> State {
+  var state = with_damaged_grids(0, room: 1_000)
   template = Footage(Shape { rows: 1, columns: 1 }).manifest()
-  lab.record(edit state, Manifest { ..template, grid: "kept" }, parity_homes())
-  start_repairs(edit state)
-  rebuild_from_row(edit state, "kept")
-  for name in ["1.p", "p.1"] {
-    agents.report_damage(edit state, "old", block_of("kept", name).id)
+  for grid in grids {
+    lab.record(edit state, Manifest { ..template, grid }, parity_homes())
+    start_repairs(edit state)
+    rebuild_from_row(edit state, grid)
+    for name in ["1.p", "p.1"] {
+      agents.report_damage(edit state, "old", block_of(grid, name).id)
+    }
   }
 
   agents.take_inventory(edit state, "spare", 0, Set())
-  start_repairs(edit state)
+  while can_start_repair(state) { start_repairs(edit state) }
   expect reports.status(state, "kept") == ["p.1 unplaced", "1.p unplaced", "1.1 unplaced"]
   state
 }
@@ -244,6 +246,23 @@ test "a kept block is offered while all 64 places are taken, but the rest of its
   lab.forget(edit state, "g0")
   start_repairs(edit state)
   expect reports.status(state, "kept")[0] == "p.1 rebuilding spare from 1.1"
+}
+
+test "frequent inventories starve neither a kept block nor a new repair" {
+  others = List.filled_by(40, number => grid_name(number))
+  var state = with_kept_blocks(others + ["kept"])
+
+  // The drive that has room has a later 1.1 of each of the others, so it can take nothing of
+  // theirs.
+  in_the_way = others.map(grid => BlockId { grid, generation: 2, cell: cell("1.1") })
+  record_small(edit state, "other")
+  for _ in 0..10 {
+    agents.take_inventory(edit state, "roomy", 12, Set.of(in_the_way))
+    start_repairs(edit state)
+  }
+
+  expect agents.poll(edit state, "roomy") == [:collect(block_of("kept", "1.p").id)]
+  expect state.repairs.has("other")
 }
 
 test "repairs don't wait for each other for good, when kept blocks take part of the budget" {

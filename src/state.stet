@@ -32,7 +32,9 @@ pub CopyIndexes is store.Indexes<CopyKey, Standing> {
   fn add_keys(edit self, key: CopyKey, _standing: Standing) { @drive.add(key.3) }
 }
 
-// The queue is in the order of its tickets.
+// A queue of grids is in the order of its tickets.
+pub type Queue = store.Table<Name, Int, store.Unsaved, QueueIndexes>
+
 pub data QueueIndexes { ticket: store.Index<Int> }
 
 pub QueueIndexes is store.Indexes<Name, Int> {
@@ -50,11 +52,11 @@ pub type State {
   // The rest isn't saved. It can be worked out again, apart from the blocks that repairs keep.
   pub repairs: store.Table<Name, Repair, store.Unsaved> = store.Table(),
   // The grids that may need a repair.
-  pub readonly queue: store.Table<Name, Int, store.Unsaved, QueueIndexes> = store.Table(),
+  pub readonly queue: Queue = store.Table(),
   // The grids with a block that no drive could take.
   pub short_of_drives: store.Table<Name, Bool, store.Unsaved> = store.Table(),
-  // Those of them that have such a block in hand, and should look for a drive without queuing.
-  pub retries: store.Table<Name, Bool, store.Unsaved> = store.Table(),
+  // Those of them that have such a block in hand, and are due to look for a drive again.
+  pub readonly retries: Queue = store.Table(),
   // For each grid's latest generation, the lines whose parity gave a wrong block.
   pub refuted: store.Table<Name, List<Lines>, store.Unsaved> = store.Table(),
   // For each grid's latest generation, the copies that are a last resort, and how many times each
@@ -126,16 +128,22 @@ pub fn State.note_sent(edit self, id: BlockId, drive: Name) -> Bool {
   true
 }
 
+pub fn State.enqueue(edit self, grid: Name) { join(edit @queue, grid) }
+pub fn State.dequeue(edit self) -> Name? { take_first(edit @queue) }
+
+pub fn State.enqueue_retry(edit self, grid: Name) { join(edit @retries, grid) }
+pub fn State.dequeue_retry(edit self) -> Name? { take_first(edit @retries) }
+
 // A grid that's already waiting keeps its place.
-pub fn State.enqueue(edit self, grid: Name) {
-  if @queue.has(grid) { return }
-  last_ticket = @queue.all_by(it => it.ticket).reversed().limit(1).values().first() else 0
-  @queue.put(grid, last_ticket + 1)
+fn join(edit queue: Queue, grid: Name) {
+  if queue.has(grid) { return }
+  last_ticket = queue.all_by(it => it.ticket).reversed().limit(1).values().first() else 0
+  queue.put(grid, last_ticket + 1)
 }
 
-pub fn State.dequeue(edit self) -> Name? {
-  grid = copy try @queue.all_by(it => it.ticket).limit(1).keys().first()
-  @queue.remove(grid)
+fn take_first(edit queue: Queue) -> Name? {
+  grid = copy try queue.all_by(it => it.ticket).limit(1).keys().first()
+  queue.remove(grid)
   grid
 }
 
