@@ -59,9 +59,10 @@
 - A last resort may be rebuilt on the way to a missing block, and then `STATUS` names it as a source
   although its drive isn't asked. It isn't replaced while its drive is up. When the peer decides what
   to keep, it doesn't count on the drives for one.
-- Among the drives that README.md's rule on spares leaves, a replacement goes to the one with the
-  fewest of that grid's blocks, and then the most room. One with nowhere to go isn't rebuilt unless
-  another needs it, and is tried again after each inventory.
+- A replacement goes to a drive that has taken it already, if there is one. Otherwise, among those
+  that README.md's rule on spares leaves, it goes to the one with the fewest of that grid's blocks,
+  and then the most room. One with nowhere to go isn't rebuilt unless another needs it, and is tried
+  again after each inventory.
 - If sound blocks add up to the wrong checksum, that parity is avoided until the grid is rewritten or
   the peer restarts. The peer logs it, and tries another way.
 - Damaged grids are repaired in the order that they were noticed, up to 64 at a time. Another starts

@@ -407,6 +407,17 @@ test "a grid with one block to a drive gets a blank spare for a lone replacement
   })
 }
 
+test "a replacement that was taken before a restart doesn't go to a second spare" {
+  with_server(() => {
+    rebuild_one_block()
+    send_inventory("y", [])
+    expect_to_take("x", "1.1")
+    kill()
+    start([])
+    expect send("lab", "STATUS reel") == "OK 1\n1.1 rebuilding x from 1.p 1.2"
+  })
+}
+
 // ## Kept blocks
 
 const all_drives = "a b c d e f g h x y"

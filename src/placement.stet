@@ -140,13 +140,15 @@ fn Placement.find_drive(edit self, cell: Cell, edit moved: Set<Cell>) -> Bool {
   false
 }
 
-// A lost drive's blocks share no line, so once a blank spare has one of them it can take the rest.
-// Beyond that, the best drive is the one with the least of this grid, and then the most room.
+// A drive that has taken the block already comes first, as a restart forgets whose it was. A lost
+// drive's blocks share no line, so once a blank spare has one of them it can take the rest. Beyond
+// that, the best drive is the one with the least of this grid, and then the most room.
 fn Placement.assign_to_best(edit self, cell: Cell) -> Bool {
   allowed = @candidates.keys().filter(drive => @allows(cell, drive))
   best = allowed.min_by(drive => {
     load = @load(drive)
-    (@saves_blanks and load == 0, load, -@candidates[drive].room)
+    candidate = @candidates[drive]
+    (not candidate.taken.has(cell), @saves_blanks and load == 0, load, -candidate.room)
   }) else return false
 
   @assign(cell, best)

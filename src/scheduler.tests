@@ -3,6 +3,7 @@ import ./footage { cell, Footage }
 import ./lab
 import ./layout { Cell, Shape }
 import ./reports
+import ./state { copy_key, Standing }
 
 fn grid_name(number: Int) -> Name { Name.of("g{number}") else panic("a bad name") }
 
@@ -118,12 +119,21 @@ test "repairs that have outgrown the budget take turns, ahead of those that have
 // ## Spares
 
 // Returns the drives that end up with the missing blocks. The peer restarts, and so forgets its
-// assignments, after it has stored `before_restart` of them.
-fn replace_missing(edit state: State, manifest: Manifest, before_restart: Size) -> Set<Name> {
+// assignments, when `before_restart` of them have been taken, and perhaps confirmed.
+fn replace_missing(
+  edit state: State,
+  manifest: Manifest,
+  before_restart: Size,
+  are_confirmed: Bool,
+) -> Set<Name> {
   var used = Set<Name>()
-  for count in [before_restart, manifest.shape.cell_count()] {
+  early: Standing = if are_confirmed { :sound } else { :released(manifest.block_size) }
+  for (count, standing) in [
+    (before_restart, early),
+    (manifest.shape.cell_count(), Standing.sound),
+  ] {
     for entry in draft(state, manifest).assignments.entry_list().first_items(count) {
-      _ = state.note_copy(manifest.id_of(entry.key), entry.value)
+      state.copies.put(copy_key(manifest.id_of(entry.key), entry.value), standing)
       used.add(entry.value)
     }
   }
@@ -136,7 +146,7 @@ test "each lost drive uses up one blank spare at most, wherever a restart falls"
   shape: Shape,
   extra_drives: u8,
   have_room: Bool,
-  losses: [(u8, u8); 3],
+  losses: [(u8, u8, Bool); 3],
 ) {
   set_time_limit(120s)
   drive_count = max(shape.rows, shape.columns) + 1 + Int(extra_drives) % 8
@@ -154,18 +164,17 @@ test "each lost drive uses up one blank spare at most, wherever a restart falls"
 
   manifest = Footage(shape).manifest()
   lab.record(edit state, manifest, homes)
-  for (pick, progress) in losses {
+  for (pick, progress, are_confirmed) in losses {
     lost = drives.remove(Int(pick) % drives.size)
-    var before_restart = Int(progress) % state.blocks_on(lost).size
+    var before_restart = Int(progress) % (state.blocks_on(lost).size + 1)
 
     // Halfway through the only drive that had two blocks, the records are just those of a grid with
     // one block to a drive. README.md gives that as a limit.
-    if state.blocks_on(lost).size == 2 and drives.all(drive => state.blocks_on(drive).size == 1) {
-      before_restart = 0
-    }
+    is_halfway = state.blocks_on(lost).size == 2 and before_restart == 1 and are_confirmed
+    if is_halfway and drives.all(drive => state.blocks_on(drive).size == 1) { before_restart = 0 }
 
     lab.retire(edit state, lost)
-    used = replace_missing(edit state, manifest, before_restart)
+    used = replace_missing(edit state, manifest, before_restart, are_confirmed)
     expect blank.count(spare => used.has(spare)) <= 1
     drives.extend(blank.filter(spare => used.has(spare)))
     blank.retain(spare => not used.has(spare))
