@@ -1,6 +1,8 @@
 // These tests run the real main on a simulated network, disk and clock.
 import tasks
-import server/scenarios { checkpoint, kill, power_loss, send_sigterm, start, wait, write_bytes }
+import server/scenarios {
+  checkpoint, kill, power_loss, send_sigterm, set_disk_fault, start, wait, write_bytes,
+}
 import ./clients {
   do_jobs, exchange, record_request, send, send_block, send_inventory, token_of, tokens_setting,
 }
@@ -811,6 +813,32 @@ test "when the last source races a rewrite, nothing old is released as new" {
       tasks.all(() => send_cell("c", "1.p", rewritten), () => send_cell("e", "1.2", rewritten))
     expect replies == ("OK", "OK")
     expect exchange("x", "TAKE reel 2 1.1\n") == concat(["OK 8\n", rewritten.blocks[cell("1.1")]])
+  })
+}
+
+test "the last copy is kept, in whatever order its sources go and the spares fill and empty" {
+  with_server(() => {
+    rebuild_one_block()
+    wipe("c")
+    _ = simulate(
+      only: [],
+      () => tasks.all(() => wipe("a"), () => wipe("x"), () => send_inventory("y", [])),
+    )
+    expect send("lab", "GRIDS") == "OK 1\nreel 1 3 0"
+    send_inventory("x", [])
+    _ = do_jobs(all_drives, Footage(square))
+    expect send("lab", "GRIDS") == "OK 1\nreel 1 0 0"
+  })
+}
+
+test "kept blocks outlast a change that can't be saved" {
+  with_server(() => {
+    leave_last_copy_with_peer()
+    set_disk_fault(:full)
+    expect send("lab", record_request(Footage(square, 2))) == "ERR down"
+    set_disk_fault(:ok)
+    wait(1m)
+    expect send("lab", "GRIDS") == "OK 1\nreel 1 3 0"
   })
 }
 
