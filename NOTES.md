@@ -4,32 +4,16 @@
 - **May the peer drop a block that only untried parity can give again?** That parity may be wrong,
   which would show only once the block was gone. Rule 6 comes first, so we keep it. The cost is that
   some blocks which the drives could have given take up memory until there's room for them.
-- **Should `RETIRE` last?** An agent that's still running undoes it with its next inventory. The
-  alternative is to refuse that drive until the lab lets it back in, which needs a new request.
-- **Should a repeated `RECORD` that names other drives be refused?** We take it for a retry, and
-  ignore its drives. To tell the two apart, the peer would have to save the drives first given.
-- **Must the peer place as many blocks as can be placed?** It doesn't search every arrangement. In
-  random trials it never fell short with blank spares, but in about 1 of 100 tight cases it left a
-  block unplaced that another arrangement had room for.
-- **Does rule 4 cover wrong parities that cancel out?** If 1.2 and 2.1 both changed after the parity
-  was made, a lost 1.1 is named as unrecoverable, since its row and its column are both wrong. Yet
-  row 1 and column 2 together would give it. Finding such a sum means reading the whole grid and
-  searching its wrong lines, so we count only on the parity that's right.
-- **What counts as another block from the same row or column?** The brief doesn't say whether old
-  or damaged copies count, or whether two row parities share a column. We take the cautious
-  reading: they all do. The cost is that a drive with leftovers is passed over until it deletes them.
-- **Who makes the parity?** The brief has the lab arrange its grids, so the lab records a checksum
-  for every block, parity included. The peer never makes up a checksum of its own.
-- **Should the peer refuse a grid that the lab has laid out badly,** with two blocks of a row on one
-  drive? The brief's rule is about replacements, so we accept it, rather than leave it unguarded.
 
 ## Rules that must always hold
 1. A rebuilt block is released only if it matches its recorded checksum.
 2. Blocks from before and after a rewrite are never combined.
 3. A replacement is never assigned to a drive that already holds another block from its row or
-   column.
+   column. Old copies and damaged copies count, and so do parities: the row parities share a column,
+   and the column parities share a row.
 4. Every lost block is either in the plan or named as unrecoverable, and a block that the parity can
-   bring back is never given up on.
+   bring back is never given up on. That counts only on parity that's right, so the peer doesn't
+   search for wrong lines whose mistakes cancel out.
 5. What the peer has confirmed survives a crash, and an interrupted repair starts again by itself.
 6. While it runs, the peer never drops the only means of recovering a block of a guarded grid's
    latest generation.
@@ -41,9 +25,13 @@
 - A grid's generation numbers are never used again, even after `FORGET`.
 - `RECORD` may name only drives that have sent an inventory. A block is taken to be on its drive
   until that drive's next inventory.
-- A `RECORD` that repeats the latest generation and its checksums is answered `OK` and changes
-  nothing, whatever drives it names.
-- The peer never asks a drive to delete anything.
+- A `RECORD` that repeats the latest generation and its checksums is a retry. It's answered `OK` and
+  changes nothing, whatever drives it names.
+- The lab makes the parity, and records a checksum for every block. The peer never makes one up.
+- A grid that's badly laid out, with two blocks of a row or a column on one drive, is accepted.
+- An inventory brings a retired drive back.
+- The peer never asks a drive to delete anything, so a drive with leftovers may be passed over until
+  it deletes them.
 - A copy that was found to be damaged stays so until an inventory leaves it out, even if its drive is
   retired and comes back. Until then its drive doesn't get the replacement, and nor does a drive that
   has a later generation of the same cell.
@@ -63,6 +51,8 @@
   that README.md's rule on spares leaves, it goes to the one with the fewest of that grid's blocks,
   and then the most room. One with nowhere to go isn't rebuilt unless another needs it, and is tried
   again after each inventory.
+- Placement needn't search every arrangement, so it may leave a block unplaced that another had room
+  for.
 - If sound blocks add up to the wrong checksum, that parity is avoided until the grid is rewritten or
   the peer restarts. The peer logs it, and tries another way.
 - Damaged grids are repaired in the order that they were noticed, up to 64 at a time. Another starts

@@ -262,7 +262,7 @@ test "if one block changed after its parity was made, no sum of lines does bette
   }
 }
 
-// NOTES.md has this as an open question.
+// Rule 4 in NOTES.md counts only on parity that's right.
 test "if two blocks changed, the plan doesn't search for wrong lines that cancel out" {
   footage = with_mistakes(wide, cells("1.2 2.1"))
   expect sum_of(footage, cells("1.1")) == sum_of(footage, cells("1.p 1.3 p.2 2.2"))
