@@ -1,9 +1,13 @@
 # Notes
 
 ## Open questions
-- **May the peer drop a block that only untried parity can give again?** That parity may be wrong,
-  which would show only once the block was gone. Rule 6 comes first, so we keep it. The cost is that
-  some blocks which the drives could have given take up memory until there's room for them.
+- **Does `SCRUB` move up a grid that's waiting only because `--scrub-every` made it due?** Asking for
+  a waiting grid changes nothing, but due grids wait behind the lab's requests. We take it as the
+  lab's first request for that grid, so it goes ahead of the other due ones. Otherwise the lab
+  couldn't get one grid scrubbed soon while thousands are due.
+- **Is parity "known to be wrong" once a repair has tried it and failed?** We count only what a scrub
+  has found, since a repair's mark can cover several lines, and a restart forgets it. So a scrub that
+  can't check such a line calls it `unchecked`.
 
 ## Rules that must always hold
 1. A rebuilt block is released only if it matches its recorded checksum.
@@ -16,8 +20,12 @@
    search for wrong lines whose mistakes cancel out.
 5. What the peer has confirmed survives a crash, and an interrupted repair starts again by itself.
 6. While it runs, the peer never drops the only means of recovering a block of a guarded grid's
-   latest generation.
+   latest generation. So it keeps a block that only untried parity could give again.
 7. Passing over a stuck drive never makes a block unrecoverable.
+8. A scrub ends with no findings only if it has read a sound copy of every block of that generation,
+   and every row and column adds up.
+9. A scrub never makes a repair wait, and never makes a sound block on a polling drive count as
+   missing.
 
 ## Other rules
 - A generation covers the whole grid. After a rewrite, even an unchanged block counts only under the
@@ -37,9 +45,12 @@
   has a later generation of the same cell.
 - A drive counts as holding a replacement, and as having that much less room, from the moment that
   it takes it. But the block counts as missing until `STORED` or an inventory confirms it.
-- A drive that has jobs is only heard from when it finishes one: it sends the block, confirms the
-  replacement, or reports that either is damaged or that the block is gone. An inventory can do that
-  too. If it only polls, or talks of other blocks, it goes down like a silent one.
+- A drive that has repair jobs is only heard from when it finishes one: it sends the block, confirms
+  the replacement, or reports that either is damaged or that the block is gone. An inventory can do
+  that too. If it only polls, or talks of other blocks, it goes down like a silent one.
+- A drive is also heard from when it finishes a scrub job, unless it's passing over a repair job that
+  its last `POLL` listed. So an agent may work through a long list of scrub jobs before it polls
+  again, but can't hold up a repair by doing them in its place.
 - A drive that's down comes back with its next inventory. Apart from its last resorts, it's then
   trusted to do its jobs again.
 - If last resorts can't be avoided, those that have gone unsent the fewest times are tried first, so
@@ -55,6 +66,8 @@
   for.
 - If sound blocks add up to the wrong checksum, that parity is avoided until the grid is rewritten or
   the peer restarts. The peer logs it, and tries another way.
+- Parity that a scrub has found wrong is left out of every sum of lines, from the moment that its line
+  is complete. That holds even where two mistakes would cancel out. If it's lost, it's unrecoverable.
 - Damaged grids are repaired in the order that they were noticed, up to 64 at a time. Another starts
   only while those under way have been allowed less than 1 GiB, and less than an eighth of the memory
   limit. One whose plan grows shows as `waiting` until the same holds of the others, and then goes
@@ -65,3 +78,8 @@
   peer is. The rest of its grid's repair waits for a place and for memory, ahead of those that haven't
   started, and is promised no room until then.
 - Footage is never saved on the peer, so after a restart it asks for a repair's blocks again.
+- A scrub doesn't read a replacement that was unconfirmed when it started, or any copy that turns up
+  later. A copy has one finding at most, and only if the scrub was still waiting for it.
+- A scrub that starts again after a restart reads everything again, and forgets what was unread.
+- A grid that's due under `--scrub-every` shows as `waiting`. Those that have never been scrubbed go
+  in order of name. A due scrub that has started isn't interrupted by a `SCRUB`.
