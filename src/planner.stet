@@ -16,7 +16,8 @@ pub data Step { target: Cell, sources: List<Cell>, lines: Lines }
 pub data Plan { steps: List<Step>, unrecoverable: List<Cell> }
 
 // Plans the repair of the `missing` cells. Blocks that are `in_hand` cost nothing to read, and no
-// step relies on a set of lines that has been `refuted` by giving a wrong block.
+// step relies on a set of lines that has been `refuted` by giving a wrong block. Nor does one use
+// any of the `wrong` lines, which a scrub has added up, even together with others.
 //
 // The `last_resorts` are surviving cells, each with the number of times that it hasn't been sent.
 // They're treated as missing until there's no other way forward, so there may be steps for them
@@ -27,12 +28,16 @@ pub fn plan(
   in_hand: [Cell] = [],
   refuted: [Lines] = [],
   last_resorts: Map<Cell, Int> = Map(),
+  wrong: Lines = 0,
 ) -> Plan {
   // No step needs a missing block, unless an earlier step has rebuilt it.
   claim is_in_order(result.steps, missing)
 
   // A step's target and sources are just the blocks that are left when its lines are added up.
   claim every step in result.steps { is_sum_of_lines(step, shape) }
+
+  // No step uses a wrong line.
+  claim every step in result.steps { (step.lines & wrong) == 0 }
 
   // No missing block is forgotten, and none is both planned and given up on.
   claim every cell in missing {
@@ -41,7 +46,7 @@ pub fn plan(
 
   // **Nothing recoverable is given up.** If any set of lines would give one of the blocks that are
   // left, then it includes a set whose parity is known to be wrong.
-  claim is_hopeless(result.unrecoverable, refuted)
+  claim is_hopeless(result.unrecoverable, refuted, wrong)
 
   // Only a missing block is named as unrecoverable.
   claim every cell in result.unrecoverable { missing.has(cell) }
@@ -52,7 +57,7 @@ pub fn plan(
   while not left.is_empty() {
     invariant every cell in missing { is_rebuilt(steps, cell) != left.has(cell) }
 
-    step = best_step(cells, copy left + copy avoided, avoided, paid_for, refuted) else {
+    step = best_step(cells, copy left + copy avoided, avoided, paid_for, refuted, wrong) else {
       fewest = avoided.map(cell => last_resorts[cell]).min() else break
       avoided.retain(cell => last_resorts[cell] > fewest)
       continue
@@ -85,11 +90,11 @@ spec fn is_in_order(steps: [Step], missing: [Cell]) -> Bool {
   }
 }
 
-pub spec fn is_hopeless(lost: [Cell], refuted: [Lines]) -> Bool {
+pub spec fn is_hopeless(lost: [Cell], refuted: [Lines], wrong: Lines) -> Bool {
   every target in lost {
     every lines: Lines {
       if would_give(lines, target, lost) {
-        any wrong in refuted { includes(lines, wrong) }
+        (lines & wrong) != 0 or any tried in refuted { includes(lines, tried) }
       }
     }
   }
@@ -119,7 +124,9 @@ fn best_step(
   avoided: [Cell],
   paid_for: Set<Cell>,
   refuted: [Lines],
+  wrong: Lines,
 ) -> Step? {
+  claim if result is some(step) { (step.lines & wrong) == 0 }
   claim if result is some(step) { step.sources.all(source => not missing.has(source)) }
   claim if result is some(step) {
     is_in_sum(step.target, step.lines) and every cell: Cell {
@@ -128,11 +135,12 @@ fn best_step(
     }
   }
 
-  claim if result is none { is_hopeless(missing, refuted) }
+  claim if result is none { is_hopeless(missing, refuted, wrong) }
 
-  var choices = single_lines(missing).filter(choice => not refuted.has(choice.lines))
+  var choices = single_lines(missing).filter(choice => is_trusted(choice.lines, refuted, wrong))
   if choices.is_empty() {
-    choices = combined_lines(cells, missing).filter(choice => not refuted.has(choice.lines))
+    choices =
+      combined_lines(cells, missing).filter(choice => is_trusted(choice.lines, refuted, wrong))
   }
 
   best = try choices.min_by(
@@ -148,6 +156,10 @@ fn best_step(
     sources: cells.filter(cell => is_source(cell, best)),
     lines: best.lines,
   }
+}
+
+fn is_trusted(lines: Lines, refuted: [Lines], wrong: Lines) -> Bool {
+  (lines & wrong) == 0 and not refuted.has(lines)
 }
 
 // A way to rebuild the target.
@@ -255,6 +267,13 @@ fn is_left_over(cell: Cell, lines: Lines) -> Bool {
 // A row's parity is in no column, and a column's is in no row. This stands in for the line that
 // they lack, and is never part of a step.
 const no_line: Lines = 1
+
+// Returns the lines that these blocks are the parity of.
+pub fn lines_of(parities: [Cell]) -> Lines {
+  var lines: Lines = 0
+  for parity in parities { lines |= row_of(parity) | column_of(parity) }
+  lines & ~no_line
+}
 
 fn row_of(cell: Cell) -> Lines {
   if cell.row == 0 { no_line } else { u64(1) << cell.row }

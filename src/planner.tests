@@ -221,6 +221,19 @@ test "whichever parities are wrong in a small grid, the others bring back all th
   }
 }
 
+test "parity that's known to be wrong is never read, and the rest brings back all that it can" {
+  set_time_limit(120s)
+  wrong = parities(wide).filter(_ => each(false, true))
+  footage = with_mistakes(wide, wrong)
+  for pattern in 0..1 << wide.cell_count() {
+    lost = losses(wide, pattern)
+    result = plan(wide, lost, wrong: lines_of(wrong))
+    expect_right_bytes(footage, result)
+    expect not result.steps.any(step => step.sources.any(at => wrong.has(at)))
+    expect result.unrecoverable == algebra.undetermined(wide, lost, wrong)
+  }
+}
+
 test "in grids of any size, only what the sound parity can't determine is given up" (
   drawn: Shape,
   seed: u64,
@@ -237,6 +250,8 @@ test "in grids of any size, only what the sound parity can't determine is given 
 
     expect given_up(Footage(shape), lost) == algebra.undetermined(shape, lost)
     expect given_up(with_mistakes(shape, wrong), lost) == algebra.undetermined(shape, lost, wrong)
+    expect plan(shape, lost, wrong: lines_of(wrong)).unrecoverable
+      == algebra.undetermined(shape, lost, wrong)
   }
 }
 

@@ -49,7 +49,7 @@ pub fn Repair.replan(
   }
 
   // None is given up on, or left without a drive, if that can be helped.
-  claim planner.is_hopeless(@unrecoverable, refuted)
+  claim planner.is_hopeless(@unrecoverable, refuted, survey.wrong)
   claim every cell in @unrecoverable { survey.missing.has(cell) and not @in_hand.has(cell) }
   claim every cell in @unplaced { placement.has_nowhere_to_go(cell, @assignments, candidates) }
 
@@ -85,7 +85,14 @@ fn Repair.plan_with_blocks_in_hand(
 
 pub fn Repair.plan(self, survey: Survey, refuted: [Lines]) -> Plan {
   unknown = survey.missing.filter(cell => not @in_hand.has(cell))
-  planner.plan(@manifest.shape, unknown, @in_hand.keys(), refuted, survey.last_resorts)
+  planner.plan(
+    @manifest.shape,
+    unknown,
+    @in_hand.keys(),
+    refuted,
+    survey.last_resorts,
+    survey.wrong,
+  )
 }
 
 // Leaves out the steps that lead only to blocks with nowhere to go, so that nothing is read for
@@ -130,9 +137,11 @@ fn Repair.drop_spare_blocks(edit self, survey: Survey) -> Bool {
 }
 
 // Parity that hasn't been tried may be wrong, and that would only show once the block was gone. So
-// this counts on just the sums that have given a right block. Nor does it count on a last resort.
+// this counts on just the sums that have given a right block. Nor does it count on a last resort,
+// or on wrong lines that happened to cancel out, since the planner won't use them again.
 fn Repair.at_risk(self, survey: Survey) -> Set<Cell> {
-  sums = @sound_sums.values()
+  sums =
+    @sound_sums.filter_map((lines, sum) => if (lines & survey.wrong) == 0 { sum } else { none })
   var at_risk = Set.of(survey.missing + survey.last_resorts.keys())
   while sums.first_where(sum => sum.count(cell => at_risk.has(cell)) == 1) is some(sum) {
     at_risk.retain(cell => not sum.has(cell))

@@ -2,6 +2,7 @@
 import ./layout { Cell }
 import ./manifest { BlockId, Manifest, Name }
 import ./placement { Candidate, Holding }
+import ./planner { Lines }
 import ./state { CopyKey, State }
 
 pub data Survey {
@@ -9,6 +10,7 @@ pub data Survey {
   missing: List<Cell>,
   // The blocks whose every copy has been left unsent, and how often their holder has done that.
   last_resorts: Map<Cell, Int> = Map(),
+  wrong: Lines = 0,  // the lines whose parity a scrub has found to be wrong
 }
 
 // Only copies from the manifest's own generation count, whatever the others contain.
