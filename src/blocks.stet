@@ -51,6 +51,26 @@ pub fn rebuild(manifest: Manifest, target: Cell, sources: [Block]) -> Block fail
   block
 }
 
+// The exclusive-or of a row or a column, built up a block at a time so that none has to be kept.
+pub type LineSum { manifest: Manifest, parity: Cell, to_come: List<Cell>, bytes: List<u8> }
+
+pub fn LineSum.new(manifest: Manifest, parity: Cell) -> LineSum {
+  to_come = manifest.shape.cells().filter(cell => cell.is_in_line_of(parity))
+  LineSum { manifest, parity, to_come, bytes: List.filled(manifest.block_size, u8(0)) }
+}
+
+// A block counts only once, and only if it's a genuine one of this line.
+pub fn LineSum.add(edit self, block: Block) {
+  if not @to_come.has(block.id.cell) or not block.matches(@manifest) { return }
+  @to_come.retain(cell => cell != block.id.cell)
+  xor_into(edit @bytes, block.bytes.value)
+}
+
+// Returns none until the whole line has been added.
+pub fn LineSum.adds_up(self) -> Bool? {
+  if @to_come.is_empty() { @bytes.all(byte => byte == 0) } else { none }
+}
+
 fn xor_into(edit sum: [u8], bytes: [u8]) {
   require sum.size == bytes.size
 

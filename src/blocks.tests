@@ -33,3 +33,29 @@ test "old bytes under the new generation's name are refused" {
     relabeled,
   ]) fails :foreign_source
 }
+
+// ## Adding up a line
+
+fn sum_of(footage: Footage, parity: Str, names: Str) -> LineSum {
+  var sum = LineSum(footage.manifest(), cell(parity))
+  for name in names.words() { sum.add(footage.block(cell(name))) }
+  sum
+}
+
+test "a line adds up just when none of its blocks differs from what its parity was made of" {
+  var footage = Footage(square)
+  changed = each("1.p", "1.1", "1.2", "2.1", "p.1", "2.2")
+  footage.blocks[cell(changed)][each(0, 7)] ^= 1
+  (parity, line) = each(("1.p", "1.2 1.p 1.1"), ("p.1", "p.1 1.1 2.1"))
+  expect sum_of(footage, parity, line).adds_up() == not line.contains(changed)
+}
+
+test "a line takes each of its own blocks once, and has no verdict until it has them all" {
+  footage = Footage(square, 2)
+  var sum = sum_of(footage, "1.p", "1.1 1.1 2.2 p.1 1.p")
+  sum.add(Footage(square, 1).block(cell("1.2")))
+  sum.add(Block(footage.block(cell("1.2")).id, "rotten!!"))
+  expect sum.adds_up() is none
+  sum.add(footage.block(cell("1.2")))
+  expect sum.adds_up() == true
+}

@@ -16,6 +16,13 @@ pub fn Cell.shares_line_with(self, other: Cell) -> Bool {
   @row == other.row or @column == other.column
 }
 
+pub fn Cell.is_parity(self) -> Bool { @row == 0 or @column == 0 }
+
+// Returns whether the cell is in the row or the column that `parity` guards, as that is itself.
+pub fn Cell.is_in_line_of(self, parity: Cell) -> Bool {
+  if parity.column == 0 { @row == parity.row } else { @column == parity.column }
+}
+
 // The size of a grid, not counting its parity.
 pub data Shape { rows: Side, columns: Side }
 
@@ -43,6 +50,8 @@ pub fn Shape.cells(self) -> List<Cell> {
 
   cells
 }
+
+pub fn Shape.parities(self) -> List<Cell> { @cells().filter(cell => cell.is_parity()) }
 
 // Returns a name such as "2.3", or "2.p" for the parity of row 2.
 pub fn Cell.name(self) -> Text { "{index_name(@row)}.{index_name(@column)}" }
