@@ -5,6 +5,7 @@ import ./manifest { BlockId, Name }
 import ./rejection { Rejection }
 import ./repair { Job }
 import ./scheduler
+import ./scrubber
 import ./state { copy_key, CopyKey, Drive, max_drives, State }
 
 // Replaces what the peer knows of a drive. Blocks of every grid and generation are noted, since the
@@ -25,7 +26,7 @@ pub fn take_inventory(edit state: State, drive: Name, room: Size, blocks: Set<Bl
   state.drives.put(drive, Drive { room })
 
   // As a sign of life, an inventory counts for the same as a poll, unless it finishes a job.
-  jobs = poll(edit state, drive)
+  jobs = check_in(edit state, drive)
   has_lost_source = jobs.any(job => job is :read(id) and not blocks.has(id))
   if has_lost_source or blocks.any(id => state.has_taken(drive, id)) {
     state.quiet_since.remove(drive)
@@ -56,9 +57,16 @@ pub fn take_inventory(edit state: State, drive: Name, room: Size, blocks: Set<Bl
   scheduler.retry_unplaced(edit state)
 }
 
-// Returns the drive's jobs. A drive that has some is only heard from when it does one, so that an
-// agent that's stuck can't hold up a repair by polling.
+// Returns the drive's jobs, with those of the repairs first.
 pub fn poll(edit state: State, drive: Name) -> List<Job> {
+  var jobs = check_in(edit state, drive)
+  for id in scrubber.blocks_wanted_from(state, drive) { jobs.push_unique(:read(id)) }
+  jobs
+}
+
+// Returns the drive's repair jobs. A drive that has some is only heard from when it does one, so
+// that an agent that's stuck can't hold up a repair by polling.
+fn check_in(edit state: State, drive: Name) -> List<Job> {
   check_up(state, drive)
   jobs = state.jobs_for(drive)
   if jobs.is_empty() { state.quiet_since.remove(drive) }
@@ -71,10 +79,17 @@ pub fn receive(edit state: State, drive: Name, block: Block) -> Bool {
 
   check_up(state, drive)
   check_generation(state, block.id)
-  var repair = state.repairs.get(block.id.grid) else fail Rejection.unwanted
-  is_sound = repair.receive(drive, block)
-  state.repairs.put(block.id.grid, repair)
+  is_sound = block.matches(state.manifest(block.id.grid))
+  if state.repairs.get(block.id.grid) is some(earlier) and earlier.wants(drive, block.id.cell) {
+    var repair = earlier
+    _ = repair.receive(drive, block)
+    state.repairs.put(block.id.grid, repair)
+  } else if not scrubber.wants(state, drive, block.id) {
+    fail Rejection.unwanted
+  }
+
   state.quiet_since.remove(drive)
+  if is_sound { scrubber.receive(edit state, drive, block) }
   was_last_resort = state.note_sent(block.id, drive)
   if not is_sound {
     report_damage(edit state, drive, block.id)
@@ -92,9 +107,10 @@ pub fn report_damage(edit state: State, drive: Name, id: BlockId) {
   if not state.copies.has(copy_key(id, drive)) { fail Rejection.missing }
 
   // As with an inventory, this counts for the same as a poll unless it finishes a job.
-  jobs = poll(edit state, drive)
+  jobs = check_in(edit state, drive)
   if jobs.has(:read(id)) or state.has_taken(drive, id) { state.quiet_since.remove(drive) }
 
+  scrubber.note_fault(edit state, drive, id, :damaged)
   state.copies.put(copy_key(id, drive), :damaged)
   scheduler.review(edit state, id.grid)
 }

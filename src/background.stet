@@ -3,12 +3,21 @@ import cores
 import runtime
 import tasks
 import server/rules
+import ./manifest { BlockId }
 import ./scheduler
+import ./scrub { Sums }
+import ./scrubber
 import ./state { database, State }
 import ./watchdog
 
 pub fn run(patience: Duration) {
-  _ = tasks.all(start_repairs, rebuild_blocks, () => watch_drives(patience))
+  _ = tasks.all(
+    start_repairs,
+    rebuild_blocks,
+    advance_scrubs,
+    check_parity,
+    () => watch_drives(patience),
+  )
 }
 
 // The rest of the memory is for the records, the blocks in transit, and the repair that goes over.
@@ -39,6 +48,38 @@ fn rebuild_blocks() {
   }
 }
 
+fn advance_scrubs() {
+  while wait_until(state => scrubber.can_advance(state)) {
+    _ = change(_ => {})
+  }
+}
+
+// Adding a block in place takes about as long as reading it from its socket, so it's done here.
+fn check_parity() {
+  var sums = Sums()
+  loop {
+    if not scrubber.has_added_any(database.state()) { sums = Sums() }
+    if scrubber.next_block(database.state()) is some((manifest, block)) {
+      verdicts = sums.add(manifest, block)
+      _ = change(state => scrubber.note_added(edit state, block.id, verdicts))
+    }
+
+    has_sums = not sums.is_empty()
+    is_running = wait_until(state => {
+      scrubber.next_block(state) is not none or (has_sums and not scrubber.has_added_any(state))
+    })
+
+    if not is_running { return }
+  }
+}
+
+// A SEND is answered only once a scrub has let go of its block, so that blocks can't pile up.
+pub fn wait_until_added(id: BlockId) {
+  while scrubber.holds(database.state(), id) {
+    if not wait_until(state => not scrubber.holds(state, id)) { return }
+  }
+}
+
 fn watch_drives(patience: Duration) {
   while tasks.sleep(1s) is :woke {
     now = Clock.monotonic()
@@ -62,7 +103,11 @@ fn wait_until(is_due: pure fn(State) -> Bool) -> Bool {
 // Keeps trying until the change is made. Returns none if the server is stopping.
 fn change<T: Copy + Owned>(apply: pure fn(edit State) -> T uses nothing) -> T? {
   loop {
-    result = database.change(rules.no_caller(), (state, _) => apply(edit state)) catch e {
+    result = database.change(rules.no_caller(), (state, tx) => {
+      value = apply(edit state)
+      scrubber.advance(edit state, tx.now)
+      value
+    }) catch e {
       if tasks.is_canceled() { return none }
       Log.line("can't save a change, and will try again: {e}")
       if tasks.sleep(1s) is :woke { continue } else { return none }

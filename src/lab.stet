@@ -4,6 +4,7 @@ import ./layout { Cell }
 import ./manifest { Manifest, Name }
 import ./rejection { Rejection }
 import ./scheduler
+import ./scrubber
 import ./state { copy_key, max_grids, State }
 
 // Records a new grid, or a rewrite of one. Each block is taken to be on its home drive until that
@@ -23,6 +24,7 @@ pub fn record(edit state: State, manifest: Manifest, homes: Map<Cell, Name>) {
   state.manifests.put(manifest.grid, manifest)
   state.refuted.remove(manifest.grid)
   state.unsent.remove(manifest.grid)
+  scrubber.drop_grid(edit state, manifest.grid)
   for cell, drive in homes {
     invariant if (old state).is_valid() {
       every other: Name { other == manifest.grid or state.is_valid_for(other) }
@@ -43,6 +45,7 @@ pub fn forget(edit state: State, grid: Name) {
   state.manifests.remove(grid)
   state.refuted.remove(grid)
   state.unsent.remove(grid)
+  scrubber.drop_grid(edit state, grid)
   state.short_of_drives.remove(grid)
   scheduler.review(edit state, grid)
 }

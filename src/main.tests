@@ -8,6 +8,7 @@ import ./clients {
 }
 import ./footage { cell, Footage }
 import ./layout { Shape }
+import ./manifest { Generation, Name }
 
 with scenarios
 
@@ -772,6 +773,175 @@ test "a forgotten grid's repair ends, and its generation is never used again" {
     expect send("lab", "GRIDS") == "OK 0"
     expect send("lab", record_request(Footage(square, 1))) == "ERR generation"
     expect send("lab", record_request(Footage(square, 2))) == "OK"
+  })
+}
+
+// ## Scrubs
+
+// Each of the square's blocks is on the drive that's named for its cell.
+const named_drives = "dp1 dp2 d1p d11 d12 d2p d21 d22"
+const square_cells = "p.1 p.2 1.p 1.1 1.2 2.p 2.1 2.2"
+
+fn small_grid(grid: Name = "g", generation: Generation = 1) -> Footage {
+  Footage(square, generation, grid)
+}
+
+fn set_up_small_grid(footage: Footage = small_grid()) {
+  wipe(named_drives)
+  for spare in ["s", "t"] { send_inventory(spare, []) }
+  record(footage)
+}
+
+fn record(footage: Footage) {
+  expect send("lab", record_request(footage, named_drives)) == "OK"
+}
+
+fn scrub(grid: Str) { expect send("lab", "SCRUB {grid}") == "OK" }
+fn home_of(name: Str) -> Text { "d" + name.replace(".", "") }
+
+fn deliver_from(drive: Str, name: Str, footage: Footage = small_grid()) -> Text {
+  send_block(drive, "{footage.grid} {footage.generation} {name}", footage.blocks[cell(name)])
+}
+
+// Each cell's drive is asked for its block and nothing else, and sends it.
+fn deliver(names: Str, footage: Footage = small_grid()) {
+  for name in names.words() {
+    expect send(home_of(name), "POLL") == "OK 1\nSEND {footage.grid} {footage.generation} {name}"
+    expect deliver_from(home_of(name), name, footage) == "OK"
+  }
+}
+
+fn expect_no_jobs() {
+  for drive in "{named_drives} s t".words() { expect send(drive, "POLL") == "OK 0" }
+}
+
+fn findings(grid: Str = "g") -> Text {
+  reply = send("lab", "FINDINGS {grid}")
+  lines = reply.lines()
+  expect lines[0] == "OK {lines.size - 1}"
+  lines[1..].sorted().join(", ")
+}
+
+// Returns what SCRUBS lists, with T in place of each time.
+fn scrubs() -> Text {
+  send("lab", "SCRUBS")
+    .lines()[1..]
+    .map(line => {
+      [grid, generation, stage, ended, count] = line.words().list()[..] else panic("a bad line")
+      "{grid} {generation} {stage} {if ended.to_int() is none { ended } else { "T" }} {count}"
+    })
+    .join(", ")
+}
+
+// When the only grid's last scrub ended.
+fn time_ended() -> Int {
+  reply = send("lab", "SCRUBS")
+  reply.words().get(5)?.to_int() else panic("no scrub has ended")
+}
+
+test "a scrub reads each block of a sound grid once, and finds nothing" {
+  with_server(() => {
+    set_up_small_grid()
+    expect_no_jobs()
+    expect send("lab", "SCRUBS") == "OK 1\ng 1 never - 0"
+    for request in ["FINDINGS g", "FINDINGS x", "SCRUB x"] {
+      expect send("lab", request) == "ERR missing"
+    }
+
+    expect send("d11", "SCRUB g") == "ERR bad"
+    for _ in 0..2 { scrub("g") }
+    expect scrubs() == "g 1 running - 0" and send("lab", "FINDINGS g") == "ERR missing"
+    deliver("p.1 p.2 1.p 1.1 1.2 2.p 2.1")
+    expect deliver_from("d11", "1.1") == "ERR unwanted"
+    expect deliver_from("d11", "2.2") == "ERR unwanted"
+
+    before = Clock.now()
+    deliver("2.2")
+    expect before.seconds() <= time_ended() <= Clock.now().seconds()
+    expect scrubs() == "g 1 done T 0" and send("lab", "FINDINGS g") == "OK 0"
+    expect_no_jobs()
+  })
+}
+
+test "a scrub finds a rotten copy, which is rebuilt, and the next scrub reads its replacement" {
+  with_server(() => {
+    set_up_small_grid()
+    scrub("g")
+    deliver("p.1 p.2 1.p 1.2 2.p 2.1 2.2")
+    match each("rotten!!", "short", none) {
+      some(bytes) => expect send_block("d11", "g 1 1.1", bytes) == "ERR checksum"
+      none => expect send("d11", "DAMAGED g 1 1.1") == "OK"
+    }
+
+    expect findings() == "1.1 damaged d11, 1.p unchecked, p.1 unchecked"
+    expect do_jobs("{named_drives} s t", small_grid()) == "1.1 on s"
+
+    scrub("g")
+    expect scrubs() == "g 1 running T 3" and send("d11", "POLL") == "OK 0"
+    deliver("p.1 p.2 1.p 1.2 2.p 2.1 2.2")
+    expect send("s", "POLL") == "OK 1\nSEND g 1 1.1" and deliver_from("s", "1.1") == "OK"
+    expect scrubs() == "g 1 done T 0"
+  })
+}
+
+test "a scrub reads second copies, and one that has rotted needs no repair" {
+  with_server(() => {
+    set_up_small_grid()
+    send_inventory("s", ["g 1 1.1"])
+    scrub("g")
+    deliver(square_cells)
+    expect scrubs() == "g 1 running - 0"
+    expect send("s", "POLL") == "OK 1\nSEND g 1 1.1" and deliver_from("s", "1.1") == "OK"
+    expect findings() == ""
+
+    scrub("g")
+    expect send_block("s", "g 1 1.1", "rotten!!") == "ERR checksum"
+    deliver(square_cells)
+    expect findings() == "1.1 damaged s"
+    expect send("lab", "GRIDS") == "OK 1\ng 1 0 0"
+    expect_no_jobs()
+  })
+}
+
+test "grids are scrubbed one at a time in the order asked, even with nothing to read" {
+  with_server(() => {
+    set_up_small_grid()
+    record(small_grid("h"))
+    for grid in ["e", "f"] {
+      footage = Footage(Shape { rows: 1, columns: 1 }, grid: Name.of(grid) else panic("a bad name"))
+      expect send("lab", record_request(footage)) == "OK"
+    }
+
+    // None of these is a block of the latest generation.
+    send_inventory("s", ["e 1 2.2", "e 0 1.1", "e 2 1.1"], room: 0)
+    for grid in "h f e g f h".words() { scrub(grid) }
+    expect scrubs() == "e 1 waiting - 0, f 1 waiting - 0, g 1 waiting - 0, h 1 running - 0"
+    deliver(square_cells, small_grid("h"))
+    expect scrubs() == "e 1 done T 2, f 1 done T 2, g 1 running - 0, h 1 done T 0"
+    expect findings("e") == "1.p unchecked, p.1 unchecked"
+  })
+}
+
+test "a rewrite or FORGET ends a grid's scrub and drops its report, but a retried RECORD doesn't" {
+  with_server(() => {
+    set_up_small_grid()
+    record(small_grid("h"))
+    scrub("g")
+    deliver(square_cells)
+    is_running = each(true, false)
+    for grid in if is_running { ["g", "h"] } else { ["h", "g"] } { scrub(grid) }
+    if is_running { deliver("1.1") }
+    expect send("d22", "DAMAGED {if is_running { "g" } else { "h" }} 1 2.2") == "OK"
+    record(small_grid())
+    expect scrubs().starts_with("g 1 {if is_running { "running" } else { "waiting" }} T 0")
+
+    if each(true, false) { expect send("lab", "FORGET g") == "OK" }
+    record(small_grid("g", 2))
+    expect scrubs() == "g 2 never - 0, h 1 running - 0"
+      and send("lab", "FINDINGS g") == "ERR missing"
+    _ = do_jobs("{named_drives} s t", small_grid("h"))
+    expect findings("h")
+      == if is_running { "" } else { "2.2 damaged d22, 2.p unchecked, p.2 unchecked" }
   })
 }
 

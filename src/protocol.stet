@@ -17,6 +17,9 @@ pub type LabRequest =
   | drives
   | grids
   | status(grid: Name)
+  | scrub(grid: Name)
+  | scrubs
+  | findings(grid: Name)
 
 pub type AgentRequest =
   | inventory(room: Size, blocks: Set<BlockId>)
@@ -52,6 +55,9 @@ pub fn read_lab_request(edit connection: listener.Connection) -> LabRequest {
     ["DRIVES"] => :drives
     ["GRIDS"] => :grids
     ["STATUS", grid] => :status(parse_name(grid))
+    ["SCRUB", grid] => :scrub(parse_name(grid))
+    ["SCRUBS"] => :scrubs
+    ["FINDINGS", grid] => :findings(parse_name(grid))
     else => fail Rejection.bad
   }
 }

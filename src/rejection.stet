@@ -4,7 +4,7 @@ pub type Rejection =
   | denied      // The connection didn't begin with a valid token.
   | generation  // The block or the manifest is from the wrong generation.
   | checksum    // The block doesn't match its recorded checksum.
-  | missing     // There's no such grid, drive or copy.
+  | missing     // There's no such grid, drive, copy or finished scrub.
   | inventory   // The drive has to send its inventory first.
   | unwanted    // The drive has no such job, or no longer has it.
   | full        // A quota has been reached.

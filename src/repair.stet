@@ -191,12 +191,16 @@ pub fn Repair.jobs_for(self, drive: Name) -> List<Job> {
   jobs
 }
 
+pub fn Repair.wants(self, drive: Name, cell: Cell) -> Bool {
+  @reads.get(cell) == drive and not @needs_memory()
+}
+
 // Takes a block that the drive was asked for. Returns false, and drops it, if it's damaged.
 pub fn Repair.receive(edit self, drive: Name, block: Block) -> Bool fails Rejection {
   claim identical(@assignments, old @assignments)
 
   if block.id.generation != @manifest.generation { fail Rejection.generation }
-  if @reads.get(block.id.cell) != drive or @needs_memory() { fail Rejection.unwanted }
+  if not @wants(drive, block.id.cell) { fail Rejection.unwanted }
   if not block.matches(@manifest) { return false }
   @accept(block)
   true

@@ -1,6 +1,7 @@
 // The lab's questions. Each answer is a list of lines.
 import ./layout { Cell }
 import ./manifest { Manifest, Name }
+import ./rejection { Rejection }
 import ./repair { Repair }
 import ./scheduler
 import ./state { State }
@@ -35,4 +36,32 @@ fn outlook(repair: Repair, cell: Cell) -> Text {
   step = repair.steps.first_where(step => step.target == cell) else return "ready {drive}"
   if repair.needs_memory() { return "waiting" }  // That includes a draft, which hasn't started.
   "rebuilding {drive} from {step.sources.map(source => source.name()).join(" ")}"
+}
+
+pub fn scrubs(state: State) -> List<Text> {
+  running = state.first_to_scrub()
+  state.manifests.all().map(row => {
+    grid = row.key()
+    last = state.reports.read(grid, report => "{report.ended.seconds()} {report.findings.size}")
+    stage = if running == grid {
+      "running"
+    } else if state.scrub_queue.has(grid) {
+      "waiting"
+    } else if last is none {
+      "never"
+    } else {
+      "done"
+    }
+
+    "{grid} {row.read(manifest => manifest.generation)} {stage} {last else "- 0"}"
+  })
+}
+
+pub fn findings(state: State, grid: Name) -> List<Text> {
+  report = state.reports.get(grid) else fail Rejection.missing
+  report.findings.map(finding => match finding {
+    :faulty(cell, fault, drive) => "{cell.name()} {fault.name} {drive}"
+    :wrong(parity) => "{parity.name()} wrong"
+    :unchecked(parity) => "{parity.name()} unchecked"
+  })
 }

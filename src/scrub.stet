@@ -29,15 +29,11 @@ pub fn Scrub.next_block(self) -> Block? { @inbox.first() }
 pub fn Scrub.holds(self, id: BlockId) -> Bool { @inbox.any(block => block.id == id) }
 pub fn Scrub.has_added_any(self) -> Bool { @received.size > @inbox.size }
 
-// Returns false if it wasn't waiting for that block to be added, as after a rewrite.
-pub fn Scrub.note_added(edit self, id: BlockId, verdicts: Verdicts) -> Bool {
-  if not @holds(id) { return false }
+pub fn Scrub.note_added(edit self, id: BlockId, verdicts: Verdicts) {
   @inbox.retain(block => block.id != id)
   for parity, adds_up in verdicts {
     if adds_up { @right.add(parity) }
   }
-
-  true
 }
 
 // `wrong` has the parities that this scrub or an earlier one has found not to add up.

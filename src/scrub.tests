@@ -5,7 +5,7 @@ import ./layout { Shape }
 fn add_all(edit scrub: Scrub, edit sums: Sums, edit wrong: List<Cell>) {
   while scrub.next_block() is some(block) {
     verdicts = sums.add(scrub.manifest, block)
-    expect scrub.note_added(block.id, verdicts)
+    scrub.note_added(block.id, verdicts)
     wrong.extend(verdicts.keys().filter(parity => not verdicts[parity]))
   }
 }

@@ -7,6 +7,7 @@ import ./placement { gets_no_neighbor }
 import ./planner { Lines }
 import ./rejection { Rejection }
 import ./repair { Job, Repair }
+import ./scrub { Fault, Finding, Scrub }
 
 pub const max_grids = 10_000
 pub const max_drives = 1_000
@@ -41,6 +42,12 @@ pub QueueIndexes is store.Indexes<Name, Int> {
   fn add_keys(edit self, _grid: Name, ticket: Int) { @ticket.add_unique(ticket) }
 }
 
+// What a scrub found.
+pub data Report { ended: Moment, findings: List<Finding> }
+
+// A drive that the running scrub is waiting for.
+pub data Reader { blocks: List<BlockId> = [] }
+
 pub type State {
   // The latest generation of each grid.
   pub manifests: store.Table<Name, Manifest> = store.Table(max_rows: max_grids),
@@ -48,6 +55,15 @@ pub type State {
   pub forgotten: store.Table<Name, Generation> = store.Table(),
   pub drives: store.Table<Name, Drive> = store.Table(max_rows: max_drives),
   pub copies: store.Table<CopyKey, Standing, store.InMemory, CopyIndexes> = store.Table(),
+
+  // The grids to be scrubbed. The first is running, and stays here until it ends.
+  pub readonly scrub_queue: store.Table<Name, Int, store.InMemory, QueueIndexes> = store.Table(),
+  // The copies that the running scrub has gone on without.
+  pub faults: store.Table<(Cell, Name), Fault> = store.Table(),
+  // For each grid's latest generation, its last finished scrub.
+  pub reports: store.Table<Name, Report> = store.Table(),
+  // For each grid's latest generation, the parities that a scrub has found not to add up.
+  pub wrong_parity: store.Table<Name, List<Cell>> = store.Table(),
 
   // The rest isn't saved. It can be worked out again, apart from the blocks that repairs keep.
   pub repairs: store.Table<Name, Repair, store.Unsaved> = store.Table(),
@@ -64,6 +80,9 @@ pub type State {
   pub unsent: store.Table<Name, Map<(Cell, Name), Int>, store.Unsaved> = store.Table(),
   // A drive's row is removed whenever it's heard from, and the watchdog adds it again.
   pub quiet_since: store.Table<Name, MonotonicTime, store.Unsaved> = store.Table(),
+  // The running scrub, if there is one.
+  pub scrubs: store.Table<Name, Scrub, store.Unsaved> = store.Table(),
+  pub readers: store.Table<Name, Reader, store.Unsaved> = store.Table(),
 }
 
 pub State is store.Tables
@@ -134,15 +153,23 @@ pub fn State.dequeue(edit self) -> Name? { take_first(edit @queue) }
 pub fn State.enqueue_retry(edit self, grid: Name) { join(edit @retries, grid) }
 pub fn State.dequeue_retry(edit self) -> Name? { take_first(edit @retries) }
 
+pub fn State.enqueue_scrub(edit self, grid: Name) { join(edit @scrub_queue, grid) }
+pub fn State.dequeue_scrub(edit self, grid: Name) { @scrub_queue.remove(grid) }
+pub fn State.first_to_scrub(self) -> Name? { first_in(@scrub_queue) }
+
 // A grid that's already waiting keeps its place.
-fn join(edit queue: Queue, grid: Name) {
+fn join(edit queue: store.Table<Name, Int, any store.Place<Int>, QueueIndexes>, grid: Name) {
   if queue.has(grid) { return }
   last_ticket = queue.all_by(it => it.ticket).reversed().limit(1).values().first() else 0
   queue.put(grid, last_ticket + 1)
 }
 
+fn first_in(queue: store.Table<Name, Int, any store.Place<Int>, QueueIndexes>) -> Name? {
+  queue.all_by(it => it.ticket).limit(1).keys().first()
+}
+
 fn take_first(edit queue: Queue) -> Name? {
-  grid = copy try queue.all_by(it => it.ticket).limit(1).keys().first()
+  grid = try first_in(queue)
   queue.remove(grid)
   grid
 }

@@ -7,6 +7,7 @@ import server/config
 import server/listener
 import server/rules
 import ./agents
+import ./background
 import ./blocks { Block }
 import ./lab
 import ./manifest { Name }
@@ -14,6 +15,7 @@ import ./protocol
 import ./rejection { Rejection }
 import ./repair { Job }
 import ./reports
+import ./scrubber
 import ./state { database, State }
 
 pub const options: listener.Options = listener.Options {
@@ -84,6 +86,9 @@ fn answer_lab(request: protocol.LabRequest) -> Reply {
     :retire(drive) => confirm(state => lab.retire(edit state, drive))
     :drives => :listing(reports.drives(database.state()))
     :status(grid) => :listing(reports.status(database.state(), grid))
+    :scrub(grid) => confirm(state => scrubber.request(edit state, grid))
+    :scrubs => :listing(reports.scrubs(database.state()))
+    :findings(grid) => :listing(reports.findings(database.state(), grid))
     :grids => {
       // This surveys every grid, so other connections take turns with it.
       state = database.state()
@@ -100,7 +105,9 @@ fn answer_agent(drive: Name, request: protocol.AgentRequest) -> Reply {
     :send(block) => {
       // The change has to succeed either way, so that damage is remembered.
       is_sound = change(state => agents.receive(edit state, drive, block))
-      if is_sound { :done } else { fail Rejection.checksum }
+      if not is_sound { fail Rejection.checksum }
+      background.wait_until_added(block.id)
+      :done
     }
     :damaged(id) => confirm(state => agents.report_damage(edit state, drive, id))
     :collect(id) => :block(change(state => agents.release(edit state, drive, id)))
@@ -118,7 +125,11 @@ fn job_line(job: Job) -> Text {
 // Runs `apply` on a draft of the State, and waits until its edits are on disk. If it fails, they're
 // discarded.
 fn change<T: Copy + Owned>(apply: pure fn(edit State) -> T fails Rejection uses nothing) -> T {
-  database.change(rules.no_caller(), (state, _) => apply(edit state))
+  database.change(rules.no_caller(), (state, tx) => {
+    result = apply(edit state)
+    scrubber.advance(edit state, tx.now)
+    result
+  })
 }
 
 fn confirm(apply: pure fn(edit State) fails Rejection uses nothing) -> Reply {

@@ -1,0 +1,128 @@
+// Decides which grid is being scrubbed, and which copies it's still waiting for.
+import ./blocks { Block }
+import ./manifest { BlockId, Manifest, Name }
+import ./scrub { Fault, Finding, Scrub, Verdicts }
+import ./state { Reader, Report, State }
+
+pub fn request(edit state: State, grid: Name) {
+  _ = state.manifest(grid)
+  state.enqueue_scrub(grid)
+}
+
+// Call this at the end of every change, so that no reply comes before the scrub that it lets start
+// or end.
+pub fn advance(edit state: State, now: Moment) {
+  if has_finished(state) { end(edit state, now) }
+  if can_start(state) { start(edit state) }
+}
+
+// One change isn't enough if a scrub that it starts has nothing to read.
+pub fn can_advance(state: State) -> Bool { has_finished(state) or can_start(state) }
+
+fn can_start(state: State) -> Bool { state.scrubs.size() == 0 and state.scrub_queue.size() > 0 }
+
+fn has_finished(state: State) -> Bool {
+  state.scrubs.size() > 0 and state.readers.size() == 0 and next_block(state) is none
+}
+
+fn start(edit state: State) {
+  grid = state.first_to_scrub() else panic("the queue isn't empty")
+  manifest = state.manifests.get(grid) else panic("FORGET ends a grid's scrub")
+  var readers = Map<Name, Reader>()
+  for row in state.copies.all().under((grid, manifest.generation)) {
+    (_, _, cell, drive) = row.key()
+    if row.value() is :sound and state.is_up(drive) and manifest.shape.has(cell) {
+      readers.get_or_insert(drive, Reader {}).blocks.push(manifest.id_of(cell))
+    }
+  }
+
+  for drive, reader in readers { state.readers.put(drive, reader) }
+  state.scrubs.put(grid, Scrub(manifest))
+}
+
+fn end(edit state: State, now: Moment) {
+  (grid, scrub) = copy state.scrubs.all().to_list().first() else panic("a scrub is running")
+  var findings = List<Finding>()
+  for ((cell, drive), fault) in state.faults.all().to_list() {
+    findings.push(:faulty(cell, fault, drive))
+  }
+
+  findings.append(scrub.parity_findings(state.wrong_parity.get(grid) else []))
+  state.reports.put(grid, Report { ended: now, findings })
+  stop(edit state, grid)
+}
+
+// Call this when a generation is no longer the latest, or its grid is no longer guarded.
+pub fn drop_grid(edit state: State, grid: Name) {
+  stop(edit state, grid)
+  state.reports.remove(grid)
+  state.wrong_parity.remove(grid)
+}
+
+fn stop(edit state: State, grid: Name) {
+  if state.first_to_scrub() == grid {
+    state.scrubs.remove(grid)
+    state.readers.clear()
+    state.faults.clear()
+  }
+
+  state.dequeue_scrub(grid)
+}
+
+// ## Reading
+
+pub fn blocks_wanted_from(state: State, drive: Name) -> List<BlockId> {
+  state.readers.get(drive)?.blocks else []
+}
+
+pub fn wants(state: State, drive: Name, id: BlockId) -> Bool {
+  state.readers.read(drive, reader => reader.blocks.has(id)) == true
+}
+
+// Takes a sound block, if the scrub is waiting for this drive's copy of it.
+pub fn receive(edit state: State, drive: Name, block: Block) {
+  if stop_waiting(edit state, drive, block.id) {
+    _ = state.scrubs.update(block.id.grid, scrub => scrub.receive(block))
+  }
+}
+
+// The scrub goes on without the copy, if it was waiting for it.
+pub fn note_fault(edit state: State, drive: Name, id: BlockId, fault: Fault) {
+  if stop_waiting(edit state, drive, id) { state.faults.put((id.cell, drive), fault) }
+}
+
+fn stop_waiting(edit state: State, drive: Name, id: BlockId) -> Bool {
+  if not wants(state, drive, id) { return false }
+  _ = state.readers.update(drive, reader => reader.blocks.retain(other => other != id))
+  if blocks_wanted_from(state, drive).is_empty() { state.readers.remove(drive) }
+  true
+}
+
+// ## Adding up
+
+pub fn next_block(state: State) -> (Manifest, Block)? {
+  for row in state.scrubs.all() {
+    if row.value().next_block() is some(block) { return (row.value().manifest, block) }
+  }
+
+  none
+}
+
+pub fn holds(state: State, id: BlockId) -> Bool {
+  state.scrubs.read(id.grid, scrub => scrub.holds(id)) == true
+}
+
+// If it hasn't, any sums are left over from a scrub that has ended.
+pub fn has_added_any(state: State) -> Bool {
+  state.scrubs.all().any(row => row.read(scrub => scrub.has_added_any()))
+}
+
+pub fn note_added(edit state: State, id: BlockId, verdicts: Verdicts) {
+  if not holds(state, id) { return }  // The grid has been rewritten meanwhile.
+  _ = state.scrubs.update(id.grid, scrub => scrub.note_added(id, verdicts))
+  for parity, adds_up in verdicts {
+    known = state.wrong_parity.get(id.grid) else []
+    if adds_up or known.has(parity) { continue }
+    state.wrong_parity.put(id.grid, known + [parity])
+  }
+}
