@@ -29,7 +29,13 @@ pub fn take_inventory(edit state: State, drive: Name, room: Size, blocks: Set<Bl
   jobs = check_in(edit state, drive)
   has_lost_source = jobs.any(job => job is :read(id) and not blocks.has(id))
   if has_lost_source or blocks.any(id => state.has_taken(drive, id)) {
-    state.quiet_since.remove(drive)
+    note_repair_job_done(edit state, drive)
+  }
+
+  for id in scrubber.blocks_wanted_from(state, drive) {
+    if blocks.has(id) { continue }
+    note_scrub_job_done(edit state, drive)
+    scrubber.note_fault(edit state, drive, id, :unread)
   }
 
   for id in state.blocks_on(drive) {
@@ -60,6 +66,7 @@ pub fn take_inventory(edit state: State, drive: Name, room: Size, blocks: Set<Bl
 // Returns the drive's jobs, with those of the repairs first.
 pub fn poll(edit state: State, drive: Name) -> List<Job> {
   var jobs = check_in(edit state, drive)
+  _ = state.readers.update(drive, reader => { reader.repair_jobs = jobs })
   for id in scrubber.blocks_wanted_from(state, drive) { jobs.push_unique(:read(id)) }
   jobs
 }
@@ -73,6 +80,19 @@ fn check_in(edit state: State, drive: Name) -> List<Job> {
   jobs
 }
 
+fn note_repair_job_done(edit state: State, drive: Name) {
+  state.quiet_since.remove(drive)
+  _ = state.readers.update(drive, reader => { reader.idle_since = none })
+}
+
+// An agent that's working through a scrub's jobs may not have seen a repair's yet. But once it has,
+// it can't hold up the repair by doing the scrub's in their place.
+fn note_scrub_job_done(edit state: State, drive: Name) {
+  seen = state.readers.get(drive)?.repair_jobs else []
+  if not state.jobs_for(drive).any(job => seen.has(job)) { state.quiet_since.remove(drive) }
+  _ = state.readers.update(drive, reader => { reader.idle_since = none })
+}
+
 // Takes a block that the drive was asked for. Returns false if it's damaged, and plans around it.
 pub fn receive(edit state: State, drive: Name, block: Block) -> Bool {
   claim if succeeds and (old state).is_valid() { state.is_valid() }
@@ -84,11 +104,13 @@ pub fn receive(edit state: State, drive: Name, block: Block) -> Bool {
     var repair = earlier
     _ = repair.receive(drive, block)
     state.repairs.put(block.id.grid, repair)
-  } else if not scrubber.wants(state, drive, block.id) {
+    note_repair_job_done(edit state, drive)
+  } else if scrubber.wants(state, drive, block.id) {
+    note_scrub_job_done(edit state, drive)
+  } else {
     fail Rejection.unwanted
   }
 
-  state.quiet_since.remove(drive)
   if is_sound { scrubber.receive(edit state, drive, block) }
   was_last_resort = state.note_sent(block.id, drive)
   if not is_sound {
@@ -108,7 +130,11 @@ pub fn report_damage(edit state: State, drive: Name, id: BlockId) {
 
   // As with an inventory, this counts for the same as a poll unless it finishes a job.
   jobs = check_in(edit state, drive)
-  if jobs.has(:read(id)) or state.has_taken(drive, id) { state.quiet_since.remove(drive) }
+  if jobs.has(:read(id)) or state.has_taken(drive, id) {
+    note_repair_job_done(edit state, drive)
+  } else if scrubber.wants(state, drive, id) {
+    note_scrub_job_done(edit state, drive)
+  }
 
   scrubber.note_fault(edit state, drive, id, :damaged)
   state.copies.put(copy_key(id, drive), :damaged)
@@ -157,7 +183,7 @@ pub fn confirm_stored(edit state: State, drive: Name, id: BlockId) {
   match state.copies.get(copy_key(id, drive)) {
     some(:released(_)) => {
       state.copies.put(copy_key(id, drive), :sound)
-      state.quiet_since.remove(drive)
+      note_repair_job_done(edit state, drive)
       scheduler.note_stored(edit state, drive, id)
     }
     some(:sound) => {}

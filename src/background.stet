@@ -83,7 +83,11 @@ pub fn wait_until_added(id: BlockId) {
 fn watch_drives(patience: Duration) {
   while tasks.sleep(1s) is :woke {
     now = Clock.monotonic()
-    overdue = change(state => watchdog.overdue_drives(edit state, now, patience)) else return
+    overdue = change(state => {
+      watchdog.pass_over_idle_readers(edit state, now, patience)
+      watchdog.overdue_drives(edit state, now, patience)
+    }) else return
+
     for drive, unsent in overdue {
       if change(state => watchdog.mark_down(edit state, drive, unsent)) == true {
         Log.line("drive {drive} has gone quiet, so its blocks count as missing")

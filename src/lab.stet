@@ -64,5 +64,6 @@ pub fn retire(edit state: State, drive: Name) {
 
   state.drives.remove(drive)
   state.quiet_since.remove(drive)
+  scrubber.give_up_on(edit state, drive)
   for grid in grids { scheduler.review(edit state, grid) }
 }

@@ -14,8 +14,11 @@ with scenarios
 
 const square: Shape = Shape { rows: 2, columns: 2 }
 
-fn with_server(scenario: fn()) {
-  scenarios.run(main, settings: ["--listen", "127.0.0.1:8090", tokens_setting()], scenario)
+fn with_server(scenario: fn()) { with_flags([], scenario) }
+
+fn with_flags(flags: List<Text>, scenario: fn()) {
+  settings: List<Text> = ["--listen", "127.0.0.1:8090", tokens_setting()]
+  scenarios.run(main, settings: settings + flags, scenario)
 }
 
 test "a grid's generation only goes up, even after a power failure" {
@@ -942,6 +945,85 @@ test "a rewrite or FORGET ends a grid's scrub and drops its report, but a retrie
     _ = do_jobs("{named_drives} s t", small_grid("h"))
     expect findings("h")
       == if is_running { "" } else { "2.2 damaged d22, 2.p unchecked, p.2 unchecked" }
+  })
+}
+
+test "a copy is unread if it's dropped from an inventory, or its drive is retired or goes down" {
+  with_server(() => {
+    set_up_small_grid()
+    cause = each("inventory", "retire", "down")
+    wait(6m)
+    wipe("s t")
+    for name in square_cells.words() {
+      if name != "1.2" { send_inventory(home_of(name), ["g 1 {name}"], room: 0) }
+    }
+
+    scrub("g")
+    deliver("p.1 p.2 1.p 1.1 2.p 2.1 2.2")
+    match cause {
+      "inventory" => wipe("d12")
+      "retire" => expect send("lab", "RETIRE d12") == "OK"
+      else => wait(5m)
+    }
+
+    expect findings() == "1.2 unread d12, 1.p unchecked, p.2 unchecked"
+
+    // It isn't a last resort for that, and isn't read while its drive is down.
+    scrub("g")
+    deliver("p.1 p.2 1.p 1.1 2.p 2.1 2.2")
+    expect findings() == "1.p unchecked, p.2 unchecked"
+    send_inventory("d12", ["g 1 1.2"], room: 0)
+    send_inventory("s", [])
+    wipe("d11")
+    expect send("lab", "STATUS g") == "OK 1\n1.1 rebuilding s from 1.p 1.2"
+  })
+}
+
+test "a drive that polls but never sends is passed over by a scrub, and stays up" {
+  with_flags(["--patience", "2s"], () => {
+    set_up_small_grid()
+    scrub("g")
+    for round in 0..8 {
+      for name in square_cells.words() {
+        jobs = send(home_of(name), "POLL")
+        expect jobs.starts_with("OK") and (round > 0 or jobs == "OK 1\nSEND g 1 {name}")
+        if jobs != "OK 0" and name != "1.2" { expect deliver_from(home_of(name), name) == "OK" }
+      }
+
+      expect send("lab", "GRIDS") == "OK 1\ng 1 0 0"
+    }
+
+    expect findings() == "1.2 unread d12, 1.p unchecked, p.2 unchecked"
+    expect deliver_from("d12", "1.2") == "ERR unwanted"
+  })
+}
+
+test "a repair goes ahead during a scrub, and one delivery serves both" {
+  with_server(() => {
+    set_up_small_grid()
+    scrub("g")
+    expect send("lab", "RETIRE d11") == "OK"
+    expect send("lab", "STATUS g") == "OK 1\n1.1 rebuilding s from 1.p 1.2"
+    deliver("1.2 1.p")
+    expect do_jobs("s t d12 d1p", small_grid()) == "1.1 on s"
+    expect scrubs() == "g 1 running - 0"
+
+    deliver("p.1 p.2 2.p 2.1 2.2")
+    expect findings() == "1.1 unread d11, 1.p unchecked, p.1 unchecked"
+  })
+}
+
+test "a repair's jobs are listed before a scrub's" {
+  with_server(() => {
+    set_up_small_grid()
+    record(small_grid("h"))
+    send_inventory("s", ["g 1 2.2"], room: 2_000)
+    wipe("t")
+    scrub("g")
+    expect send("d11", "DAMAGED h 1 1.1") == "OK"
+    expect send("d12", "POLL") == "OK 2\nSEND h 1 1.2\nSEND g 1 1.2"
+    expect do_jobs("d12 d1p", small_grid("h")) == ""
+    expect send("s", "POLL") == "OK 2\nTAKE h 1 1.1\nSEND g 1 2.2"
   })
 }
 

@@ -91,6 +91,12 @@ pub fn note_fault(edit state: State, drive: Name, id: BlockId, fault: Fault) {
   if stop_waiting(edit state, drive, id) { state.faults.put((id.cell, drive), fault) }
 }
 
+// The scrub goes on without the copies that the drive has yet to send.
+pub fn give_up_on(edit state: State, drive: Name) {
+  for id in blocks_wanted_from(state, drive) { state.faults.put((id.cell, drive), :unread) }
+  state.readers.remove(drive)
+}
+
 fn stop_waiting(edit state: State, drive: Name, id: BlockId) -> Bool {
   if not wants(state, drive, id) { return false }
   _ = state.readers.update(drive, reader => reader.blocks.retain(other => other != id))

@@ -46,7 +46,12 @@ pub QueueIndexes is store.Indexes<Name, Int> {
 pub data Report { ended: Moment, findings: List<Finding> }
 
 // A drive that the running scrub is waiting for.
-pub data Reader { blocks: List<BlockId> = [] }
+pub data Reader {
+  blocks: List<BlockId> = [],
+  // Each job that it finishes clears this for the watchdog to set.
+  idle_since: MonotonicTime? = none,
+  repair_jobs: List<Job> = [],  // what its last POLL listed ahead of the scrub's jobs
+}
 
 pub type State {
   // The latest generation of each grid.

@@ -1,12 +1,13 @@
 // Notices drives that have gone quiet, since a dead drive can't call to say so.
 import ./manifest { BlockId, Name }
 import ./scheduler
-import ./state { State }
+import ./scrubber
+import ./state { Reader, State }
 
 // Call this regularly. It starts the clock for each drive that has been heard from since the last
 // call, and returns those whose time is up. So after a restart, every drive gets the full time.
 //
-// Each comes with the blocks that it has yet to send. They're listed now, since marking one drive
+// Each comes with the blocks that it owes to repairs. They're listed now, since marking one drive
 // down can withdraw another's jobs.
 pub fn overdue_drives(
   edit state: State,
@@ -37,7 +38,19 @@ pub fn mark_down(edit state: State, name: Name, unsent: [BlockId] = []) -> Bool 
   if not state.quiet_since.has(name) { return false }
   for id in unsent { state.note_unsent(id, name) }
   _ = state.drives.update(name, drive => { drive.is_up = false })
+  scrubber.give_up_on(edit state, name)
   for grid in state.grids_relying_on(name) { scheduler.review(edit state, grid) }
 
   true
+}
+
+// Call this regularly too. A drive that does no job for the whole of its time only loses its part
+// in the scrub, and stays up if it's polling.
+pub fn pass_over_idle_readers(edit state: State, now: MonotonicTime, patience: Duration) {
+  for (name, reader) in state.readers.all().to_list() {
+    match reader.idle_since {
+      some(since) => if now - since >= patience { scrubber.give_up_on(edit state, name) }
+      none => state.readers.put(name, Reader { ..reader, idle_since: now })
+    }
+  }
 }

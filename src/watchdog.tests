@@ -6,6 +6,7 @@ import ./lab
 import ./layout { Cell, Shape }
 import ./manifest { BlockId }
 import ./reports
+import ./scrubber
 
 test "a drive that calls just after it's found to be overdue stays up" {
   var state = State.new()
@@ -118,6 +119,79 @@ test "a drive with jobs is overdue just when it has finished none for the whole 
     take_turn(edit state, turn, number)
     if turn.finishes_job { last_finished = now }
     expect overdue_drives(edit state, now, 2m).has("busy") == (now - last_finished >= 2m)
+  }
+}
+
+// ## A drive that also has a scrub's jobs
+
+type ScrubTurn = send | send_rotten | report_damaged | leave_out
+
+// "busy" has a whole grid, and more blocks of it to send than there are turns.
+fn start_scrub(edit state: State) -> Footage {
+  footage = Footage(Shape { rows: 3, columns: 3 })
+  lab.record(edit state, footage.manifest(), Map.of(footage.shape.cells(), at => (at, "busy")))
+  scrubber.request(edit state, footage.grid)
+  scrubber.advance(edit state, Moment.epoch())
+  footage
+}
+
+fn take_scrub_turn(edit state: State, turn: ScrubTurn, block: Block) {
+  match turn {
+    :send => expect agents.receive(edit state, "busy", block)
+    :send_rotten => expect not agents.receive(edit state, "busy", Block(block.id, []))
+    :report_damaged => agents.report_damage(edit state, "busy", block.id)
+    :leave_out => {
+      listed = state.blocks_on("busy").filter(id => not state.has_taken("busy", id))
+      list(edit state, listed.filter(id => id != block.id))
+    }
+  }
+}
+
+test "a scrub waits for a drive that does any job, but its own jobs can't stand in for a repair's" (
+  turns: [(Turn, ScrubTurn?); turn_count],
+) {
+  var state = with_busy_drive(), now = Clock.monotonic()
+  footage = start_scrub(edit state)
+  _ = agents.poll(edit state, "busy")
+  var last_repair_job = now, last_job = now
+  _ = overdue_drives(edit state, now, 2m)
+  pass_over_idle_readers(edit state, now, 2m)
+  for number, (turn, scrub_turn) in turns {
+    now += 1m
+    take_turn(edit state, turn, number)
+    if turn.finishes_job { last_repair_job = now }
+    if scrub_turn is some(action) {
+      take_scrub_turn(edit state, action, footage.block(footage.shape.cells()[number]))
+    }
+
+    if turn.finishes_job or scrub_turn is not none { last_job = now }
+    expect overdue_drives(edit state, now, 2m).has("busy") == (now - last_repair_job >= 2m)
+    pass_over_idle_readers(edit state, now, 2m)
+    expect scrubber.blocks_wanted_from(state, "busy").is_empty() == (now - last_job >= 2m)
+    if now - last_job >= 2m { break }
+  }
+}
+
+test "a drive that's working through a scrub's jobs stays up until it has seen a repair's" {
+  var state = State.new(), now = Clock.monotonic()
+  for drive in ["helper", "busy"] { agents.take_inventory(edit state, drive, 0, Set()) }
+  agents.take_inventory(edit state, "spare", 8, Set())
+  footage = start_scrub(edit state)
+  expect agents.poll(edit state, "busy").size == 15
+  record_without_footage(edit state, tiny_grid("lost"), row_parity_on: "busy")
+
+  turn = each(ScrubTurn.all)
+  for number, at in footage.shape.cells()[..6] {
+    if number == 4 { _ = agents.poll(edit state, "busy") }
+    take_scrub_turn(edit state, turn, footage.block(at))
+    now += 1m
+    overdue = overdue_drives(edit state, now, 2m)
+    expect overdue.has("busy") == (number == 5)
+
+    // Only the repair's copy becomes a last resort.
+    if number == 5 {
+      expect overdue["busy"] == [tiny_grid("lost").block(cell("1.p")).id]
+    }
   }
 }
 
