@@ -1027,6 +1027,63 @@ test "a repair's jobs are listed before a scrub's" {
   })
 }
 
+// The lab has made 1.p wrongly, and a scrub has found that.
+fn scrub_wrong_parity() -> Footage {
+  var footage = small_grid()
+  footage.spoil(cell("1.p"))
+  set_up_small_grid(footage)
+  scrub("g")
+  deliver(square_cells, footage)
+  expect findings() == "1.p wrong" and send("lab", "GRIDS") == "OK 1\ng 1 0 0"
+  footage
+}
+
+test "repairs do without parity that a scrub found wrong, across a restart and until a rewrite" {
+  with_server(() => {
+    footage = scrub_wrong_parity()
+    report = send("lab", "SCRUBS")
+    kill()
+    start([])
+    expect send("lab", "SCRUBS") == report and findings() == "1.p wrong"
+
+    expect send("lab", "RETIRE d11") == "OK"
+    expect send("lab", "STATUS g") == "OK 1\n1.1 rebuilding s from p.1 2.1"
+    expect send("d1p", "POLL") == "OK 0"
+    expect do_jobs("dp1 d21 s", footage) == "1.1 on s"
+
+    wipe("d11")
+    record(small_grid("g", 2))
+    expect scrubs() == "g 2 never - 0"
+    wipe("d12")
+    expect send("lab", "STATUS g").ends_with(" from 1.p 1.1")
+  })
+}
+
+test "wrong parity is still reported when its line can't be checked, and can't save a block" {
+  with_server(() => {
+    footage = scrub_wrong_parity()
+    wipe("s t d11 dp1")
+    expect send("lab", "GRIDS") == "OK 1\ng 1 2 2"
+    scrub("g")
+    deliver("p.2 1.p 1.2 2.p 2.1 2.2", footage)
+    expect findings() == "1.p wrong, p.1 unchecked"
+  })
+}
+
+test "a repair that's under way turns away from parity as soon as a scrub finds it wrong" {
+  with_server(() => {
+    var footage = small_grid()
+    footage.spoil(cell("1.p"))
+    set_up_small_grid(footage)
+    scrub("g")
+    deliver("1.1 1.p", footage)
+    wipe("d11")
+    deliver("1.2", footage)
+    expect scrubs() == "g 1 running - 0" and send("d1p", "POLL") == "OK 0"
+    expect send("lab", "STATUS g") == "OK 1\n1.1 rebuilding s from p.1 2.1"
+  })
+}
+
 // ## Races and failures
 
 test "damage, a retirement and a forgotten generation are all remembered after a power failure" {

@@ -1,6 +1,7 @@
 // Decides which grid is being scrubbed, and which copies it's still waiting for.
 import ./blocks { Block }
 import ./manifest { BlockId, Manifest, Name }
+import ./scheduler
 import ./scrub { Fault, Finding, Scrub, Verdicts }
 import ./state { Reader, Report, State }
 
@@ -124,11 +125,14 @@ pub fn has_added_any(state: State) -> Bool {
 }
 
 pub fn note_added(edit state: State, id: BlockId, verdicts: Verdicts) {
+  claim if (old state).is_valid() { state.is_valid() }
+
   if not holds(state, id) { return }  // The grid has been rewritten meanwhile.
   _ = state.scrubs.update(id.grid, scrub => scrub.note_added(id, verdicts))
   for parity, adds_up in verdicts {
     known = state.wrong_parity.get(id.grid) else []
     if adds_up or known.has(parity) { continue }
     state.wrong_parity.put(id.grid, known + [parity])
+    scheduler.review(edit state, id.grid)
   }
 }

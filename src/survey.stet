@@ -55,7 +55,8 @@ pub fn survey(state: State, manifest: Manifest) -> Survey {
   }
 
   missing = manifest.shape.cells().filter(cell => not holders.has(cell))
-  Survey { holders, missing, last_resorts }
+  wrong = planner.lines_of(state.wrong_parity.get(manifest.grid) else [])
+  Survey { holders, missing, last_resorts, wrong }
 }
 
 spec fn can_be_read(state: State, key: CopyKey) -> Bool {
