@@ -1084,6 +1084,47 @@ test "a repair that's under way turns away from parity as soon as a scrub finds 
   })
 }
 
+test "scrubs survive a restart in order, and a rewrite ends one that has started again" {
+  with_server(() => {
+    set_up_small_grid()
+    record(small_grid("h"))
+    for grid in ["h", "g"] { scrub(grid) }
+    expect scrubs() == "g 1 waiting - 0, h 1 running - 0"
+    deliver("p.1 p.2 1.p 1.1", small_grid("h"))
+    if each(true, false) { kill() } else { power_loss() }
+    start([])
+    expect scrubs() == "g 1 waiting - 0, h 1 running - 0"
+    deliver("1.1", small_grid("h"))
+
+    record(small_grid("h", 2))
+    expect deliver_from("d22", "2.2", small_grid("h")) == "ERR generation"
+    expect scrubs() == "g 1 running - 0, h 2 never - 0"
+    deliver(square_cells)
+    expect scrubs() == "g 1 done T 0, h 2 never - 0"
+  })
+}
+
+test "a scrub that starts again reports the damage that it had found, but retries what was unread" {
+  with_server(() => {
+    set_up_small_grid()
+    send_inventory("s", ["g 1 1.1"], room: 0)
+    send_inventory("t", ["g 1 2.2"], room: 0)
+    scrub("g")
+    expect send_block("s", "g 1 1.1", "rotten!!") == "ERR checksum"
+    wipe("s t")
+    send_inventory("t", ["g 1 2.2"], room: 0)
+    is_replaced = each(true, false)
+    if is_replaced { send_inventory("s", ["g 1 1.1"], room: 0) }
+
+    power_loss()
+    start([])
+    deliver(square_cells)
+    expect deliver_from("t", "2.2") == "OK"
+    if is_replaced { wipe("s") }
+    expect findings() == "1.1 damaged s"
+  })
+}
+
 // ## Races and failures
 
 test "damage, a retirement and a forgotten generation are all remembered after a power failure" {
@@ -1195,6 +1236,76 @@ test "whatever fails, a rewrite is recorded whole or not at all" {
     reply = simulate(() => send("lab", record_request(Footage(square, 2), "a b c - e f g h")))
     grids = send("lab", "GRIDS")
     expect grids == "OK 1\nreel 2 1 0" or (grids == "OK 1\nreel 1 0 0" and reply != "OK")
+  })
+}
+
+test "when a scrub's deliveries race each other and a repair, both come out right" {
+  set_time_limit(120s)
+  with_server(() => {
+    var footage = small_grid()
+    footage.spoil(cell("2.p"))
+    set_up_small_grid(footage)
+    scrub("g")
+    deliver("p.1 p.2 2.1 1.1", footage)
+    wipe("d11")
+    replies = simulate(
+      only: [],
+      () => tasks.map(
+        ["1.p", "1.2", "2.p", "2.2"],
+        name => deliver_from(home_of(name), name, footage),
+      ),
+    )
+    expect replies.all(reply => reply == "OK") and findings() == "2.p wrong"
+    expect do_jobs("s t", footage) == "1.1 on s"
+  })
+}
+
+test "when the block that shows wrong parity races a rewrite, the new generation isn't blamed" {
+  with_server(() => {
+    var footage = small_grid()
+    footage.spoil(cell("1.p"))
+    set_up_small_grid(footage)
+    scrub("g")
+    deliver("1.p 1.1", footage)
+    rewritten = small_grid("g", 2)
+    (sent, _) = simulate(
+      only: [],
+      () => tasks.all(
+        () => deliver_from("d12", "1.2", footage),
+        () => {
+          record(rewritten)
+          scrub("g")
+        },
+      ),
+    )
+    expect sent is "OK" | "ERR generation"
+    deliver(square_cells, rewritten)
+    expect scrubs() == "g 2 done T 0"
+  })
+}
+
+test "whatever fails, a scrub that was confirmed ends with all that there was to find" {
+  set_time_limit(120s)
+  with_server(() => {
+    var footage = Footage(Shape { rows: 1, columns: 1 }, grid: "g")
+    footage.spoil(cell("1.p"))
+    wipe("a")
+    expect send("lab", record_request(footage, "a a a")) == "OK"
+    send_inventory("s", ["g 1 1.1"], room: 0)
+    asked = simulate(() => {
+      reply = send("lab", "SCRUB g")
+      _ = send_block("s", "g 1 1.1", "rotten!!")
+      for name in ["1.p", "1.1", "p.1"] { _ = deliver_from("a", name, footage) }
+      reply
+    })
+
+    if asked != "OK" and scrubs() == "g 1 never - 0" { scrub("g") }
+    _ = do_jobs("a", footage)
+    if send("s", "POLL") != "OK 0" {
+      expect send_block("s", "g 1 1.1", "rotten!!") == "ERR checksum"
+    }
+
+    expect findings() == "1.1 damaged s, 1.p wrong"
   })
 }
 

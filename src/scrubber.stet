@@ -29,6 +29,12 @@ fn has_finished(state: State) -> Bool {
 fn start(edit state: State) {
   grid = state.first_to_scrub() else panic("the queue isn't empty")
   manifest = state.manifests.get(grid) else panic("FORGET ends a grid's scrub")
+
+  // After a restart, the damage that the scrub had found stands, but the rest gets another chance.
+  for (key, fault) in state.faults.all().to_list() {
+    if fault is :unread { state.faults.remove(key) }
+  }
+
   var readers = Map<Name, Reader>()
   for row in state.copies.all().under((grid, manifest.generation)) {
     (_, _, cell, drive) = row.key()
@@ -89,13 +95,18 @@ pub fn receive(edit state: State, drive: Name, block: Block) {
 
 // The scrub goes on without the copy, if it was waiting for it.
 pub fn note_fault(edit state: State, drive: Name, id: BlockId, fault: Fault) {
-  if stop_waiting(edit state, drive, id) { state.faults.put((id.cell, drive), fault) }
+  if stop_waiting(edit state, drive, id) { record_fault(edit state, drive, id, fault) }
 }
 
 // The scrub goes on without the copies that the drive has yet to send.
 pub fn give_up_on(edit state: State, drive: Name) {
-  for id in blocks_wanted_from(state, drive) { state.faults.put((id.cell, drive), :unread) }
+  for id in blocks_wanted_from(state, drive) { record_fault(edit state, drive, id, :unread) }
   state.readers.remove(drive)
+}
+
+// A copy that was damaged before a restart may have been replaced on the same drive since.
+fn record_fault(edit state: State, drive: Name, id: BlockId, fault: Fault) {
+  if not state.faults.has((id.cell, drive)) { state.faults.put((id.cell, drive), fault) }
 }
 
 fn stop_waiting(edit state: State, drive: Name, id: BlockId) -> Bool {
