@@ -10,12 +10,13 @@ import ./scrubber
 import ./state { database, State }
 import ./watchdog
 
-pub fn run(patience: Duration) {
+pub fn run(patience: Duration, scrub_every: Duration?) {
   _ = tasks.all(
     start_repairs,
     rebuild_blocks,
     advance_scrubs,
     check_parity,
+    () => if scrub_every is some(interval) { scrub_regularly(interval) },
     () => watch_drives(patience),
   )
 }
@@ -51,6 +52,20 @@ fn rebuild_blocks() {
 fn advance_scrubs() {
   while wait_until(state => scrubber.can_advance(state)) {
     _ = change(_ => {})
+  }
+}
+
+fn scrub_regularly(interval: Duration) {
+  while wait_until(state => scrubber.next_in_line(state) is not none) {
+    grid = scrubber.next_in_line(database.state()) else continue
+    now = Clock.now()
+    delay = scrubber.time_until_due(database.state(), grid, interval, now)
+    if delay <= 0s {
+      _ = change(state => scrubber.request_if_due(edit state, interval, now))
+    } else {
+      // It looks again each second, in case the date has been set.
+      _ = wait_until(state => scrubber.next_in_line(state) != grid, timeout: min(delay, 1s))
+    }
   }
 }
 
@@ -96,12 +111,12 @@ fn watch_drives(patience: Duration) {
   }
 }
 
-// Returns false once the server is stopping.
-fn wait_until(is_due: pure fn(State) -> Bool) -> Bool {
+// Returns false once the server is stopping, or the time is up.
+fn wait_until(is_due: pure fn(State) -> Bool, timeout: Duration = forever) -> Bool {
   // Connections get a turn even if there's always more to do.
   if tasks.sleep(0s) is not :woke { return false }
   news = database.watch(is_due) catch e { panic("a table in memory can't be read: {e}") }
-  news.key.wait_until(forever, () => news.is_due())
+  news.key.wait_until(timeout, () => news.is_due())
 }
 
 // Keeps trying until the change is made. Returns none if the server is stopping.

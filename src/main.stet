@@ -17,6 +17,7 @@ data Options is cli.Cli {
   listen: net.Address,       // where the lab and the drive agents connect
   data: cli.File?,           // the folder for the peer's records (data by default)
   patience: Duration = 10m,  // how long a drive may be quiet before its blocks count as missing
+  scrub_every: Duration?,    // how long after a grid's last scrub to start another (off by default)
 }
 
 // One change has to hold the longest inventory, and the removal of all that it replaces.
@@ -37,9 +38,9 @@ fn run_listener(options: Options, tokens: config.Tokens) {
     options.listen.port,
     talk.options,
     port => Console.line("listening on {options.listen.line_with_port(port)}"),
-    connection => talk.handle_connection(edit connection, tokens),
+    connection => talk.handle_connection(edit connection, tokens, options.scrub_every),
     talk.send_goodbye,
-    background: () => background.run(options.patience),
+    background: () => background.run(options.patience, options.scrub_every),
   )
   if not has_listened { tasks.quit(1) }
 }
@@ -49,6 +50,10 @@ fn main() {
   options = cli.read<Options>("parity-peer")
   if options.patience < 1s {
     fail cli.invalid("parity-peer", "--patience has to be at least 1s")
+  }
+
+  if options.scrub_every is some(interval) and interval < 1s {
+    fail cli.invalid("parity-peer", "--scrub-every has to be at least 1s")
   }
 
   tokens = read_tokens()

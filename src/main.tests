@@ -1,7 +1,7 @@
 // These tests run the real main on a simulated network, disk and clock.
 import tasks
 import server/scenarios {
-  checkpoint, kill, power_loss, send_sigterm, set_disk_fault, start, wait, write_bytes,
+  checkpoint, kill, move_clock, power_loss, send_sigterm, set_disk_fault, start, wait, write_bytes,
 }
 import ./clients {
   do_jobs, exchange, record_request, send, send_block, send_inventory, token_of, tokens_setting,
@@ -1122,6 +1122,63 @@ test "a scrub that starts again reports the damage that it had found, but retrie
     expect deliver_from("t", "2.2") == "OK"
     if is_replaced { wipe("s") }
     expect findings() == "1.1 damaged s"
+  })
+}
+
+// ## Regular scrubs
+
+test "a grid is scrubbed unasked, and again when its time has passed, even across a restart" {
+  with_flags(["--scrub-every", "5s"], () => {
+    set_up_small_grid()
+    deliver(square_cells)
+    expect scrubs() == "g 1 done T 0"
+    ended = time_ended()
+    kill()
+    start([])
+
+    while send("d11", "POLL") == "OK 0" { expect Clock.now().seconds() <= ended + 6 }
+    expect Clock.now().seconds() >= ended + 5
+    expect send("lab", "SCRUBS") == "OK 1\ng 1 running {ended} 0"
+    deliver(square_cells)
+    expect time_ended() > ended
+  })
+}
+
+fn grids_named(words: Str) -> List<Name> {
+  words.words().map(word => Name.of(word) else panic("a bad name"))
+}
+
+fn finish_scrub_of(grid: Name) { deliver(square_cells, small_grid(grid)) }
+
+test "due grids wait behind the lab's requests, never-scrubbed first and then stalest" {
+  with_flags(["--scrub-every", "30d"], () => {
+    set_up_small_grid(small_grid("d"))
+    finish_scrub_of("d")
+    for grid in grids_named("c b a") {
+      record(small_grid(grid))
+      finish_scrub_of(grid)
+    }
+
+    move_clock(29 * 24h)
+    wait(5s)
+    expect scrubs() == "a 1 done T 0, b 1 done T 0, c 1 done T 0, d 1 done T 0"
+    move_clock(24h)
+    wait(5s)
+    record(small_grid("z"))
+    scrub("a")
+    if each(true, false) {
+      power_loss()
+      start([])
+    }
+
+    expect scrubs()
+      == "a 1 waiting T 0, b 1 waiting T 0, c 1 waiting T 0, d 1 running T 0, z 1 waiting - 0"
+    for grid in grids_named("d a z c b") { finish_scrub_of(grid) }
+    expect_no_jobs()
+
+    // A new generation has never been scrubbed.
+    record(small_grid("b", 2))
+    deliver(square_cells, small_grid("b", 2))
   })
 }
 

@@ -4,6 +4,7 @@ import ./manifest { Manifest, Name }
 import ./rejection { Rejection }
 import ./repair { Repair }
 import ./scheduler
+import ./scrubber
 import ./state { State }
 import ./survey { survey }
 
@@ -38,14 +39,16 @@ fn outlook(repair: Repair, cell: Cell) -> Text {
   "rebuilding {drive} from {step.sources.map(source => source.name()).join(" ")}"
 }
 
-pub fn scrubs(state: State) -> List<Text> {
+pub fn scrubs(state: State, scrub_every: Duration?, now: Moment) -> List<Text> {
   running = state.first_to_scrub()
   state.manifests.all().map(row => {
     grid = row.key()
     last = state.reports.read(grid, report => "{report.ended.seconds()} {report.findings.size}")
+    is_due =
+      scrub_every is some(interval) and scrubber.time_until_due(state, grid, interval, now) <= 0s
     stage = if running == grid {
       "running"
-    } else if state.scrub_queue.has(grid) {
+    } else if state.scrub_queue.has(grid) or is_due {
       "waiting"
     } else if last is none {
       "never"

@@ -76,6 +76,30 @@ fn stop(edit state: State, grid: Name) {
   state.dequeue_scrub(grid)
 }
 
+// ## Regular scrubs
+//
+// A due grid joins the queue only when that's empty, so it never goes ahead of the lab's requests.
+
+pub fn request_if_due(edit state: State, interval: Duration, now: Moment) {
+  grid = next_in_line(state) else return
+  if time_until_due(state, grid, interval, now) <= 0s { state.enqueue_scrub(grid) }
+}
+
+// Returns the grid that will be due first, unless a scrub is running.
+pub fn next_in_line(state: State) -> Name? {
+  if state.scrub_queue.size() > 0 { return none }
+  if state.reports.size() < state.manifests.size() {
+    return state.manifests.all().keys().first_where(grid => not state.reports.has(grid))
+  }
+
+  state.reports.all_by(it => it.ended).limit(1).keys().first()
+}
+
+pub fn time_until_due(state: State, grid: Name, interval: Duration, now: Moment) -> Duration {
+  ended = state.reports.read(grid, report => report.ended) else return 0s
+  interval - (now - ended)
+}
+
 // ## Reading
 
 pub fn blocks_wanted_from(state: State, drive: Name) -> List<BlockId> {

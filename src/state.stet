@@ -45,6 +45,12 @@ pub QueueIndexes is store.Indexes<Name, Int> {
 // What a scrub found.
 pub data Report { ended: Moment, findings: List<Finding> }
 
+pub data ReportIndexes { ended: store.Index<Moment> }
+
+pub ReportIndexes is store.Indexes<Name, Report> {
+  fn add_keys(edit self, _grid: Name, report: Report) { @ended.add(report.ended) }
+}
+
 // A drive that the running scrub is waiting for.
 pub data Reader {
   blocks: List<BlockId> = [],
@@ -66,7 +72,7 @@ pub type State {
   // The copies that the running scrub has gone on without.
   pub faults: store.Table<(Cell, Name), Fault> = store.Table(),
   // For each grid's latest generation, its last finished scrub.
-  pub reports: store.Table<Name, Report> = store.Table(),
+  pub reports: store.Table<Name, Report, store.InMemory, ReportIndexes> = store.Table(),
   // For each grid's latest generation, the parities that a scrub has found not to add up.
   pub wrong_parity: store.Table<Name, List<Cell>> = store.Table(),
 

@@ -27,7 +27,11 @@ pub const options: listener.Options = listener.Options {
 // The token with this name is the lab's. Every other token belongs to the drive that it names.
 const lab_name = "lab"
 
-pub fn handle_connection(edit connection: listener.Connection, tokens: config.Tokens) {
+pub fn handle_connection(
+  edit connection: listener.Connection,
+  tokens: config.Tokens,
+  scrub_every: Duration?,
+) {
   caller = sign_in(edit connection, tokens) catch Rejection(reason) {
     return connection.send("ERR {reason.name}\n")
   }
@@ -35,7 +39,7 @@ pub fn handle_connection(edit connection: listener.Connection, tokens: config.To
   connection.send("OK {caller}\n")
   loop {
     connection.mark_idle()  // A shutdown doesn't wait for a connection that is between requests.
-    answer(edit connection, caller) catch e {
+    answer(edit connection, caller, scrub_every) catch e {
       match e {
         Rejection(reason) => {
           connection.send("ERR {reason.name}\n")
@@ -62,9 +66,9 @@ fn sign_in(edit connection: listener.Connection, tokens: config.Tokens) -> Name 
 
 type Reply = done | listing(List<Text>) | block(Block)
 
-fn answer(edit connection: listener.Connection, caller: Name) {
+fn answer(edit connection: listener.Connection, caller: Name, scrub_every: Duration?) {
   reply = if caller == lab_name {
-    answer_lab(protocol.read_lab_request(edit connection))
+    answer_lab(protocol.read_lab_request(edit connection), scrub_every)
   } else {
     answer_agent(caller, protocol.read_agent_request(edit connection))
   }
@@ -79,7 +83,7 @@ fn answer(edit connection: listener.Connection, caller: Name) {
   }
 }
 
-fn answer_lab(request: protocol.LabRequest) -> Reply {
+fn answer_lab(request: protocol.LabRequest, scrub_every: Duration?) -> Reply {
   match request {
     :record(manifest, homes) => confirm(state => lab.record(edit state, manifest, homes))
     :forget(grid) => confirm(state => lab.forget(edit state, grid))
@@ -87,7 +91,7 @@ fn answer_lab(request: protocol.LabRequest) -> Reply {
     :drives => :listing(reports.drives(database.state()))
     :status(grid) => :listing(reports.status(database.state(), grid))
     :scrub(grid) => confirm(state => scrubber.request(edit state, grid))
-    :scrubs => :listing(reports.scrubs(database.state()))
+    :scrubs => :listing(reports.scrubs(database.state(), scrub_every, Clock.now()))
     :findings(grid) => :listing(reports.findings(database.state(), grid))
     :grids => {
       // This surveys every grid, so other connections take turns with it.
