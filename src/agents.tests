@@ -8,6 +8,7 @@ import ./layout { Cell, Shape }
 import ./manifest { Manifest }
 import ./repair { Work }
 import ./reports
+import ./scrub { Sums }
 import ./watchdog
 
 // One name begins with the other, to catch a walk that takes in both.
@@ -53,6 +54,9 @@ type Event =
   | list_early(Grid, Rewrite)
   | record(Grid)
   | forget(Grid)
+  | scrub(Grid)
+  | add_up
+  | outlast_scrub
   | plan
   | begin_rebuild
   | end_rebuild
@@ -85,6 +89,9 @@ type World {
   budget: Int = scheduler.max_budget,
   last_in_hand: List<BlockId> = [],   // what the peer held when it was last checked
   ever_unsent: Set<BlockId> = Set(),  // what a drive had been asked for when it went quiet
+  sums: Sums = Sums(),
+  scrubbed: Set<BlockId> = Set(),  // the right blocks that the running scrub has been sent
+  ever_exposed: Set<(Name, BlockId)> = Set(),
 }
 
 // Applies a change as the store does. Returns none if it's rejected.
@@ -194,6 +201,7 @@ fn World.rot(edit self, number: Int, position: Int, is_noticed: Bool) {
   if is_noticed
       and change(edit @state, state => report_damage(edit state, agent.name, id)) is not none {
     agent.exposed.add(id)
+    @ever_exposed.add((agent.name, id))
   }
 }
 
@@ -209,7 +217,12 @@ fn World.tidy(edit self, number: Int) {
 
 fn World.poll(edit self, number: Int) {
   name = @agents[number].name
-  @agents[number].jobs = change(edit @state, state => poll(edit state, name)) else []
+  jobs = change(edit @state, state => poll(edit state, name)) else []
+
+  // The repairs' jobs come first, and nothing is listed twice.
+  for_repairs = @state.jobs_for(name)
+  expect jobs.first_items(for_repairs.size) == for_repairs and Set.of(jobs).size == jobs.size
+  @agents[number].jobs = jobs
 }
 
 fn World.do_job(edit self, number: Int, confirms: Bool) {
@@ -217,8 +230,14 @@ fn World.do_job(edit self, number: Int, confirms: Bool) {
   match agent.jobs.pop() else return {
     :read(id) => {
       bytes = agent.disk.get(id) else return
+      is_for_scrub = scrubber.wants(@state, agent.name, id)
       is_sound = change(edit @state, state => receive(edit state, agent.name, Block(id, bytes)))
-      if is_sound == false { agent.exposed.add(id) }
+      if is_sound == false {
+        agent.exposed.add(id)
+        @ever_exposed.add((agent.name, id))
+      }
+
+      if is_for_scrub and bytes == @recorded[id.grid].footage.blocks[id.cell] { @scrubbed.add(id) }
     }
     :collect(id) => {
       block = change(edit @state, state => release(edit state, agent.name, id)) else return
@@ -266,19 +285,55 @@ fn World.end_rebuild(edit self) {
   _ = change(edit @state, state => scheduler.finish_work(edit state, work, rebuilt))
 }
 
+fn World.add_up(edit self) {
+  if not scrubber.has_added_any(@state) { @sums = Sums() }
+  (manifest, block) = scrubber.next_block(@state) else return
+  verdicts = @sums.add(manifest, block)
+  _ = change(edit @state, state => scrubber.note_added(edit state, block.id, verdicts))
+}
+
+fn World.advance_scrubs(edit self) {
+  while scrubber.can_advance(@state) {
+    running = copy @state.scrubs.all().keys().first()
+    _ = change(edit @state, state => scrubber.advance(edit state, Moment.epoch()))
+    if running is some(grid) { @check_findings(@recorded[grid]) }
+    @scrubbed.clear()
+  }
+}
+
+// No drive does a job for the whole patience.
+fn World.outlast_scrub(edit self) {
+  watchdog.pass_over_idle_readers(edit @state, MonotonicTime.distant_past(), 1s)
+  watchdog.pass_over_idle_readers(edit @state, Clock.monotonic(), 1s)
+}
+
 fn World.restart(edit self) {
   var saved = State.new()
   saved.manifests = copy @state.manifests
   saved.forgotten = copy @state.forgotten
   saved.drives = copy @state.drives
   saved.copies = copy @state.copies
+  for (grid, _) in @state.scrub_queue.all().to_list().sorted_by(row => row.1) {
+    saved.enqueue_scrub(grid)
+  }
+
+  saved.faults = copy @state.faults
+  saved.reports = copy @state.reports
+  saved.wrong_parity = copy @state.wrong_parity
   @state = saved
+  @sums = Sums()
   @work = none
   @last_in_hand = []
   scheduler.review_all(edit @state)
 }
 
 fn World.everyone_works(edit self, confirms: Bool) {
+  while scrubber.next_block(@state) is not none {
+    @add_up()
+    @check_what_was_dropped()
+  }
+
+  @advance_scrubs()
   @plan()
   @end_rebuild()
   @check_what_was_dropped()
@@ -321,6 +376,7 @@ fn World.settle(edit self) {
 fn World.has_work(self) -> Bool {
   scheduler.can_start_repair(@state, @budget)
     or scheduler.next_work(@state) is not none
+    or @state.scrub_queue.size() > 0
     or @state.repairs.all().values().any(repair => {
       @agents.any(agent => not repair.jobs_for(agent.name).is_empty())
     })
@@ -417,6 +473,59 @@ fn World.check_what_is_left(self, edition: Edition, is_memory_full: Bool) {
   }
 }
 
+fn line_of(parity: Cell, shape: Shape) -> List<Cell> {
+  shape.cells().filter(at => {
+    parity == Cell { row: at.row, column: 0 } or parity == Cell { row: 0, column: at.column }
+  })
+}
+
+// A line is passed just if this scrub was sent all of it and it's right, and nothing sound is
+// blamed.
+fn World.check_findings(self, edition: Edition) {
+  footage = edition.footage
+  for finding in @state.reports.get(footage.grid)?.findings else panic("the scrub has ended") {
+    if finding is :faulty(at, :damaged, drive) {
+      expect @ever_exposed.has((drive, id_in(footage, at)))
+    }
+  }
+
+  findings = reports.findings(@state, footage.grid) catch _ { panic("the scrub has ended") }
+  for parity in footage.shape.cells().filter(at => at.row == 0 or at.column == 0) {
+    is_whole = line_of(parity, footage.shape).all(at => @scrubbed.has(id_in(footage, at)))
+    is_wrong = edition.wrong_parity.has(parity)
+    is_called_wrong = findings.has("{parity.name()} wrong")
+    expect if is_whole { is_called_wrong == is_wrong } else { is_wrong or not is_called_wrong }
+    expect findings.has("{parity.name()} unchecked") == (not is_whole and not is_called_wrong)
+  }
+}
+
+// With every drive at work, a scrub finds all the rot that there is, and reads everything else.
+fn World.scrub_in_peace(edit self, grid: Grid) {
+  footage = copy @recorded.get(grid.title)?.footage else return
+  var expected = List<Text>(), sound = List<Cell>()
+  for agent in @agents {
+    for at, bytes in footage.blocks {
+      id = id_in(footage, at)
+      if not agent.disk.has(id) or agent.exposed.has(id) { continue }
+      if agent.disk[id] == bytes {
+        sound.push(at)
+      } else {
+        expected.push("{at.name()} damaged {agent.name}")
+      }
+    }
+  }
+
+  @apply(:scrub(grid))
+  @settle()
+  findings = reports.findings(@state, grid.title) catch _ { panic("the scrub has ended") }
+  expect findings.filter(line => line.words().count() == 3).sorted() == expected.sorted()
+  for parity in footage.shape.cells() {
+    if findings.has("{parity.name()} unchecked") {
+      expect not line_of(parity, footage.shape).all(at => sound.has(at))
+    }
+  }
+}
+
 // A damaged or later copy of the same cell is in the way, as a neighbor is.
 fn Agent.could_take(self, id: BlockId, size: Size) -> Bool {
   size <= @room and not @disk.any((held, _) => {
@@ -455,6 +564,12 @@ fn World.apply(edit self, event: Event) {
     }
     :record(grid) => @record(grid)
     :forget(grid) => @forget(grid)
+    :scrub(grid) => {
+      reply = change(edit @state, state => scrubber.request(edit state, grid.title))
+      expect (reply is not none) == @recorded.has(grid.title)
+    }
+    :add_up => @add_up()
+    :outlast_scrub => @outlast_scrub()
     :plan => @plan()
     :begin_rebuild => @work = scheduler.next_work(@state)
     :end_rebuild => @end_rebuild()
@@ -463,6 +578,7 @@ fn World.apply(edit self, event: Event) {
     :restart => @restart()
   }
 
+  @advance_scrubs()
   @check_repairs()
   @check_what_was_dropped()
 }
@@ -478,6 +594,7 @@ fn play(events: [Event], budget: Int = scheduler.max_budget) {
   world.add_drives(Layout.square.shape.cell_count())
   for number in 0..6 { world.report(number) }
   world.settle()
+  for grid in Grid.all { world.scrub_in_peace(grid) }
 }
 
 test "whatever happens, only true blocks are released, and all that can be is repaired" (
@@ -494,6 +611,17 @@ test "the same holds in a long run, where the mishaps strike in the middle of re
   set_time_limit(120s)
   var events = List<Event>()
   for (event, confirms) in turns { events.extend([:everyone_works(confirms), event]) }
+  play(events)
+}
+
+test "the same holds while the grids are scrubbed over and over" (turns: [(Event, Grid?); 40]) {
+  set_time_limit(120s)
+  var events = List<Event>()
+  for (event, scrubbed) in turns {
+    events.push(event)
+    if scrubbed is some(grid) { events.extend([:everyone_works(true), :scrub(grid)]) }
+  }
+
   play(events)
 }
 
