@@ -4,7 +4,7 @@
 import os, sys, time
 
 sys.path.insert(0, os.path.join(os.path.dirname(__file__), "..", "test"))
-from lab import Client, Footage, run_agents, start_peer
+from lab import Client, Footage, peak_mib, run_agents, start_peer
 
 largest, small = Footage(16, 16 << 20), Footage(16, 64)
 others = [f"spare{number}" for number in range(1_000 - len(small.drives))]
@@ -15,8 +15,7 @@ started = time.time()
 
 def lap(what):
     global started
-    peak = next(line for line in open(f"/proc/{peer.pid}/status") if "VmHWM" in line).split()[1]
-    print(f"{what}: {time.time() - started:.1f} s, peak {int(peak) >> 10} MiB", flush=True)
+    print(f"{what}: {time.time() - started:.1f} s, peak {peak_mib(peer)} MiB", flush=True)
     started = time.time()
 
 

@@ -6,15 +6,20 @@ PORT = int(os.environ["PORT"])
 PATTERN_SIZE = 64
 
 
-def start_peer(drives, **settings):
+def start_peer(drives, *flags, **settings):
     tokens = ",".join(f"{name}:the-secret-token-of-{name}" for name in ["lab", *drives])
     peer = subprocess.Popen(
-        [os.environ["PROGRAM"], "--listen", f"127.0.0.1:{PORT}"],
+        [os.environ["PROGRAM"], "--listen", f"127.0.0.1:{PORT}", *flags],
         env={**os.environ, **settings, "TOKENS": tokens},
         stdout=subprocess.PIPE,
     )
     assert peer.stdout.readline().startswith(b"listening on"), "the peer didn't start"
     return peer
+
+
+def peak_mib(peer):
+    line = next(line for line in open(f"/proc/{peer.pid}/status") if "VmHWM" in line)
+    return int(line.split()[1]) >> 10
 
 
 class Client:
@@ -41,7 +46,7 @@ class Client:
 class Footage:
     """A square grid. Each block repeats a short pattern, so that the script needn't hold it all."""
 
-    def __init__(self, side, block_size):
+    def __init__(self, side, block_size, prefix="d", wrong=None):
         self.side, self.block_size = side, block_size
         self.patterns, self.homes = {}, {}
         rng = random.Random(1)
@@ -51,7 +56,9 @@ class Footage:
                 for r, c in [(row, column), (row, 0), (0, column)]:
                     cell = f"{r or 'p'}.{c or 'p'}"
                     self.patterns[cell] = self.patterns.get(cell, 0) ^ frame
-                    self.homes[cell] = f"d{(r - c) % (side + 1)}"  # d0 has the diagonal.
+                    self.homes[cell] = f"{prefix}{(r - c) % (side + 1)}"  # d0 has the diagonal.
+        if wrong:
+            self.patterns[wrong] ^= 1
         self.drives = sorted(set(self.homes.values()))
         self.lines = [
             f"{cell} {hashlib.sha256(self.block(cell)).hexdigest()} {home}"
