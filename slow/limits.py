@@ -1,5 +1,6 @@
 #!/usr/bin/env python3
-# Runs the largest repair, and then the most grids and drives, and prints the times and the memory.
+# Runs the largest repair, then the most grids and drives, and then the most scrubs and the most copies
+# in one. It prints the times and the memory.
 # Run it in an empty folder, with the built program in PROGRAM and a free port in PORT.
 import os, sys, time
 
@@ -44,5 +45,39 @@ try:
     lap("retire a drive with 160,000 blocks")
     assert all(line.endswith(" 1 16 0") for line in lab.listing("GRIDS"))
     lap("list the grids")
+
+    for number in range(10_000):
+        lab.ask(f"SCRUB grid{number}")
+    lap("ask for 10,000 scrubs")
+    assert sum(" waiting " in line for line in lab.listing("SCRUBS")) == 9_999
+    lap("list the scrubs")
+
+    # With no copies left to read, each scrub ends as soon as it starts.
+    for drive in small.drives[1:]:
+        lab.ask(f"RETIRE {drive}")
+    lap("retire the other drives")
+    while not all(" done " in line for line in lab.listing("SCRUBS")):
+        time.sleep(1)
+    lap("end 10,000 scrubs")
+
+    blocks = [f"grid0 1 {cell}" for cell in small.homes]
+    for drive in small.drives + others:
+        Client(drive).inventory(blocks)
+    lap("list a whole grid on each of 1,000 drives")
+    lab.ask("SCRUB grid0")
+    lap("start a scrub of 288,000 copies")
+    for drive in small.drives + others:
+        agent = Client(drive)
+        for job in agent.listing("POLL"):
+            agent.ask(f"{job} 64", small.block(job.split()[3]))
+    assert lab.listing("FINDINGS grid0") == []
+    lap("read them")
+
+    lab.ask("SCRUB grid0")
+    for drive in small.drives + others:
+        lab.ask(f"RETIRE {drive}")
+    lap("leave them all unread")
+    assert len(lab.listing("FINDINGS grid0")) == 288_000 + 32
+    lap("list the findings")
 finally:
     peer.kill()
