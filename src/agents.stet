@@ -65,6 +65,10 @@ pub fn take_inventory(edit state: State, drive: Name, room: Size, blocks: Set<Bl
 
 // Returns the drive's jobs, with those of the repairs first.
 pub fn poll(edit state: State, drive: Name) -> List<Job> {
+  // **Scrubs.** A drive that polls is heard from whatever it owes a scrub, if it owes repairs
+  // nothing.
+  claim if succeeds and (old state).jobs_for(drive).is_empty() { not state.quiet_since.has(drive) }
+
   var jobs = check_in(edit state, drive)
   _ = state.readers.update(drive, reader => { reader.repair_jobs = jobs })
   for id in scrubber.blocks_wanted_from(state, drive) { jobs.push_unique(:read(id)) }

@@ -52,27 +52,75 @@ pub fn rebuild(manifest: Manifest, target: Cell, sources: [Block]) -> Block fail
 }
 
 // The exclusive-or of a row or a column, built up a block at a time so that none has to be kept.
-pub type LineSum { manifest: Manifest, parity: Cell, to_come: List<Cell>, bytes: List<u8> }
+pub type LineSum {
+  manifest: Manifest,
+  parity: Cell,
+  to_come: List<Cell>,
+  bytes: List<u8>,
+  added: ProofOnly<List<Block>> = proof_only([]),
+}
+  // **Generations.** It only ever combines checked blocks of its own generation.
+  claim every block in @added { is_genuine(block, @manifest) }
+  // Each block of the line has been added once or is still to come, and no other is either.
+  claim every cell: Cell {
+    times_in(@added, cell) + (if @to_come.has(cell) { 1 } else { 0 })
+      == if is_in_line(cell, @parity, @manifest) { 1 } else { 0 }
+  }
+  claim @bytes.size == @manifest.block_size
+  claim every i, byte in @bytes { byte == xor_at(@added, i) }
+  claim every method {
+    identical(@manifest, old @manifest) and @parity == old @parity
+  }
+
+spec fn is_in_line(cell: Cell, parity: Cell, manifest: Manifest) -> Bool {
+  manifest.shape.has(cell)
+    and ((parity.column == 0 and cell.row == parity.row)
+      or (parity.column != 0 and cell.column == parity.column))
+}
+
+spec fn times_in(blocks: [Block], cell: Cell) -> Int {
+  blocks.count(block => block.id.cell == cell)
+}
+
+spec fn xor_at(blocks: [Block], i: Int) -> u8 {
+  last = blocks.last() else return 0
+  xor_at(blocks[..blocks.size - 1], i) ^ (last.bytes.value.get(i) else 0)
+}
 
 pub fn LineSum.new(manifest: Manifest, parity: Cell) -> LineSum {
+  claim result.manifest == manifest and result.parity == parity
+
   to_come = manifest.shape.cells().filter(cell => cell.is_in_line_of(parity))
   LineSum { manifest, parity, to_come, bytes: List.filled(manifest.block_size, u8(0)) }
 }
 
 // A block counts only once, and only if it's a genuine one of this line.
 pub fn LineSum.add(edit self, block: Block) {
+  claim if is_genuine(block, @manifest) and is_in_line(block.id.cell, @parity, @manifest) {
+    times_in(@added, block.id.cell) == 1
+  }
+
   if not @to_come.has(block.id.cell) or not block.matches(@manifest) { return }
   @to_come.retain(cell => cell != block.id.cell)
   xor_into(edit @bytes, block.bytes.value)
+  @added = proof_only(@added + [block])
 }
 
 // Returns none until the whole line has been added.
 pub fn LineSum.adds_up(self) -> Bool? {
+  // **Scrubs.** A verdict is on every byte of every block of the line.
+  claim if result is some(verdict) {
+    (every cell: Cell {
+      times_in(@added, cell) == if is_in_line(cell, @parity, @manifest) { 1 } else { 0 }
+    }) and verdict == every i in 0..@manifest.block_size { xor_at(@added, i) == 0 }
+  }
+
   if @to_come.is_empty() { @bytes.all(byte => byte == 0) } else { none }
 }
 
 fn xor_into(edit sum: [u8], bytes: [u8]) {
   require sum.size == bytes.size
+  claim every i, byte in sum { byte == (old sum)[i] ^ bytes[i] }
 
   for i, edit byte in sum { byte ^= bytes[i] }
 }

@@ -38,6 +38,22 @@ pub fn Scrub.note_added(edit self, id: BlockId, verdicts: Verdicts) {
 
 // `wrong` has the parities that this scrub or an earlier one has found not to add up.
 pub fn Scrub.parity_findings(self, wrong: [Cell]) -> List<Finding> {
+  // **Scrubs.** A grid is passed only if every row and every column has added up.
+  claim if result.is_empty() {
+    every parity: Cell {
+      if @manifest.shape.has(parity) and (parity.row == 0 or parity.column == 0) {
+        @right.has(parity) and not wrong.has(parity)
+      }
+    }
+  }
+
+  // Parity is called wrong just if it's been found to be.
+  claim every parity: Cell {
+    if @manifest.shape.has(parity) and parity.is_parity() {
+      result.has(:wrong(parity)) == wrong.has(parity)
+    }
+  }
+
   doubtful =
     @manifest.shape.parities().filter(parity => wrong.has(parity) or not @right.has(parity))
   doubtful.map(parity => if wrong.has(parity) { :wrong(parity) } else { :unchecked(parity) })

@@ -5,7 +5,22 @@ import ./scheduler
 import ./scrub { Fault, Finding, Scrub, Verdicts }
 import ./state { Reader, Report, State }
 
+// **Scrubs.** No drive has gone down or come closer to it, no copy has been lost or made a last
+// resort, and no repair has been changed or held back.
+pub spec fn spares_repairs(before: State, after: State) -> Bool {
+  identical(after.manifests, before.manifests)
+    and identical(after.drives, before.drives)
+    and identical(after.quiet_since, before.quiet_since)
+    and identical(after.copies, before.copies)
+    and identical(after.unsent, before.unsent)
+    and identical(after.repairs, before.repairs)
+    and identical(after.queue, before.queue)
+    and identical(after.retries, before.retries)
+}
+
 pub fn request(edit state: State, grid: Name) {
+  claim spares_repairs(old state, state)
+
   _ = state.manifest(grid)
   state.enqueue_scrub(grid)
 }
@@ -13,6 +28,8 @@ pub fn request(edit state: State, grid: Name) {
 // Call this at the end of every change, so that no reply comes before the scrub that it lets start
 // or end.
 pub fn advance(edit state: State, now: Moment) {
+  claim spares_repairs(old state, state)
+
   if has_finished(state) { end(edit state, now) }
   if can_start(state) { start(edit state) }
 }
@@ -81,6 +98,8 @@ fn stop(edit state: State, grid: Name) {
 // A due grid joins the queue only when that's empty, so it never goes ahead of the lab's requests.
 
 pub fn request_if_due(edit state: State, interval: Duration, now: Moment) {
+  claim spares_repairs(old state, state)
+
   grid = next_in_line(state) else return
   if time_until_due(state, grid, interval, now) <= 0s { state.enqueue_scrub(grid) }
 }

@@ -47,6 +47,8 @@ pub fn mark_down(edit state: State, name: Name, unsent: [BlockId] = []) -> Bool 
 // Call this regularly too. A drive that does no job for the whole of its time only loses its part
 // in the scrub, and stays up if it's polling.
 pub fn pass_over_idle_readers(edit state: State, now: MonotonicTime, patience: Duration) {
+  claim scrubber.spares_repairs(old state, state)
+
   for (name, reader) in state.readers.all().to_list() {
     match reader.idle_since {
       some(since) => if now - since >= patience { scrubber.give_up_on(edit state, name) }
