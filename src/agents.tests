@@ -296,7 +296,11 @@ fn World.advance_scrubs(edit self) {
   while scrubber.can_advance(@state) {
     running = copy @state.scrubs.all().keys().first()
     _ = change(edit @state, state => scrubber.advance(edit state, Moment.epoch()))
-    if running is some(grid) { @check_findings(@recorded[grid]) }
+    if running is some(grid) {
+      if @state.scrubs.has(grid) { continue }
+      @check_findings(@recorded[grid])
+    }
+
     @scrubbed.clear()
   }
 }

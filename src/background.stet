@@ -1,4 +1,4 @@
-// The work that no request waits for.
+// The work that goes on beside the requests.
 import cores
 import runtime
 import tasks
@@ -51,7 +51,8 @@ fn rebuild_blocks() {
 
 fn advance_scrubs() {
   while wait_until(state => scrubber.can_advance(state)) {
-    _ = change(_ => {})
+    now = Clock.now()
+    _ = change(state => scrubber.advance(edit state, now))
   }
 }
 
@@ -88,10 +89,15 @@ fn check_parity() {
   }
 }
 
-// A SEND is answered only once a scrub has let go of its block, so that blocks can't pile up.
-pub fn wait_until_added(id: BlockId) {
+// A SEND is answered only once a scrub has let go of its block, so that blocks can't pile up. It
+// also waits for what the block showed to be saved, but not for long, as the disk may be full.
+pub fn wait_for_scrub(id: BlockId) {
   while scrubber.holds(database.state(), id) {
     if not wait_until(state => not scrubber.holds(state, id)) { return }
+  }
+
+  if scrubber.has_news_to_save(database.state(), id.grid) {
+    _ = wait_until(state => not scrubber.has_news_to_save(state, id.grid), timeout: 1s)
   }
 }
 
@@ -122,11 +128,7 @@ fn wait_until(is_due: pure fn(State) -> Bool, timeout: Duration = forever) -> Bo
 // Keeps trying until the change is made. Returns none if the server is stopping.
 fn change<T: Copy + Owned>(apply: pure fn(edit State) -> T uses nothing) -> T? {
   loop {
-    result = database.change(rules.no_caller(), (state, tx) => {
-      value = apply(edit state)
-      scrubber.advance(edit state, tx.now)
-      value
-    }) catch e {
+    result = database.change(rules.no_caller(), (state, _) => apply(edit state)) catch e {
       if tasks.is_canceled() { return none }
       Log.line("can't save a change, and will try again: {e}")
       if tasks.sleep(1s) is :woke { continue } else { return none }

@@ -1341,6 +1341,23 @@ test "when the block that shows wrong parity races a rewrite, the new generation
   })
 }
 
+test "a scrub that can't save what it has found holds up no drive, and ends when it can" {
+  with_server(() => {
+    var footage = small_grid()
+    footage.spoil(cell("1.p"))
+    set_up_small_grid(footage)
+    scrub("g")
+    set_disk_fault(:full)
+    deliver(square_cells, footage)
+    expect_no_jobs()
+    expect scrubs() == "g 1 running - 0"
+
+    set_disk_fault(:ok)
+    wait(1m)
+    expect findings() == "1.p wrong"
+  })
+}
+
 test "whatever fails, a scrub that was confirmed ends with all that there was to find" {
   set_time_limit(120s)
   with_server(() => {

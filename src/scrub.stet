@@ -14,8 +14,8 @@ pub type Verdicts = Map<Cell, Bool>
 pub type Scrub {
   pub readonly manifest: Manifest,
   received: Set<Cell> = Set(),
-  inbox: List<Block> = [],   // those of them that have yet to be added up
-  right: Set<Cell> = Set(),  // the parities whose lines have added up
+  inbox: List<Block> = [],  // those of them that have yet to be added up
+  verdicts: Verdicts = Map(),
 }
 
 pub fn Scrub.new(take manifest: Manifest) -> Scrub { Scrub { manifest } }
@@ -31,9 +31,11 @@ pub fn Scrub.has_added_any(self) -> Bool { @received.size > @inbox.size }
 
 pub fn Scrub.note_added(edit self, id: BlockId, verdicts: Verdicts) {
   @inbox.retain(block => block.id != id)
-  for parity, adds_up in verdicts {
-    if adds_up { @right.add(parity) }
-  }
+  for parity, adds_up in verdicts { @verdicts[parity] = adds_up }
+}
+
+pub fn Scrub.wrong_parity(self) -> List<Cell> {
+  @verdicts.filter_map((parity, adds_up) => if adds_up { none } else { parity })
 }
 
 // `wrong` has the parities that this scrub or an earlier one has found not to add up.
@@ -42,7 +44,7 @@ pub fn Scrub.parity_findings(self, wrong: [Cell]) -> List<Finding> {
   claim if result.is_empty() {
     every parity: Cell {
       if @manifest.shape.has(parity) and (parity.row == 0 or parity.column == 0) {
-        @right.has(parity) and not wrong.has(parity)
+        @verdicts.get(parity) == true and not wrong.has(parity)
       }
     }
   }
@@ -55,7 +57,7 @@ pub fn Scrub.parity_findings(self, wrong: [Cell]) -> List<Finding> {
   }
 
   doubtful =
-    @manifest.shape.parities().filter(parity => wrong.has(parity) or not @right.has(parity))
+    @manifest.shape.parities().filter(parity => wrong.has(parity) or @verdicts.get(parity) != true)
   doubtful.map(parity => if wrong.has(parity) { :wrong(parity) } else { :unchecked(parity) })
 }
 

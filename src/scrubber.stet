@@ -25,17 +25,22 @@ pub fn request(edit state: State, grid: Name) {
   state.enqueue_scrub(grid)
 }
 
-// Call this at the end of every change, so that no reply comes before the scrub that it lets start
-// or end.
+// Saves what the running scrub has found, ends it if it's finished, and starts the next.
 pub fn advance(edit state: State, now: Moment) {
-  claim spares_repairs(old state, state)
+  claim if (old state).is_valid() { state.is_valid() }
 
+  save_wrong_parity(edit state)
   if has_finished(state) { end(edit state, now) }
   if can_start(state) { start(edit state) }
 }
 
-// One change isn't enough if a scrub that it starts has nothing to read.
-pub fn can_advance(state: State) -> Bool { has_finished(state) or can_start(state) }
+pub fn can_advance(state: State) -> Bool {
+  can_start(state) or has_finished(state) or unsaved_wrong_parity(state) is not none
+}
+
+pub fn has_news_to_save(state: State, grid: Name) -> Bool {
+  state.scrubs.has(grid) and can_advance(state)
+}
 
 fn can_start(state: State) -> Bool { state.scrubs.size() == 0 and state.scrub_queue.size() > 0 }
 
@@ -44,6 +49,8 @@ fn has_finished(state: State) -> Bool {
 }
 
 fn start(edit state: State) {
+  claim spares_repairs(old state, state)
+
   grid = state.first_to_scrub() else panic("the queue isn't empty")
   manifest = state.manifests.get(grid) else panic("FORGET ends a grid's scrub")
 
@@ -65,6 +72,8 @@ fn start(edit state: State) {
 }
 
 fn end(edit state: State, now: Moment) {
+  claim spares_repairs(old state, state)
+
   (grid, scrub) = copy state.scrubs.all().to_list().first() else panic("a scrub is running")
   var findings = List<Finding>()
   for ((cell, drive), fault) in state.faults.all().to_list() {
@@ -178,15 +187,31 @@ pub fn has_added_any(state: State) -> Bool {
   state.scrubs.all().any(row => row.read(scrub => scrub.has_added_any()))
 }
 
+// This saves nothing, so a full disk can't hold up the SENDs that wait for it.
 pub fn note_added(edit state: State, id: BlockId, verdicts: Verdicts) {
-  claim if (old state).is_valid() { state.is_valid() }
+  claim spares_repairs(old state, state)
 
   if not holds(state, id) { return }  // The grid has been rewritten meanwhile.
   _ = state.scrubs.update(id.grid, scrub => scrub.note_added(id, verdicts))
-  for parity, adds_up in verdicts {
-    known = state.wrong_parity.get(id.grid) else []
-    if adds_up or known.has(parity) { continue }
-    state.wrong_parity.put(id.grid, known + [parity])
+}
+
+// Returns a parity that the running scrub is the first to find wrong.
+fn unsaved_wrong_parity(state: State) -> BlockId? {
+  for row in state.scrubs.all() {
+    known = state.wrong_parity.get(row.key()) else []
+    parity =
+      copy row.value().wrong_parity().first_where(found => not known.has(found)) else continue
+    return row.value().manifest.id_of(parity)
+  }
+
+  none
+}
+
+fn save_wrong_parity(edit state: State) {
+  claim if (old state).is_valid() { state.is_valid() }
+
+  while unsaved_wrong_parity(state) is some(id) {
+    state.wrong_parity.put(id.grid, (state.wrong_parity.get(id.grid) else []) + [id.cell])
     scheduler.review(edit state, id.grid)
   }
 }

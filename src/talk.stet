@@ -109,9 +109,8 @@ fn answer_agent(drive: Name, request: protocol.AgentRequest) -> Reply {
     :send(block) => {
       // The change has to succeed either way, so that damage is remembered.
       is_sound = change(state => agents.receive(edit state, drive, block))
-      if not is_sound { fail Rejection.checksum }
-      background.wait_until_added(block.id)
-      :done
+      background.wait_for_scrub(block.id)
+      if is_sound { :done } else { fail Rejection.checksum }
     }
     :damaged(id) => confirm(state => agents.report_damage(edit state, drive, id))
     :collect(id) => :block(change(state => agents.release(edit state, drive, id)))
@@ -129,15 +128,17 @@ fn job_line(job: Job) -> Text {
 // Runs `apply` on a draft of the State, and waits until its edits are on disk. If it fails, they're
 // discarded.
 fn change<T: Copy + Owned>(apply: pure fn(edit State) -> T fails Rejection uses nothing) -> T {
-  database.change(rules.no_caller(), (state, tx) => {
-    result = apply(edit state)
-    scrubber.advance(edit state, tx.now)
-    result
-  })
+  database.change(rules.no_caller(), (state, _) => apply(edit state))
 }
 
+// If the change lets a scrub start or end, it has done so by the reply.
 fn confirm(apply: pure fn(edit State) fails Rejection uses nothing) -> Reply {
-  change(apply)
+  now = Clock.now()
+  change(state => {
+    apply(edit state)
+    scrubber.advance(edit state, now)
+  })
+
   :done
 }
 
