@@ -83,3 +83,6 @@
 - A scrub that starts again after a restart reads everything again, and forgets what was unread.
 - A grid that's due under `--scrub-every` shows as `waiting`. Those that have never been scrubbed go
   in order of name. A due scrub that has started isn't interrupted by a `SCRUB`.
+- A scrub keeps no block for a later repair, so a repair asks again for what the scrub has already
+  read.
+- While the disk is full, a scrub goes on reading, but stays `running` until its report can be saved.
