@@ -1,13 +1,14 @@
 # Notes
 
 ## Open questions
-- **Does `SCRUB` move up a grid that's waiting only because `--scrub-every` made it due?** Asking for
-  a waiting grid changes nothing, but due grids wait behind the lab's requests. We take it as the
-  lab's first request for that grid, so it goes ahead of the other due ones. Otherwise the lab
-  couldn't get one grid scrubbed soon while thousands are due.
-- **Is parity "known to be wrong" once a repair has tried it and failed?** We count only what a scrub
-  has found, since a repair's mark can cover several lines, and a restart forgets it. So a scrub that
-  can't check such a line calls it `unchecked`.
+- **How long does a block wait for a successor that's stuck?** An agent that never collects can come
+  back with an inventory each time that it goes down, and would win the block back for ever. That
+  breaks rule 10, so the choice ends the second time that it goes down with the block's `TAKE` undone.
+- **Who gives way when a successor's block and another of its grid can't both go on that drive?** If
+  the other is only assigned, we move it. But the successor's block gives way if more blocks get a
+  drive then, or more of those in hand, since footage is safer on the wrong drive than on none.
+- **Does a replacement that the retired drive had taken, but not confirmed, go to the successor?**
+  It's neither sound nor damaged yet, so we say no. Nor does one that was only assigned to it.
 
 ## Rules that must always hold
 1. A rebuilt block is released only if it matches its recorded checksum.
@@ -26,6 +27,8 @@
    and every row and column adds up.
 9. A scrub never makes a repair wait, and never makes a sound block on a polling drive count as
    missing.
+10. A block never waits for its successor while another drive may take it.
+11. Once the peer has answered `OK`, the choice of a successor survives a crash.
 
 ## Other rules
 - A generation covers the whole grid. After a rewrite, even an unchanged block counts only under the
@@ -58,10 +61,15 @@
 - A last resort may be rebuilt on the way to a missing block, and then `STATUS` names it as a source
   although its drive isn't asked. It isn't replaced while its drive is up. When the peer decides what
   to keep, it doesn't count on the drives for one.
-- A replacement goes to a drive that has taken it already, if there is one. Otherwise, among those
-  that README.md's rule on spares leaves, it goes to the one with the fewest of that grid's blocks,
-  and then the most room. One with nowhere to go isn't rebuilt unless another needs it, and is tried
-  again after each inventory.
+- A replacement goes to a drive that has taken it already, if there is one, and next to its
+  successor. Otherwise, among those that README.md's rule on spares leaves, it goes to the one with
+  the fewest of that grid's blocks, and then the most room. One with nowhere to go isn't rebuilt
+  unless another needs it, and is tried again after each inventory.
+- Rule 3 holds for a successor too, and room that it has promised to other grids counts as used. A
+  block that was assigned elsewhere moves to it as soon as it may, until another drive takes it.
+- Under the rule on spares, a block that's going to its successor has a drive already.
+- If a block is given a successor twice, the later one counts. `RETIRE x x` is `ERR bad` even if
+  there's no such drive.
 - Placement needn't search every arrangement, so it may leave a block unplaced that another had room
   for.
 - If sound blocks add up to the wrong checksum, that parity is avoided until the grid is rewritten or
@@ -83,6 +91,9 @@
 - A scrub that starts again after a restart reads everything again, and forgets what was unread.
 - A grid that's due under `--scrub-every` shows as `waiting`. Those that have never been scrubbed go
   in order of name. A due scrub that has started isn't interrupted by a `SCRUB`.
+- `SCRUB` moves a grid that's waiting only because it's due ahead of the other due grids.
+- Parity is known to be wrong only once a scrub has found it so. If a repair has tried it and failed,
+  a scrub that can't check its line still calls it `unchecked`.
 - A scrub keeps no block for a later repair, so a repair asks again for what the scrub has already
   read.
 - While the disk is full, a scrub goes on reading, but stays `running` until its report can be saved.
