@@ -75,10 +75,15 @@ spec fn could_take(
 
 // Leaves out a cell if no drive can be found for it. The `earlier` assignments are kept if they're
 // still allowed and aren't in the way, as their drives may be about to collect them.
+//
+// A cell that no drive has taken goes to its successor, if that may have it, unless fewer cells
+// would get a drive then, or fewer of those `in_hand`.
 pub fn place(
   cells: [Cell],
   candidates: Map<Name, Candidate>,
   earlier: Map<Cell, Name> = Map(),
+  successors: Map<Cell, Name> = Map(),
+  in_hand: [Cell] = [],
 ) -> Map<Cell, Name> {
   // **Placement.** Losing one drive mustn't cost a row or a column two blocks.
   claim is_spread_out(result, candidates)
@@ -86,21 +91,64 @@ pub fn place(
   // No drive is given more than it has room for.
   claim is_within_room(result, candidates)
 
-  // A cell is left out only if no drive could take it as well.
+  // A cell is left out only if no drive could take it as well. So none waits for its successor.
+  claim every cell in cells {
+    result.has(cell) or has_nowhere_to_go(cell, result, candidates)
+  }
+
+  // If a successor has room for only some, those that it was assigned keep it.
+  wishes = cells
+    .filter(cell => successors.has(cell) and not candidates.any((_, it) => it.taken.has(cell)))
+    .sorted_by(cell => earlier.get(cell) != successors[cell])
+    .map(cell => (cell, successors[cell]))
+  with_all = place_around(wishes, cells, candidates, earlier)
+  if wishes.is_empty() or cells.all(cell => with_all.has(cell)) { return with_all }
+
+  var best = place_around([], cells, candidates, earlier)
+  if places_as_many(with_all, best, cells, in_hand) { return with_all }
+
+  var granted = List<(Cell, Name)>()
+  for wish in wishes {
+    granted.push(wish)
+    trial = place_around(granted, cells, candidates, earlier)
+    if places_as_many(trial, best, cells, in_hand) { best = trial } else { _ = granted.pop() }
+  }
+
+  best
+}
+
+fn places_as_many(a: Map<Cell, Name>, b: Map<Cell, Name>, cells: [Cell], in_hand: [Cell]) -> Bool {
+  cells.count(cell => a.has(cell)) >= cells.count(cell => b.has(cell))
+    and in_hand.count(cell => a.has(cell)) >= in_hand.count(cell => b.has(cell))
+}
+
+// Each wish is granted if it's allowed beside those before it, and then that cell isn't moved.
+fn place_around(
+  wishes: [(Cell, Name)],
+  cells: [Cell],
+  candidates: Map<Name, Candidate>,
+  earlier: Map<Cell, Name>,
+) -> Map<Cell, Name> {
+  claim is_spread_out(result, candidates)
+  claim is_within_room(result, candidates)
   claim every cell in cells {
     result.has(cell) or has_nowhere_to_go(cell, result, candidates)
   }
 
   var placement = Placement { candidates }
+  for (cell, drive) in wishes { _ = placement.assign(cell, drive) }
+  fixed = Set.of(placement.assignments.keys())
   for cell in cells {
-    if earlier.get(cell) is some(drive) { _ = placement.assign(cell, drive) }
+    if not fixed.has(cell) and earlier.get(cell) is some(drive) {
+      _ = placement.assign(cell, drive)
+    }
   }
 
   is_lone = cells.count(cell => not placement.assignments.has(cell)) == 1
   if is_lone and placement.has_one_block_to_a_drive() { placement.saves_blanks = false }
 
   for cell in cells {
-    var moved = Set<Cell>()
+    var moved = copy fixed
     if not placement.assignments.has(cell) { _ = placement.find_drive(cell, edit moved) }
   }
 

@@ -103,3 +103,101 @@ test "no drive is given more than it has room for" (wanted: Set<Cell>, drives: L
       <= drive.room
   }
 }
+
+// ## Successors
+
+// Reads pairs such as "1.1=0 2.2=1", where the numbers are those of the drives.
+fn on_drives(pairs: Str) -> Map<Cell, Name> {
+  Map.of(pairs.words().list(), pair => {
+    (name, number) = pair.cut('=')
+    (cell(name), drive_name(number?.to_int() else panic("a bad pair")))
+  })
+}
+
+fn placed_with(
+  successors: Str,
+  names: Str,
+  drives: [Candidate],
+  earlier: Str = "",
+  in_hand: Str = "",
+) -> Text {
+  assignments =
+    place(cells(names), numbered(drives), on_drives(earlier), on_drives(successors), cells(in_hand))
+  cells(names).map(at => "{assignments.get(at) else "-"}").join(" ")
+}
+
+test "a successor comes ahead of blank spares, fewer blocks, more room and an earlier assignment" {
+  drives = [holding(""), holding("2.3"), holding("2.2 3.3", room: 1), holding("", room: 1)]
+  successor = each(0..4)
+  expect placed_with("1.1={successor}", "1.1", drives, earlier: each("", "1.1=0", "1.1=1"))
+    == "d{successor}"
+}
+
+test "a successor is passed over if it's absent or full, or holds something in the way" {
+  unfit = each(holding("", room: 0), holding("1.2"), holding("p.1"), holding("1.1"))
+  expect placed_with(each("1.1=1", "1.1=7"), "1.1", [holding(""), unfit]) == "d0"
+  expect placed_with("1.1=1 1.2=1", "1.1 1.2", [holding(""), holding("")]) == "d1 d0"
+}
+
+test "a block that a drive has taken doesn't go to its successor" {
+  taker = Candidate { ..holding("1.1", room: 0, is_replaceable: true), taken: cells("1.1") }
+  expect placed_with("1.1=1", "1.1", [taker, holding("")], earlier: each("", "1.1=0")) == "d0"
+}
+
+test "a successor with room for only some keeps those that it was assigned" {
+  drives = [holding(""), holding("", room: 1)]
+  expect placed_with("1.1=1 2.2=1", "1.1 2.2", drives) == "d1 d0"
+  expect placed_with("1.1=1 2.2=1", "1.1 2.2", drives, earlier: "1.1=0 2.2=1") == "d0 d1"
+}
+
+test "another block makes way for a successor's, and doesn't move it needlessly" {
+  expect placed_with("1.2=0", "1.1 1.2", [holding(""), holding("")], earlier: each("", "1.1=0"))
+    == "d1 d0"
+  expect placed_with("1.2=0", "1.1 1.2", [holding("")], earlier: each("", "1.1=0")) == "- d0"
+
+  // Either of the others could make way for 1.3.
+  drives = [holding(""), holding(""), holding("2.3")]
+  expect placed_with("1.1=0", "1.1 1.2 1.3", drives, earlier: "1.2=1") == "d0 d2 d1"
+}
+
+test "a successor's block gives way if more get a drive then, or more of those in hand" {
+  drives = [holding(""), holding("3.2")]
+  expect placed_with("1.1=0", "1.1 1.2", drives) == "d1 d0"
+  expect placed_with("1.2=0", "1.1 1.2", [holding("")], in_hand: "1.1") == "d0 -"
+
+  // Only the one that's in the way does.
+  expect placed_with("1.1=0 2.3=0", "1.1 1.2 2.3", drives, earlier: "2.3=1") == "d1 d0 d0"
+}
+
+type Few = Int where 0 <= it < 4
+
+// Each drive has a little room and one block. Each cell may have a successor, and may be in hand.
+test "successors cost no block a drive, and placing again moves nothing" (
+  drives: [(Few, Few, Few); 4],
+  lost: [(Few, Few, Few?, Bool); 7],
+) {
+  candidates = numbered(drives.map(((room, row, column)) => {
+    Candidate { room, holdings: [Holding { cell: Cell { row, column }, is_replaceable: false }] }
+  }))
+
+  var wanted = List<Cell>(), in_hand = List<Cell>(), successors = Map<Cell, Name>()
+  for (row, column, successor, is_in_hand) in lost {
+    at = Cell { row, column }
+    wanted.push_unique(at)
+    if is_in_hand { in_hand.push_unique(at) }
+    if successor is some(number) { successors[at] = drive_name(number) }
+  }
+
+  usual = place(wanted, candidates)
+  first = place(wanted, candidates, Map(), successors, in_hand)
+  expect first.size >= usual.size
+  expect in_hand.count(at => first.has(at)) >= in_hand.count(at => usual.has(at))
+
+  // The search isn't complete, so a second one may do better.
+  second = place(wanted, candidates, first, successors, in_hand)
+  expect second == first
+    or second.size > first.size
+    or in_hand.count(at => second.has(at)) > in_hand.count(at => first.has(at))
+    or successors.count((at, drive) => second.get(at) == drive)
+      > successors.count((at, drive) => first.get(at) == drive)
+}
