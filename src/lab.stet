@@ -24,6 +24,7 @@ pub fn record(edit state: State, manifest: Manifest, homes: Map<Cell, Name>) {
   state.manifests.put(manifest.grid, manifest)
   state.refuted.remove(manifest.grid)
   state.unsent.remove(manifest.grid)
+  state.successors.remove(manifest.grid)
   scrubber.drop_grid(edit state, manifest.grid)
   for cell, drive in homes {
     invariant if (old state).is_valid() {
@@ -45,16 +46,23 @@ pub fn forget(edit state: State, grid: Name) {
   state.manifests.remove(grid)
   state.refuted.remove(grid)
   state.unsent.remove(grid)
+  state.successors.remove(grid)
   scrubber.drop_grid(edit state, grid)
   state.short_of_drives.remove(grid)
   scheduler.review(edit state, grid)
 }
 
-// Forgets a drive, so that its blocks are rebuilt without waiting for it to go quiet.
-pub fn retire(edit state: State, drive: Name) {
+// Forgets a drive, so that its blocks are rebuilt without waiting for it to go quiet. Those that
+// are then missing go to the successor, if there is one.
+pub fn retire(edit state: State, drive: Name, successor: Name? = none) {
   claim if succeeds and (old state).is_valid() { state.is_valid() }
 
   if not state.drives.has(drive) { fail Rejection.missing }
+  if successor is some(name) {
+    if not state.drives.has(name) { fail Rejection.missing }
+    name_successor(edit state, drive, name)
+  }
+
   grids = state.grids_relying_on(drive)
   for id in state.blocks_on(drive) {
     // If the drive comes back, its inventory won't say which copies are damaged.
@@ -66,4 +74,19 @@ pub fn retire(edit state: State, drive: Name) {
   state.quiet_since.remove(drive)
   scrubber.give_up_on(edit state, drive)
   for grid in grids { scheduler.review(edit state, grid) }
+}
+
+// Each grid's review then drops the blocks that aren't missing.
+fn name_successor(edit state: State, drive: Name, successor: Name) {
+  for grid, ids in state.blocks_on(drive).group_by(id => id.grid) {
+    latest = state.manifests.read(grid, manifest => manifest.generation) else continue
+    var successors = state.successors.get(grid) else Map()
+    for id in ids {
+      if id.generation == latest and not state.has_taken(drive, id) {
+        successors[id.cell] = successor
+      }
+    }
+
+    state.successors.put(grid, successors)
+  }
 }

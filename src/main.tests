@@ -1182,6 +1182,159 @@ test "due grids wait behind the lab's requests, never-scrubbed first and then st
   })
 }
 
+// ## Successors
+
+// The spare s has more room than t, so it's the one that the peer would choose.
+fn set_up_with_spares(homes: Str = named_drives, room: Int = 0, t_room: Int = 1_000) {
+  for drive in homes.words() { send_inventory(drive, [], room) }
+  send_inventory("s", [], room: 2_000)
+  send_inventory("t", [], t_room)
+  expect send("lab", record_request(small_grid(), homes)) == "OK"
+}
+
+// d11 has 2.2 as well.
+const shared_homes = "dp1 dp2 d1p d11 d12 d2p d21 d11"
+const survivors = "dp1 dp2 d1p d12 d2p d21 s t"
+
+fn lab_says(request: Str) { expect send("lab", request) == "OK" }
+fn status() -> Text { send("lab", "STATUS g").lines()[1..].join(", ") }
+
+test "a retired drive's block goes to its successor, and otherwise to the roomier spare" {
+  with_server(() => {
+    set_up_with_spares()
+    (request, chosen, other) = each(("RETIRE d11 t", "t", "s"), ("RETIRE d11", "s", "t"))
+    lab_says(request)
+    expect status() == "1.1 rebuilding {chosen} from 1.p 1.2"
+    expect send(other, "POLL") == "OK 0"
+    deliver("1.p 1.2")
+    expect send(other, "POLL") == "OK 0"
+    expect do_jobs(survivors, small_grid()) == "1.1 on {chosen}"
+    expect send("lab", "GRIDS") == "OK 1\ng 1 0 0"
+  })
+}
+
+test "nothing changes if either drive is unknown, or they're the same" {
+  with_server(() => {
+    set_up_with_spares()
+    drives = send("lab", "DRIVES")
+    for names in ["d11 x", "x t"] { expect send("lab", "RETIRE {names}") == "ERR missing" }
+    for names in ["d11 d11", "x x", "d11 -", "d11 t s"] {
+      expect send("lab", "RETIRE {names}") == "ERR bad"
+    }
+
+    expect send("t", "RETIRE d11 t") == "ERR bad"
+    expect send("lab", "DRIVES") == drives and drives.contains("\nd11 up ")
+    expect send("lab", "GRIDS") == "OK 1\ng 1 0 0"
+  })
+}
+
+test "a successor gets the blocks of every grid, though working drives have room" {
+  with_server(() => {
+    set_up_with_spares(shared_homes, room: 1_000)
+    lab_says(record_request(small_grid("h"), shared_homes))
+    lab_says("RETIRE d11 t")
+    for grid in grids_named("g h") {
+      expect do_jobs(survivors, small_grid(grid)) == "1.1 on t, 2.2 on t"
+    }
+
+    expect send("lab", "GRIDS") == "OK 2\ng 1 0 0\nh 1 0 0"
+  })
+}
+
+test "what doesn't fit on the successor goes elsewhere" {
+  with_server(() => {
+    set_up_with_spares(shared_homes, t_room: 8)
+    lab_says("RETIRE d11 t")
+    expect do_jobs(survivors, small_grid()) is "1.1 on t, 2.2 on s" | "1.1 on s, 2.2 on t"
+  })
+}
+
+test "the choice of a successor survives a crash" {
+  with_server(() => {
+    set_up_with_spares()
+    lab_says("RETIRE d11 t")
+    if each(true, false) { kill() } else { power_loss() }
+    start([])
+    expect do_jobs(survivors, small_grid()) == "1.1 on t"
+  })
+}
+
+fn rebuild_damaged_block_for_s() {
+  set_up_with_spares()
+  expect send("d11", "DAMAGED g 1 1.1") == "OK"
+  deliver("1.p 1.2")
+  expect status() == "1.1 ready s"
+}
+
+test "a block that's only assigned moves to the successor, and nothing is read again" {
+  with_server(() => {
+    rebuild_damaged_block_for_s()
+    lab_says("RETIRE d11 t")
+    expect status() == "1.1 ready t"
+    expect send("s", "TAKE g 1 1.1") == "ERR unwanted"
+    for drive in "dp1 dp2 d1p d12 d2p d21 d22 s".words() { expect send(drive, "POLL") == "OK 0" }
+    expect do_jobs("t", small_grid()) == "1.1 on t"
+  })
+}
+
+test "a block that another drive has taken stays with it, unless it never arrives" {
+  with_server(() => {
+    rebuild_damaged_block_for_s()
+    expect exchange("s", "TAKE g 1 1.1\n").starts_with("OK 8\n")
+    lab_says("RETIRE d11 t")
+    expect status() == "1.1 ready s" and send("t", "POLL") == "OK 0"
+    if each(true, false) {
+      kill()
+      start([])
+      expect do_jobs(survivors, small_grid()) == "1.1 on s"
+    } else {
+      send_inventory("s", [], room: 2_000)
+      expect do_jobs("s t", small_grid()) == "1.1 on t"
+    }
+  })
+}
+
+test "a rewrite or FORGET ends the choice of a successor, but a retried RECORD doesn't" {
+  with_server(() => {
+    set_up_with_spares()
+    lab_says("RETIRE d11 t")
+    (forgets, generation, chosen) = each((false, 2, "s"), (true, 2, "s"), (false, 1, "t"))
+    if forgets { lab_says("FORGET g") }
+    footage = small_grid("g", generation)
+    lab_says(record_request(footage, named_drives.replace("d11", "-")))
+    expect do_jobs(survivors, footage) == "1.1 on {chosen}"
+  })
+}
+
+test "the choice ends for a block that turns up, even for a moment" {
+  with_server(() => {
+    set_up_with_spares(shared_homes)
+    lab_says("RETIRE d11 t")
+    if each(true, false) {
+      expect do_jobs(survivors, small_grid(), limit: 1) == "1.1 on t"
+    } else {
+      send_inventory("t", ["g 1 1.1"])
+    }
+
+    // t loses it again, and the lone block gets the blank spare.
+    send_inventory("t", [])
+    expect do_jobs(survivors, small_grid()) == "1.1 on s, 2.2 on t"
+  })
+}
+
+test "a successor gets no block that has another copy, or that the retired drive didn't hold" {
+  with_server(() => {
+    set_up_with_spares()
+    send_inventory("x", ["g 1 1.1", "g 0 2.2", "g 2 2.2", "g 1 3.3", "other 1 1.1"], room: 0)
+    wipe("d22")
+    lab_says("RETIRE x t")
+    expect do_jobs(survivors + " d11", small_grid()) == "2.2 on s"
+    send_inventory("y", [], room: 2_000)
+    wipe("d11")
+    expect status().starts_with("1.1 rebuilding y ")
+  })
+}
+
 // ## Races and failures
 
 test "damage, a retirement and a forgotten generation are all remembered after a power failure" {

@@ -13,7 +13,7 @@ const max_inventory_blocks = 250_000
 pub type LabRequest =
   | record(Manifest, homes: Map<Cell, Name>)
   | forget(grid: Name)
-  | retire(drive: Name)
+  | retire(drive: Name, successor: Name?)
   | drives
   | grids
   | status(grid: Name)
@@ -51,7 +51,9 @@ pub fn read_lab_request(edit connection: listener.Connection) -> LabRequest {
       read_record(edit connection, heading)
     }
     ["FORGET", grid] => :forget(parse_name(grid))
-    ["RETIRE", drive] => :retire(parse_name(drive))
+    ["RETIRE", drive] => :retire(parse_name(drive), none)
+    ["RETIRE", drive, successor] if successor != drive =>
+      :retire(parse_name(drive), parse_name(successor))
     ["DRIVES"] => :drives
     ["GRIDS"] => :grids
     ["STATUS", grid] => :status(parse_name(grid))

@@ -21,6 +21,7 @@ pub fn review(edit state: State, grid: Name) {
     if (old state).is_valid_for(other) { state.is_valid_for(other) }
   }
 
+  state.drop_spent_successors(grid)
   if state.repairs.has(grid) {
     replan(edit state, grid)
   } else if state.manifests.has(grid) {
@@ -181,7 +182,7 @@ pub fn note_stored(edit state: State, drive: Name, id: BlockId) {
     is_on_course = repair.note_stored(drive, id) and repair.is_active and not repair.is_finished()
   })
 
-  if not is_on_course { review(edit state, id.grid) }
+  if is_on_course { state.drop_spent_successors(id.grid) } else { review(edit state, id.grid) }
 }
 
 // ## Rebuilding

@@ -66,6 +66,8 @@ pub type State {
   pub forgotten: store.Table<Name, Generation> = store.Table(),
   pub drives: store.Table<Name, Drive> = store.Table(max_rows: max_drives),
   pub copies: store.Table<CopyKey, Standing, store.InMemory, CopyIndexes> = store.Table(),
+  // For each grid's latest generation, the drives that the lab has named for its missing blocks.
+  pub successors: store.Table<Name, Map<Cell, Name>> = store.Table(),
 
   // The grids to be scrubbed. The first is running, and stays here until it ends.
   pub readonly scrub_queue: store.Table<Name, Int, store.InMemory, QueueIndexes> = store.Table(),
@@ -141,6 +143,25 @@ pub fn State.note_copy(edit self, id: BlockId, drive: Name) -> Bool {
 
 pub fn State.jobs_for(self, drive: Name) -> List<Job> {
   @repairs.all().map(row => row.value().jobs_for(drive)).flatten()
+}
+
+// Call this when a block may have turned up. Its successor is forgotten at once, or it could get
+// the block when that's next lost.
+pub fn State.drop_spent_successors(edit self, grid: Name) {
+  var successors = @successors.get(grid) else return
+  manifest = @manifests.get(grid) else panic("FORGET drops a grid's successors")
+  count = successors.size
+  successors.retain((cell, _) => @is_missing(manifest, cell))
+  if successors.is_empty() {
+    @successors.remove(grid)
+  } else if successors.size < count {
+    @successors.put(grid, successors)
+  }
+}
+
+pub fn State.is_missing(self, manifest: Manifest, cell: Cell) -> Bool {
+  copies = @copies.all().under((manifest.grid, manifest.generation, cell))
+  manifest.shape.has(cell) and not copies.any(row => row.value() is :sound and @is_up(row.key().3))
 }
 
 pub fn State.note_unsent(edit self, id: BlockId, drive: Name) {

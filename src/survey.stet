@@ -10,7 +10,8 @@ pub data Survey {
   missing: List<Cell>,
   // The blocks whose every copy has been left unsent, and how often their holder has done that.
   last_resorts: Map<Cell, Int> = Map(),
-  wrong: Lines = 0,  // the lines whose parity a scrub has found to be wrong
+  wrong: Lines = 0,                     // the lines whose parity a scrub has found to be wrong
+  successors: Map<Cell, Name> = Map(),  // the drives that the lab has named for missing blocks
 }
 
 // Only copies from the manifest's own generation count, whatever the others contain.
@@ -56,7 +57,8 @@ pub fn survey(state: State, manifest: Manifest) -> Survey {
 
   missing = manifest.shape.cells().filter(cell => not holders.has(cell))
   wrong = planner.lines_of(state.wrong_parity.get(manifest.grid) else [])
-  Survey { holders, missing, last_resorts, wrong }
+  successors = state.successors.get(manifest.grid) else Map()
+  Survey { holders, missing, last_resorts, wrong, successors }
 }
 
 spec fn can_be_read(state: State, key: CopyKey) -> Bool {

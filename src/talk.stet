@@ -87,7 +87,7 @@ fn answer_lab(request: protocol.LabRequest, scrub_every: Duration?) -> Reply {
   match request {
     :record(manifest, homes) => confirm(state => lab.record(edit state, manifest, homes))
     :forget(grid) => confirm(state => lab.forget(edit state, grid))
-    :retire(drive) => confirm(state => lab.retire(edit state, drive))
+    :retire(drive, successor) => confirm(state => lab.retire(edit state, drive, successor))
     :drives => :listing(reports.drives(database.state()))
     :status(grid) => :listing(reports.status(database.state(), grid))
     :scrub(grid) => confirm(state => scrubber.request(edit state, grid))
