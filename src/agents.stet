@@ -23,6 +23,7 @@ pub fn take_inventory(edit state: State, drive: Name, room: Size, blocks: Set<Bl
     }
   }
 
+  changed.extend(state.grids_awaiting(drive))
   state.drives.put(drive, Drive { room })
 
   // As a sign of life, an inventory counts for the same as a poll, unless it finishes a job.

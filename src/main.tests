@@ -1294,6 +1294,47 @@ test "a block that another drive has taken stays with it, unless it never arrive
   })
 }
 
+test "a block goes elsewhere while its successor is down, retired or full, and then moves back" {
+  with_server(() => {
+    set_up_with_spares()
+    lab_says("RETIRE d11 t")
+    deliver("1.p 1.2")
+    match each("down", "retired", "full") {
+      "down" => outlast_patience("dp1 dp2 d1p d12 d2p d21 d22 s")
+      "retired" => lab_says("RETIRE t")
+      else => send_inventory("t", [], room: 7)
+    }
+
+    expect status() == "1.1 ready s"
+    is_taken = each(false, true)
+    if is_taken { expect exchange("s", "TAKE g 1 1.1\n").starts_with("OK 8\n") }
+    send_inventory("t", [])
+    expect do_jobs("s t", small_grid()) == if is_taken { "1.1 on s" } else { "1.1 on t" }
+  })
+}
+
+test "a drive that's down can be named, and gets the block if it's back in time" {
+  with_server(() => {
+    set_up_with_spares()
+    outlast_patience("{named_drives} s")
+    lab_says("RETIRE d11 t")
+    expect status() == "1.1 rebuilding s from 1.p 1.2"
+    send_inventory("t", [])
+    expect do_jobs(survivors, small_grid()) == "1.1 on t"
+  })
+}
+
+test "a block moves to its successor when another grid gives up the room" {
+  with_server(() => {
+    set_up_with_spares(t_room: 8)
+    lab_says(record_request(small_grid("f"), named_drives))
+    lab_says("RETIRE d11 t")
+    expect status() == "1.1 rebuilding s from 1.p 1.2"
+    lab_says("FORGET f")
+    expect do_jobs(survivors, small_grid()) == "1.1 on t"
+  })
+}
+
 test "a rewrite or FORGET ends the choice of a successor, but a retried RECORD doesn't" {
   with_server(() => {
     set_up_with_spares()

@@ -35,7 +35,8 @@ pub fn review_all(edit state: State) {
 }
 
 // Call this when a drive may have become able to take a replacement. Blocks that are in hand have
-// a queue of their own, since the other may be waiting for their memory.
+// a queue of their own, since the other may be waiting for their memory. So do those that might
+// move to their successors, which needs no turn.
 pub fn retry_unplaced(edit state: State) {
   for grid in state.short_of_drives.all().keys() {
     if state.repairs.read(grid, repair => repair.has_unplaced_block_in_hand()) == true {
@@ -43,6 +44,10 @@ pub fn retry_unplaced(edit state: State) {
     } else {
       state.enqueue(grid)
     }
+  }
+
+  for grid in state.repairs.all().keys() {
+    if not state.awaited_successors(grid).is_empty() { state.enqueue_retry(grid) }
   }
 }
 

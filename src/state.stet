@@ -84,7 +84,8 @@ pub type State {
   pub readonly queue: Queue = store.Table(),
   // The grids with a block that no drive could take.
   pub short_of_drives: store.Table<Name, Bool, store.Unsaved> = store.Table(),
-  // Those of them that have such a block in hand, and are due to look for a drive again.
+  // The grids that are due to look for a drive again, for such a block that's in hand, or for one
+  // that isn't assigned to its successor.
   pub readonly retries: Queue = store.Table(),
   // For each grid's latest generation, the lines whose parity gave a wrong block.
   pub refuted: store.Table<Name, List<Lines>, store.Unsaved> = store.Table(),
@@ -123,6 +124,19 @@ pub fn State.grids_assigned_to(self, drive: Name) -> List<Name> {
   @repairs.all().keys().filter(grid => {
     @repairs.read(grid, repair => repair.assignments.values().has(drive)) == true
   })
+}
+
+// The successors that the grid's repair has had to pass over.
+pub fn State.awaited_successors(self, grid: Name) -> List<Name> {
+  successors = @successors.get(grid) else return []
+  assignments = @repairs.read(grid, repair => repair.assignments) else return []
+  successors
+    .filter((cell, drive) => assignments.get(cell) is some(other) and other != drive)
+    .values()
+}
+
+pub fn State.grids_awaiting(self, drive: Name) -> List<Name> {
+  @repairs.all().keys().filter(grid => @awaited_successors(grid).has(drive))
 }
 
 // The grids that have a copy on the drive, or are about to.
