@@ -5,7 +5,7 @@ import ./manifest { Manifest, Name }
 import ./rejection { Rejection }
 import ./scheduler
 import ./scrubber
-import ./state { copy_key, max_grids, State }
+import ./state { copy_key, max_grids, State, Successor }
 
 // Records a new grid, or a rewrite of one. Each block is taken to be on its home drive until that
 // drive's next inventory. Sending the same manifest again changes nothing.
@@ -83,7 +83,7 @@ fn name_successor(edit state: State, drive: Name, successor: Name) {
     var successors = state.successors.get(grid) else Map()
     for id in ids {
       if id.generation == latest and not state.has_taken(drive, id) {
-        successors[id.cell] = successor
+        successors[id.cell] = Successor { drive: successor }
       }
     }
 

@@ -1313,6 +1313,30 @@ test "a block goes elsewhere while its successor is down, retired or full, and t
   })
 }
 
+test "a successor that keeps coming back but never collects can't hold up its block" {
+  with_server(() => {
+    set_up_with_spares()
+    lab_says("RETIRE d11 t")
+    deliver("1.p 1.2")
+    takes_without_storing = each(false, true)
+    for chosen in ["t", "s"] {
+      if takes_without_storing { expect exchange("t", "TAKE g 1 1.1\n").starts_with("OK 8\n") }
+      while send("t", "POLL") != "ERR inventory" {
+        for drive in "dp1 dp2 d1p d12 d2p d21 d22 s".words() {
+          expect send(drive, "POLL") == "OK 0"
+        }
+
+        wait(4m)
+      }
+
+      send_inventory("t", [])
+      expect status() == "1.1 ready {chosen}"
+    }
+
+    expect do_jobs("s", small_grid()) == "1.1 on s"
+  })
+}
+
 test "a drive that's down can be named, and gets the block if it's back in time" {
   with_server(() => {
     set_up_with_spares()

@@ -33,6 +33,12 @@ pub CopyIndexes is store.Indexes<CopyKey, Standing> {
   fn add_keys(edit self, key: CopyKey, _standing: Standing) { @drive.add(key.3) }
 }
 
+// The drive that the lab has named for a missing block.
+pub data Successor {
+  drive: Name,
+  has_stalled: Bool = false,  // It has gone down once with the block's TAKE undone.
+}
+
 // A queue of grids is in the order of its tickets.
 pub type Queue = store.Table<Name, Int, store.Unsaved, QueueIndexes>
 
@@ -66,8 +72,8 @@ pub type State {
   pub forgotten: store.Table<Name, Generation> = store.Table(),
   pub drives: store.Table<Name, Drive> = store.Table(max_rows: max_drives),
   pub copies: store.Table<CopyKey, Standing, store.InMemory, CopyIndexes> = store.Table(),
-  // For each grid's latest generation, the drives that the lab has named for its missing blocks.
-  pub successors: store.Table<Name, Map<Cell, Name>> = store.Table(),
+  // For each grid's latest generation, the missing blocks that have a successor.
+  pub successors: store.Table<Name, Map<Cell, Successor>> = store.Table(),
 
   // The grids to be scrubbed. The first is running, and stays here until it ends.
   pub readonly scrub_queue: store.Table<Name, Int, store.InMemory, QueueIndexes> = store.Table(),
@@ -126,11 +132,16 @@ pub fn State.grids_assigned_to(self, drive: Name) -> List<Name> {
   })
 }
 
+pub fn State.successors_in(self, grid: Name) -> Map<Cell, Name> {
+  successors = @successors.get(grid) else return Map()
+  Map.of(successors.entry_list(), entry => (entry.key, entry.value.drive))
+}
+
 // The successors that the grid's repair has had to pass over.
 pub fn State.awaited_successors(self, grid: Name) -> List<Name> {
-  successors = @successors.get(grid) else return []
+  if not @successors.has(grid) { return [] }
   assignments = @repairs.read(grid, repair => repair.assignments) else return []
-  successors
+  @successors_in(grid)
     .filter((cell, drive) => assignments.get(cell) is some(other) and other != drive)
     .values()
 }
@@ -171,6 +182,20 @@ pub fn State.drop_spent_successors(edit self, grid: Name) {
   } else if successors.size < count {
     @successors.put(grid, successors)
   }
+}
+
+// A successor gets a second chance, but no more. It wins the block back with each inventory, so an
+// agent that's stuck could otherwise keep it from the other drives for good.
+pub fn State.note_uncollected(edit self, id: BlockId, drive: Name) {
+  var successors = @successors.get(id.grid) else return
+  if successors.get(id.cell)?.drive != drive { return }
+  if successors[id.cell].has_stalled {
+    successors.swap_remove(id.cell)
+  } else {
+    successors[id.cell].has_stalled = true
+  }
+
+  @successors.put(id.grid, successors)
 }
 
 pub fn State.is_missing(self, manifest: Manifest, cell: Cell) -> Bool {

@@ -57,8 +57,7 @@ pub fn survey(state: State, manifest: Manifest) -> Survey {
 
   missing = manifest.shape.cells().filter(cell => not holders.has(cell))
   wrong = planner.lines_of(state.wrong_parity.get(manifest.grid) else [])
-  successors = state.successors.get(manifest.grid) else Map()
-  Survey { holders, missing, last_resorts, wrong, successors }
+  Survey { holders, missing, last_resorts, wrong, successors: state.successors_in(manifest.grid) }
 }
 
 spec fn can_be_read(state: State, key: CopyKey) -> Bool {

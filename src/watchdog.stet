@@ -37,6 +37,10 @@ pub fn mark_down(edit state: State, name: Name, unsent: [BlockId] = []) -> Bool 
 
   if not state.quiet_since.has(name) { return false }
   for id in unsent { state.note_unsent(id, name) }
+  for job in state.jobs_for(name) {
+    if job is :collect(id) { state.note_uncollected(id, name) }
+  }
+
   _ = state.drives.update(name, drive => { drive.is_up = false })
   scrubber.give_up_on(edit state, name)
   for grid in state.grids_relying_on(name) { scheduler.review(edit state, grid) }
