@@ -9,6 +9,7 @@ import ./manifest { Manifest }
 import ./repair { Work }
 import ./reports
 import ./scrub { Sums }
+import ./survey
 import ./watchdog
 
 // One name begins with the other, to catch a walk that takes in both.
@@ -46,6 +47,7 @@ type Event =
   | set_room(DriveNumber, Room)
   | go_quiet(DriveNumber)
   | retire(DriveNumber)
+  | replace(DriveNumber, successor: DriveNumber)
   | report(DriveNumber)
   | poll(DriveNumber)
   | do_job(DriveNumber, confirms: Bool)
@@ -92,6 +94,8 @@ type World {
   sums: Sums = Sums(),
   scrubbed: Set<BlockId> = Set(),  // the right blocks that the running scrub has been sent
   ever_exposed: Set<(Name, BlockId)> = Set(),
+  successors: Map<BlockId, Int> = Map(),  // the number of the drive that the lab has named
+  stalls: Map<BlockId, Int> = Map(),  // how often that has gone quiet with the block's TAKE undone
 }
 
 // Applies a change as the store does. Returns none if it's rejected.
@@ -163,6 +167,24 @@ fn World.retire(edit self, number: Int) {
   agent.presence = :retired
 }
 
+fn World.replace(edit self, number: Int, successor: Int) {
+  if number == successor { return }  // That's refused as the request is read.
+  name = copy @agents[number].name
+  heir = copy @agents[successor].name
+  on_record = @state.blocks_on(name).filter(id => {
+    @state.copies.get(copy_key(id, name)) is some(:sound | :damaged)
+  })
+
+  reply = change(edit @state, state => lab.retire(edit state, name, heir))
+  expect (reply is none) == [number, successor].any(it => @agents[it].presence is :retired)
+  if reply is none { return }
+  @agents[number].presence = :retired
+  for id in on_record {
+    @successors[id] = successor
+    @stalls[id] = 0
+  }
+}
+
 // ## The agents
 
 fn World.add_drives(edit self, count: Size) {
@@ -188,6 +210,10 @@ fn World.go_quiet(edit self, number: Int) {
   if agent.presence is not :up { return }
   _ = watchdog.overdue_drives(edit @state, MonotonicTime.distant_past(), 1s)
   unsent = watchdog.overdue_drives(edit @state, Clock.monotonic(), 1s)[agent.name]
+  for job in @state.jobs_for(agent.name) {
+    if job is :collect(id) and @successors.get(id) == number { @stalls.increment(id) }
+  }
+
   expect watchdog.mark_down(edit @state, agent.name, unsent)
   agent.presence = :quiet
   @ever_unsent.extend(unsent)
@@ -317,6 +343,7 @@ fn World.restart(edit self) {
   saved.forgotten = copy @state.forgotten
   saved.drives = copy @state.drives
   saved.copies = copy @state.copies
+  saved.successors = copy @state.successors
   for (grid, _) in @state.scrub_queue.all().to_list().sorted_by(row => row.1) {
     saved.enqueue_scrub(grid)
   }
@@ -351,6 +378,7 @@ fn World.everyone_works(edit self, confirms: Bool) {
     @poll(number)
     while not @agents[number].jobs.is_empty() {
       @do_job(number, confirms)
+      @check_successors()
       @check_what_was_dropped()
     }
   }
@@ -414,6 +442,38 @@ fn World.check_repairs(self) {
     promised = repairs.flat_map(repair => ids_for(agent, repair.manifest, repair.promises()))
     to_come = promised.filter(id => not agent.disk.has(id))
     expect to_come.sum(id => Int(@recorded[id.grid].footage.block_size)) <= agent.room
+  }
+}
+
+// The peer remembers a successor just as long as its block is missing, and passes it over only for
+// a reason. It may take a moment to notice that another grid has given up its room.
+fn World.check_successors(edit self) {
+  var missing = List<BlockId>()
+  for manifest in @state.manifests.all().values() {
+    missing.extend(survey.survey(@state, manifest).missing.map(at => manifest.id_of(at)))
+  }
+
+  stalls = copy @stalls
+  @successors.retain((id, _) => missing.has(id) and stalls[id] < 2)
+  expect @state.successors.all().values().sum(row => row.size) == @successors.size
+  for id, number in @successors {
+    heir = @agents[number]
+    expect @state.successors_in(id.grid).get(id.cell) == heir.name
+    repair = @state.repairs.get(id.grid) else continue
+    drive = repair.assignments.get(id.cell) else continue
+    if drive == heir.name or @state.retries.has(id.grid) or heir.presence is not :up { continue }
+
+    var rivals = ids_for(heir, repair.manifest, repair.assignments)
+    for other in @state.repairs.all().values() {
+      if other.manifest.grid == id.grid { continue }
+      rivals.extend(ids_for(heir, other.manifest, other.promises()))
+    }
+
+    needed = (rivals + [id]).sum(it => Int(@recorded[it.grid].footage.block_size))
+    expect @agents.any(agent => agent.presence is :up and agent.unconfirmed.has(id))
+      or rivals.any(rival => are_neighbors(rival, id))
+      or needed > heir.room
+      or not heir.could_take(id, repair.manifest.block_size)
   }
 }
 
@@ -554,6 +614,7 @@ fn World.apply(edit self, event: Event) {
     }
     :go_quiet(number) => @go_quiet(number)
     :retire(number) => @retire(number)
+    :replace(number, successor) => @replace(number, successor)
     :report(number) => @report(number)
     :poll(number) => @poll(number)
     :do_job(number, confirms) => @do_job(number, confirms)
@@ -584,6 +645,7 @@ fn World.apply(edit self, event: Event) {
 
   @advance_scrubs()
   @check_repairs()
+  @check_successors()
   @check_what_was_dropped()
 }
 
@@ -624,6 +686,20 @@ test "the same holds while the grids are scrubbed over and over" (turns: [(Event
   for (event, scrubbed) in turns {
     events.push(event)
     if scrubbed is some(grid) { events.extend([:everyone_works(true), :scrub(grid)]) }
+  }
+
+  play(events)
+}
+
+// Each retired drive comes back blank, so that there's always one to name.
+test "the same holds while drives are replaced over and over" (
+  turns: [(DriveNumber, DriveNumber, Event, Bool); 15],
+) {
+  set_time_limit(120s)
+  var events: List<Event> = [:rewrite(:reel, Rewrite { skipping: 5 })]
+  for (number, successor, event, confirms) in turns {
+    work: Event = :everyone_works(confirms)
+    events.extend([:replace(number, successor), work, event, :wipe(number), work, work])
   }
 
   play(events)

@@ -1504,6 +1504,32 @@ test "whatever fails, a confirmed replacement is remembered, and any other is ma
   })
 }
 
+test "whatever fails, a drive is retired with its successor or not at all" {
+  set_time_limit(120s)
+  with_server(() => {
+    set_up_with_spares()
+    reply = simulate(() => send("lab", "RETIRE d11 t"))
+    if send("lab", "DRIVES").contains("\nd11 ") {
+      expect reply != "OK" and status() == ""
+    } else {
+      expect do_jobs(survivors, small_grid()) == "1.1 on t"
+    }
+  })
+}
+
+test "when a TAKE races the naming of a successor, just one drive gets the block" {
+  with_server(() => {
+    rebuild_damaged_block_for_s()
+    (taken, retired) = simulate(
+      only: [],
+      () => tasks.all(() => exchange("s", "TAKE g 1 1.1\n"), () => send("lab", "RETIRE d11 t")),
+    )
+    expect retired == "OK"
+    expect do_jobs("t s", small_grid())
+      == if taken.starts_with("OK") { "1.1 on s" } else { "1.1 on t" }
+  })
+}
+
 test "whatever fails, a rewrite is recorded whole or not at all" {
   set_time_limit(120s)
   with_server(() => {
