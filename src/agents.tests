@@ -525,12 +525,18 @@ fn World.check_what_is_left(self, edition: Edition, is_memory_full: Bool) {
   expect given_up.all(at => hopeless.has(at))
   expect algebra.undetermined(footage.shape, unknown).all(at => given_up.has(at))
 
+  // A drive may be meant for one of the grid's waiting blocks instead.
+  plan = @state.repairs.get(footage.grid) else scheduler.draft(@state, footage.manifest())
   working = @agents.filter(agent => agent.presence is :up)
   for at, bytes in footage.blocks {
     id = id_in(footage, at)
     if lost.has(at) {
       expect working.all(agent => agent.disk.get(id) != bytes)
-      expect not (unplaced.has(at) and working.any(agent => agent.could_take(id, bytes.size)))
+      expect not (unplaced.has(at) and working.any(agent => {
+        ahead = ids_for(agent, plan.manifest, plan.assignments).filter(it => waiting.has(it.cell))
+        agent.could_take(id, (ahead.size + 1) * bytes.size)
+          and not ahead.any(other => are_neighbors(other, id))
+      }))
     } else {
       expect @is_on_a_drive(id)
     }
@@ -736,4 +742,16 @@ test "a block isn't left waiting for good, after wrong parity has ended its repa
   refute_two_lines: List<Event> = [work, work, :rewrite(:reel2, how), work, work, work]
   lose_more: List<Event> = [:wipe(0), :everyone_works(true), work, work]
   play(refute_two_lines + lose_more)
+}
+
+test "a block is unplaced if the last room is meant for one that's waiting for memory" {
+  var turns = List.filled(40, (Event.add_up, false))
+  turns[5].0 = :rewrite(:reel, Rewrite { has_small_blocks: true, skipping: 1 })
+  turns[6].0 = :set_room(0, 5)
+  turns[13].1 = true
+  turns[28].0 = :rewrite(:reel2, Rewrite { layout: :square, skipping: 1, wrong_parity: (none, 0) })
+  turns[39].0 = :wipe(0)
+  var events = List<Event>()
+  for (event, confirms) in turns { events.extend([:everyone_works(confirms), event]) }
+  play(events, budget: 1)
 }
