@@ -203,6 +203,7 @@ fn World.report(edit self, number: Int) {
   agent.presence = :up
   agent.unconfirmed.clear()
   agent.exposed.retain(id => agent.disk.has(id))
+  @check_successors()
 }
 
 fn World.go_quiet(edit self, number: Int) {
@@ -292,6 +293,7 @@ fn World.confirm(edit self, number: Int) {
   }
 
   agent.unconfirmed.clear()
+  @check_successors()
 }
 
 // ## The peer
@@ -751,6 +753,18 @@ test "a block is unplaced if the last room is meant for one that's waiting for m
   turns[13].1 = true
   turns[28].0 = :rewrite(:reel2, Rewrite { layout: :square, skipping: 1, wrong_parity: (none, 0) })
   turns[39].0 = :wipe(0)
+  var events = List<Event>()
+  for (event, confirms) in turns { events.extend([:everyone_works(confirms), event]) }
+  play(events, budget: 1)
+}
+
+test "the choice ends when a retired drive comes back, even if its copy then proves rotten" {
+  var turns = List.filled(40, (Event.add_up, false))
+  turns[11].0 = :retire(1)
+  turns[14] = (:replace(0, 2), true)
+  turns[30].0 = :settle
+  turns[31].0 = :rot(0, 0, false)
+  turns[32].0 = :wipe(2)
   var events = List<Event>()
   for (event, confirms) in turns { events.extend([:everyone_works(confirms), event]) }
   play(events, budget: 1)
