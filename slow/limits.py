@@ -46,6 +46,11 @@ try:
     assert all(line.endswith(" 1 16 0") for line in lab.listing("GRIDS"))
     lap("list the grids")
 
+    lab.ask(f"RETIRE d1 {others[1]}")
+    lap("retire one with 170,000 blocks, for a successor with room for one")
+    Client(others[1]).inventory([], room=1 << 50)
+    lap("give the successor room")
+
     for number in range(10_000):
         lab.ask(f"SCRUB grid{number}")
     lap("ask for 10,000 scrubs")
@@ -53,7 +58,7 @@ try:
     lap("list the scrubs")
 
     # With no copies left to read, each scrub ends as soon as it starts.
-    for drive in small.drives[1:]:
+    for drive in small.drives[2:]:
         lab.ask(f"RETIRE {drive}")
     lap("retire the other drives")
     while not all(" done " in line for line in lab.listing("SCRUBS")):
