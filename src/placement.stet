@@ -96,6 +96,10 @@ pub fn place(
     result.has(cell) or has_nowhere_to_go(cell, result, candidates)
   }
 
+  // **Successors.** Naming them never leaves more cells without a drive.
+  spec usual = place_around([], cells, candidates, earlier)
+  claim cells.count(cell => result.has(cell)) >= cells.count(cell => usual.has(cell))
+
   // If a successor has room for only some, those that it was assigned keep it.
   wishes = cells
     .filter(cell => successors.has(cell) and not candidates.any((_, it) => it.taken.has(cell)))
@@ -109,6 +113,8 @@ pub fn place(
 
   var granted = List<(Cell, Name)>()
   for wish in wishes {
+    invariant cells.count(cell => best.has(cell)) >= cells.count(cell => usual.has(cell))
+
     granted.push(wish)
     trial = place_around(granted, cells, candidates, earlier)
     if places_as_many(trial, best, cells, in_hand) { best = trial } else { _ = granted.pop() }
