@@ -4,11 +4,6 @@
 - **How long does a block wait for a successor that's stuck?** An agent that never collects can come
   back with an inventory each time that it goes down, and would win the block back for ever. That
   breaks rule 10, so the choice ends the second time that it goes down with the block's `TAKE` undone.
-- **Who gives way when a successor's block and another of its grid can't both go on that drive?** If
-  the other is only assigned, we move it. But the successor's block gives way if more blocks get a
-  drive then, or more of those in hand, since footage is safer on the wrong drive than on none.
-- **Does a replacement that the retired drive had taken, but not confirmed, go to the successor?**
-  It's neither sound nor damaged yet, so we say no. Nor does one that was only assigned to it.
 
 ## Rules that must always hold
 1. A rebuilt block is released only if it matches its recorded checksum.
@@ -67,9 +62,17 @@
   unless another needs it, and is tried again after each inventory.
 - Rule 3 holds for a successor too, and room that it has promised to other grids counts as used. A
   block that was assigned elsewhere moves to it as soon as it may, until another drive takes it.
+- If a successor's block and another of its grid can't both go on that drive, the other moves if it's
+  only assigned. But the successor's block gives way if more blocks get a drive then, or more of those
+  in hand.
+- A replacement that the retired drive had only been assigned, or had taken but not confirmed, doesn't
+  go to its successor.
 - Under the rule on spares, a block that's going to its successor has a drive already.
 - If a block is given a successor twice, the later one counts. `RETIRE x x` is `ERR bad` even if
   there's no such drive.
+- Once the repairs have done what they can, a block is `unplaced` only if no drive may take it. The one
+  exception is room that a `waiting` block of the same grid needs: the drive's last bytes, or its one
+  place for a block of that row or column under rule 3.
 - Placement needn't search every arrangement, so it may leave a block unplaced that another had room
   for.
 - If sound blocks add up to the wrong checksum, that parity is avoided until the grid is rewritten or

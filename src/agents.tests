@@ -527,22 +527,39 @@ fn World.check_what_is_left(self, edition: Edition, is_memory_full: Bool) {
   expect given_up.all(at => hopeless.has(at))
   expect algebra.undetermined(footage.shape, unknown).all(at => given_up.has(at))
 
-  // A drive may be meant for one of the grid's waiting blocks instead.
-  plan = @state.repairs.get(footage.grid) else scheduler.draft(@state, footage.manifest())
   working = @agents.filter(agent => agent.presence is :up)
   for at, bytes in footage.blocks {
     id = id_in(footage, at)
     if lost.has(at) {
       expect working.all(agent => agent.disk.get(id) != bytes)
-      expect not (unplaced.has(at) and working.any(agent => {
-        ahead = ids_for(agent, plan.manifest, plan.assignments).filter(it => waiting.has(it.cell))
-        agent.could_take(id, (ahead.size + 1) * bytes.size)
-          and not ahead.any(other => are_neighbors(other, id))
-      }))
     } else {
       expect @is_on_a_drive(id)
     }
   }
+
+  expect can_crowd_out(
+    waiting.map(at => id_in(footage, at)),
+    unplaced.map(at => id_in(footage, at)),
+    working,
+    footage.block_size,
+  )
+}
+
+// Returns whether the waiting blocks can all be stored so that no drive could then take an unplaced
+// one. With none waiting, no drive may be able to take one now.
+fn can_crowd_out(waiting: [BlockId], unplaced: [BlockId], agents: [Agent], size: Size) -> Bool {
+  open = agents.count(agent => unplaced.any(id => agent.could_take(id, size)))
+  if open > waiting.size { return false }
+  next = waiting.first() else return true
+  for number, agent in agents {
+    if not agent.could_take(next, size) { continue }
+    var after = copy agents
+    after[number].disk[next] = []
+    after[number].room -= size
+    if can_crowd_out(waiting[1..], unplaced, after, size) { return true }
+  }
+
+  false
 }
 
 fn line_of(parity: Cell, shape: Shape) -> List<Cell> {
@@ -756,6 +773,17 @@ test "a block is unplaced if the last room is meant for one that's waiting for m
   var events = List<Event>()
   for (event, confirms) in turns { events.extend([:everyone_works(confirms), event]) }
   play(events, budget: 1)
+}
+
+test "a waiting block excuses an unplaced one only on a drive that can't take both" {
+  footage = Footage(Layout.square.shape)
+  waiting = id_in(footage, Cell { row: 1, column: 1 })
+  (row, room, is_excused) = each((2, 8, true), (2, 16, false), (1, 16, true))
+  unplaced = id_in(footage, Cell { row, column: 2 })
+  spare = Agent { name: "spare", room }
+  expect can_crowd_out([waiting], [unplaced], [spare], 8) == is_excused
+  expect not can_crowd_out([waiting], [unplaced], [spare, spare], 8)
+  expect not can_crowd_out([], [unplaced], [spare], 8)
 }
 
 test "the choice ends when a retired drive comes back, even if its copy then proves rotten" {
