@@ -1027,6 +1027,40 @@ test "a repair's jobs are listed before a scrub's" {
   })
 }
 
+test "a drive that's working through a scrub stays up when a block that it sent is wanted again" {
+  set_time_limit(120s)
+  with_server(() => {
+    footage = Footage(Shape { rows: 16, columns: 16 }, grid: "g")
+    drives = "a b c d e f g h i j k l m n o p q".words().list()
+    wipe(drives.join(" "))
+    send_inventory("s", [], room: 2_000)
+    send_inventory("t", [])
+    homes = footage.shape.cells().map(at => drives[(at.row - at.column).floor_mod(17)])
+    lab_says(record_request(footage, homes.join(" ")))
+    expect send("a", "DAMAGED g 1 1.1") == "OK"
+    scrub("g")
+
+    // Each of q's jobs takes a quarter of the patience.
+    jobs = send("q", "POLL")
+    expect jobs.starts_with("OK 17\nSEND g 1 1.2\n")
+    var others = drives[..16].join(" ") + " t s", stored = List<Text>()
+    for number, job in jobs.lines()[1..] {
+      expect deliver_from("q", job.trim_prefix("SEND g 1 "), footage) == "OK"
+      stored.push(do_jobs(others, footage))
+      if number == 0 {
+        lab_says("RETIRE s")
+        others = others.replace(" s", "")
+      }
+
+      wait(150s)
+    }
+
+    expect do_jobs("q t", footage) == "1.1 on t"
+    expect stored.join("") == "1.1 on s" and send("lab", "GRIDS") == "OK 1\ng 1 0 0"
+    expect findings() == "1.p unchecked, p.1 unchecked"
+  })
+}
+
 // The lab has made 1.p wrongly, and a scrub has found that.
 fn scrub_wrong_parity() -> Footage {
   var footage = small_grid()
