@@ -5,6 +5,7 @@ import ./footage { cell, Footage }
 import ./lab
 import ./layout { Cell, Shape }
 import ./manifest { BlockId }
+import ./repair { Job }
 import ./reports
 import ./scrubber
 
@@ -195,6 +196,73 @@ test "a drive that's working through a scrub's jobs stays up until it has seen a
   }
 }
 
+// Returns false if the job has been withdrawn.
+fn do_job(edit state: State, drive: Name, job: Job, scrubbed: Footage) -> Bool {
+  {
+    match job {
+      :read(id) => {
+        footage = if id.grid == scrubbed.grid { scrubbed } else { tiny_grid(id.grid) }
+        expect agents.receive(edit state, drive, footage.block(id.cell))
+      }
+      :collect(id) => {
+        _ = agents.release(edit state, drive, id)
+        agents.confirm_stored(edit state, drive, id)
+      }
+    }
+  } catch :unwanted {
+    return false
+  }
+
+  true
+}
+
+fn run_peer(edit state: State) {
+  loop {
+    while scheduler.can_start_repair(state) { scheduler.start_repairs(edit state) }
+    work = scheduler.next_work(state) else return
+    scheduler.finish_work(edit state, work, work.run())
+  }
+}
+
+// The grid's 1.1 turns up on "helper" if it's missing, and otherwise it's lost.
+fn lose_or_find(edit state: State, grid: Str) {
+  id = tiny_grid(grid).block(cell("1.1")).id
+  holders = state.drives.all().keys().filter(drive => state.blocks_on(drive).has(id))
+  drive: Name = holders.first() else "helper"
+  var listed = Set.of(state.blocks_on(drive))
+  if not listed.add(id) { listed.swap_remove(id) }
+  agents.take_inventory(edit state, drive, state.drives.get(drive)?.room else 0, listed)
+}
+
+// One grid's repair needs "busy" to send a block, and the other's needs it to take one.
+type Errand = sending | taking
+
+test "a drive that does its jobs in order is never overdue, however repairs come and go" (
+  turns: [([Errand?; 2], Bool); turn_count],
+) {
+  var state = State.new(), now = Clock.monotonic(), jobs = List<Job>()
+  agents.take_inventory(edit state, "helper", 0, Set())
+  agents.take_inventory(edit state, "spare", 500, Set())
+  list(edit state, [])
+  footage = start_scrub(edit state)
+  record_without_footage(edit state, tiny_grid("sending"), row_parity_on: "busy")
+  record_without_footage(edit state, tiny_grid("taking"), row_parity_on: "helper")
+  for (changes, polls) in turns {
+    for change in changes {
+      if change is some(errand) { lose_or_find(edit state, errand.name) }
+      for other in ["helper", "spare"] {
+        run_peer(edit state)
+        for job in agents.poll(edit state, other) { expect do_job(edit state, other, job, footage) }
+      }
+    }
+
+    if jobs.is_empty() or polls { jobs = agents.poll(edit state, "busy") }
+    while not do_job(edit state, "busy", jobs.remove(0), footage) {}
+    now += 1m
+    expect not overdue_drives(edit state, now, 1m).has("busy")
+  }
+}
+
 test "a SEND that was overdue before a rewrite doesn't count against the new generation" {
   var state = State.new()
   for drive in ["helper", "slow", "spare"] { agents.take_inventory(edit state, drive, 8, Set()) }
@@ -251,14 +319,6 @@ fn Lab.new(shape: Shape, paces: [Pace?], drive_count: Int) -> Lab {
   footage = Footage(shape)
   lab.record(edit state, footage.manifest(), homes)
   Lab { state, footage, drives, lost: shape.cells().filter(at => not homes.has(at)), delays }
-}
-
-fn Lab.run_peer(edit self) {
-  loop {
-    while scheduler.can_start_repair(@state) { scheduler.start_repairs(edit @state) }
-    work = scheduler.next_work(@state) else return
-    scheduler.finish_work(edit @state, work, work.run())
-  }
 }
 
 // Does the first job that any drive is willing to do. Returns false if there's none.
@@ -334,7 +394,7 @@ test "whichever copies are stuck, all that can be repaired without them is, and 
   var world = Lab(shape, paces, if shares_drives { 4 } else { shape.cell_count() })
   for _ in 0..60 {
     loop {
-      world.run_peer()
+      run_peer(edit world.state)
       world.check()
       if not world.do_job() { break }
     }
