@@ -48,7 +48,8 @@
   that too. If it only polls, or talks of other blocks, it goes down like a silent one.
 - A drive is also heard from when it finishes a scrub job, unless it's passing over a repair job that
   its last `POLL` listed. So an agent may work through a long list of scrub jobs before it polls
-  again, but can't hold up a repair by doing them in its place.
+  again, but can't hold up a repair by doing them in its place. A job that has ended and is given
+  again is a new one, which that `POLL` didn't list.
 - A drive that's down comes back with its next inventory. Apart from its last resorts, it's then
   trusted to do its jobs again.
 - If last resorts can't be avoided, those that have gone unsent the fewest times are tried first, so

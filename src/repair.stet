@@ -178,6 +178,12 @@ fn Repair.planned_blocks(self) -> Int { @in_hand.size + @reads.size + @steps.siz
 
 pub type Job = read(BlockId) | collect(BlockId)
 
+pub fn Job.block(self) -> read BlockId {
+  match self {
+    :read(id) | :collect(id) => id
+  }
+}
+
 pub fn Repair.jobs_for(self, drive: Name) -> List<Job> {
   var jobs = List<Job>()
   for cell, holder in @assignments {

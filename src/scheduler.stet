@@ -124,6 +124,7 @@ fn replan(edit state: State, grid: Name) {
     if (old state).is_valid_for(other) { state.is_valid_for(other) }
   }
 
+  state.forget_ended_jobs(grid)
   earlier = promises(state, grid)
   state.short_of_drives.remove(grid)
   match state.manifests.get(grid) {

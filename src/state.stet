@@ -170,6 +170,21 @@ pub fn State.jobs_for(self, drive: Name) -> List<Job> {
   @repairs.all().map(row => row.value().jobs_for(drive)).flatten()
 }
 
+// Call this before a grid is planned. A job that has ended may be given again, and its drive won't
+// know of that until it polls.
+pub fn State.forget_ended_jobs(edit self, grid: Name) {
+  told = @readers.all().filter(row => {
+    row.read(reader => reader.repair_jobs.any(job => job.block().grid == grid))
+  })
+
+  for drive in told.map(row => copy row.key()) {
+    left = @repairs.read(grid, repair => repair.jobs_for(drive)) else []
+    _ = @readers.update(drive, reader => {
+      reader.repair_jobs.retain(job => job.block().grid != grid or left.has(job))
+    })
+  }
+}
+
 // Call this when a block may have turned up. Its successor is forgotten at once, or it could get
 // the block when that's next lost.
 pub fn State.drop_spent_successors(edit self, grid: Name) {
