@@ -5,9 +5,9 @@ import ./footage { cell, Footage }
 import ./layout { Cell }
 
 // The lab has a token, and so do the drives a to q, those that are named for the cells of a 2 x 2
-// grid, and the spares s, t, x and y.
+// grid, and the spares s, t, u, x and y.
 pub fn tokens_setting() -> Text {
-  names = "lab a b c d e f g h i j k l m n o p q dp1 dp2 d1p d11 d12 d2p d21 d22 s t x y".words()
+  names = "lab a b c d e f g h i j k l m n o p q dp1 dp2 d1p d11 d12 d2p d21 d22 s t u x y".words()
   "TOKENS=" + names.map(name => "{name}:{token_of(name)}").join(",")
 }
 

@@ -1434,6 +1434,63 @@ test "a successor gets no block that has another copy, or that the retired drive
   })
 }
 
+// ## Out-of-date inventories
+
+// Only a drive that reports room can take 1.1, and u has a second copy of 1.2.
+fn lose_block_with_no_spare(d12_lists: [Str] = []) {
+  wipe(named_drives)
+  send_inventory("d12", d12_lists, room: 0)
+  record(small_grid())
+  send_inventory("u", ["g 1 1.2"], room: 0)
+  lab_says("RETIRE d11")
+}
+
+test "a recorded block bars its neighbors until two inventories have left it out" {
+  with_server(() => {
+    lose_block_with_no_spare()
+    match each("nothing", "retired", "damaged", "rewritten") {
+      "retired" => lab_says("RETIRE d12")
+      "damaged" => expect send("d12", "DAMAGED g 1 1.2") == "OK"
+      "rewritten" => {
+        lab_says("FORGET g")
+        lab_says(record_request(small_grid("g", 2), "dp1 dp2 d1p - u d2p d21 d22"))
+      }
+      else => {}
+    }
+
+    send_inventory("d12", [])
+    expect status() == "1.1 unplaced"
+    if each(true, false) { kill() } else { power_loss() }
+    start([])
+    expect status() == "1.1 unplaced"
+
+    send_inventory("d12", [])
+    footage = small_grid("g", if send("lab", "GRIDS").contains("g 2 ") { 2 } else { 1 })
+    expect do_jobs("d1p d12 u", footage) == "1.1 on d12"
+  })
+}
+
+test "one inventory is enough to leave out a block that an earlier one listed" {
+  with_server(() => {
+    is_listed_first = each(true, false)
+    if is_listed_first { lose_block_with_no_spare(["g 1 1.2"]) } else { lose_block_with_no_spare() }
+    if not is_listed_first { send_inventory("d12", ["g 1 1.2"]) }
+    send_inventory("d12", [])
+    expect do_jobs("d1p d12 u", small_grid()) == "1.1 on d12"
+  })
+}
+
+test "a recorded block that's been left out once is gone for all other purposes" {
+  with_server(() => {
+    set_up_with_spares()
+    send_inventory("d12", [], room: 3_000)
+    expect send("lab", "DRIVES").contains("\nd12 up 3000 0\n")
+
+    // d12 is the roomiest blank spare.
+    expect do_jobs("{named_drives} s t", small_grid()) == "1.2 on d12"
+  })
+}
+
 // ## Races and failures
 
 test "damage, a retirement and a forgotten generation are all remembered after a power failure" {
