@@ -54,6 +54,7 @@ type Event =
   | confirm(DriveNumber)
   | rewrite(Grid, Rewrite)
   | list_early(Grid, Rewrite)
+  | list_late(Grid, Rewrite, DriveNumber)
   | record(Grid)
   | forget(Grid)
   | scrub(Grid)
@@ -74,6 +75,11 @@ type Agent {
   unconfirmed: Set<BlockId> = Set(),  // what it has taken, but hasn't said that it's stored
   // the damage that the peer has been shown, and that it still lists
   exposed: Set<BlockId> = Set(),
+  // what the lab wrote after the agent's last inventory was made, and so isn't in `disk` yet
+  unseen: Map<BlockId, List<u8>> = Map(),
+  listed: Set<BlockId> = Set(),  // in its last inventory, unless it's been retired since
+  // for each recorded block that it hasn't listed, how many inventories have left that out
+  omissions: Map<BlockId, Int> = Map(),
   presence: Presence = :up,
 }
 
@@ -151,7 +157,13 @@ fn World.record(edit self, grid: Grid) {
 
   is_spent = @state.forgotten.get(grid.title) == manifest.generation
   expect (change(edit @state, state => lab.record(edit state, manifest, homes)) is none) == is_spent
-  if not is_spent { @recorded[grid.title] = edition }
+  if is_spent or @recorded.get(grid.title) == edition { return }
+  @recorded[grid.title] = edition
+  for edit agent in @agents {
+    for id in ids_for(agent, manifest, homes) {
+      if not agent.listed.has(id) and not agent.exposed.has(id) { agent.omissions[id] = 0 }
+    }
+  }
 }
 
 fn World.forget(edit self, grid: Grid) {
@@ -165,6 +177,7 @@ fn World.retire(edit self, number: Int) {
   reply = change(edit @state, state => lab.retire(edit state, agent.name))
   expect (reply is none) == (agent.presence is :retired)
   agent.presence = :retired
+  agent.listed.clear()
 }
 
 fn World.replace(edit self, number: Int, successor: Int) {
@@ -179,6 +192,7 @@ fn World.replace(edit self, number: Int, successor: Int) {
   expect (reply is none) == [number, successor].any(it => @agents[it].presence is :retired)
   if reply is none { return }
   @agents[number].presence = :retired
+  @agents[number].listed.clear()
   for id in on_record {
     @successors[id] = successor
     @stalls[id] = 0
@@ -194,7 +208,27 @@ fn World.add_drives(edit self, count: Size) {
   }
 }
 
+fn Agent.look_again(edit self) {
+  for id, bytes in replace(edit @unseen, Map()) { _ = @disk.get_or_insert(id, bytes) }
+}
+
 fn World.report(edit self, number: Int) {
+  @agents[number].look_again()
+  @send_inventory(number)
+}
+
+// The drive's inventory is made just before a rewrite, and arrives after its RECORD.
+fn World.list_late(edit self, grid: Grid, how: Rewrite, number: Int) {
+  @report(number)
+  before = Set.of(@agents[number].disk.keys())
+  @apply(:rewrite(grid, how))
+  edit agent = @agents[number]
+  agent.unseen = agent.disk.filter((id, _) => not before.has(id))
+  agent.disk.retain((id, _) => before.has(id))
+  @send_inventory(number)
+}
+
+fn World.send_inventory(edit self, number: Int) {
   edit agent = @agents[number]
   expect change(edit @state, state => {
     take_inventory(edit state, agent.name, agent.room, Set.of(agent.disk.keys()))
@@ -203,6 +237,9 @@ fn World.report(edit self, number: Int) {
   agent.presence = :up
   agent.unconfirmed.clear()
   agent.exposed.retain(id => agent.disk.has(id))
+  agent.listed = Set.of(agent.disk.keys())
+  for id in agent.omissions.keys() { agent.omissions.increment(id) }
+  agent.omissions.retain((id, count) => count < 2 and not agent.listed.has(id))
   @check_successors()
 }
 
@@ -272,7 +309,7 @@ fn World.do_job(edit self, number: Int, confirms: Bool) {
       // It's the footage as it is now, and its drive has nothing else from its row or column.
       footage = @recorded[id.grid].footage
       expect id.generation == footage.generation and block.bytes.value == footage.blocks[id.cell]
-      expect not agent.disk.any((held, _) => are_neighbors(held, id))
+      expect not agent.contents().any(held => are_neighbors(held, id))
 
       if not agent.disk.has(id) {
         expect agent.room >= footage.block_size
@@ -437,7 +474,7 @@ fn World.check_repairs(self) {
   for agent in @agents {
     assigned = repairs.flat_map(repair => ids_for(agent, repair.manifest, repair.assignments))
     for id in assigned {
-      expect not (agent.disk.keys() + assigned).any(other => are_neighbors(other, id))
+      expect not (agent.contents() + assigned).any(other => are_neighbors(other, id))
       expect agent.presence is :up
     }
 
@@ -615,8 +652,11 @@ fn World.scrub_in_peace(edit self, grid: Grid) {
   }
 }
 
+fn Agent.contents(self) -> List<BlockId> { @disk.keys() + @unseen.keys() }
+
 // A damaged or later copy of the same cell is in the way, as a neighbor is.
 fn Agent.could_take(self, id: BlockId, size: Size) -> Bool {
+  if @omissions.any((recorded, _) => are_neighbors(recorded, id)) { return false }
   size <= @room and not @disk.any((held, _) => {
     are_neighbors(held, id)
       or (held.grid == id.grid and held.cell == id.cell and held.generation >= id.generation)
@@ -629,6 +669,7 @@ fn World.apply(edit self, event: Event) {
   match event {
     :wipe(number) => {
       @agents[number].disk.clear()
+      @agents[number].unseen.clear()
       @report(number)
     }
     :rot(number, position, is_noticed) => @rot(number, position, is_noticed)
@@ -652,6 +693,7 @@ fn World.apply(edit self, event: Event) {
       @write(grid, how)
       for number in 0..4 { @report(number) }
     }
+    :list_late(grid, how, number) => @list_late(grid, how, number)
     :record(grid) => @record(grid)
     :forget(grid) => @forget(grid)
     :scrub(grid) => {
