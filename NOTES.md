@@ -24,6 +24,7 @@
    missing.
 10. A block never waits for its successor while another drive may take it.
 11. Once the peer has answered `OK`, the choice of a successor survives a crash.
+12. One out-of-date inventory never puts a replacement beside a recorded neighbor.
 
 ## Other rules
 - A generation covers the whole grid. After a rewrite, even an unchanged block counts only under the
@@ -31,6 +32,9 @@
 - A grid's generation numbers are never used again, even after `FORGET`.
 - `RECORD` may name only drives that have sent an inventory. A block is taken to be on its drive
   until that drive's next inventory.
+- A recorded block that no inventory has listed bars its neighbors even if it's found damaged, its
+  drive is retired and comes back, or its grid is rewritten or forgotten. A listing from before the
+  `RECORD` counts only if the copy is still on record then.
 - A `RECORD` that repeats the latest generation and its checksums is a retry. It's answered `OK` and
   changes nothing, whatever drives it names.
 - The lab makes the parity, and records a checksum for every block. The peer never makes one up.

@@ -6,7 +6,7 @@ import ./rejection { Rejection }
 import ./repair { Job }
 import ./scheduler
 import ./scrubber
-import ./state { copy_key, CopyKey, Drive, max_drives, State }
+import ./state { copy_key, CopyKey, Drive, max_drives, State, Unlisted }
 
 // Replaces what the peer knows of a drive. Blocks of every grid and generation are noted, since the
 // lab may record them later.
@@ -39,6 +39,7 @@ pub fn take_inventory(edit state: State, drive: Name, room: Size, blocks: Set<Bl
     scrubber.note_fault(edit state, drive, id, :unread)
   }
 
+  changed.extend(count_omissions(edit state, drive, blocks))
   for id in state.blocks_on(drive) {
     if blocks.has(id) { continue }
     state.copies.remove(copy_key(id, drive))
@@ -62,6 +63,26 @@ pub fn take_inventory(edit state: State, drive: Name, room: Size, blocks: Set<Bl
   }
 
   scheduler.retry_unplaced(edit state)
+}
+
+// Returns the grids with a recorded block that no longer bars its neighbors for being unlisted.
+fn count_omissions(edit state: State, drive: Name, listed: Set<BlockId>) -> List<Name> {
+  claim if (old state).is_valid() { state.is_valid() }
+
+  var freed = List<Name>()
+  for key in state.unlisted.all_with_key(it => it.drive, drive).keys() {
+    unlisted = state.unlisted.get(key) else panic("an index has only the keys of rows")
+    (grid, generation, _) = key
+    cells = unlisted.cells.filter(cell => not listed.has(BlockId { grid, generation, cell }))
+    if unlisted.was_left_out { freed.push(grid) }
+    if unlisted.was_left_out or cells.is_empty() {
+      state.unlisted.remove(key)
+    } else {
+      state.unlisted.put(key, Unlisted { cells, was_left_out: true })
+    }
+  }
+
+  freed
 }
 
 // Returns the drive's jobs, with those of the repairs first.

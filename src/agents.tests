@@ -382,6 +382,7 @@ fn World.restart(edit self) {
   saved.forgotten = copy @state.forgotten
   saved.drives = copy @state.drives
   saved.copies = copy @state.copies
+  saved.unlisted = copy @state.unlisted
   saved.successors = copy @state.successors
   for (grid, _) in @state.scrub_queue.all().to_list().sorted_by(row => row.1) {
     saved.enqueue_scrub(grid)

@@ -5,7 +5,7 @@ import ./manifest { Manifest, Name }
 import ./rejection { Rejection }
 import ./scheduler
 import ./scrubber
-import ./state { copy_key, max_grids, State, Successor }
+import ./state { copy_key, max_grids, State, Successor, Unlisted }
 
 // Records a new grid, or a rewrite of one. Each block is taken to be on its home drive until that
 // drive's next inventory. Sending the same manifest again changes nothing.
@@ -26,13 +26,24 @@ pub fn record(edit state: State, manifest: Manifest, homes: Map<Cell, Name>) {
   state.unsent.remove(manifest.grid)
   state.successors.remove(manifest.grid)
   scrubber.drop_grid(edit state, manifest.grid)
+  var unlisted = Map<Name, Unlisted>()
   for cell, drive in homes {
     invariant if (old state).is_valid() {
       every other: Name { other == manifest.grid or state.is_valid_for(other) }
     }
 
     if not state.drives.has(drive) { fail Rejection.missing }
-    _ = state.note_copy(manifest.id_of(cell), drive)
+    if state.note_copy(manifest.id_of(cell), drive) {
+      unlisted.get_or_insert(drive, Unlisted {}).cells.push(cell)
+    }
+  }
+
+  for drive, row in unlisted {
+    invariant if (old state).is_valid() {
+      every other: Name { other == manifest.grid or state.is_valid_for(other) }
+    }
+
+    state.unlisted.put((manifest.grid, manifest.generation, drive), row)
   }
 
   scheduler.review(edit state, manifest.grid)

@@ -3,8 +3,8 @@ import ./layout { Cell }
 import ./manifest { Name }
 
 // A copy of one of the grid's blocks, from any generation. It's replaceable if a rebuilt copy of
-// the same cell may go on its drive.
-pub data Holding { cell: Cell, is_replaceable: Bool }
+// the same cell may go on its drive. One that `seems_gone` only bars its neighbors.
+pub data Holding { cell: Cell, is_replaceable: Bool, seems_gone: Bool = false }
 
 // A drive that could take replacements, or that shows how the grid is laid out.
 pub data Candidate {
@@ -235,12 +235,16 @@ fn room_needed(assignments: Map<Cell, Name>, drive: Name, candidate: Candidate) 
 }
 
 fn Placement.load(self, drive: Name) -> Int {
-  @candidates[drive].holdings.size + @assignments.count((_, holder) => holder == drive)
+  @candidates[drive].holdings.count(held => not held.seems_gone) + @count_assigned(drive)
+}
+
+fn Placement.count_assigned(self, drive: Name) -> Int {
+  @assignments.count((_, holder) => holder == drive)
 }
 
 // Old copies don't count, and a replacement that's been taken counts as an assignment.
 fn Placement.has_one_block_to_a_drive(self) -> Bool {
   @candidates.all((drive, candidate) => {
-    @load(drive) - candidate.holdings.count(held => held.is_replaceable) <= 1
+    candidate.holdings.count(held => not held.is_replaceable) + @count_assigned(drive) <= 1
   })
 }

@@ -33,6 +33,20 @@ pub CopyIndexes is store.Indexes<CopyKey, Standing> {
   fn add_keys(edit self, key: CopyKey, _standing: Standing) { @drive.add(key.3) }
 }
 
+// The blocks that one RECORD put on one drive, and that no inventory of that drive has listed. An
+// inventory may have been made before the lab wrote them, so it takes two to show that they're
+// gone.
+pub data Unlisted { cells: List<Cell> = [], was_left_out: Bool = false }
+
+// The grid, the generation and the drive.
+pub type UnlistedKey = (Name, Generation, Name)
+
+pub data UnlistedIndexes { drive: store.Index<Name> }
+
+pub UnlistedIndexes is store.Indexes<UnlistedKey, Unlisted> {
+  fn add_keys(edit self, key: UnlistedKey, _unlisted: Unlisted) { @drive.add(key.2) }
+}
+
 // The drive that the lab has named for a missing block.
 pub data Successor {
   drive: Name,
@@ -72,6 +86,7 @@ pub type State {
   pub forgotten: store.Table<Name, Generation> = store.Table(),
   pub drives: store.Table<Name, Drive> = store.Table(max_rows: max_drives),
   pub copies: store.Table<CopyKey, Standing, store.InMemory, CopyIndexes> = store.Table(),
+  pub unlisted: store.Table<UnlistedKey, Unlisted, store.InMemory, UnlistedIndexes> = store.Table(),
   // For each grid's latest generation, the missing blocks that have a successor.
   pub successors: store.Table<Name, Map<Cell, Successor>> = store.Table(),
 
@@ -298,13 +313,18 @@ pub spec fn State.is_latest(self, grid: Name, manifest: Manifest) -> Bool {
 }
 
 // **Placement.** No drive is assigned a block while it's on record as holding another from that row
-// or column, of any generation or standing.
+// or column, of any generation or standing, or while one that the lab put there is unlisted.
 pub spec fn State.is_clear_of_copies(self, grid: Name, assignments: Map<Cell, Name>) -> Bool {
-  every key: CopyKey {
+  (every key: CopyKey {
     if key.0 == grid and @copies.row(key) is not none {
       gets_no_neighbor(assignments, key.3, key.2)
     }
-  }
+  })
+    and every key: UnlistedKey {
+      if key.0 == grid and @unlisted.row(key) is some(unlisted) {
+        every cell in unlisted.cells { gets_no_neighbor(assignments, key.2, cell) }
+      }
+    }
 }
 
 // Repairs aren't saved, so the peer starts out valid whatever its saved records say.

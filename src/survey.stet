@@ -3,7 +3,7 @@ import ./layout { Cell }
 import ./manifest { BlockId, Manifest, Name }
 import ./placement { Candidate, Holding }
 import ./planner { Lines }
-import ./state { CopyKey, State }
+import ./state { CopyKey, State, UnlistedKey }
 
 pub data Survey {
   holders: Map<Cell, Name>,  // a drive that each surviving block can be read from
@@ -73,11 +73,21 @@ spec fn shows(candidates: Map<Name, Candidate>, key: CopyKey) -> Bool {
   }
 }
 
+spec fn shows_unlisted(candidates: Map<Name, Candidate>, state: State, key: UnlistedKey) -> Bool {
+  state.unlisted.row(key) is not some(unlisted)
+    or every cell in unlisted.cells { shows(candidates, (key.0, key.1, cell, key.2)) }
+}
+
 pub fn candidates(state: State, manifest: Manifest) -> Map<Name, Candidate> {
   // **Placement.** A candidate shows every copy of the grid's blocks that it's on record as
   // holding, whatever its generation or standing.
   claim every key: CopyKey {
     if key.0 == manifest.grid and state.copies.row(key) is not none { shows(result, key) }
+  }
+
+  // So it does each block that the lab put there, and that it has yet to list or leave out twice.
+  claim every key: UnlistedKey {
+    if key.0 == manifest.grid { shows_unlisted(result, state, key) }
   }
 
   promised = promised_bytes(state, except: manifest.grid)
@@ -108,8 +118,38 @@ pub fn candidates(state: State, manifest: Manifest) -> Map<Name, Candidate> {
     candidate.holdings.push_unique(Holding { cell, is_replaceable })
   }
 
+  for row in state.unlisted.all().under(manifest.grid) {
+    invariant every key: CopyKey {
+      if key.0 == manifest.grid and state.copies.row(key) is not none { shows(found, key) }
+    }
+
+    invariant every key: UnlistedKey {
+      if key.0 == manifest.grid {
+        _rest.rows_left().has(key) or shows_unlisted(found, state, key)
+      }
+    }
+
+    edit candidate = found.get(row.key().2) else continue
+    add_unlisted(edit candidate.holdings, row.value().cells)
+  }
+
   found.retain((_, candidate) => candidate.room > 0 or not candidate.holdings.is_empty())
   found
+}
+
+fn add_unlisted(edit holdings: List<Holding>, cells: [Cell]) {
+  claim every before in old holdings {
+    any held in holdings { held.cell == before.cell }
+  }
+
+  claim every cell in cells {
+    any held in holdings { held.cell == cell }
+  }
+
+  for cell in cells {
+    if holdings.any(held => held.cell == cell) { continue }
+    holdings.push(Holding { cell, is_replaceable: true, seems_gone: true })
+  }
 }
 
 // Returns the room on each drive that's been assigned to the replacements of other grids, and that
