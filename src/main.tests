@@ -1434,6 +1434,46 @@ test "a successor gets no block that has another copy, or that the retired drive
   })
 }
 
+// ## Last copies
+
+// s is the only spare, and hasn't collected yet.
+fn rebuild_for_lone_spare() {
+  wipe(named_drives)
+  send_inventory("s", [])
+  record(small_grid())
+  lab_says("RETIRE d11")
+  deliver("1.p 1.2")
+}
+
+const both_kept = "OK 2\ng 1 1.p\ng 1 1.1"
+
+test "KEPT lists the blocks that a restart would lose, even while their repair is under way" {
+  with_server(() => {
+    rebuild_for_lone_spare()
+    expect status() == "1.1 ready s" and send("lab", "KEPT") == "OK 0"
+    for drive in ["d1p", "dp1"] { lab_says("RETIRE {drive}") }
+    expect send("lab", "KEPT") == both_kept
+    expect send("s", "KEPT") == "ERR bad" and send("lab", "KEPT g") == "ERR bad"
+
+    expect exchange("s", "TAKE g 1 1.1\n").starts_with("OK 8\n")
+    expect send("lab", "KEPT") == both_kept
+    send_inventory("t", [])
+    expect do_jobs(survivors, small_grid()) == "p.1 on t, 1.p on t, 1.1 on s"
+    expect send("lab", "KEPT") == "OK 0"
+  })
+}
+
+test "KEPT is in order of grid and then of cell, whatever order the blocks came in" {
+  with_server(() => {
+    set_up_small_grid(small_grid("h", 7))
+    record(small_grid())
+    lab_says("RETIRE d11")
+    for footage in [small_grid("h", 7), small_grid()] { expect do_jobs("d12 d1p", footage) == "" }
+    wipe("d1p d12 s t")
+    expect send("lab", "KEPT") == "OK 6\ng 1 1.p\ng 1 1.1\ng 1 1.2\nh 7 1.p\nh 7 1.1\nh 7 1.2"
+  })
+}
+
 // ## Out-of-date inventories
 
 // Only a drive that reports room can take 1.1, and u has a second copy of 1.2.
