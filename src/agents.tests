@@ -549,6 +549,19 @@ fn World.check_what_was_dropped(edit self) {
   @last_in_hand = in_hand
 }
 
+// If the lab would see no warning, the drives alone give all that the peer can.
+fn World.check_that_stopping_is_safe(self) {
+  in_hand = @in_hand()
+  for grid, edition in @recorded {
+    report = reports.status(@state, grid) catch _ { panic("the grid is recorded") }
+    if report.any(line => line.ends_with(" unplaced")) { continue }
+    footage = edition.footage
+    lost = footage.shape.cells().filter(at => not @is_on_a_drive(id_in(footage, at)))
+    beyond_repair = algebra.undetermined(footage.shape, lost, edition.wrong_parity)
+    expect not beyond_repair.any(at => in_hand.has(id_in(footage, at)))
+  }
+}
+
 // The peer names the blocks that are still missing, and has a good reason for each.
 fn World.check_what_is_left(self, edition: Edition, is_memory_full: Bool) {
   footage = edition.footage
@@ -715,6 +728,7 @@ fn World.apply(edit self, event: Event) {
   @check_repairs()
   @check_successors()
   @check_what_was_dropped()
+  @check_that_stopping_is_safe()
 }
 
 fn play(events: [Event], budget: Int = scheduler.max_budget) {
