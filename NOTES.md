@@ -25,6 +25,7 @@
 10. A block never waits for its successor while another drive may take it.
 11. Once the peer has answered `OK`, the choice of a successor survives a crash.
 12. One out-of-date inventory never puts a replacement beside a recorded neighbor.
+13. When `KEPT` lists nothing, a restart makes no block unrecoverable.
 
 ## Other rules
 - A generation covers the whole grid. After a rewrite, even an unchanged block counts only under the

@@ -549,16 +549,17 @@ fn World.check_what_was_dropped(edit self) {
   @last_in_hand = in_hand
 }
 
-// If the lab would see no warning, the drives alone give all that the peer can.
+// The drives alone give each block in hand that KEPT doesn't list.
 fn World.check_that_stopping_is_safe(self) {
   in_hand = @in_hand()
-  for grid, edition in @recorded {
-    report = reports.status(@state, grid) catch _ { panic("the grid is recorded") }
-    if report.any(line => line.ends_with(" unplaced")) { continue }
+  kept = reports.kept(@state)
+  spare = in_hand.filter(id => not kept.has(id.name()))
+  expect kept.size + spare.size == in_hand.size
+  for _, edition in @recorded {
     footage = edition.footage
     lost = footage.shape.cells().filter(at => not @is_on_a_drive(id_in(footage, at)))
     beyond_repair = algebra.undetermined(footage.shape, lost, edition.wrong_parity)
-    expect not beyond_repair.any(at => in_hand.has(id_in(footage, at)))
+    expect not beyond_repair.any(at => spare.has(id_in(footage, at)))
   }
 }
 

@@ -16,6 +16,7 @@ pub type LabRequest =
   | retire(drive: Name, successor: Name?)
   | drives
   | grids
+  | kept
   | status(grid: Name)
   | scrub(grid: Name)
   | scrubs
@@ -56,6 +57,7 @@ pub fn read_lab_request(edit connection: listener.Connection) -> LabRequest {
       :retire(parse_name(drive), parse_name(successor))
     ["DRIVES"] => :drives
     ["GRIDS"] => :grids
+    ["KEPT"] => :kept
     ["STATUS", grid] => :status(parse_name(grid))
     ["SCRUB", grid] => :scrub(parse_name(grid))
     ["SCRUBS"] => :scrubs

@@ -127,12 +127,18 @@ pub fn Repair.set_aside(edit self) {
 
 pub fn Repair.has_unplaced_block_in_hand(self) -> Bool { @unplaced.any(cell => @in_hand.has(cell)) }
 
+// The blocks in hand that the drives may not give again.
+pub fn Repair.kept(self, survey: Survey) -> List<Cell> {
+  at_risk = @at_risk(survey)
+  @in_hand.keys().filter(cell => at_risk.has(cell))
+}
+
 // Keeps the blocks that are about to be collected, and those that the drives may not give again.
 // Returns whether there were any others.
 fn Repair.drop_spare_blocks(edit self, survey: Survey) -> Bool {
-  at_risk = @at_risk(survey)
+  kept = @kept(survey)
   count = @in_hand.size
-  @in_hand.retain((cell, _) => at_risk.has(cell) or @assignments.has(cell))
+  @in_hand.retain((cell, _) => kept.has(cell) or @assignments.has(cell))
   @allowance = @in_hand.size
   @in_hand.size < count
 }

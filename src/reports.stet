@@ -39,6 +39,16 @@ fn outlook(repair: Repair, cell: Cell) -> Text {
   "rebuilding {drive} from {step.sources.map(source => source.name()).join(" ")}"
 }
 
+// Names the blocks that a restart might lose for good.
+pub fn kept(state: State) -> List<Text> {
+  state.repairs.all()
+    .map(row => {
+      manifest = row.value().manifest
+      row.value().kept(survey(state, manifest)).sorted().map(cell => manifest.id_of(cell).name())
+    })
+    .flatten()
+}
+
 pub fn scrubs(state: State, scrub_every: Duration?, now: Moment) -> List<Text> {
   running = state.first_to_scrub()
   state.manifests.all().map(row => {

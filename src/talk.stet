@@ -93,12 +93,15 @@ fn answer_lab(request: protocol.LabRequest, scrub_every: Duration?) -> Reply {
     :scrub(grid) => confirm(state => scrubber.request(edit state, grid))
     :scrubs => :listing(reports.scrubs(database.state(), scrub_every, Clock.now()))
     :findings(grid) => :listing(reports.findings(database.state(), grid))
-    :grids => {
-      // This surveys every grid, so other connections take turns with it.
-      state = database.state()
-      :listing(cores.compute(() => reports.grids(state)) else fail listener.EndReason.aborted)
-    }
+    :grids => long_listing(reports.grids)
+    :kept => long_listing(reports.kept)
   }
+}
+
+// The report may look at every grid, so other connections take turns with it.
+fn long_listing(report: pure fn(State) -> List<Text> uses nothing) -> Reply {
+  state = database.state()
+  :listing(cores.compute(() => report(state)) else fail listener.EndReason.aborted)
 }
 
 fn answer_agent(drive: Name, request: protocol.AgentRequest) -> Reply {
