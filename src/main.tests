@@ -1474,6 +1474,93 @@ test "KEPT is in order of grid and then of cell, whatever order the blocks came 
   })
 }
 
+// The peer has the last copies of 1.p and 1.1, and no drive has room.
+fn keep_two_blocks() {
+  rebuild_for_lone_spare()
+  for drive in ["d1p", "dp1"] { lab_says("RETIRE {drive}") }
+  wipe("s")
+}
+
+fn bring_back(name: Str) { send_inventory(home_of(name), ["g 1 {name}"], room: 0) }
+
+test "a returning drive's rotten copy costs nothing, whether it's of a kept block or of its parity" {
+  with_server(() => {
+    keep_two_blocks()
+    name = each("1.1", "1.p")
+    drive = home_of(name)
+    bring_back(name)
+    if each(false, true) {
+      for spare in ["s", "t"] { send_inventory(spare, []) }
+    }
+
+    expect send("lab", "KEPT") == both_kept
+    expect send(drive, "POLL") == "OK 1\nSEND g 1 {name}"
+    if each(false, true) {
+      expect send(drive, "DAMAGED g 1 {name}") == "OK"
+    } else {
+      expect send_block(drive, "g 1 {name}", "rotten!!") == "ERR checksum"
+    }
+
+    for spare in ["s", "t"] { send_inventory(spare, []) }
+    expect do_jobs("dp2 d12 d2p d21 d22 s t", small_grid()).count(" on ") == 3
+    expect send("lab", "GRIDS") == "OK 1\ng 1 0 0"
+  })
+}
+
+test "kept blocks are dropped once a returning drive has sent a sound copy" {
+  with_server(() => {
+    keep_two_blocks()
+    name = each("1.1", "1.p")
+    bring_back(name)
+
+    // It's asked again even as a last resort, since there's no other way.
+    if each(false, true) {
+      outlast_patience(polling: "dp2 d12 d2p d21 d22 s")
+      bring_back(name)
+    }
+
+    expect send("lab", "KEPT") == both_kept
+    deliver(name)
+    expect send("lab", "KEPT") == "OK 0" and send(home_of(name), "POLL") == "OK 0"
+  })
+}
+
+test "a listed copy is asked for only once a kept block depends on it" {
+  with_server(() => {
+    keep_two_blocks()
+    lab_says("RETIRE d12")
+    for name in ["1.2", "p.1"] {
+      bring_back(name)
+      expect send(home_of(name), "POLL") == "OK 0"
+    }
+
+    // With 1.p stored, the row would give 1.1.
+    send_inventory("s", [], room: 8)
+    expect do_jobs("s", small_grid()) == "1.p on s" and send("lab", "KEPT") == "OK 1\ng 1 1.1"
+    deliver("1.2")
+    expect send("lab", "KEPT") == "OK 0" and send("dp1", "POLL") == "OK 0"
+  })
+}
+
+test "a returning drive isn't asked for a block that the drives have shown they can give" {
+  with_server(() => {
+    rebuild_for_lone_spare()
+    bring_back("1.1")
+    expect send("d11", "POLL") == "OK 0" and send("lab", "KEPT") == "OK 0"
+  })
+}
+
+test "a second copy doesn't stand in for the one that was sent, until it's been sent too" {
+  with_server(() => {
+    rebuild_for_lone_spare()
+    send_inventory("u", ["g 1 1.p"], room: 0)
+    expect send("u", "POLL") == "OK 0"
+    lab_says("RETIRE d1p")
+    expect send("lab", "KEPT") == both_kept and send("u", "POLL") == "OK 1\nSEND g 1 1.p"
+    expect deliver_from("u", "1.p") == "OK" and send("lab", "KEPT") == "OK 0"
+  })
+}
+
 // ## Out-of-date inventories
 
 // Only a drive that reports room can take 1.1, and u has a second copy of 1.2.
