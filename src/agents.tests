@@ -80,6 +80,8 @@ type Agent {
   listed: Set<BlockId> = Set(),  // in its last inventory, unless it's been retired since
   // for each recorded block that it hasn't listed, how many inventories have left that out
   omissions: Map<BlockId, Int> = Map(),
+  // what it has sent sound or confirmed, and has had without a break since
+  shown: Set<BlockId> = Set(),
   presence: Presence = :up,
 }
 
@@ -234,6 +236,8 @@ fn World.send_inventory(edit self, number: Int) {
     take_inventory(edit state, agent.name, agent.room, Set.of(agent.disk.keys()))
   }) is not none
 
+  agent.shown.add_all(agent.unconfirmed)
+  agent.shown.retain(id => agent.presence is :up and agent.disk.has(id))
   agent.presence = :up
   agent.unconfirmed.clear()
   agent.exposed.retain(id => agent.disk.has(id))
@@ -296,6 +300,7 @@ fn World.do_job(edit self, number: Int, confirms: Bool) {
       bytes = agent.disk.get(id) else return
       is_for_scrub = scrubber.wants(@state, agent.name, id)
       is_sound = change(edit @state, state => receive(edit state, agent.name, Block(id, bytes)))
+      if is_sound == true { agent.shown.add(id) }
       if is_sound == false {
         agent.exposed.add(id)
         @ever_exposed.add((agent.name, id))
@@ -326,7 +331,9 @@ fn World.do_job(edit self, number: Int, confirms: Bool) {
 fn World.confirm(edit self, number: Int) {
   edit agent = @agents[number]
   for id in agent.unconfirmed {
-    _ = change(edit @state, state => confirm_stored(edit state, agent.name, id))
+    if change(edit @state, state => confirm_stored(edit state, agent.name, id)) is not none {
+      agent.shown.add(id)
+    }
   }
 
   agent.unconfirmed.clear()
@@ -532,34 +539,44 @@ fn World.is_on_a_drive(self, id: BlockId) -> Bool {
   @agents.any(agent => agent.presence is :up and agent.disk.has(id) and not agent.exposed.has(id))
 }
 
-// Short of a restart, a rewrite or FORGET, the peer lets go of a block only if the drives have it,
-// or their right parity gives it.
+// The blocks that right parity can't give from the copies that the drives have shown to be sound.
+fn World.in_doubt(self, edition: Edition) -> List<BlockId> {
+  footage = edition.footage
+  unshown = footage.shape.cells().filter(at => {
+    id = id_in(footage, at)
+    not @agents.any(it => it.presence is :up and it.shown.has(id) and not it.exposed.has(id))
+  })
+
+  algebra.undetermined(footage.shape, unshown, edition.wrong_parity).map(at => id_in(footage, at))
+}
+
+// Short of a restart, a rewrite or FORGET, the peer lets go of no block that's in doubt.
 fn World.check_what_was_dropped(edit self) {
   in_hand = @in_hand()
   for id in @last_in_hand {
-    if in_hand.has(id) or @is_on_a_drive(id) { continue }
+    if in_hand.has(id) { continue }
     edition = @recorded.get(id.grid) else continue
-    footage = edition.footage
-    if footage.generation != id.generation { continue }
-
-    lost = footage.shape.cells().filter(at => not @is_on_a_drive(id_in(footage, at)))
-    expect not algebra.undetermined(footage.shape, lost, edition.wrong_parity).has(id.cell)
+    expect not @in_doubt(edition).has(id)
   }
 
   @last_in_hand = in_hand
 }
 
-// The drives alone give each block in hand that KEPT doesn't list.
-fn World.check_that_stopping_is_safe(self) {
+// KEPT lists each block in hand that's in doubt. If it lists none of a grid, nothing is asked for
+// but the sources of that grid's repair.
+fn World.check_what_is_kept(self) {
   in_hand = @in_hand()
   kept = reports.kept(@state)
   spare = in_hand.filter(id => not kept.has(id.name()))
   expect kept.size + spare.size == in_hand.size
-  for _, edition in @recorded {
-    footage = edition.footage
-    lost = footage.shape.cells().filter(at => not @is_on_a_drive(id_in(footage, at)))
-    beyond_repair = algebra.undetermined(footage.shape, lost, edition.wrong_parity)
-    expect not beyond_repair.any(at => spare.has(id_in(footage, at)))
+  for grid, edition in @recorded {
+    repair = @state.repairs.get(grid) else continue
+    expect not @in_doubt(edition).any(id => spare.has(id))
+    if kept.any(line => line.starts_with("{grid} ")) { continue }
+    for job in @agents.flat_map(agent => repair.jobs_for(agent.name)) {
+      :read(id) = job else continue
+      expect not in_hand.has(id) and repair.reads.has(id.cell)
+    }
   }
 }
 
@@ -729,7 +746,7 @@ fn World.apply(edit self, event: Event) {
   @check_repairs()
   @check_successors()
   @check_what_was_dropped()
-  @check_that_stopping_is_safe()
+  @check_what_is_kept()
 }
 
 fn play(events: [Event], budget: Int = scheduler.max_budget) {
