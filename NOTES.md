@@ -16,7 +16,8 @@
    search for wrong lines whose mistakes cancel out.
 5. What the peer has confirmed survives a crash, and an interrupted repair starts again by itself.
 6. While it runs, the peer never drops the only means of recovering a block of a guarded grid's
-   latest generation. So it keeps a block that only untried parity could give again.
+   latest generation. So it keeps a block that only untried parity could give again, and no copy
+   that's merely listed makes it drop a kept block.
 7. Passing over a stuck drive never makes a block unrecoverable.
 8. A scrub ends with no findings only if it has read a sound copy of every block of that generation,
    and every row and column adds up.
@@ -60,8 +61,14 @@
 - If last resorts can't be avoided, those that have gone unsent the fewest times are tried first, so
   each way gets its turn. One stays a last resort even if its drive is retired and comes back.
 - A last resort may be rebuilt on the way to a missing block, and then `STATUS` names it as a source
-  although its drive isn't asked. It isn't replaced while its drive is up. When the peer decides what
-  to keep, it doesn't count on the drives for one.
+  although its drive isn't asked. It isn't replaced while its drive is up. It's asked for on a kept
+  block's account only if neither other copies nor the assigned replacements would give that block.
+- When the peer decides what to keep, it counts only on copies that were sent sound or confirmed as
+  replacements during that repair, and have been on an up drive ever since. So a second copy has to be
+  sent too, and so does a replacement that's first listed when its drive comes back.
+- A kept block with a listed copy isn't missing, so it's offered to no drive.
+- A `SEND` that a kept block depended on is withdrawn when none does any more. Wrong bytes for it still
+  get `ERR checksum`, and the copy counts as damaged.
 - A replacement goes to a drive that has taken it already, if there is one, and next to its
   successor. Otherwise, among those that README.md's rule on spares leaves, it goes to the one with
   the fewest of that grid's blocks, and then the most room. One with nowhere to go isn't rebuilt

@@ -24,13 +24,20 @@ pub fn take_inventory(edit state: State, drive: Name, room: Size, blocks: Set<Bl
   }
 
   changed.extend(state.grids_awaiting(drive))
+  was_up = state.is_up(drive)
   state.drives.put(drive, Drive { room })
 
   // As a sign of life, an inventory counts for the same as a poll, unless it finishes a job.
   jobs = check_in(edit state, drive)
   has_lost_source = jobs.any(job => job is :read(id) and not blocks.has(id))
-  if has_lost_source or blocks.any(id => state.has_taken(drive, id)) {
-    note_repair_job_done(edit state, drive)
+  confirmed = blocks.filter(id => state.has_taken(drive, id))
+  if has_lost_source or not confirmed.is_empty() { note_repair_job_done(edit state, drive) }
+
+  // What a drive took before it went down is as doubtful as the rest of what it lists.
+  for id in confirmed {
+    invariant if (old state).is_valid() { state.is_valid() }
+
+    if was_up { state.note_shown(id, drive) }
   }
 
   for id in scrubber.blocks_wanted_from(state, drive) {
@@ -132,8 +139,10 @@ pub fn receive(edit state: State, drive: Name, block: Block) -> Bool {
     state.repairs.put(block.id.grid, repair)
     note_repair_job_done(edit state, drive)
   } else if scrubber.wants(state, drive, block.id) {
+    if is_sound { state.note_shown(block.id, drive) }
     note_scrub_job_done(edit state, drive)
-  } else {
+  } else if is_sound or not state.is_doubted(drive, block.id) {
+    // A doubted copy's damage counts even if the kept blocks were stored while it was on its way.
     fail Rejection.unwanted
   }
 
@@ -143,6 +152,8 @@ pub fn receive(edit state: State, drive: Name, block: Block) -> Bool {
     report_damage(edit state, drive, block.id)
   } else if was_last_resort {
     scheduler.review(edit state, block.id.grid)  // The plan may now do without another one.
+  } else {
+    scheduler.review_kept(edit state, block.id.grid)
   }
 
   is_sound
@@ -210,6 +221,7 @@ pub fn confirm_stored(edit state: State, drive: Name, id: BlockId) {
     some(:released(_)) => {
       state.copies.put(copy_key(id, drive), :sound)
       note_repair_job_done(edit state, drive)
+      state.note_shown(id, drive)
       scheduler.note_stored(edit state, drive, id)
     }
     some(:sound) => {}

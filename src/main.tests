@@ -453,6 +453,7 @@ test "a block with nowhere to go is dropped once the drives can give it again" {
     leave_last_copy_with_peer()
     send_inventory("c", ["reel 1 1.p"], room: 0)
     send_inventory("a", ["reel 1 p.1"], room: 0)
+    expect send_cell("c", "1.p") == "OK"
     send_inventory("x", [])
     expect send("lab", "STATUS reel") == "OK 1\n1.1 rebuilding x from 1.p 1.2"
   })
@@ -1507,6 +1508,33 @@ test "a returning drive's rotten copy costs nothing, whether it's of a kept bloc
   })
 }
 
+test "a returning drive's wrong bytes count even if the spares have made them unnecessary" {
+  with_server(() => {
+    keep_two_blocks()
+    bring_back("1.1")
+    for spare in ["s", "t"] { send_inventory(spare, []) }
+    expect do_jobs("d12 d21 s t", small_grid()) == "p.1 on s, 1.p on s"
+    expect send("d11", "POLL") == "OK 0" and deliver_from("d11", "1.1") == "ERR unwanted"
+    expect send_block("d22", "g 1 2.2", "rotten!!") == "ERR unwanted"
+
+    expect send_block("d11", "g 1 1.1", "rotten!!") == "ERR checksum"
+    expect do_jobs("d12 d21 s t", small_grid()) == "1.1 on t"
+  })
+}
+
+test "an inventory that confirms a kept block lets it go, unless its drive has been down" {
+  with_server(() => {
+    keep_two_blocks()
+    send_inventory("s", [], room: 8)
+    expect exchange("s", "TAKE g 1 1.p\n").starts_with("OK 8\n")
+    was_down = each(false, true)
+    if was_down { outlast_patience(polling: "dp2 d12 d2p d21 d22") }
+    send_inventory("s", ["g 1 1.p"], room: 0)
+    expect send("lab", "KEPT") == if was_down { both_kept } else { "OK 0" }
+    expect send("s", "POLL") == if was_down { "OK 1\nSEND g 1 1.p" } else { "OK 0" }
+  })
+}
+
 test "kept blocks are dropped once a returning drive has sent a sound copy" {
   with_server(() => {
     keep_two_blocks()
@@ -1522,6 +1550,18 @@ test "kept blocks are dropped once a returning drive has sent a sound copy" {
     expect send("lab", "KEPT") == both_kept
     deliver(name)
     expect send("lab", "KEPT") == "OK 0" and send(home_of(name), "POLL") == "OK 0"
+  })
+}
+
+test "a last resort isn't asked for on account of kept blocks that are about to be safe" {
+  with_server(() => {
+    keep_two_blocks()
+    bring_back("1.1")
+    outlast_patience(polling: "dp2 d12 d2p d21 d22 s")
+    bring_back("1.1")
+    send_inventory("s", [])
+    expect send("d11", "POLL") == "OK 0" and send("lab", "KEPT") == both_kept
+    expect do_jobs("d21 s", small_grid()) == "p.1 on s, 1.p on s" and send("lab", "KEPT") == "OK 0"
   })
 }
 
@@ -1671,6 +1711,24 @@ test "the last copy is kept, in whatever order its sources go and the spares fil
     send_inventory("x", [])
     _ = do_jobs(all_drives, Footage(square))
     expect send("lab", "GRIDS") == "OK 1\nreel 1 0 0"
+  })
+}
+
+test "nothing is lost when a rotten copy races a sound one and the spares' inventories" {
+  with_server(() => {
+    keep_two_blocks()
+    for name in ["1.1", "1.p"] { bring_back(name) }
+    (rotten, sound, _) = simulate(
+      only: [],
+      () => tasks.all(
+        () => send_block("d11", "g 1 1.1", "rotten!!"),
+        () => deliver_from("d1p", "1.p"),
+        () => for spare in ["s", "t"] { send_inventory(spare, []) },
+      ),
+    )
+    expect rotten == "ERR checksum" and sound == "OK"
+    expect do_jobs("d1p d12 d21 s t", small_grid()).count(" on ") == 2
+    expect send("lab", "GRIDS") == "OK 1\ng 1 0 0" and send("lab", "KEPT") == "OK 0"
   })
 }
 

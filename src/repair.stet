@@ -16,8 +16,13 @@ pub type Repair {
   pub readonly is_active: Bool = false,
   in_hand: Map<Cell, Block> = Map(),
   sound_sums: Map<Lines, List<Cell>> = Map(),  // the sums that have given a right block
+  wrong: Lines = 0,  // the lines whose parity a scrub has found to be wrong
+  // The copies that their drives have sent sound or confirmed, and have had without a break since.
+  shown: Map<Cell, Name> = Map(),
   allowance: Int = 0,  // how many blocks the scheduler has set memory aside for
   pub readonly reads: Map<Cell, Name> = Map(),  // the blocks to be sent, and by whom
+  // The listed copies that kept blocks depend on. They're only hashed, so they need no allowance.
+  pub readonly checks: Map<Cell, Name> = Map(),
   pub readonly steps: List<Step> = [],  // the blocks to be rebuilt, in order
   pub readonly assignments: Map<Cell, Name> = Map(),  // the replacements to be stored, and by whom
   pub readonly unplaced: List<Cell> = [],  // what could be rebuilt, but has nowhere to go
@@ -53,11 +58,14 @@ pub fn Repair.replan(
   claim every cell in @unrecoverable { survey.missing.has(cell) and not @in_hand.has(cell) }
   claim every cell in @unplaced { placement.has_nowhere_to_go(cell, @assignments, candidates) }
 
+  @wrong = survey.wrong
   @plan_with_blocks_in_hand(survey, candidates, refuted)
   if @is_finished() { @set_aside() }
-  if not @is_active and @drop_spare_blocks(survey) {
+  if not @is_active and @drop_spare_blocks() {
     @plan_with_blocks_in_hand(survey, candidates, refuted)
   }
+
+  @choose_checks(survey)
 }
 
 fn Repair.plan_with_blocks_in_hand(
@@ -127,34 +135,86 @@ pub fn Repair.set_aside(edit self) {
 
 pub fn Repair.has_unplaced_block_in_hand(self) -> Bool { @unplaced.any(cell => @in_hand.has(cell)) }
 
-// The blocks in hand that the drives may not give again.
-pub fn Repair.kept(self, survey: Survey) -> List<Cell> {
-  at_risk = @at_risk(survey)
-  @in_hand.keys().filter(cell => at_risk.has(cell))
+// The blocks in hand that the drives may not give again. A copy that's only listed may have rotted,
+// so this counts on just those that have been shown to be sound.
+pub fn Repair.kept(self) -> List<Cell> {
+  safe = @safe_cells()
+  @in_hand.keys().filter(cell => not safe.has(cell))
+}
+
+fn Repair.safe_cells(self) -> Set<Cell> {
+  var safe = Set<Cell>()
+  _ = @count_on(@shown.keys(), edit safe)
+  safe
 }
 
 // Keeps the blocks that are about to be collected, and those that the drives may not give again.
 // Returns whether there were any others.
-fn Repair.drop_spare_blocks(edit self, survey: Survey) -> Bool {
-  kept = @kept(survey)
+fn Repair.drop_spare_blocks(edit self) -> Bool {
+  kept = @kept()
   count = @in_hand.size
   @in_hand.retain((cell, _) => kept.has(cell) or @assignments.has(cell))
   @allowance = @in_hand.size
   @in_hand.size < count
 }
 
+// Adds the cells to those that are `known`, and then what parity gives. Returns the steps for that.
+//
 // Parity that hasn't been tried may be wrong, and that would only show once the block was gone. So
-// this counts on just the sums that have given a right block. Nor does it count on a last resort,
-// or on wrong lines that happened to cancel out, since the planner won't use them again.
-fn Repair.at_risk(self, survey: Survey) -> Set<Cell> {
-  sums =
-    @sound_sums.filter_map((lines, sum) => if (lines & survey.wrong) == 0 { sum } else { none })
-  var at_risk = Set.of(survey.missing + survey.last_resorts.keys())
-  while sums.first_where(sum => sum.count(cell => at_risk.has(cell)) == 1) is some(sum) {
-    at_risk.retain(cell => not sum.has(cell))
+// this counts on just the sums that have given a right block. Nor does it count on wrong lines that
+// happened to cancel out, since the planner won't use them again.
+fn Repair.count_on(self, cells: [Cell], edit known: Set<Cell>) -> List<Step> {
+  known.extend(cells)
+  var steps = List<Step>()
+  loop {
+    count = steps.size
+    for lines, sum in @sound_sums {
+      if (lines & @wrong) != 0 { continue }
+      [target] = sum.filter(cell => not known.has(cell))[..] else continue
+      known.add(target)
+      steps.push(Step { target, sources: sum.filter(cell => cell != target), lines })
+    }
+
+    if steps.size == count { return steps }
+  }
+}
+
+// Asks for the listed copies that would give a kept block again, if they proved to be sound.
+pub fn Repair.choose_checks(edit self, survey: Survey) {
+  claim identical(@assignments, old @assignments)
+
+  kept = @kept()
+  @checks = Map()
+  if kept.is_empty() { return }
+
+  safe = @safe_cells()
+  var known = copy safe
+  var listed = survey.holders.keys().filter(cell => not survey.last_resorts.has(cell))
+  var steps = @count_on(listed, edit known)
+
+  // A last resort isn't asked for if storing the replacements will do as well.
+  _ = @count_on(@assignments.keys(), edit known)
+  for cell in survey.last_resorts.keys().sorted_by(it => survey.last_resorts[it]) {
+    if known.has(cell) { continue }
+    listed.push(cell)
+    steps.append(@count_on([cell], edit known))
   }
 
-  at_risk
+  for cell in steps_toward(kept, steps).flat_map(step => step.sources) + kept {
+    if listed.has(cell) and not safe.has(cell) { @checks[cell] = survey.holders[cell] }
+  }
+}
+
+// Call this when a drive has sent its copy sound, or confirmed it as a replacement.
+pub fn Repair.note_shown(edit self, drive: Name, id: BlockId) {
+  claim identical(@assignments, old @assignments)
+
+  if id.generation == @manifest.generation { _ = @shown.get_or_insert(id.cell, drive) }
+}
+
+// A copy that has been away may have rotted meanwhile, so it has to be shown again.
+pub fn Repair.forget_shown_unless(edit self, is_there: fn(Cell, Name) -> Bool) {
+  @shown.retain((cell, drive) => is_there(cell, drive))
 }
 
 // Call this when a step has given a block that matches its checksum.
@@ -196,16 +256,20 @@ pub fn Repair.jobs_for(self, drive: Name) -> List<Job> {
     if holder == drive and @in_hand.has(cell) { jobs.push(:collect(@manifest.id_of(cell))) }
   }
 
+  for cell, holder in @checks {
+    if holder == drive { jobs.push(:read(@manifest.id_of(cell))) }
+  }
+
   if @needs_memory() { return jobs }
   for cell, holder in @reads {
-    if holder == drive { jobs.push(:read(@manifest.id_of(cell))) }
+    if holder == drive and @checks.get(cell) != drive { jobs.push(:read(@manifest.id_of(cell))) }
   }
 
   jobs
 }
 
 pub fn Repair.wants(self, drive: Name, cell: Cell) -> Bool {
-  @reads.get(cell) == drive and not @needs_memory()
+  @checks.get(cell) == drive or (@reads.get(cell) == drive and not @needs_memory())
 }
 
 // Takes a block that the drive was asked for. Returns false, and drops it, if it's damaged.
@@ -216,6 +280,7 @@ pub fn Repair.receive(edit self, drive: Name, block: Block) -> Bool fails Reject
   if not @wants(drive, block.id.cell) { fail Rejection.unwanted }
   if not block.matches(@manifest) { return false }
   @accept(block)
+  @note_shown(drive, block.id)
   true
 }
 

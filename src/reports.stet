@@ -42,10 +42,11 @@ fn outlook(repair: Repair, cell: Cell) -> Text {
 // Names the blocks that a restart might lose for good.
 pub fn kept(state: State) -> List<Text> {
   state.repairs.all()
-    .map(row => {
-      manifest = row.value().manifest
-      row.value().kept(survey(state, manifest)).sorted().map(cell => manifest.id_of(cell).name())
-    })
+    .map(
+      row => row.read(
+        repair => repair.kept().sorted().map(cell => repair.manifest.id_of(cell).name())
+      )
+    )
     .flatten()
 }
 

@@ -132,6 +132,7 @@ fn replan(edit state: State, grid: Name) {
       if manifest.grid != grid { panic("a manifest is saved under its own grid's name") }
       repair = draft(state, manifest)
       if not repair.unplaced.is_empty() { state.short_of_drives.put(grid, true) }
+      state.note_doubted(grid, repair.checks)
       if repair.is_finished() and repair.bytes_in_hand() == 0 {
         state.repairs.remove(grid)
       } else {
@@ -159,6 +160,7 @@ pub fn draft(state: State, manifest: Manifest) -> Repair {
   found = survey.survey(state, manifest)
   candidates = if found.missing.is_empty() { Map() } else { survey.candidates(state, manifest) }
   var repair = repair_so_far(state, manifest)
+  repair.forget_shown_unless((cell, drive) => state.can_send(drive, manifest.id_of(cell)))
   repair.replan(found, candidates, state.refuted.get(manifest.grid) else [])
   repair
 }
@@ -188,7 +190,23 @@ pub fn note_stored(edit state: State, drive: Name, id: BlockId) {
     is_on_course = repair.note_stored(drive, id) and repair.is_active and not repair.is_finished()
   })
 
-  if is_on_course { state.drop_spent_successors(id.grid) } else { review(edit state, id.grid) }
+  if not is_on_course { return review(edit state, id.grid) }
+  state.drop_spent_successors(id.grid)
+  review_kept(edit state, id.grid)
+}
+
+// Call this when a copy or a sum has proved to be sound, as that changes what the kept blocks
+// depend on. An active repair drops nothing until it ends, so its plan can stay as it is.
+pub fn review_kept(edit state: State, grid: Name) {
+  claim if (old state).is_valid() { state.is_valid() }
+
+  is_keeping = state.repairs.read(grid, it => not it.checks.is_empty() or not it.kept().is_empty())
+  if is_keeping != true { return }
+  var repair = state.repairs.get(grid) else panic("the grid has a repair")
+  if not repair.is_active { return review(edit state, grid) }
+  repair.choose_checks(survey.survey(state, repair.manifest))
+  state.note_doubted(grid, repair.checks)
+  state.repairs.put(grid, repair)
 }
 
 // ## Rebuilding
@@ -211,10 +229,14 @@ pub fn finish_work(edit state: State, work: Work, rebuilt: Block?) {
   if state.manifests.get(grid) != work.manifest { return }
 
   match rebuilt {
-    some(block) => _ = state.repairs.update(grid, repair => {
-      repair.note_sound(work.step)
-      repair.accept(block)
-    })
+    some(block) => {
+      _ = state.repairs.update(grid, repair => {
+        repair.note_sound(work.step)
+        repair.accept(block)
+      })
+
+      review_kept(edit state, grid)
+    }
     none => {
       state.refuted.put(grid, (state.refuted.get(grid) else []) + [work.step.lines])
       review(edit state, grid)

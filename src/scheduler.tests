@@ -240,6 +240,14 @@ test "kept blocks that fill the budget hold up other repairs, but are still hand
   expect not state.repairs.has("kept")
 }
 
+test "a listed copy is asked for without waiting for a turn, and frees the kept blocks' memory" {
+  var state = with_kept_blocks()
+  block = block_of("kept", "1.1")
+  agents.take_inventory(edit state, "back", 0, Set.of([block.id]))
+  expect agents.poll(edit state, "back") == [:read(block.id)]
+  expect agents.receive(edit state, "back", block) and not state.repairs.has("kept")
+}
+
 test "a kept block is offered while all 64 places are taken, but the rest of its grid waits" {
   var state = with_kept_blocks()
   for number in 0..64 {

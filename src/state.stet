@@ -113,6 +113,8 @@ pub type State {
   // For each grid's latest generation, the copies that are a last resort, and how many times each
   // one's drive has gone down without sending it.
   pub unsent: store.Table<Name, Map<(Cell, Name), Int>, store.Unsaved> = store.Table(),
+  // For each grid's latest generation, the copies that a kept block has ever depended on.
+  pub doubted: store.Table<Name, Set<(Cell, Name)>, store.Unsaved> = store.Table(),
   // A drive's row is removed whenever it's heard from, and the watchdog adds it again.
   pub quiet_since: store.Table<Name, MonotonicTime, store.Unsaved> = store.Table(),
   // The running scrub, if there is one.
@@ -134,6 +136,10 @@ pub fn State.is_up(self, drive: Name) -> Bool { @drives.get(drive)?.is_up else f
 
 pub fn State.has_taken(self, drive: Name, id: BlockId) -> Bool {
   @copies.get(copy_key(id, drive)) is some(:released(_))
+}
+
+pub fn State.can_send(self, drive: Name, id: BlockId) -> Bool {
+  @copies.get(copy_key(id, drive)) is some(:sound) and @is_up(drive)
 }
 
 pub fn State.blocks_on(self, drive: Name) -> List<BlockId> {
@@ -246,6 +252,23 @@ pub fn State.note_sent(edit self, id: BlockId, drive: Name) -> Bool {
   if counts.swap_remove((id.cell, drive)) is none { return false }
   @unsent.put(id.grid, counts)
   true
+}
+
+pub fn State.note_doubted(edit self, grid: Name, copies: Map<Cell, Name>) {
+  if copies.is_empty() { return }
+  var doubted = @doubted.get(grid) else Set()
+  for cell, drive in copies { doubted.add((cell, drive)) }
+  @doubted.put(grid, doubted)
+}
+
+pub fn State.is_doubted(self, drive: Name, id: BlockId) -> Bool {
+  @can_send(drive, id) and @doubted.read(id.grid, copies => copies.has((id.cell, drive))) == true
+}
+
+pub fn State.note_shown(edit self, id: BlockId, drive: Name) {
+  claim if (old self).is_valid() { @is_valid() }
+
+  _ = @repairs.update(id.grid, repair => repair.note_shown(drive, id))
 }
 
 pub fn State.enqueue(edit self, grid: Name) { join(edit @queue, grid) }
