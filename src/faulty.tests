@@ -1,0 +1,175 @@
+// Plays spares that fail to store what they're offered, a second at a time, with a patience of 2s.
+import ./agents
+import ./blocks { Block }
+import ./footage { cell, Footage }
+import ./lab
+import ./layout { Shape }
+import ./manifest { BlockId, Manifest, Name }
+import ./repair { Job }
+import ./reports
+import ./scheduler
+import ./state { State }
+import ./watchdog
+
+type Habit =
+  | sound
+  | stuck      // It never collects.
+  | spoiler    // It takes each block, says DAMAGED, and sends an inventory without it.
+  | forgetful  // It takes each block, and neither stores nor confirms it.
+
+// Every agent polls, sends what it's asked for, and answers ERR inventory at once.
+data Agent { room: Size, habit: Habit, disk: Set<BlockId> = Set(), failures: Int = 0 }
+
+type Site {
+  state: State = State.new(),
+  footage: Footage = Footage(Shape { rows: 2, columns: 2 }),  // Every grid has the same bytes.
+  agents: Map<Name, Agent> = Map(),
+  now: MonotonicTime,
+  budget: Int = scheduler.max_budget,
+  is_slow: Bool = false,  // The scheduler doesn't run between a failure and the next inventory.
+}
+
+fn Site.new() -> Site { Site { now: Clock.monotonic() } }
+
+fn named(text: Str) -> Name { Name.of(text) else panic("a bad name") }
+
+fn Site.add_drive(edit self, drive: Name, room: Size, habit: Habit = :sound) {
+  @agents[drive] = Agent { room, habit }
+  @report(drive)
+}
+
+fn Site.report(edit self, drive: Name) {
+  agents.take_inventory(edit @state, drive, @agents[drive].room, @agents[drive].disk)
+}
+
+// Each block goes on a drive with no room that's named for its cell, unless 1.2 has another home.
+fn Site.record(edit self, grid: Str, prefix: Str = "d", home_of_1_2: Name? = none) {
+  manifest = Manifest { ..@footage.manifest(), grid: named(grid) }
+  var homes = Map.of(manifest.shape.cells(), at => (at, named(prefix + at.name().replace(".", ""))))
+  if home_of_1_2 is some(drive) { homes[cell("1.2")] = drive }
+  for at, drive in homes {
+    if not @agents.has(drive) { @add_drive(drive, 0) }
+    @agents[drive].disk.add(manifest.id_of(at))
+  }
+
+  lab.record(edit @state, manifest, homes)
+}
+
+fn Site.retire(edit self, drive: Name, successor: Name? = none) {
+  @agents.retain((name, _) => name != drive)
+  lab.retire(edit @state, drive, successor)
+}
+
+fn Site.run_peer(edit self) {
+  loop {
+    while scheduler.can_start_repair(@state, @budget) {
+      scheduler.start_repairs(edit @state, @budget)
+    }
+
+    work = scheduler.next_work(@state) else return
+    scheduler.finish_work(edit @state, work, work.run())
+  }
+}
+
+fn Site.recover_from_failure(edit self, drive: Name) {
+  @agents[drive].failures += 1
+  if not @is_slow { @run_peer() }
+  @report(drive)
+}
+
+fn Site.do_job(edit self, drive: Name, job: Job) {
+  id = job.block()
+  if job is :read(_) {
+    expect agents.receive(edit @state, drive, Block(id, @footage.blocks[id.cell]))
+    return
+  }
+
+  habit = @agents[drive].habit
+  if habit is not :stuck { _ = agents.release(edit @state, drive, id) }
+  match habit {
+    :stuck | :forgetful => {}
+    :spoiler => {
+      agents.report_damage(edit @state, drive, id)
+      @recover_from_failure(drive)
+    }
+    :sound => {
+      @agents[drive].disk.add(id)
+      @agents[drive].room -= @footage.block_size
+      agents.confirm_stored(edit @state, drive, id)
+    }
+  }
+}
+
+fn Site.run(edit self, seconds: Size) {
+  for _ in 0..seconds {
+    for drive in @agents.keys() {
+      @run_peer()
+      for job in agents.poll(edit @state, drive) {
+        @do_job(drive, job) catch :unwanted {}
+      }
+    }
+
+    @now += 1s
+    for drive, undone in watchdog.overdue_drives(edit @state, @now, 2s) {
+      expect watchdog.mark_down(edit @state, drive, undone)
+      @recover_from_failure(drive)
+    }
+  }
+}
+
+// How many grids' 1.1 the drive has.
+fn Site.stored_on(self, drive: Name) -> Int {
+  @agents[drive].disk.count(id => id.cell == cell("1.1"))
+}
+
+test "a faulty successor fails twice at most, however many grids it's named for" {
+  (habit, count) = each((Habit.spoiler, 1), (Habit.spoiler, 320), (Habit.stuck, 320))
+  var site = Site()
+  for number in 0..count { site.record("g{number}") }
+  site.add_drive("s", 5_000)
+  site.add_drive("t", 5_000, habit)
+  site.retire("d11", "t")
+  site.run(20)
+  expect site.agents["t"].failures == 2 and site.stored_on("s") == count
+}
+
+test "two faulty spares fail twice each at most, and then a sound one gets the block" {
+  habit: Habit = each(:stuck, :spoiler, :forgetful)
+  var site = Site()
+  site.record("g")
+  site.add_drive("t", 3_000, habit)
+  site.add_drive("u", 2_000, habit)
+  site.add_drive("s", 1_000)
+  site.retire("d11")
+  site.run(20)
+  expect site.agents.all((_, agent) => agent.failures <= 2) and site.stored_on("s") == 1
+}
+
+test "a lone spare is still offered the block after it has spoiled three copies" {
+  var site = Site()
+  site.record("g")
+  site.add_drive("t", 3_000, :spoiler)
+  site.retire("d11")
+  site.run(3)
+  expect site.agents["t"].failures == 3
+  site.agents["t"].habit = :sound
+  site.run(1)
+  expect site.stored_on("t") == 1
+}
+
+test "64 repairs that have only faulty spares let another through, and end once one works" {
+  habit: Habit = each(:stuck, :spoiler, :forgetful)
+  var site = Site()
+  site.add_drive("s", 5_000)
+  for number in 0..64 { site.record("g{number}", home_of_1_2: "s") }
+  site.record("h", prefix: "e")
+  for spare in ["t", "u"] { site.add_drive(named(spare), 5_000, habit) }
+  site.retire("d11")
+  site.retire("e11", "s")
+  site.run(20)
+  expect site.stored_on("s") == 1 and reports.status(site.state, "h").is_empty()
+
+  site.agents["t"].habit = :sound
+  site.run(10)
+  expect site.stored_on("t") == 64
+}
