@@ -52,6 +52,7 @@ type Event =
   | poll(DriveNumber)
   | do_job(DriveNumber, confirms: Bool)
   | confirm(DriveNumber)
+  | spoil(DriveNumber)
   | rewrite(Grid, Rewrite)
   | list_early(Grid, Rewrite)
   | list_late(Grid, Rewrite, DriveNumber)
@@ -83,6 +84,7 @@ type Agent {
   // what it has sent sound or confirmed, and has had without a break since
   shown: Set<BlockId> = Set(),
   presence: Presence = :up,
+  failures: Int = 0,
 }
 
 type Presence = up | quiet | retired
@@ -103,7 +105,6 @@ type World {
   scrubbed: Set<BlockId> = Set(),  // the right blocks that the running scrub has been sent
   ever_exposed: Set<(Name, BlockId)> = Set(),
   successors: Map<BlockId, Int> = Map(),  // the number of the drive that the lab has named
-  stalls: Map<BlockId, Int> = Map(),  // how often that has gone quiet with the block's TAKE undone
 }
 
 // Applies a change as the store does. Returns none if it's rejected.
@@ -178,8 +179,14 @@ fn World.retire(edit self, number: Int) {
   edit agent = @agents[number]
   reply = change(edit @state, state => lab.retire(edit state, agent.name))
   expect (reply is none) == (agent.presence is :retired)
-  agent.presence = :retired
-  agent.listed.clear()
+  agent.retire()
+}
+
+// The peer forgets what the drive has listed or taken.
+fn Agent.retire(edit self) {
+  @presence = :retired
+  @listed.clear()
+  @unconfirmed.clear()
 }
 
 fn World.replace(edit self, number: Int, successor: Int) {
@@ -193,12 +200,9 @@ fn World.replace(edit self, number: Int, successor: Int) {
   reply = change(edit @state, state => lab.retire(edit state, name, heir))
   expect (reply is none) == [number, successor].any(it => @agents[it].presence is :retired)
   if reply is none { return }
-  @agents[number].presence = :retired
-  @agents[number].listed.clear()
-  for id in on_record {
-    @successors[id] = successor
-    @stalls[id] = 0
-  }
+  @agents[number].retire()
+  @agents[successor].failures = 0
+  for id in on_record { @successors[id] = successor }
 }
 
 // ## The agents
@@ -236,6 +240,7 @@ fn World.send_inventory(edit self, number: Int) {
     take_inventory(edit state, agent.name, agent.room, Set.of(agent.disk.keys()))
   }) is not none
 
+  if agent.unconfirmed.any(id => agent.disk.has(id)) { agent.failures = 0 }
   agent.shown.add_all(agent.unconfirmed)
   agent.shown.retain(id => agent.presence is :up and agent.disk.has(id))
   agent.presence = :up
@@ -252,10 +257,8 @@ fn World.go_quiet(edit self, number: Int) {
   if agent.presence is not :up { return }
   _ = watchdog.overdue_drives(edit @state, MonotonicTime.distant_past(), 1s)
   unsent = watchdog.overdue_drives(edit @state, Clock.monotonic(), 1s)[agent.name]
-  for job in @state.jobs_for(agent.name) {
-    if job is :collect(id) and @successors.get(id) == number { @stalls.increment(id) }
-  }
-
+  has_take = @state.jobs_for(agent.name).any(job => job is :collect(_))
+  if has_take or not agent.unconfirmed.is_empty() { agent.failures += 1 }
   expect watchdog.mark_down(edit @state, agent.name, unsent)
   agent.presence = :quiet
   @ever_unsent.extend(unsent)
@@ -266,11 +269,28 @@ fn World.rot(edit self, number: Int, position: Int, is_noticed: Bool) {
   if agent.disk.is_empty() { return }
   id = copy agent.disk.keys()[position % agent.disk.size]
   agent.disk[id][0] +%= 1
-  if is_noticed
-      and change(edit @state, state => report_damage(edit state, agent.name, id)) is not none {
-    agent.exposed.add(id)
-    @ever_exposed.add((agent.name, id))
+  if is_noticed { @say_damaged(number, id) }
+}
+
+fn World.say_damaged(edit self, number: Int, id: BlockId) {
+  edit agent = @agents[number]
+  if change(edit @state, state => report_damage(edit state, agent.name, id)) is none { return }
+  agent.exposed.add(id)
+  @ever_exposed.add((agent.name, id))
+  if agent.unconfirmed.has(id) { agent.failures += 1 }
+  agent.unconfirmed.swap_remove(id)
+}
+
+// The drive takes what it's offered, can't read any of it back, and deletes it.
+fn World.spoil(edit self, number: Int) {
+  @poll(number)
+  while not @agents[number].jobs.is_empty() { @do_job(number, confirms: false) }
+  for id in copy @agents[number].unconfirmed {
+    @say_damaged(number, id)
+    @agents[number].disk.swap_remove(id)
   }
+
+  @report(number)
 }
 
 // Deletes what's damaged or out of date.
@@ -330,13 +350,13 @@ fn World.do_job(edit self, number: Int, confirms: Bool) {
 
 fn World.confirm(edit self, number: Int) {
   edit agent = @agents[number]
-  for id in agent.unconfirmed {
-    if change(edit @state, state => confirm_stored(edit state, agent.name, id)) is not none {
-      agent.shown.add(id)
-    }
+  for id in copy agent.unconfirmed {
+    if change(edit @state, state => confirm_stored(edit state, agent.name, id)) is none { continue }
+    agent.unconfirmed.swap_remove(id)
+    agent.shown.add(id)
+    agent.failures = 0
   }
 
-  agent.unconfirmed.clear()
   @check_successors()
 }
 
@@ -402,6 +422,7 @@ fn World.restart(edit self) {
   @sums = Sums()
   @work = none
   @last_in_hand = []
+  for edit agent in @agents { agent.failures = 0 }
   scheduler.review_all(edit @state)
 }
 
@@ -500,28 +521,49 @@ fn World.check_successors(edit self) {
     missing.extend(survey.survey(@state, manifest).missing.map(at => manifest.id_of(at)))
   }
 
-  stalls = copy @stalls
-  @successors.retain((id, _) => missing.has(id) and stalls[id] < 2)
+  @successors.retain((id, _) => missing.has(id))
   expect @state.successors.all().values().sum(row => row.size) == @successors.size
   for id, number in @successors {
     heir = @agents[number]
     expect @state.successors_in(id.grid).get(id.cell) == heir.name
     repair = @state.repairs.get(id.grid) else continue
     drive = repair.assignments.get(id.cell) else continue
-    if drive == heir.name or @state.retries.has(id.grid) or heir.presence is not :up { continue }
-
-    var rivals = ids_for(heir, repair.manifest, repair.assignments)
-    for other in @state.repairs.all().values() {
-      if other.manifest.grid == id.grid { continue }
-      rivals.extend(ids_for(heir, other.manifest, other.promises()))
-    }
-
-    needed = (rivals + [id]).sum(it => Int(@recorded[it.grid].footage.block_size))
+    if drive == heir.name or @state.retries.has(id.grid) { continue }
     expect @agents.any(agent => agent.presence is :up and agent.unconfirmed.has(id))
-      or rivals.any(rival => are_neighbors(rival, id))
-      or needed > heir.room
-      or not heir.could_take(id, repair.manifest.block_size)
+      or @agents.any(agent => agent.name == drive and heir.is_more_suspect_than(agent))
+      or not @could_be_assigned(heir, id)
   }
+}
+
+// A suspect is assigned a block that it hasn't taken only if no drive with fewer failures could be.
+fn World.check_suspects(self) {
+  for repair in @state.repairs.all().values() {
+    if @state.retries.has(repair.manifest.grid) { continue }
+    for agent in @agents {
+      for id in ids_for(agent, repair.manifest, repair.assignments) {
+        expect agent.unconfirmed.has(id) or not @agents.any(other => {
+          agent.is_more_suspect_than(other) and @could_be_assigned(other, id)
+        })
+      }
+    }
+  }
+}
+
+fn Agent.is_more_suspect_than(self, other: Agent) -> Bool {
+  @failures >= 2 and @failures > other.failures
+}
+
+// Returns whether the drive could take a block that's being repaired, beside all that it's to get.
+fn World.could_be_assigned(self, agent: Agent, id: BlockId) -> Bool {
+  rivals = @state.repairs.all().values().flat_map(repair => {
+    is_own = repair.manifest.grid == id.grid
+    ids_for(agent, repair.manifest, if is_own { repair.assignments } else { repair.promises() })
+  })
+
+  needed = (rivals + [id]).sum(it => Int(@recorded[it.grid].footage.block_size))
+  agent.presence is :up
+    and agent.could_take(id, needed)
+    and not rivals.any(rival => are_neighbors(rival, id))
 }
 
 fn ids_for(agent: Agent, manifest: Manifest, drives: Map<Cell, Name>) -> List<BlockId> {
@@ -717,6 +759,7 @@ fn World.apply(edit self, event: Event) {
     :poll(number) => @poll(number)
     :do_job(number, confirms) => @do_job(number, confirms)
     :confirm(number) => @confirm(number)
+    :spoil(number) => @spoil(number)
     :rewrite(grid, how) => {
       @write(grid, how)
       @record(grid)
@@ -747,6 +790,7 @@ fn World.apply(edit self, event: Event) {
   @check_successors()
   @check_what_was_dropped()
   @check_what_is_kept()
+  @check_suspects()
 }
 
 fn play(events: [Event], budget: Int = scheduler.max_budget) {
@@ -800,6 +844,18 @@ test "the same holds while drives are replaced over and over" (
   for (number, successor, event, confirms) in turns {
     work: Event = :everyone_works(confirms)
     events.extend([:replace(number, successor), work, event, :wipe(number), work, work])
+  }
+
+  play(events)
+}
+
+test "the same holds while drives fail over and over" (turns: [(DriveNumber, Bool, Event?); 30]) {
+  set_time_limit(120s)
+  var events: List<Event> = [:everyone_works(false)]
+  for (number, spoils, event) in turns {
+    events.extend([:set_room(number, 32), :plan, :begin_rebuild, :end_rebuild])
+    if spoils { events.push(:spoil(number)) } else { events.extend([:go_quiet(number), :report(number)]) }
+    if event is some(mishap) { events.push(mishap) }
   }
 
   play(events)

@@ -173,3 +173,56 @@ test "64 repairs that have only faulty spares let another through, and end once 
   site.run(10)
   expect site.stored_on("t") == 64
 }
+
+type Spare = s | t | u
+
+// Some grids that lose the same drives. A spare that's barred has an old 1.2 of each.
+data Batch { is_large: Bool, loses_two: Bool, barred: Set<Spare>, successor: Spare? }
+
+// A repair holds from 24 to 40 bytes.
+type TightBudget = Int where 1 <= it <= 100
+
+test "whatever the spares do, each block is stored if one that works may take it" (
+  spares: [(Habit, Bool); 3],
+  batches: [Batch; 3],
+  budget: TightBudget?,
+  is_slow: Bool,
+) {
+  set_time_limit(120s)
+  var site = Site { ..Site(), budget: budget else scheduler.max_budget, is_slow }
+  var working = List<Spare>(), due = List<Name>()
+  for i, spare in Spare.all {
+    (habit, recovers) = spares[i]
+    site.add_drive(named(spare.name), 5_000, habit)
+    if habit is :sound or recovers { working.push(spare) }
+  }
+
+  // A large batch takes all the places, or all the memory.
+  for i, batch in batches {
+    count = if not batch.is_large { 1 } else if budget is none { 64 } else { 5 }
+    for number in 0..count {
+      grid = named("g{i}-{number}")
+      site.record(grid, prefix: "d{i}-")
+      if working.any(spare => not batch.barred.has(spare)) { due.push(grid) }
+      for spare in batch.barred {
+        site.agents[named(spare.name)].disk.add(BlockId { grid, generation: 0, cell: cell("1.2") })
+      }
+    }
+
+    for spare in Spare.all { site.report(named(spare.name)) }
+    site.retire(named("d{i}-11"), batch.successor.map(spare => named(spare.name)))
+    if batch.loses_two { site.retire(named("d{i}-22")) }
+  }
+
+  site.run(15)
+  for spare in working { site.agents[named(spare.name)].habit = :sound }
+  for _ in 0..200 {
+    due.retain(
+      grid => not (reports.status(site.state, grid) catch _ { panic("it's recorded") }).is_empty()
+    )
+    if due.is_empty() { break }
+    site.run(1)
+  }
+
+  expect due.is_empty()
+}
