@@ -854,7 +854,12 @@ test "the same holds while drives fail over and over" (turns: [(DriveNumber, Boo
   var events: List<Event> = [:everyone_works(false)]
   for (number, spoils, event) in turns {
     events.extend([:set_room(number, 32), :plan, :begin_rebuild, :end_rebuild])
-    if spoils { events.push(:spoil(number)) } else { events.extend([:go_quiet(number), :report(number)]) }
+    if spoils {
+      events.push(:spoil(number))
+    } else {
+      events.extend([:go_quiet(number), :report(number)])
+    }
+
     if event is some(mishap) { events.push(mishap) }
   }
 

@@ -11,6 +11,7 @@ pub data Candidate {
   room: Size,  // in blocks
   holdings: List<Holding>,
   taken: List<Cell> = [],  // the replacements that it has collected, which need no more room
+  suspicion: Size = 0,     // how many times it has failed, if that makes it suspect
 }
 
 type Placement {
@@ -73,11 +74,21 @@ spec fn could_take(
     and (candidate.taken.has(cell) or room_left(assignments, drive, candidate) > 0)
 }
 
+// A drive is assigned a cell that it hasn't taken only if no less suspect one could take it.
+spec fn avoids_suspects(assignments: Map<Cell, Name>, candidates: Map<Name, Candidate>) -> Bool {
+  every cell, drive in assignments {
+    every other, rival in candidates {
+      if candidates.get(drive) is some(chosen) and rival.suspicion < chosen.suspicion {
+        chosen.taken.has(cell) or not could_take(assignments, other, rival, cell)
+      }
+    }
+  }
+}
+
 // Leaves out a cell if no drive can be found for it. The `earlier` assignments are kept if they're
 // still allowed and aren't in the way, as their drives may be about to collect them.
 //
-// A cell that no drive has taken goes to its successor, if that may have it, unless fewer cells
-// would get a drive then, or fewer of those `in_hand`.
+// The drives that aren't suspect get what they can, and then the suspects get what's left in turn.
 pub fn place(
   cells: [Cell],
   candidates: Map<Name, Candidate>,
@@ -92,6 +103,46 @@ pub fn place(
   claim is_within_room(result, candidates)
 
   // A cell is left out only if no drive could take it as well. So none waits for its successor.
+  claim every cell in cells {
+    result.has(cell) or has_nowhere_to_go(cell, result, candidates)
+  }
+
+  // **Suspects.** That comes ahead of successors and earlier assignments.
+  claim avoids_suspects(result, candidates)
+
+  if candidates.all((_, it) => it.suspicion == 0) {
+    return place_among_equals(cells, candidates, earlier, successors, in_hand)
+  }
+
+  var proposed = Map<Cell, Name>()
+  for suspicion in Set.of(candidates.map((_, it) => it.suspicion)).keys().sorted() {
+    var equals = copy candidates
+    for _, edit candidate in equals {
+      if candidate.suspicion != suspicion { candidate.room = 0 }
+    }
+
+    left = cells.filter(cell => not proposed.has(cell))
+    for cell, drive in place_among_equals(left, equals, earlier, successors, in_hand) {
+      proposed[cell] = drive
+    }
+  }
+
+  var placement = Placement { candidates }
+  placement.assign_rest(proposed.keys() + cells, proposed)
+  placement.assignments
+}
+
+// A cell that no drive has taken goes to its successor, if that may have it, unless fewer cells
+// would get a drive then, or fewer of those `in_hand`.
+fn place_among_equals(
+  cells: [Cell],
+  candidates: Map<Name, Candidate>,
+  earlier: Map<Cell, Name>,
+  successors: Map<Cell, Name>,
+  in_hand: [Cell],
+) -> Map<Cell, Name> {
+  claim is_spread_out(result, candidates)
+  claim is_within_room(result, candidates)
   claim every cell in cells {
     result.has(cell) or has_nowhere_to_go(cell, result, candidates)
   }
@@ -124,6 +175,10 @@ pub fn place(
 }
 
 fn places_as_many(a: Map<Cell, Name>, b: Map<Cell, Name>, cells: [Cell], in_hand: [Cell]) -> Bool {
+  claim if result {
+    cells.count(cell => a.has(cell)) >= cells.count(cell => b.has(cell))
+  }
+
   cells.count(cell => a.has(cell)) >= cells.count(cell => b.has(cell))
     and in_hand.count(cell => a.has(cell)) >= in_hand.count(cell => b.has(cell))
 }
@@ -159,16 +214,33 @@ fn place_around(
   }
 
   // The moves for later cells may have cleared a drive for one that was passed over.
-  for done, cell in cells {
-    invariant identical(placement.candidates, candidates)
-    invariant every seen in cells[..done] {
-      placement.assignments.has(seen) or has_nowhere_to_go(seen, placement.assignments, candidates)
-    }
+  placement.assign_rest(cells)
+  placement.assignments
+}
 
-    if not placement.assignments.has(cell) { _ = placement.assign_to_best(cell) }
+// Finds a drive for each cell that has none, without moving any other.
+fn Placement.assign_rest(edit self, cells: [Cell], proposed: Map<Cell, Name> = Map()) {
+  claim identical(@candidates, old @candidates)
+  claim every cell in cells {
+    @assignments.has(cell) or has_nowhere_to_go(cell, @assignments, @candidates)
   }
 
-  placement.assignments
+  claim if avoids_suspects(old @assignments, @candidates) {
+    avoids_suspects(@assignments, @candidates)
+  }
+
+  for done, cell in cells {
+    invariant identical(@candidates, old @candidates)
+    invariant every seen in cells[..done] {
+      @assignments.has(seen) or has_nowhere_to_go(seen, @assignments, @candidates)
+    }
+
+    invariant if avoids_suspects(old @assignments, @candidates) {
+      avoids_suspects(@assignments, @candidates)
+    }
+
+    if not @assignments.has(cell) { _ = @assign_to_best(cell, proposed.get(cell)) }
+  }
 }
 
 // Assigns the cell to a drive, moving other replacements out of the way if it has to. Returns false
@@ -194,16 +266,29 @@ fn Placement.find_drive(edit self, cell: Cell, edit moved: Set<Cell>) -> Bool {
   false
 }
 
-// A drive that has taken the block already comes first, as a restart forgets whose it was. A lost
-// drive's blocks share no line, so once a blank spare has one of them it can take the rest. Beyond
-// that, the best drive is the one with the least of this grid, and then the most room.
-fn Placement.assign_to_best(edit self, cell: Cell) -> Bool {
+// Among the least suspect drives, the one that's `proposed` comes first. Next is one that has taken
+// the block already, as a restart forgets whose it was. A lost drive's blocks share no line, so
+// once a blank spare has one of them it can take the rest. Beyond that, the best drive is the one
+// with the least of this grid, and then the most room.
+fn Placement.assign_to_best(edit self, cell: Cell, proposed: Name? = none) -> Bool {
+  claim if avoids_suspects(old @assignments, @candidates) and not (old @assignments).has(cell) {
+    avoids_suspects(@assignments, @candidates)
+  }
+
   allowed = @candidates.keys().filter(drive => @allows(cell, drive))
   best = allowed.min_by(drive => {
     load = @load(drive)
     candidate = @candidates[drive]
-    (not candidate.taken.has(cell), @saves_blanks and load == 0, load, -candidate.room)
+    is_taken = candidate.taken.has(cell)
+    suspicion = if is_taken { 0 } else { candidate.suspicion }
+    (suspicion, proposed != drive, not is_taken, @saves_blanks and load == 0, load, -candidate.room)
   }) else return false
+
+  prove every other, rival in @candidates {
+    if rival.suspicion < @candidates[best].suspicion {
+      @candidates[best].taken.has(cell) or not @allows(cell, other)
+    }
+  }
 
   @assign(cell, best)
 }

@@ -201,3 +201,33 @@ test "successors cost no block a drive, and placing again moves nothing" (
     or successors.count((at, drive) => second.get(at) == drive)
       > successors.count((at, drive) => first.get(at) == drive)
 }
+
+// ## Suspects
+
+fn suspect(failures: Size, candidate: Candidate = holding("")) -> Candidate {
+  Candidate { ..candidate, suspicion: failures }
+}
+
+test "a suspect comes last, even as a successor, with the block assigned, or to save a blank spare" {
+  drives = [suspect(3, holding("2.2 3.3")), suspect(each(0, 2), holding("", room: 1))]
+  expect placed_with(each("", "1.1=0"), "1.1", drives, earlier: each("", "1.1=0")) == "d1"
+}
+
+test "suspects get what's left in order of their failures, and keep what they have taken" {
+  expect placed("1.1 1.2 1.3 1.4", [suspect(5), suspect(2), holding("")]) == "d2 d1 d0 -"
+
+  taker = Candidate { ..holding("1.1", room: 0, is_replaceable: true), taken: cells("1.1") }
+  expect placed("1.1", [suspect(2, taker), holding("")]) == "d0"
+}
+
+test "blocks move over, and leave their successors, to keep another off a suspect" {
+  drives = [holding(""), holding("3.2"), suspect(2)]
+  expect placed_with(each("", "1.1=0"), "1.1 1.2", drives, earlier: "1.1=0 1.2=2") == "d1 d0"
+}
+
+test "the usual rules choose among suspects that have failed as often" {
+  drives = [suspect(2), suspect(2, holding("", room: 1))]
+  expect placed("1.1", drives) == "d0"
+  expect placed_with("1.1=1", "1.1", drives) == "d1"
+  expect placed_with("", "1.1", drives, earlier: "1.1=1") == "d1"
+}
