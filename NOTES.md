@@ -1,9 +1,10 @@
 # Notes
 
 ## Open questions
-- **How long does a block wait for a successor that's stuck?** An agent that never collects can come
-  back with an inventory each time that it goes down, and would win the block back for ever. That
-  breaks rule 10, so the choice ends the second time that it goes down with the block's `TAKE` undone.
+- **Should a drive fail if it confirms a replacement and then loses it?** By README.md's rule it
+  doesn't, so two such drives could still pass a block back and forth.
+- **Should a drive go down if it leaves a `TAKE` undone, but keeps doing other repairs' `SEND`s?** Each
+  one shows that it's alive, so it doesn't fail until it has been a whole patience without one.
 
 ## Rules that must always hold
 1. A rebuilt block is released only if it matches its recorded checksum.
@@ -27,6 +28,7 @@
 11. Once the peer has answered `OK`, the choice of a successor survives a crash.
 12. One out-of-date inventory never puts a replacement beside a recorded neighbor.
 13. When `KEPT` lists nothing, a restart makes no block unrecoverable.
+14. Drives that fail to store never keep a block for good from a sound drive that may take it.
 
 ## Other rules
 - A generation covers the whole grid. After a rewrite, even an unchanged block counts only under the
@@ -56,8 +58,13 @@
   its last `POLL` listed. So an agent may work through a long list of scrub jobs before it polls
   again, but can't hold up a repair by doing them in its place. A job that has ended and is given
   again is a new one, which that `POLL` didn't list.
-- A drive that's down comes back with its next inventory. Apart from its last resorts, it's then
-  trusted to do its jobs again.
+- A drive that's down comes back with its next inventory. Apart from its last resorts and its
+  failures, it's then trusted to do its jobs again.
+- Going down is one failure, however many `TAKE`s it leaves. An inventory that lists a taken replacement
+  confirms it, and so starts the count afresh. Being retired and coming back doesn't.
+- Suspects get only the blocks that are left once the other drives have been assigned what they can,
+  even if another arrangement would place more. The usual rules choose among those with as many
+  failures. A suspect successor stays named, so its blocks move back if it's trusted again in time.
 - If last resorts can't be avoided, those that have gone unsent the fewest times are tried first, so
   each way gets its turn. One stays a last resort even if its drive is retired and comes back.
 - A last resort may be rebuilt on the way to a missing block, and then `STATUS` names it as a source
@@ -69,9 +76,9 @@
 - A kept block with a listed copy isn't missing, so it's offered to no drive.
 - A `SEND` that a kept block depended on is withdrawn when none does any more. Wrong bytes for it still
   get `ERR checksum`, and the copy counts as damaged.
-- A replacement goes to a drive that has taken it already, if there is one, and next to its
-  successor. Otherwise, among those that README.md's rule on spares leaves, it goes to the one with
-  the fewest of that grid's blocks, and then the most room. One with nowhere to go isn't rebuilt
+- A replacement goes to a drive that has taken it already, if there is one. Suspects apart, its
+  successor is next. Otherwise, among those that README.md's rule on spares leaves, it goes to the one
+  with the fewest of that grid's blocks, and then the most room. One with nowhere to go isn't rebuilt
   unless another needs it, and is tried again after each inventory.
 - Rule 3 holds for a successor too, and room that it has promised to other grids counts as used. A
   block that was assigned elsewhere moves to it as soon as it may, until another drive takes it.

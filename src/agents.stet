@@ -32,6 +32,7 @@ pub fn take_inventory(edit state: State, drive: Name, room: Size, blocks: Set<Bl
   has_lost_source = jobs.any(job => job is :read(id) and not blocks.has(id))
   confirmed = blocks.filter(id => state.has_taken(drive, id))
   if has_lost_source or not confirmed.is_empty() { note_repair_job_done(edit state, drive) }
+  if not confirmed.is_empty() { scheduler.trust_again(edit state, drive) }
 
   // What a drive took before it went down is as doubtful as the rest of what it lists.
   for id in confirmed {
@@ -167,15 +168,20 @@ pub fn report_damage(edit state: State, drive: Name, id: BlockId) {
 
   // As with an inventory, this counts for the same as a poll unless it finishes a job.
   jobs = check_in(edit state, drive)
-  if jobs.has(:read(id)) or state.has_taken(drive, id) {
+  is_spoiled = state.has_taken(drive, id)
+  if jobs.has(:read(id)) or is_spoiled {
     note_repair_job_done(edit state, drive)
   } else if scrubber.wants(state, drive, id) {
     note_scrub_job_done(edit state, drive)
   }
 
   scrubber.note_fault(edit state, drive, id, :damaged)
+  if is_spoiled { state.note_failure(drive) }
   state.copies.put(copy_key(id, drive), :damaged)
   scheduler.review(edit state, id.grid)
+  if is_spoiled and state.is_suspect(drive) {
+    for grid in state.grids_assigned_to(drive) { scheduler.review(edit state, grid) }
+  }
 }
 
 // From here on the drive counts as holding the block, and as having that much less room, even if
@@ -222,6 +228,7 @@ pub fn confirm_stored(edit state: State, drive: Name, id: BlockId) {
       state.copies.put(copy_key(id, drive), :sound)
       note_repair_job_done(edit state, drive)
       state.note_shown(id, drive)
+      scheduler.trust_again(edit state, drive)
       scheduler.note_stored(edit state, drive, id)
     }
     some(:sound) => {}

@@ -256,12 +256,12 @@ fn World.go_quiet(edit self, number: Int) {
   edit agent = @agents[number]
   if agent.presence is not :up { return }
   _ = watchdog.overdue_drives(edit @state, MonotonicTime.distant_past(), 1s)
-  unsent = watchdog.overdue_drives(edit @state, Clock.monotonic(), 1s)[agent.name]
+  undone = watchdog.overdue_drives(edit @state, Clock.monotonic(), 1s)[agent.name]
   has_take = @state.jobs_for(agent.name).any(job => job is :collect(_))
   if has_take or not agent.unconfirmed.is_empty() { agent.failures += 1 }
-  expect watchdog.mark_down(edit @state, agent.name, unsent)
+  expect watchdog.mark_down(edit @state, agent.name, undone)
   agent.presence = :quiet
-  @ever_unsent.extend(unsent)
+  @ever_unsent.extend(undone.filter_map(job => if job is :read(id) { id } else { none }))
 }
 
 fn World.rot(edit self, number: Int, position: Int, is_noticed: Bool) {

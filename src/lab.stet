@@ -74,6 +74,7 @@ pub fn retire(edit state: State, drive: Name, successor: Name? = none) {
   if successor is some(name) {
     if not state.drives.has(name) { fail Rejection.missing }
     name_successor(edit state, drive, name)
+    scheduler.trust_again(edit state, name)
   }
 
   grids = state.grids_relying_on(drive)

@@ -1435,6 +1435,75 @@ test "a successor gets no block that has another copy, or that the retired drive
   })
 }
 
+// ## Suspects
+
+fn spoil(drive: Str, grid: Str = "g") {
+  expect exchange(drive, "TAKE {grid} 1 1.1\n").starts_with("OK 8\n")
+  for _ in 0..2 { expect send(drive, "DAMAGED {grid} 1 1.1") == "OK" }
+}
+
+test "a second failure moves what a drive hasn't taken, in every grid" {
+  with_server(() => {
+    set_up_with_spares()
+    for grid in grids_named("e f h") { record(small_grid(grid)) }
+    lab_says("RETIRE d11 t")
+    for grid in grids_named("e f g h") { expect do_jobs("d1p d12", small_grid(grid)) == "" }
+    expect exchange("t", "TAKE h 1 1.1\n").starts_with("OK 8\n")
+    spoil("t", "e")
+    expect status() == "1.1 ready t"
+    spoil("t", "f")
+    expect status() == "1.1 ready s" and send("t", "POLL") == "OK 1\nTAKE h 1 1.1"
+  })
+}
+
+test "a suspect is trusted again once it confirms a replacement or is named, or the peer restarts" {
+  with_server(() => {
+    set_up_with_spares()
+    record(small_grid("h"))
+    lab_says("RETIRE d11 t")
+    for grid in grids_named("g h") { expect do_jobs("d1p d12", small_grid(grid)) == "" }
+    spoil("t")
+    send_inventory("t", [])
+    expect exchange("t", "TAKE h 1 1.1\n").starts_with("OK 8\n")
+    spoil("t")
+
+    cause = each("nothing", "retired", "stored", "listed", "named", "restart")
+    match cause {
+      "retired" => lab_says("RETIRE t")
+      "stored" => expect send("t", "STORED h 1 1.1") == "OK"
+      "listed" => send_inventory("t", ["h 1 1.1"])
+      "named" => {
+        wipe("x")
+        lab_says("RETIRE x t")
+      }
+      "restart" => {
+        kill()
+        start([])
+      }
+      else => {}
+    }
+
+    send_inventory("t", [])
+    chosen = if cause is "nothing" | "retired" { "s" } else { "t" }
+    expect do_jobs(survivors, small_grid()) == "1.1 on {chosen}"
+  })
+}
+
+test "a block leaves a suspect as soon as another drive may take it, with no more reads" {
+  with_server(() => {
+    rebuild_for_lone_spare()
+    for _ in 0..2 {
+      spoil("s")
+      send_inventory("s", [])
+      deliver("1.p 1.2")
+    }
+
+    expect status() == "1.1 ready s"
+    send_inventory("t", [], room: 8)
+    expect send("s", "TAKE g 1 1.1") == "ERR unwanted" and do_jobs("t", small_grid()) == "1.1 on t"
+  })
+}
+
 // ## Last copies
 
 // s is the only spare, and hasn't collected yet.

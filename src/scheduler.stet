@@ -36,7 +36,7 @@ pub fn review_all(edit state: State) {
 
 // Call this when a drive may have become able to take a replacement. Blocks that are in hand have
 // a queue of their own, since the other may be waiting for their memory. So do those that might
-// move to their successors, which needs no turn.
+// move to their successors or away from suspects, which needs no turn.
 pub fn retry_unplaced(edit state: State) {
   for grid in state.short_of_drives.all().keys() {
     if state.repairs.read(grid, repair => repair.has_unplaced_block_in_hand()) == true {
@@ -47,8 +47,22 @@ pub fn retry_unplaced(edit state: State) {
   }
 
   for grid in state.repairs.all().keys() {
-    if not state.awaited_successors(grid).is_empty() { state.enqueue_retry(grid) }
+    if not state.awaited_successors(grid).is_empty() or relies_on_suspect(state, grid) {
+      state.enqueue_retry(grid)
+    }
   }
+}
+
+fn relies_on_suspect(state: State, grid: Name) -> Bool {
+  state.failures.size() > 0
+    and state.repairs.read(grid, it => it.assignments.any((_, drive) => state.is_suspect(drive)))
+      == true
+}
+
+// Starts the drive's count of failures afresh.
+pub fn trust_again(edit state: State, drive: Name) {
+  if state.is_suspect(drive) { retry_unplaced(edit state) }
+  state.failures.remove(drive)
 }
 
 type Turn = resume(Name) | start | set_aside(Name)

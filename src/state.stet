@@ -11,6 +11,7 @@ import ./scrub { Fault, Finding, Scrub }
 
 pub const max_grids = 10_000
 pub const max_drives = 1_000
+const failures_of_a_suspect = 2
 
 pub data Drive {
   room: Size,  // how many more bytes it will take
@@ -48,10 +49,9 @@ pub UnlistedIndexes is store.Indexes<UnlistedKey, Unlisted> {
 }
 
 // The drive that the lab has named for a missing block.
-pub data Successor {
-  drive: Name,
-  has_stalled: Bool = false,  // It has gone down once with the block's TAKE undone.
-}
+pub data Successor { drive: Name }
+
+pub Successor is store.Row { removed = ["has_stalled"] }
 
 // A queue of grids is in the order of its tickets.
 pub type Queue = store.Table<Name, Int, store.Unsaved, QueueIndexes>
@@ -106,7 +106,7 @@ pub type State {
   // The grids with a block that no drive could take.
   pub short_of_drives: store.Table<Name, Bool, store.Unsaved> = store.Table(),
   // The grids that are due to look for a drive again, for such a block that's in hand, or for one
-  // that isn't assigned to its successor.
+  // that's assigned to a suspect, or not to its successor.
   pub readonly retries: Queue = store.Table(),
   // For each grid's latest generation, the lines whose parity gave a wrong block.
   pub refuted: store.Table<Name, List<Lines>, store.Unsaved> = store.Table(),
@@ -115,6 +115,8 @@ pub type State {
   pub unsent: store.Table<Name, Map<(Cell, Name), Int>, store.Unsaved> = store.Table(),
   // For each grid's latest generation, the copies that a kept block has ever depended on.
   pub doubted: store.Table<Name, Set<(Cell, Name)>, store.Unsaved> = store.Table(),
+  // How many times each drive has failed to store its replacements, since it last confirmed one.
+  pub failures: store.Table<Name, Size, store.Unsaved> = store.Table(),
   // A drive's row is removed whenever it's heard from, and the watchdog adds it again.
   pub quiet_since: store.Table<Name, MonotonicTime, store.Unsaved> = store.Table(),
   // The running scrub, if there is one.
@@ -133,6 +135,14 @@ pub fn State.manifest(self, grid: Name) -> Manifest {
 }
 
 pub fn State.is_up(self, drive: Name) -> Bool { @drives.get(drive)?.is_up else false }
+
+// Returns the drive's count of failures if it's suspect, and otherwise 0.
+pub fn State.suspicion(self, drive: Name) -> Size {
+  failures = @failures.get(drive) else 0
+  if failures >= failures_of_a_suspect { failures } else { 0 }
+}
+
+pub fn State.is_suspect(self, drive: Name) -> Bool { @suspicion(drive) > 0 }
 
 pub fn State.has_taken(self, drive: Name, id: BlockId) -> Bool {
   @copies.get(copy_key(id, drive)) is some(:released(_))
@@ -220,20 +230,6 @@ pub fn State.drop_spent_successors(edit self, grid: Name) {
   }
 }
 
-// A successor gets a second chance, but no more. It wins the block back with each inventory, so an
-// agent that's stuck could otherwise keep it from the other drives for good.
-pub fn State.note_uncollected(edit self, id: BlockId, drive: Name) {
-  var successors = @successors.get(id.grid) else return
-  if successors.get(id.cell)?.drive != drive { return }
-  if successors[id.cell].has_stalled {
-    successors.swap_remove(id.cell)
-  } else {
-    successors[id.cell].has_stalled = true
-  }
-
-  @successors.put(id.grid, successors)
-}
-
 pub fn State.is_missing(self, manifest: Manifest, cell: Cell) -> Bool {
   copies = @copies.all().under((manifest.grid, manifest.generation, cell))
   manifest.shape.has(cell) and not copies.any(row => row.value() is :sound and @is_up(row.key().3))
@@ -252,6 +248,10 @@ pub fn State.note_sent(edit self, id: BlockId, drive: Name) -> Bool {
   if counts.swap_remove((id.cell, drive)) is none { return false }
   @unsent.put(id.grid, counts)
   true
+}
+
+pub fn State.note_failure(edit self, drive: Name) {
+  @failures.put(drive, (@failures.get(drive) else 0) + 1)
 }
 
 pub fn State.note_doubted(edit self, grid: Name, copies: Map<Cell, Name>) {

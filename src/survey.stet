@@ -97,7 +97,11 @@ pub fn candidates(state: State, manifest: Manifest) -> Map<Name, Candidate> {
 
     // An inventory may have just lowered the room below what's promised.
     spare_bytes = max(row.value().room - (promised.get(row.key()) else 0), 0)
-    found[row.key()] = Candidate { room: spare_bytes / manifest.block_size, holdings: [] }
+    found[row.key()] = Candidate {
+      room: spare_bytes / manifest.block_size,
+      holdings: [],
+      suspicion: state.suspicion(row.key()),
+    }
   }
 
   for row in state.copies.all().under(manifest.grid) {

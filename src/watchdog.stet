@@ -1,5 +1,6 @@
 // Notices drives that have gone quiet, since a dead drive can't call to say so.
-import ./manifest { BlockId, Name }
+import ./manifest { Name }
+import ./repair { Job }
 import ./scheduler
 import ./scrubber
 import ./state { Reader, State }
@@ -7,18 +8,18 @@ import ./state { Reader, State }
 // Call this regularly. It starts the clock for each drive that has been heard from since the last
 // call, and returns those whose time is up. So after a restart, every drive gets the full time.
 //
-// Each comes with the blocks that it owes to repairs. They're listed now, since marking one drive
+// Each comes with the jobs that it owes to repairs. They're listed now, since marking one drive
 // down can withdraw another's jobs.
 pub fn overdue_drives(
   edit state: State,
   now: MonotonicTime,
   patience: Duration,
-) -> Map<Name, List<BlockId>> {
-  var overdue = Map<Name, List<BlockId>>()
+) -> Map<Name, List<Job>> {
+  var overdue = Map<Name, List<Job>>()
   for (name, drive) in state.drives.all().to_list() {
     if not drive.is_up { continue }
     match state.quiet_since.get(name) {
-      some(since) => if now - since >= patience { overdue[name] = blocks_to_send(state, name) }
+      some(since) => if now - since >= patience { overdue[name] = state.jobs_for(name) }
       none => state.quiet_since.put(name, now)
     }
   }
@@ -26,21 +27,21 @@ pub fn overdue_drives(
   overdue
 }
 
-fn blocks_to_send(state: State, drive: Name) -> List<BlockId> {
-  state.jobs_for(drive).filter_map(job => if job is :read(id) { id } else { none })
-}
-
-// The drive's blocks count as missing until it sends an inventory, and the `unsent` ones are a last
-// resort after that. Returns false if it has called since it was found to be overdue.
-pub fn mark_down(edit state: State, name: Name, unsent: [BlockId] = []) -> Bool {
+// The drive's blocks count as missing until it sends an inventory, and those that it left unsent
+// are a last resort after that. Returns false if it has called since it was found to be overdue.
+pub fn mark_down(edit state: State, name: Name, undone: [Job] = []) -> Bool {
   claim if (old state).is_valid() { state.is_valid() }
 
   if not state.quiet_since.has(name) { return false }
-  for id in unsent { state.note_unsent(id, name) }
-  for job in state.jobs_for(name) {
-    if job is :collect(id) { state.note_uncollected(id, name) }
+  var unstored = state.blocks_on(name).filter(id => state.has_taken(name, id))
+  for job in undone {
+    match job {
+      :read(id) => state.note_unsent(id, name)
+      :collect(id) => unstored.push(id)
+    }
   }
 
+  if not unstored.is_empty() { state.note_failure(name) }
   _ = state.drives.update(name, drive => { drive.is_up = false })
   scrubber.give_up_on(edit state, name)
   for grid in state.grids_relying_on(name) { scheduler.review(edit state, grid) }

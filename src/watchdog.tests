@@ -60,7 +60,13 @@ fn record_without_footage(edit state: State, footage: Footage, row_parity_on: Na
 fn with_busy_drive() -> State {
   var state = State.new()
   agents.take_inventory(edit state, "helper", 0, Set())
-  agents.take_inventory(edit state, "spare", 500, Set())
+
+  // No other drive may take those replacements, so they stay with "busy" even if it's suspect.
+  later = List.filled_by(turn_count, number => {
+    BlockId { grid: tiny_grid("take{number}").grid, generation: 2, cell: cell("1.1") }
+  })
+
+  agents.take_inventory(edit state, "spare", 500, Set.of(later))
   agents.take_inventory(edit state, "busy", 1_000, Set.of([unrelated(0), unrelated(1)]))
   for number in 0..turn_count {
     record_without_footage(edit state, tiny_grid("send{number}"), row_parity_on: "busy")
@@ -191,7 +197,7 @@ test "a drive that's working through a scrub's jobs stays up until it has seen a
 
     // Only the repair's copy becomes a last resort.
     if number == 5 {
-      expect overdue["busy"] == [tiny_grid("lost").block(cell("1.p")).id]
+      expect overdue["busy"] == [:read(tiny_grid("lost").block(cell("1.p")).id)]
     }
   }
 }
