@@ -107,7 +107,7 @@
   later.
 - A missing block that's in hand has the first pick of the drives, and is offered however busy the
   peer is. The rest of its grid's repair waits for a place and for memory, ahead of those that haven't
-  started, and is promised no room until then.
+  started unless it has given up its turn on account of suspects, and is promised no room until then.
 - Footage is never saved on the peer, so after a restart it asks for a repair's blocks again.
 - A scrub doesn't read a replacement that was unconfirmed when it started, or any copy that turns up
   later. A copy has one finding at most, and only if the scrub was still waiting for it.

@@ -176,7 +176,7 @@ pub fn report_damage(edit state: State, drive: Name, id: BlockId) {
   }
 
   scrubber.note_fault(edit state, drive, id, :damaged)
-  if is_spoiled { state.note_failure(drive) }
+  if is_spoiled { state.note_failure(drive, [id]) }
   state.copies.put(copy_key(id, drive), :damaged)
   scheduler.review(edit state, id.grid)
   if is_spoiled and state.is_suspect(drive) {

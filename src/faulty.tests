@@ -119,7 +119,7 @@ fn Site.run(edit self, seconds: Size) {
 
 // How many grids' 1.1 the drive has.
 fn Site.stored_on(self, drive: Name) -> Int {
-  @agents[drive].disk.count(id => id.cell == cell("1.1"))
+  @agents[drive].disk.count(id => id.generation == 1 and id.cell == cell("1.1"))
 }
 
 test "a faulty successor fails twice at most, however many grids it's named for" {
@@ -174,10 +174,78 @@ test "64 repairs that have only faulty spares let another through, and end once 
   expect site.stored_on("t") == 64
 }
 
+// Each grid has lost 1.1 and both its parities, which only the peer can give, and 2.2, which the
+// drives can give again. The spares t, u and v are faulty. s is sound, but has no room.
+fn with_kept_blocks(count: Size, habit: Habit, in_the_way_on_s: Str) -> Site {
+  var site = Site()
+  site.add_drive("s", 0)
+  for number in 0..count {
+    grid = named("g{number}")
+    site.record(grid)
+    for name in in_the_way_on_s.words() {
+      site.agents["s"].disk.add(BlockId { grid, generation: 2, cell: cell(name) })
+    }
+  }
+
+  site.add_drive("t", 5_000, :stuck)
+  site.retire("d11")
+  site.run(1)
+  for drive in ["d1p", "dp1", "d22"] { site.retire(named(drive)) }
+  for spare in ["t", "u", "v"] { site.add_drive(named(spare), 5_000, habit) }
+  site
+}
+
+fn Site.make_room_on_s(edit self) {
+  @agents["s"].room = @footage.block_size
+  @report("s")
+}
+
+test "repairs that give up their places to another still keep their last copies" {
+  set_time_limit(120s)
+  (habit, seconds) = each((Habit.stuck, 20), (Habit.spoiler, 2))
+  var site = with_kept_blocks(64, habit, in_the_way_on_s: "1.1 2.2")
+  site.is_slow = each(false, true)
+  site.make_room_on_s()
+  site.record("h", prefix: "e")
+  site.retire("e11", "s")
+  site.run(seconds)
+  expect site.stored_on("s") == 1 and reports.kept(site.state).size == 3 * 64
+
+  for _, edit agent in site.agents { agent.habit = :sound }
+  site.run(5)
+  expect reports.grids(site.state).all(line => line.ends_with(" 1 0 0"))
+}
+
+test "a repair that has given up its turn gets another, though its own kept blocks fill the budget" {
+  var site = with_kept_blocks(1, :stuck, in_the_way_on_s: "1.1")
+  site.budget = 24
+  site.record("h", prefix: "e")
+  site.run(30)
+  site.make_room_on_s()
+  site.run(2)
+  expect site.agents["s"].disk.has(BlockId { grid: "g0", generation: 1, cell: cell("2.2") })
+}
+
+test "a repair that has only suspects left keeps its block ready if no other is waiting" {
+  var site = Site()
+  site.record("g")
+  for spare in ["t", "u"] { site.add_drive(named(spare), 8, :stuck) }
+  site.retire("d11")
+  for _ in 0..30 {
+    site.run(1)
+    expect reports.status(site.state, "g")[0].starts_with("1.1 ready ")
+  }
+}
+
 type Spare = s | t | u
 
 // Some grids that lose the same drives. A spare that's barred has an old 1.2 of each.
-data Batch { is_large: Bool, loses_two: Bool, barred: Set<Spare>, successor: Spare? }
+data Batch { loses_two: Bool, barred: Set<Spare>, successor: Spare? }
+
+type BatchNumber = Int where 0 <= it < 3
+
+// How long it is until the spares that recover start to work.
+type Seconds = Int where 0 <= it <= 15
 
 // A repair holds from 24 to 40 bytes.
 type TightBudget = Int where 1 <= it <= 100
@@ -185,8 +253,10 @@ type TightBudget = Int where 1 <= it <= 100
 test "whatever the spares do, each block is stored if one that works may take it" (
   spares: [(Habit, Bool); 3],
   batches: [Batch; 3],
+  large: BatchNumber?,
   budget: TightBudget?,
   is_slow: Bool,
+  trouble: Seconds,
 ) {
   set_time_limit(120s)
   var site = Site { ..Site(), budget: budget else scheduler.max_budget, is_slow }
@@ -197,9 +267,9 @@ test "whatever the spares do, each block is stored if one that works may take it
     if habit is :sound or recovers { working.push(spare) }
   }
 
-  // A large batch takes all the places, or all the memory.
+  // The large batch takes all the places, or all the memory.
   for i, batch in batches {
-    count = if not batch.is_large { 1 } else if budget is none { 64 } else { 5 }
+    count = if i != large { 1 } else if budget is none { 64 } else { 5 }
     for number in 0..count {
       grid = named("g{i}-{number}")
       site.record(grid, prefix: "d{i}-")
@@ -214,7 +284,7 @@ test "whatever the spares do, each block is stored if one that works may take it
     if batch.loses_two { site.retire(named("d{i}-22")) }
   }
 
-  site.run(15)
+  site.run(trouble)
   for spare in working { site.agents[named(spare.name)].habit = :sound }
   for _ in 0..200 {
     due.retain(

@@ -14,6 +14,10 @@ import ./survey { Survey }
 pub type Repair {
   pub readonly manifest: Manifest,
   pub readonly is_active: Bool = false,
+  // A drive has failed to store one of its blocks, since it last got a turn or gave one up.
+  pub was_let_down: Bool = false,
+  // It has given up its turn, and has to wait for the next like a repair that hasn't started.
+  pub readonly is_sent_back: Bool = false,
   in_hand: Map<Cell, Block> = Map(),
   sound_sums: Map<Lines, List<Cell>> = Map(),  // the sums that have given a right block
   wrong: Lines = 0,  // the lines whose parity a scrub has found to be wrong
@@ -133,6 +137,15 @@ pub fn Repair.set_aside(edit self) {
   @allowance = @in_hand.size
 }
 
+// Gives up the repair's place, and all the memory that it can. Call `replan` afterward.
+pub fn Repair.send_back(edit self) {
+  kept = @kept()
+  @in_hand.retain((cell, _) => kept.has(cell))
+  @set_aside()
+  @was_let_down = false
+  @is_sent_back = true
+}
+
 pub fn Repair.has_unplaced_block_in_hand(self) -> Bool { @unplaced.any(cell => @in_hand.has(cell)) }
 
 // The blocks in hand that the drives may not give again. A copy that's only listed may have rotted,
@@ -234,7 +247,12 @@ pub fn Repair.needs_memory(self) -> Bool { @planned_blocks() > @allowance }
 
 // It takes no turn to hand over blocks that are already in hand.
 pub fn Repair.allow_whole_plan(edit self) {
-  if @needs_memory() { @is_active = true }
+  if @needs_memory() and not @is_active {
+    @is_active = true
+    @was_let_down = false
+  }
+
+  @is_sent_back = false
   @allowance = @planned_blocks()
 }
 

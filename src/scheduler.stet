@@ -65,7 +65,7 @@ pub fn trust_again(edit state: State, drive: Name) {
   state.failures.remove(drive)
 }
 
-type Turn = resume(Name) | start | set_aside(Name)
+type Turn = resume(Name) | start(Name) | send_back(Name) | set_aside(Name)
 
 pub fn can_start_repair(state: State, budget: Int = max_budget) -> Bool {
   state.retries.size() > 0 or next_turn(state, budget) is not none
@@ -78,22 +78,48 @@ fn next_turn(state: State, budget: Int) -> Turn? {
   total = allowed_bytes(state)
   active = state.repairs.all().filter(row => row.read(repair => repair.is_active))
   has_place = active.size < max_repairs
-  for row in state.repairs.all() {
-    can_resume = row.read(repair => {
-      repair.needs_memory()
-        and total - repair.allowed_bytes() < budget
-        and (repair.is_active or has_place)
-    })
+  waiting = state.repairs.all().filter(row => row.read(repair => repair.needs_memory()))
+  fitting = waiting.filter(row => row.read(repair => {
+    total - repair.allowed_bytes() < budget and (repair.is_active or has_place)
+  }))
 
-    if can_resume { return :resume(row.key()) }
+  for row in fitting {
+    if row.read(repair => repair.is_sent_back) { continue }
+
+    // Resuming goes ahead of the queue, so a repair could otherwise win its place back each time.
+    has_had_turn = row.read(repair => not repair.is_active and is_held_up(state, repair))
+    return if has_had_turn { :send_back(row.key()) } else { :resume(row.key()) }
   }
 
-  if state.queue.size() > 0 and has_place and total < budget { return :start }
+  if state.first_to_repair() is some(grid) and has_place and total < budget { return :start(grid) }
+
+  // Others are waiting for a place or for memory, which suspects mustn't tie up for good.
+  if state.queue.size() > 0 or not waiting.is_empty() {
+    for row in state.repairs.all() {
+      if row.read(repair => is_held_up(state, repair)) { return :send_back(row.key()) }
+    }
+  }
+
+  // Kept blocks have stopped the queue, but a repair that was sent back needn't wait for its own.
+  if active.is_empty() {
+    first = try fitting.min_by(row => {
+      state.queue.get(row.key()) else panic("a repair that's been sent back is in the queue")
+    })
+
+    return :start(first.key())
+  }
 
   // Kept blocks can leave all the active repairs waiting for each other. Then they give way one by
   // one, until one can go on or there's nothing in memory but kept blocks.
   is_stalled = active.all(row => row.read(repair => repair.needs_memory()))
   if is_stalled { :set_aside((try active.last()).key()) } else { none }
+}
+
+// The repair has only suspects left, and has given them a chance.
+fn is_held_up(state: State, repair: Repair) -> Bool {
+  repair.was_let_down
+    and not repair.is_finished()
+    and repair.assignments.all((_, drive) => state.is_suspect(drive))
 }
 
 fn allowed_bytes(state: State) -> Int {
@@ -112,10 +138,11 @@ pub fn start_repairs(edit state: State, budget: Int = max_budget) {
   for _ in 0..grids_per_change {
     match next_turn(state, budget) else return {
       :resume(grid) => give_turn(edit state, grid)
-      :start => {
-        grid = state.dequeue() else panic("the queue isn't empty")
+      :start(grid) => {
+        state.dequeue(grid)
         give_turn(edit state, grid)
       }
+      :send_back(grid) => send_back(edit state, grid)
       :set_aside(grid) => {
         _ = state.repairs.update(grid, repair => repair.set_aside())
         replan(edit state, grid)
@@ -130,6 +157,16 @@ fn give_turn(edit state: State, grid: Name) {
 
   replan(edit state, grid)
   _ = state.repairs.update(grid, repair => repair.allow_whole_plan())
+}
+
+fn send_back(edit state: State, grid: Name) {
+  claim if (old state).is_valid() { state.is_valid() }
+
+  _ = state.repairs.update(grid, repair => repair.send_back())
+  replan(edit state, grid)
+  if state.repairs.read(grid, repair => repair.bytes_in_hand()) == 0 { state.repairs.remove(grid) }
+  retry_unplaced(edit state)  // It has given up its promised room too.
+  state.enqueue(grid)
 }
 
 fn replan(edit state: State, grid: Name) {

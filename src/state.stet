@@ -250,8 +250,13 @@ pub fn State.note_sent(edit self, id: BlockId, drive: Name) -> Bool {
   true
 }
 
-pub fn State.note_failure(edit self, drive: Name) {
+pub fn State.note_failure(edit self, drive: Name, unstored: [BlockId]) {
+  claim if (old self).is_valid() { @is_valid() }
+
   @failures.put(drive, (@failures.get(drive) else 0) + 1)
+  for id in unstored {
+    _ = @repairs.update(id.grid, repair => { repair.was_let_down = true })
+  }
 }
 
 pub fn State.note_doubted(edit self, grid: Name, copies: Map<Cell, Name>) {
@@ -272,7 +277,8 @@ pub fn State.note_shown(edit self, id: BlockId, drive: Name) {
 }
 
 pub fn State.enqueue(edit self, grid: Name) { join(edit @queue, grid) }
-pub fn State.dequeue(edit self) -> Name? { take_first(edit @queue) }
+pub fn State.dequeue(edit self, grid: Name) { @queue.remove(grid) }
+pub fn State.first_to_repair(self) -> Name? { first_in(@queue) }
 
 pub fn State.enqueue_retry(edit self, grid: Name) { join(edit @retries, grid) }
 pub fn State.dequeue_retry(edit self) -> Name? { take_first(edit @retries) }

@@ -41,7 +41,7 @@ pub fn mark_down(edit state: State, name: Name, undone: [Job] = []) -> Bool {
     }
   }
 
-  if not unstored.is_empty() { state.note_failure(name) }
+  if not unstored.is_empty() { state.note_failure(name, unstored) }
   _ = state.drives.update(name, drive => { drive.is_up = false })
   scrubber.give_up_on(edit state, name)
   for grid in state.grids_relying_on(name) { scheduler.review(edit state, grid) }
