@@ -282,6 +282,21 @@ test "a SEND that was overdue before a rewrite doesn't count against the new gen
   expect not state.unsent.has("reel")
 }
 
+test "a drive doesn't fail for a TAKE that came to it as it was going down" {
+  var state = State.new()
+  agents.take_inventory(edit state, "helper", 0, Set())
+  for spare in ["first", "second"] { agents.take_inventory(edit state, spare, 8, Set()) }
+  footage = tiny_grid("reel")
+  record_without_footage(edit state, footage, row_parity_on: "helper")
+  expect agents.receive(edit state, "helper", footage.block(cell("1.p")))
+  run_peer(edit state)
+
+  _ = overdue_drives(edit state, MonotonicTime.distant_past(), 1s)
+  overdue = overdue_drives(edit state, Clock.monotonic(), 1s)
+  for spare in ["first", "second"] { expect mark_down(edit state, spare, overdue[spare]) }
+  expect state.failures.all().keys() == ["first"]
+}
+
 // ## Drives that come back, and still don't send
 
 // How many times a copy's drive goes down before it sends the copy.

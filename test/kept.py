@@ -29,6 +29,7 @@ try:
     Client("d1").inventory([])
     Client("s").inventory([])
     wait_for_status("kept", ["p.1 unplaced", "1.p unplaced", "1.1 unplaced"])
+    assert lab.listing("KEPT") == ["kept 1 1.p", "kept 1 1.1"]
 
     # The spare has room for the other grid's block, but not for a kept one.
     Footage(1, 64).record(lab, "small")
@@ -41,6 +42,6 @@ try:
     for spare in spares:
         Client(spare).inventory([], room=1 << 40)
     run_agents(spares, footage, losses=3, seconds=60)
-    assert lab.listing("GRIDS") == ["kept 1 0 0"]
+    assert lab.listing("GRIDS") == ["kept 1 0 0"] and lab.listing("KEPT") == []
 finally:
     peer.kill()
