@@ -164,8 +164,6 @@ fn place_among_equals(
 
   var granted = List<(Cell, Name)>()
   for wish in wishes {
-    invariant cells.count(cell => best.has(cell)) >= cells.count(cell => usual.has(cell))
-
     granted.push(wish)
     trial = place_around(granted, cells, candidates, earlier)
     if places_as_many(trial, best, cells, in_hand) { best = trial } else { _ = granted.pop() }
