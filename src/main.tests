@@ -53,6 +53,14 @@ test "a malformed record closes the connection" {
   })
 }
 
+test "requests that end in CR LF are answered in order with LF, up to the first bad one" {
+  with_server(() => {
+    requests = "AUTH {token_of("lab")}\r\nGRIDS\r\nSTATUS g\r\nKEPT\r\nkept\r\nGRIDS\r\n"
+    reply = write_bytes("lab", requests, 5s)
+    expect reply.bytes() == "OK lab\nOK 0\nERR missing\nOK 0\nERR bad\n" and reply.is_closed()
+  })
+}
+
 test "nothing is done for a stranger, and only the lab may record a grid" {
   with_server(() => {
     request = record_request(Footage(square, 2))
@@ -215,6 +223,23 @@ test "a damaged source is planned around, and stays damaged while its drive stil
     expect send("lab", "STATUS reel")
       == "OK 2\n1.p rebuilding c from 1.1 1.2\n1.1 rebuilding x from p.1 2.1"
     expect send("c", "DAMAGED reel 1 1.p") == "ERR missing"
+  })
+}
+
+test "one short delivery marks a sound copy damaged, until it's left out and listed again" {
+  with_server(() => {
+    set_up_small_grid()
+    send_inventory("t", [], room: 500)
+    for drive in ["d11", "dp1"] { lab_says("RETIRE {drive}") }
+    expect send_block("d1p", "g 1 1.p", small_grid().blocks[cell("1.p")][..4]) == "ERR checksum"
+    expect deliver_from("d1p", "1.p") == "ERR unwanted"
+    bring_back("1.p")
+    expect send("lab", "GRIDS") == "OK 1\ng 1 3 3"
+
+    wipe("d1p")
+    bring_back("1.p")
+    expect send("lab", "GRIDS") == "OK 1\ng 1 2 0"
+    expect do_jobs(survivors, small_grid()) == "p.1 on s, 1.1 on t"
   })
 }
 
@@ -1105,6 +1130,22 @@ test "wrong parity is still reported when its line can't be checked, and can't s
   })
 }
 
+test "two wrong parities aren't used, though their mistakes would cancel out" {
+  with_server(() => {
+    var footage = small_grid()
+    for name in ["1.p", "p.2"] { footage.blocks[cell(name)][0] ^= 1 }
+    wipe(named_drives)
+    send_inventory("s", [])
+    record(footage)
+    scrub("g")
+    deliver(square_cells, footage)
+    expect send("lab", "FINDINGS g") == "OK 2\np.2 wrong\n1.p wrong"
+
+    for drive in ["d11", "dp1"] { lab_says("RETIRE {drive}") }
+    expect status() == "p.1 unrecoverable, 1.1 unrecoverable"
+  })
+}
+
 test "a repair that's under way turns away from parity as soon as a scrub finds it wrong" {
   with_server(() => {
     var footage = small_grid()
@@ -1176,6 +1217,25 @@ test "a grid is scrubbed unasked, and again when its time has passed, even acros
     expect send("lab", "SCRUBS") == "OK 1\ng 1 running {ended} 0"
     deliver(square_cells)
     expect time_ended() > ended
+  })
+}
+
+test "a scrub that read nothing counts for the whole interval, but the lab can ask for another" {
+  with_flags(["--patience", "2s", "--scrub-every", "30d"], () => {
+    wipe(named_drives)
+    wait(5s)
+    record(small_grid())
+    expect scrubs() == "g 1 done T 4"
+    expect send("lab", "FINDINGS g")
+      == "OK 4\np.1 unchecked\np.2 unchecked\n1.p unchecked\n2.p unchecked"
+
+    for name in square_cells.words() { bring_back(name) }
+    expect send("lab", "GRIDS") == "OK 1\ng 1 0 0"
+    for drive in named_drives.words() { expect send(drive, "POLL") == "OK 0" }
+
+    scrub("g")
+    deliver(square_cells)
+    expect send("lab", "FINDINGS g") == "OK 0"
   })
 }
 
@@ -1435,6 +1495,32 @@ test "a successor gets no block that has another copy, or that the retired drive
   })
 }
 
+test "retiring a successor doesn't pass its blocks on" {
+  with_server(() => {
+    set_up_small_grid()
+    send_inventory("t", [], room: 500)
+    send_inventory("u", [], room: 400)
+    lab_says("RETIRE d11 t")
+    lab_says("RETIRE t u")
+    expect do_jobs("d1p d12 s u", small_grid()) == "1.1 on s"
+  })
+}
+
+test "a successor's block can use the only room that another grid's could have had" {
+  with_server(() => {
+    set_up_small_grid()
+    send_inventory("t", [], room: 8)
+    wipe("a b c d f g h")
+    lab_says(record_request(small_grid("h"), "a b c d s f g h"))
+    lab_says("RETIRE d11 t")
+    expect status() == "1.1 rebuilding t from 1.p 1.2"
+
+    lab_says("RETIRE d")
+    expect do_jobs(survivors, small_grid()) == "1.1 on t"
+    expect send("lab", "STATUS h") == "OK 1\n1.1 unplaced"
+  })
+}
+
 // ## Suspects
 
 fn spoil(drive: Str, grid: Str = "g") {
@@ -1501,6 +1587,22 @@ test "a block leaves a suspect as soon as another drive may take it, with no mor
     expect status() == "1.1 ready s"
     send_inventory("t", [], room: 8)
     expect send("s", "TAKE g 1 1.1") == "ERR unwanted" and do_jobs("t", small_grid()) == "1.1 on t"
+  })
+}
+
+test "a drive that confirms a block and then loses it is given it again, until it's retired" {
+  with_server(() => {
+    set_up_small_grid()
+    send_inventory("t", [], room: 2_000)
+    lab_says("RETIRE d11")
+    for _ in 0..5 {
+      expect do_jobs(survivors, small_grid()) == "1.1 on t"
+      send_inventory("t", [], room: 2_000)
+    }
+
+    expect status() == "1.1 rebuilding t from 1.p 1.2"
+    lab_says("RETIRE t")
+    expect do_jobs("d1p d12 s", small_grid()) == "1.1 on s"
   })
 }
 
