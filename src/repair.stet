@@ -1,8 +1,5 @@
 // One generation of one grid while it's being repaired: the blocks in hand, and the work that's
 // left. Other modules can't reach the blocks except through these methods.
-//
-// A repair is *active* from when the scheduler gives it a turn until it has nothing left to store.
-// At other times it only keeps the blocks that the drives can't give again, and hands them over.
 import ./blocks { Block, is_genuine }
 import ./layout { Cell }
 import ./manifest { BlockId, Manifest, Name }
@@ -11,13 +8,24 @@ import ./planner { Lines, Plan, Step }
 import ./rejection { Rejection }
 import ./survey { Survey }
 
+// Where a repair stands with the scheduler. Unless it's active, it only keeps the blocks that the
+// drives can't give again, and hands them over.
+//
+//     from        give_turn                              set_aside   send_back
+//     idle        active if it needs memory, else idle   idle        sent_back
+//     active      active                                 idle        sent_back
+//     sent_back   active if it needs memory, else idle   sent_back   sent_back
+pub type Stage =
+  | idle       // It has no place. If it needs one, it goes ahead of the queue.
+  | active     // It has a place, until it has nothing left to store or has to give way.
+  | sent_back  // It has given up its turn, and waits in the queue like one that hasn't started.
+
 pub type Repair {
   pub readonly manifest: Manifest,
-  pub readonly is_active: Bool = false,
-  // A drive has failed to store one of its blocks, since it last got a turn or gave one up.
-  pub was_let_down: Bool = false,
-  // It has given up its turn, and has to wait for the next like a repair that hasn't started.
-  pub readonly is_sent_back: Bool = false,
+  pub readonly stage: Stage = :idle,
+  // A drive has failed to store one of its blocks, since it last became active or was sent back.
+  // That can happen at any stage, as a block that's in hand is offered without a turn.
+  pub readonly was_let_down: Bool = false,
   in_hand: Map<Cell, Block> = Map(),
   sound_sums: Map<Lines, List<Cell>> = Map(),  // the sums that have given a right block
   wrong: Lines = 0,  // the lines whose parity a scrub has found to be wrong
@@ -65,7 +73,7 @@ pub fn Repair.replan(
   @wrong = survey.wrong
   @plan_with_blocks_in_hand(survey, candidates, refuted)
   if @is_finished() { @set_aside() }
-  if not @is_active and @drop_spare_blocks() {
+  if not @is_active() and @drop_spare_blocks() {
     @plan_with_blocks_in_hand(survey, candidates, refuted)
   }
 
@@ -125,26 +133,48 @@ pub fn Repair.is_finished(self) -> Bool { @assignments.is_empty() }
 // it could take the room of the very blocks that it's waiting for.
 pub fn Repair.promises(self) -> Map<Cell, Name> {
   var promises = copy @assignments
-  promises.retain((cell, _) => @is_active or @in_hand.has(cell))
+  promises.retain((cell, _) => @is_active() or @in_hand.has(cell))
   promises
 }
 
-// ## Keeping blocks
+// ## Turns
+//
+// Only these methods change `stage` and `was_let_down`.
 
-// The next `replan` drops the blocks that needn't be kept.
+pub fn Repair.is_active(self) -> Bool { @stage is :active }
+
+// Allows it the memory for its whole plan. It needs no place to hand over blocks that are in hand.
+pub fn Repair.give_turn(edit self) {
+  match @stage {
+    :active => {}
+    :idle | :sent_back if @needs_memory() => {
+      @stage = :active
+      @was_let_down = false
+    }
+    :idle | :sent_back => @stage = :idle
+  }
+
+  @allowance = @planned_blocks()
+}
+
+// Gives up its place, if it has one. The next `replan` drops the blocks that needn't be kept.
 pub fn Repair.set_aside(edit self) {
-  @is_active = false
+  if @is_active() { @stage = :idle }
   @allowance = @in_hand.size
 }
 
-// Gives up the repair's place, and all the memory that it can. Call `replan` afterward.
+// Gives up its place, its turn, and all the memory that it can. Call `replan` afterward.
 pub fn Repair.send_back(edit self) {
   kept = @kept()
   @in_hand.retain((cell, _) => kept.has(cell))
-  @set_aside()
+  @allowance = @in_hand.size
+  @stage = :sent_back
   @was_let_down = false
-  @is_sent_back = true
 }
+
+pub fn Repair.note_let_down(edit self) { @was_let_down = true }
+
+// ## Keeping blocks
 
 pub fn Repair.has_unplaced_block_in_hand(self) -> Bool { @unplaced.any(cell => @in_hand.has(cell)) }
 
@@ -244,17 +274,6 @@ pub fn Repair.allowed_bytes(self) -> Int { @allowance * @manifest.block_size }
 // While its plan needs more than it's allowed, a repair takes in no blocks. It keeps those that it
 // has, since one may be the last copy, and still hands over any that are ready.
 pub fn Repair.needs_memory(self) -> Bool { @planned_blocks() > @allowance }
-
-// It takes no turn to hand over blocks that are already in hand.
-pub fn Repair.allow_whole_plan(edit self) {
-  if @needs_memory() and not @is_active {
-    @is_active = true
-    @was_let_down = false
-  }
-
-  @is_sent_back = false
-  @allowance = @planned_blocks()
-}
 
 fn Repair.planned_blocks(self) -> Int { @in_hand.size + @reads.size + @steps.size }
 

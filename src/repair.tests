@@ -30,7 +30,7 @@ fn spare(names: Str) -> Candidate {
 fn planned(lost: Str, candidates: Map<Name, Candidate> = spares()) -> Repair {
   var repair = Repair(Footage(square).manifest())
   repair.replan(after_losing(lost), candidates)
-  repair.allow_whole_plan()
+  repair.give_turn()
   repair
 }
 
@@ -103,7 +103,7 @@ test "a repair whose plan has grown takes in nothing until it's allowed, but han
   expect repair.receive("old", footage.block(cell("p.1"))) fails :unwanted
   expect repair.release("x", footage.block(cell("1.p")).id) == footage.block(cell("1.p"))
 
-  repair.allow_whole_plan()
+  repair.give_turn()
   expect repair.jobs_for("old") == [:read(footage.block(cell("p.1")).id)]
 }
 
@@ -118,7 +118,7 @@ test "a step that ends while its repair waits for memory is done again later" {
   repair.accept(block)
   expect repair.bytes_in_hand() == 16 and repair.next_work() is none
 
-  repair.allow_whole_plan()
+  repair.give_turn()
   repair.run_all(footage)
   expect repair.release("x", block.id) == block
 }
@@ -131,4 +131,48 @@ test "a block isn't dropped on the word of a line that has since been found to b
   survey = Survey { ..after_losing("1.1"), wrong: planner.lines_of([cell(wrong)]) }
   repair.replan(survey, Map())
   expect repair.cells_in_hand().map(at => at.name()).join(" ") == kept
+}
+
+// ## Turns
+
+// 1.1 is to be rebuilt.
+fn at_stage(stage: Stage) -> Repair {
+  var repair = planned("1.1")
+  match stage {
+    :active => {}
+    :idle => repair.set_aside()
+    :sent_back => repair.send_back()
+  }
+
+  expect repair.stage == stage
+  repair
+}
+
+test "a repair forgets that it was let down only when it becomes active or is sent back" {
+  stage = each(Stage.all)
+  var repair = at_stage(stage)
+  repair.note_let_down()
+  match each("give_turn", "set_aside", "send_back") {
+    "give_turn" => {
+      repair.give_turn()
+      expect repair.stage is :active and repair.was_let_down == (stage is :active)
+    }
+    "set_aside" => {
+      repair.set_aside()
+      expect repair.stage == if stage is :sent_back { :sent_back } else { :idle }
+      expect repair.was_let_down
+    }
+    else => {
+      repair.send_back()
+      expect repair.stage is :sent_back and not repair.was_let_down
+    }
+  }
+}
+
+test "a repair that needs no memory takes no place when its turn comes" {
+  var repair = at_stage(each(:idle, :sent_back))
+  repair.replan(after_losing("1.1"), Map())
+  repair.note_let_down()
+  repair.give_turn()
+  expect repair.stage is :idle and repair.was_let_down
 }

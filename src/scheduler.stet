@@ -76,18 +76,18 @@ pub fn can_start_repair(state: State, budget: Int = max_budget) -> Bool {
 // rest.
 fn next_turn(state: State, budget: Int) -> Turn? {
   total = allowed_bytes(state)
-  active = state.repairs.all().filter(row => row.read(repair => repair.is_active))
+  active = state.repairs.all().filter(row => row.read(repair => repair.is_active()))
   has_place = active.size < max_repairs
   waiting = state.repairs.all().filter(row => row.read(repair => repair.needs_memory()))
   fitting = waiting.filter(row => row.read(repair => {
-    total - repair.allowed_bytes() < budget and (repair.is_active or has_place)
+    total - repair.allowed_bytes() < budget and (repair.is_active() or has_place)
   }))
 
   for row in fitting {
-    if row.read(repair => repair.is_sent_back) { continue }
+    if row.read(repair => repair.stage is :sent_back) { continue }
 
     // Resuming goes ahead of the queue, so a repair could otherwise win its place back each time.
-    has_had_turn = row.read(repair => not repair.is_active and is_held_up(state, repair))
+    has_had_turn = row.read(repair => not repair.is_active() and is_held_up(state, repair))
     return if has_had_turn { :send_back(row.key()) } else { :resume(row.key()) }
   }
 
@@ -156,7 +156,7 @@ fn give_turn(edit state: State, grid: Name) {
   claim if (old state).is_valid() { state.is_valid() }
 
   replan(edit state, grid)
-  _ = state.repairs.update(grid, repair => repair.allow_whole_plan())
+  _ = state.repairs.update(grid, repair => repair.give_turn())
 }
 
 fn send_back(edit state: State, grid: Name) {
@@ -238,7 +238,7 @@ pub fn note_stored(edit state: State, drive: Name, id: BlockId) {
 
   var is_on_course = false
   _ = state.repairs.update(id.grid, repair => {
-    is_on_course = repair.note_stored(drive, id) and repair.is_active and not repair.is_finished()
+    is_on_course = repair.note_stored(drive, id) and repair.is_active() and not repair.is_finished()
   })
 
   if not is_on_course { return review(edit state, id.grid) }
@@ -254,7 +254,7 @@ pub fn review_kept(edit state: State, grid: Name) {
   is_keeping = state.repairs.read(grid, it => not it.checks.is_empty() or not it.kept().is_empty())
   if is_keeping != true { return }
   var repair = state.repairs.get(grid) else panic("the grid has a repair")
-  if not repair.is_active { return review(edit state, grid) }
+  if not repair.is_active() { return review(edit state, grid) }
   repair.choose_checks(survey.survey(state, repair.manifest))
   state.note_doubted(grid, repair.checks)
   state.repairs.put(grid, repair)

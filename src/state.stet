@@ -255,7 +255,7 @@ pub fn State.note_failure(edit self, drive: Name, unstored: [BlockId]) {
 
   @failures.put(drive, (@failures.get(drive) else 0) + 1)
   for id in unstored {
-    _ = @repairs.update(id.grid, repair => { repair.was_let_down = true })
+    _ = @repairs.update(id.grid, repair => repair.note_let_down())
   }
 }
 
