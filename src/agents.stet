@@ -142,7 +142,7 @@ pub fn receive(edit state: State, drive: Name, block: Block) -> Bool {
   } else if scrubber.wants(state, drive, block.id) {
     if is_sound { state.note_shown(block.id, drive) }
     note_scrub_job_done(edit state, drive)
-  } else if is_sound or not state.is_doubted(drive, block.id) {
+  } else if is_sound or not state.was_ever_doubted(drive, block.id) {
     // A doubted copy's damage counts even if the kept blocks were stored while it was on its way.
     fail Rejection.unwanted
   }

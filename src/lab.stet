@@ -24,7 +24,7 @@ pub fn record(edit state: State, manifest: Manifest, homes: Map<Cell, Name>) {
   state.manifests.put(manifest.grid, manifest)
   state.refuted.remove(manifest.grid)
   state.unsent.remove(manifest.grid)
-  state.doubted.remove(manifest.grid)
+  state.ever_doubted.remove(manifest.grid)
   state.successors.remove(manifest.grid)
   scrubber.drop_grid(edit state, manifest.grid)
   var unlisted = Map<Name, Unlisted>()
@@ -58,7 +58,7 @@ pub fn forget(edit state: State, grid: Name) {
   state.manifests.remove(grid)
   state.refuted.remove(grid)
   state.unsent.remove(grid)
-  state.doubted.remove(grid)
+  state.ever_doubted.remove(grid)
   state.successors.remove(grid)
   scrubber.drop_grid(edit state, grid)
   state.short_of_drives.remove(grid)

@@ -73,6 +73,16 @@ pub fn plan(
   Plan { steps, unrecoverable: left }
 }
 
+// Leaves out the steps that none of the goals depends on.
+pub fn steps_toward(goals: [Cell], steps: [Step]) -> List<Step> {
+  var needed = Set.of(goals)
+  for step in reverse steps {
+    if needed.has(step.target) { needed.extend(step.sources) }
+  }
+
+  steps.filter(step => needed.has(step.target))
+}
+
 spec fn is_sum_of_lines(step: Step, shape: Shape) -> Bool {
   is_in_sum(step.target, step.lines) and every cell: Cell {
     step.sources.has(cell)

@@ -1,6 +1,7 @@
 // One generation of one grid while it's being repaired: the blocks in hand, and the work that's
 // left. Other modules can't reach the blocks except through these methods.
 import ./blocks { Block, is_genuine }
+import ./keeping { Evidence }
 import ./layout { Cell }
 import ./manifest { BlockId, Manifest, Name }
 import ./placement { Candidate }
@@ -27,14 +28,9 @@ pub type Repair {
   // That can happen at any stage, as a block that's in hand is offered without a turn.
   pub readonly was_let_down: Bool = false,
   in_hand: Map<Cell, Block> = Map(),
-  sound_sums: Map<Lines, List<Cell>> = Map(),  // the sums that have given a right block
-  wrong: Lines = 0,  // the lines whose parity a scrub has found to be wrong
-  // The copies that their drives have sent sound or confirmed, and have had without a break since.
-  shown: Map<Cell, Name> = Map(),
+  pub evidence: Evidence = Evidence(),  // what says which of those have to be kept
   allowance: Int = 0,  // how many blocks the scheduler has set memory aside for
   pub readonly reads: Map<Cell, Name> = Map(),  // the blocks to be sent, and by whom
-  // The listed copies that kept blocks depend on. They're only hashed, so they need no allowance.
-  pub readonly checks: Map<Cell, Name> = Map(),
   pub readonly steps: List<Step> = [],  // the blocks to be rebuilt, in order
   pub readonly assignments: Map<Cell, Name> = Map(),  // the replacements to be stored, and by whom
   pub readonly unplaced: List<Cell> = [],  // what could be rebuilt, but has nowhere to go
@@ -70,14 +66,14 @@ pub fn Repair.replan(
   claim every cell in @unrecoverable { survey.missing.has(cell) and not @in_hand.has(cell) }
   claim every cell in @unplaced { placement.has_nowhere_to_go(cell, @assignments, candidates) }
 
-  @wrong = survey.wrong
+  @evidence.note_wrong(survey.wrong)
   @plan_with_blocks_in_hand(survey, candidates, refuted)
   if @is_finished() { @set_aside() }
   if not @is_active() and @drop_spare_blocks() {
     @plan_with_blocks_in_hand(survey, candidates, refuted)
   }
 
-  @choose_checks(survey)
+  @choose_doubted(survey)
 }
 
 fn Repair.plan_with_blocks_in_hand(
@@ -95,8 +91,9 @@ fn Repair.plan_with_blocks_in_hand(
     placement.place(in_order, candidates, @promises(), survey.successors, @in_hand.keys())
   @unplaced = recoverable.filter(cell => not @assignments.has(cell))
   @unrecoverable = plan.unrecoverable
-  @steps = steps_toward(@assignments.keys(), plan.steps)
 
+  // Nothing is read for a block with nowhere to go, unless another needs it.
+  @steps = planner.steps_toward(@assignments.keys(), plan.steps)
   sources = @steps.flat_map(step => step.sources)
   rebuilt = @steps.map(step => step.target)
   to_read = sources.filter(cell => not @in_hand.has(cell) and not rebuilt.has(cell))
@@ -116,18 +113,9 @@ pub fn Repair.plan(self, survey: Survey, refuted: [Lines]) -> Plan {
   )
 }
 
-// Leaves out the steps that lead only to blocks with nowhere to go, so that nothing is read for
-// them.
-fn steps_toward(goals: [Cell], steps: [Step]) -> List<Step> {
-  var needed = Set.of(goals)
-  for step in reverse steps {
-    if needed.has(step.target) { needed.extend(step.sources) }
-  }
-
-  steps.filter(step => needed.has(step.target))
-}
-
 pub fn Repair.is_finished(self) -> Bool { @assignments.is_empty() }
+
+pub fn Repair.has_unplaced_block_in_hand(self) -> Bool { @unplaced.any(cell => @in_hand.has(cell)) }
 
 // The assignments that have room set aside for them. One that has to wait for a turn has none, or
 // it could take the room of the very blocks that it's waiting for.
@@ -174,22 +162,10 @@ pub fn Repair.send_back(edit self) {
 
 pub fn Repair.note_let_down(edit self) { @was_let_down = true }
 
-// ## Keeping blocks
+// ## Kept blocks
 
-pub fn Repair.has_unplaced_block_in_hand(self) -> Bool { @unplaced.any(cell => @in_hand.has(cell)) }
-
-// The blocks in hand that the drives may not give again. A copy that's only listed may have rotted,
-// so this counts on just those that have been shown to be sound.
-pub fn Repair.kept(self) -> List<Cell> {
-  safe = @safe_cells()
-  @in_hand.keys().filter(cell => not safe.has(cell))
-}
-
-fn Repair.safe_cells(self) -> Set<Cell> {
-  var safe = Set<Cell>()
-  _ = @count_on(@shown.keys(), edit safe)
-  safe
-}
+// The blocks in hand that the drives may not give again.
+pub fn Repair.kept(self) -> List<Cell> { @evidence.kept(@in_hand.keys()) }
 
 // Keeps the blocks that are about to be collected, and those that the drives may not give again.
 // Returns whether there were any others.
@@ -201,68 +177,17 @@ fn Repair.drop_spare_blocks(edit self) -> Bool {
   @in_hand.size < count
 }
 
-// Adds the cells to those that are `known`, and then what parity gives. Returns the steps for that.
-//
-// Parity that hasn't been tried may be wrong, and that would only show once the block was gone. So
-// this counts on just the sums that have given a right block. Nor does it count on wrong lines that
-// happened to cancel out, since the planner won't use them again.
-fn Repair.count_on(self, cells: [Cell], edit known: Set<Cell>) -> List<Step> {
-  known.extend(cells)
-  var steps = List<Step>()
-  loop {
-    count = steps.size
-    for lines, sum in @sound_sums {
-      if (lines & @wrong) != 0 { continue }
-      [target] = sum.filter(cell => not known.has(cell))[..] else continue
-      known.add(target)
-      steps.push(Step { target, sources: sum.filter(cell => cell != target), lines })
-    }
-
-    if steps.size == count { return steps }
-  }
-}
-
-// Asks for the listed copies that would give a kept block again, if they proved to be sound.
-pub fn Repair.choose_checks(edit self, survey: Survey) {
+pub fn Repair.choose_doubted(edit self, survey: Survey) {
   claim identical(@assignments, old @assignments)
 
-  kept = @kept()
-  @checks = Map()
-  if kept.is_empty() { return }
-
-  safe = @safe_cells()
-  var known = copy safe
-  var listed = survey.holders.keys().filter(cell => not survey.last_resorts.has(cell))
-  var steps = @count_on(listed, edit known)
-
-  // A last resort isn't asked for if storing the replacements will do as well.
-  _ = @count_on(@assignments.keys(), edit known)
-  for cell in survey.last_resorts.keys().sorted_by(it => survey.last_resorts[it]) {
-    if known.has(cell) { continue }
-    listed.push(cell)
-    steps.append(@count_on([cell], edit known))
-  }
-
-  for cell in steps_toward(kept, steps).flat_map(step => step.sources) + kept {
-    if listed.has(cell) and not safe.has(cell) { @checks[cell] = survey.holders[cell] }
-  }
+  @evidence.choose_doubted(@in_hand.keys(), @assignments, survey)
 }
 
 // Call this when a drive has sent its copy sound, or confirmed it as a replacement.
 pub fn Repair.note_shown(edit self, drive: Name, id: BlockId) {
   claim identical(@assignments, old @assignments)
 
-  if id.generation == @manifest.generation { _ = @shown.get_or_insert(id.cell, drive) }
-}
-
-// A copy that has been away may have rotted meanwhile, so it has to be shown again.
-pub fn Repair.forget_shown_unless(edit self, is_there: fn(Cell, Name) -> Bool) {
-  @shown.retain((cell, drive) => is_there(cell, drive))
-}
-
-// Call this when a step has given a block that matches its checksum.
-pub fn Repair.note_sound(edit self, step: Step) {
-  @sound_sums[step.lines] = step.sources + [step.target]
+  if id.generation == @manifest.generation { @evidence.note_shown(id.cell, drive) }
 }
 
 // ## Memory
@@ -293,20 +218,22 @@ pub fn Repair.jobs_for(self, drive: Name) -> List<Job> {
     if holder == drive and @in_hand.has(cell) { jobs.push(:collect(@manifest.id_of(cell))) }
   }
 
-  for cell, holder in @checks {
+  for cell, holder in @evidence.doubted {
     if holder == drive { jobs.push(:read(@manifest.id_of(cell))) }
   }
 
   if @needs_memory() { return jobs }
   for cell, holder in @reads {
-    if holder == drive and @checks.get(cell) != drive { jobs.push(:read(@manifest.id_of(cell))) }
+    if holder == drive and @evidence.doubted.get(cell) != drive {
+      jobs.push(:read(@manifest.id_of(cell)))
+    }
   }
 
   jobs
 }
 
 pub fn Repair.wants(self, drive: Name, cell: Cell) -> Bool {
-  @checks.get(cell) == drive or (@reads.get(cell) == drive and not @needs_memory())
+  @evidence.doubted.get(cell) == drive or (@reads.get(cell) == drive and not @needs_memory())
 }
 
 // Takes a block that the drive was asked for. Returns false, and drops it, if it's damaged.

@@ -125,7 +125,7 @@ test "a step that ends while its repair waits for memory is done again later" {
 
 test "a block isn't dropped on the word of a line that has since been found to be wrong" {
   var repair = planned("1.1")
-  repair.note_sound(copy repair.steps[0])
+  repair.evidence.note_sound(copy repair.steps[0])
   repair.run_all(Footage(square))
   (wrong, kept) = each(("p.1", ""), ("1.p", "1.1"))
   survey = Survey { ..after_losing("1.1"), wrong: planner.lines_of([cell(wrong)]) }

@@ -183,7 +183,7 @@ fn replan(edit state: State, grid: Name) {
       if manifest.grid != grid { panic("a manifest is saved under its own grid's name") }
       repair = draft(state, manifest)
       if not repair.unplaced.is_empty() { state.short_of_drives.put(grid, true) }
-      state.note_doubted(grid, repair.checks)
+      state.note_doubted(grid, repair.evidence.doubted)
       if repair.is_finished() and repair.bytes_in_hand() == 0 {
         state.repairs.remove(grid)
       } else {
@@ -211,7 +211,7 @@ pub fn draft(state: State, manifest: Manifest) -> Repair {
   found = survey.survey(state, manifest)
   candidates = if found.missing.is_empty() { Map() } else { survey.candidates(state, manifest) }
   var repair = repair_so_far(state, manifest)
-  repair.forget_shown_unless((cell, drive) => state.can_send(drive, manifest.id_of(cell)))
+  repair.evidence.forget_shown_unless((cell, drive) => state.can_send(drive, manifest.id_of(cell)))
   repair.replan(found, candidates, state.refuted.get(manifest.grid) else [])
   repair
 }
@@ -251,12 +251,13 @@ pub fn note_stored(edit state: State, drive: Name, id: BlockId) {
 pub fn review_kept(edit state: State, grid: Name) {
   claim if (old state).is_valid() { state.is_valid() }
 
-  is_keeping = state.repairs.read(grid, it => not it.checks.is_empty() or not it.kept().is_empty())
+  is_keeping =
+    state.repairs.read(grid, it => not it.evidence.doubted.is_empty() or not it.kept().is_empty())
   if is_keeping != true { return }
   var repair = state.repairs.get(grid) else panic("the grid has a repair")
   if not repair.is_active() { return review(edit state, grid) }
-  repair.choose_checks(survey.survey(state, repair.manifest))
-  state.note_doubted(grid, repair.checks)
+  repair.choose_doubted(survey.survey(state, repair.manifest))
+  state.note_doubted(grid, repair.evidence.doubted)
   state.repairs.put(grid, repair)
 }
 
@@ -282,7 +283,7 @@ pub fn finish_work(edit state: State, work: Work, rebuilt: Block?) {
   match rebuilt {
     some(block) => {
       _ = state.repairs.update(grid, repair => {
-        repair.note_sound(work.step)
+        repair.evidence.note_sound(work.step)
         repair.accept(block)
       })
 

@@ -114,7 +114,7 @@ pub type State {
   // one's drive has gone down without sending it.
   pub unsent: store.Table<Name, Map<(Cell, Name), Int>, store.Unsaved> = store.Table(),
   // For each grid's latest generation, the copies that a kept block has ever depended on.
-  pub doubted: store.Table<Name, Set<(Cell, Name)>, store.Unsaved> = store.Table(),
+  pub ever_doubted: store.Table<Name, Set<(Cell, Name)>, store.Unsaved> = store.Table(),
   // How many times each drive has failed to store its replacements, since it last confirmed one.
   pub failures: store.Table<Name, Size, store.Unsaved> = store.Table(),
   // A drive's row is removed whenever it's heard from, and the watchdog adds it again.
@@ -261,13 +261,14 @@ pub fn State.note_failure(edit self, drive: Name, unstored: [BlockId]) {
 
 pub fn State.note_doubted(edit self, grid: Name, copies: Map<Cell, Name>) {
   if copies.is_empty() { return }
-  var doubted = @doubted.get(grid) else Set()
+  var doubted = @ever_doubted.get(grid) else Set()
   for cell, drive in copies { doubted.add((cell, drive)) }
-  @doubted.put(grid, doubted)
+  @ever_doubted.put(grid, doubted)
 }
 
-pub fn State.is_doubted(self, drive: Name, id: BlockId) -> Bool {
-  @can_send(drive, id) and @doubted.read(id.grid, copies => copies.has((id.cell, drive))) == true
+pub fn State.was_ever_doubted(self, drive: Name, id: BlockId) -> Bool {
+  @can_send(drive, id)
+    and @ever_doubted.read(id.grid, copies => copies.has((id.cell, drive))) == true
 }
 
 pub fn State.note_shown(edit self, id: BlockId, drive: Name) {
