@@ -1,12 +1,12 @@
-// Decides which grids are being repaired, and keeps their plans up to date.
+// Starts and stops repairs as turns.stet says, and keeps their plans up to date.
 import ./blocks { Block }
 import ./layout { Cell }
 import ./manifest { BlockId, BlockSize, Manifest, Name }
 import ./repair { Repair, Work }
 import ./state { State }
 import ./survey { Survey }
+import ./turns { next_turn }
 
-const max_repairs = 64
 pub const max_budget = 1 << 30
 
 // Other changes wait while a batch is planned, which can take a few milliseconds for each grid.
@@ -65,65 +65,10 @@ pub fn trust_again(edit state: State, drive: Name) {
   state.failures.remove(drive)
 }
 
-type Turn = resume(Name) | start(Name) | send_back(Name) | set_aside(Name)
+// ## Taking turns
 
 pub fn can_start_repair(state: State, budget: Int = max_budget) -> Bool {
   state.retries.size() > 0 or next_turn(state, budget) is not none
-}
-
-// A repair starts, or goes on with a larger plan, only while the others are allowed fewer bytes
-// than the budget. Otherwise they could each get part of their blocks and leave no memory for the
-// rest.
-fn next_turn(state: State, budget: Int) -> Turn? {
-  total = allowed_bytes(state)
-  active = state.repairs.all().filter(row => row.read(repair => repair.is_active()))
-  has_place = active.size < max_repairs
-  waiting = state.repairs.all().filter(row => row.read(repair => repair.needs_memory()))
-  fitting = waiting.filter(row => row.read(repair => {
-    total - repair.allowed_bytes() < budget and (repair.is_active() or has_place)
-  }))
-
-  for row in fitting {
-    if row.read(repair => repair.stage is :sent_back) { continue }
-
-    // Resuming goes ahead of the queue, so a repair could otherwise win its place back each time.
-    has_had_turn = row.read(repair => not repair.is_active() and is_held_up(state, repair))
-    return if has_had_turn { :send_back(row.key()) } else { :resume(row.key()) }
-  }
-
-  if state.first_to_repair() is some(grid) and has_place and total < budget { return :start(grid) }
-
-  // Others are waiting for a place or for memory, which suspects mustn't tie up for good.
-  if state.queue.size() > 0 or not waiting.is_empty() {
-    for row in state.repairs.all() {
-      if row.read(repair => is_held_up(state, repair)) { return :send_back(row.key()) }
-    }
-  }
-
-  // Kept blocks have stopped the queue, but a repair that was sent back needn't wait for its own.
-  if active.is_empty() {
-    first = try fitting.min_by(row => {
-      state.queue.get(row.key()) else panic("a repair that's been sent back is in the queue")
-    })
-
-    return :start(first.key())
-  }
-
-  // Kept blocks can leave all the active repairs waiting for each other. Then they give way one by
-  // one, until one can go on or there's nothing in memory but kept blocks.
-  is_stalled = active.all(row => row.read(repair => repair.needs_memory()))
-  if is_stalled { :set_aside((try active.last()).key()) } else { none }
-}
-
-// The repair has only suspects left, and has given them a chance.
-fn is_held_up(state: State, repair: Repair) -> Bool {
-  repair.was_let_down
-    and not repair.is_finished()
-    and repair.assignments.all((_, drive) => state.is_suspect(drive))
-}
-
-fn allowed_bytes(state: State) -> Int {
-  state.repairs.all().map(row => row.read(repair => repair.allowed_bytes())).sum()
 }
 
 pub fn start_repairs(edit state: State, budget: Int = max_budget) {
@@ -143,11 +88,7 @@ pub fn start_repairs(edit state: State, budget: Int = max_budget) {
         give_turn(edit state, grid)
       }
       :send_back(grid) => send_back(edit state, grid)
-      :set_aside(grid) => {
-        _ = state.repairs.update(grid, repair => repair.set_aside())
-        replan(edit state, grid)
-        retry_unplaced(edit state)  // It has given up its promised room too.
-      }
+      :set_aside(grid) => set_aside(edit state, grid)
     }
   }
 }
@@ -168,6 +109,16 @@ fn send_back(edit state: State, grid: Name) {
   retry_unplaced(edit state)  // It has given up its promised room too.
   state.enqueue(grid)
 }
+
+fn set_aside(edit state: State, grid: Name) {
+  claim if (old state).is_valid() { state.is_valid() }
+
+  _ = state.repairs.update(grid, repair => repair.set_aside())
+  replan(edit state, grid)
+  retry_unplaced(edit state)  // It has given up its promised room too.
+}
+
+// ## Planning
 
 fn replan(edit state: State, grid: Name) {
   claim state.is_valid_for(grid)
