@@ -28,10 +28,10 @@ pub fn take_inventory(edit state: State, drive: Name, room: Size, blocks: Set<Bl
   state.drives.put(drive, Drive { room })
 
   // As a sign of life, an inventory counts for the same as a poll, unless it finishes a job.
-  jobs = check_in(edit state, drive)
+  jobs = state.check_in(drive)
   has_lost_source = jobs.any(job => job is :read(id) and not blocks.has(id))
   confirmed = blocks.filter(id => state.has_taken(drive, id))
-  if has_lost_source or not confirmed.is_empty() { note_repair_job_done(edit state, drive) }
+  if has_lost_source or not confirmed.is_empty() { state.note_repair_job_done(drive) }
   if not confirmed.is_empty() { scheduler.trust_again(edit state, drive) }
 
   // What a drive took before it went down is as doubtful as the rest of what it lists.
@@ -43,7 +43,7 @@ pub fn take_inventory(edit state: State, drive: Name, room: Size, blocks: Set<Bl
 
   for id in scrubber.blocks_wanted_from(state, drive) {
     if blocks.has(id) { continue }
-    note_scrub_job_done(edit state, drive)
+    state.note_scrub_job_done(drive)
     scrubber.note_fault(edit state, drive, id, :unread)
   }
 
@@ -99,32 +99,11 @@ pub fn poll(edit state: State, drive: Name) -> List<Job> {
   // nothing.
   claim if succeeds and (old state).jobs_for(drive).is_empty() { not state.quiet_since.has(drive) }
 
-  var jobs = check_in(edit state, drive)
-  _ = state.readers.update(drive, reader => { reader.repair_jobs = jobs })
+  check_up(state, drive)
+  var jobs = state.check_in(drive)
+  state.note_jobs_seen(drive, jobs)
   for id in scrubber.blocks_wanted_from(state, drive) { jobs.push_unique(:read(id)) }
   jobs
-}
-
-// Returns the drive's repair jobs. A drive that has some is only heard from when it does one, so
-// that an agent that's stuck can't hold up a repair by polling.
-fn check_in(edit state: State, drive: Name) -> List<Job> {
-  check_up(state, drive)
-  jobs = state.jobs_for(drive)
-  if jobs.is_empty() { state.quiet_since.remove(drive) }
-  jobs
-}
-
-fn note_repair_job_done(edit state: State, drive: Name) {
-  state.quiet_since.remove(drive)
-  _ = state.readers.update(drive, reader => { reader.idle_since = none })
-}
-
-// An agent that's working through a scrub's jobs may not have seen a repair's yet. But once it has,
-// it can't hold up the repair by doing the scrub's in their place.
-fn note_scrub_job_done(edit state: State, drive: Name) {
-  seen = state.readers.get(drive)?.repair_jobs else []
-  if not state.jobs_for(drive).any(job => seen.has(job)) { state.quiet_since.remove(drive) }
-  _ = state.readers.update(drive, reader => { reader.idle_since = none })
 }
 
 // Takes a block that the drive was asked for. Returns false if it's damaged, and plans around it.
@@ -138,10 +117,10 @@ pub fn receive(edit state: State, drive: Name, block: Block) -> Bool {
     var repair = earlier
     _ = repair.receive(drive, block)
     state.repairs.put(block.id.grid, repair)
-    note_repair_job_done(edit state, drive)
+    state.note_repair_job_done(drive)
   } else if scrubber.wants(state, drive, block.id) {
     if is_sound { state.note_shown(block.id, drive) }
-    note_scrub_job_done(edit state, drive)
+    state.note_scrub_job_done(drive)
   } else if is_sound or not state.was_ever_doubted(drive, block.id) {
     // A doubted copy's damage counts even if the kept blocks were stored while it was on its way.
     fail Rejection.unwanted
@@ -167,12 +146,12 @@ pub fn report_damage(edit state: State, drive: Name, id: BlockId) {
   if not state.copies.has(copy_key(id, drive)) { fail Rejection.missing }
 
   // As with an inventory, this counts for the same as a poll unless it finishes a job.
-  jobs = check_in(edit state, drive)
+  jobs = state.check_in(drive)
   is_spoiled = state.has_taken(drive, id)
   if jobs.has(:read(id)) or is_spoiled {
-    note_repair_job_done(edit state, drive)
+    state.note_repair_job_done(drive)
   } else if scrubber.wants(state, drive, id) {
-    note_scrub_job_done(edit state, drive)
+    state.note_scrub_job_done(drive)
   }
 
   scrubber.note_fault(edit state, drive, id, :damaged)
@@ -226,7 +205,7 @@ pub fn confirm_stored(edit state: State, drive: Name, id: BlockId) {
   match state.copies.get(copy_key(id, drive)) {
     some(:released(_)) => {
       state.copies.put(copy_key(id, drive), :sound)
-      note_repair_job_done(edit state, drive)
+      state.note_repair_job_done(drive)
       state.note_shown(id, drive)
       scheduler.trust_again(edit state, drive)
       scheduler.note_stored(edit state, drive, id)

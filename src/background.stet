@@ -109,8 +109,8 @@ fn watch_drives(patience: Duration) {
       watchdog.overdue_drives(edit state, now, patience)
     }) else return
 
-    for drive, unsent in overdue {
-      if change(state => watchdog.mark_down(edit state, drive, unsent)) == true {
+    for drive, undone in overdue {
+      if change(state => watchdog.mark_down(edit state, drive, undone)) == true {
         Log.line("drive {drive} has gone quiet, so its blocks count as missing")
       }
     }

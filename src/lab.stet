@@ -85,7 +85,7 @@ pub fn retire(edit state: State, drive: Name, successor: Name? = none) {
   }
 
   state.drives.remove(drive)
-  state.quiet_since.remove(drive)
+  state.clear_quiet_clock(drive)
   scrubber.give_up_on(edit state, drive)
   for grid in grids { scheduler.review(edit state, grid) }
 }

@@ -63,7 +63,7 @@ fn start(edit state: State) {
   for row in state.copies.all().under((grid, manifest.generation)) {
     (_, _, cell, drive) = row.key()
     if row.value() is :sound and state.is_up(drive) and manifest.shape.has(cell) {
-      readers.get_or_insert(drive, Reader {}).blocks.push(manifest.id_of(cell))
+      readers.get_or_insert(drive, Reader()).blocks.push(manifest.id_of(cell))
     }
   }
 

@@ -9,6 +9,8 @@ import ./rejection { Rejection }
 import ./repair { Job, Repair }
 import ./scrub { Fault, Finding, Scrub }
 
+part quiet
+
 pub const max_grids = 10_000
 pub const max_drives = 1_000
 const failures_of_a_suspect = 2
@@ -71,14 +73,6 @@ pub ReportIndexes is store.Indexes<Name, Report> {
   fn add_keys(edit self, _grid: Name, report: Report) { @ended.add(report.ended) }
 }
 
-// A drive that the running scrub is waiting for.
-pub data Reader {
-  blocks: List<BlockId> = [],
-  // Each job that it finishes clears this for the watchdog to set.
-  idle_since: MonotonicTime? = none,
-  repair_jobs: List<Job> = [],  // what its last POLL listed ahead of the scrub's jobs
-}
-
 pub type State {
   // The latest generation of each grid.
   pub manifests: store.Table<Name, Manifest> = store.Table(max_rows: max_grids),
@@ -117,8 +111,8 @@ pub type State {
   pub ever_doubted: store.Table<Name, Set<(Cell, Name)>, store.Unsaved> = store.Table(),
   // How many times each drive has failed to store its replacements, since it last confirmed one.
   pub failures: store.Table<Name, Size, store.Unsaved> = store.Table(),
-  // A drive's row is removed whenever it's heard from, and the watchdog adds it again.
-  pub quiet_since: store.Table<Name, MonotonicTime, store.Unsaved> = store.Table(),
+  // See quiet.stet.
+  pub readonly quiet_since: store.Table<Name, MonotonicTime, store.Unsaved> = store.Table(),
   // The running scrub, if there is one.
   pub scrubs: store.Table<Name, Scrub, store.Unsaved> = store.Table(),
   pub readers: store.Table<Name, Reader, store.Unsaved> = store.Table(),
@@ -199,21 +193,6 @@ pub fn State.note_copy(edit self, id: BlockId, drive: Name) -> Bool {
 
 pub fn State.jobs_for(self, drive: Name) -> List<Job> {
   @repairs.all().map(row => row.value().jobs_for(drive)).flatten()
-}
-
-// Call this before a grid is planned. A job that has ended may be given again, and its drive won't
-// know of that until it polls.
-pub fn State.forget_ended_jobs(edit self, grid: Name) {
-  told = @readers.all().filter(row => {
-    row.read(reader => reader.repair_jobs.any(job => job.block().grid == grid))
-  })
-
-  for drive in told.map(row => copy row.key()) {
-    left = @repairs.read(grid, repair => repair.jobs_for(drive)) else []
-    _ = @readers.update(drive, reader => {
-      reader.repair_jobs.retain(job => job.block().grid != grid or left.has(job))
-    })
-  }
 }
 
 // Call this when a block may have turned up. Its successor is forgotten at once, or it could get

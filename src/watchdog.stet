@@ -1,12 +1,12 @@
-// Notices drives that have gone quiet, since a dead drive can't call to say so.
+// Deals with drives that have gone quiet, since a dead drive can't call to say so. quiet.stet says
+// when that is.
 import ./manifest { Name }
 import ./repair { Job }
 import ./scheduler
 import ./scrubber
-import ./state { Reader, State }
+import ./state { State }
 
-// Call this regularly. It starts the clock for each drive that has been heard from since the last
-// call, and returns those whose time is up. So after a restart, every drive gets the full time.
+// Call this regularly. It returns the drives that have been quiet for the whole patience.
 //
 // Each comes with the jobs that it owes to repairs. They're listed now, since marking one drive
 // down can withdraw another's jobs.
@@ -15,20 +15,13 @@ pub fn overdue_drives(
   now: MonotonicTime,
   patience: Duration,
 ) -> Map<Name, List<Job>> {
-  var overdue = Map<Name, List<Job>>()
-  for (name, drive) in state.drives.all().to_list() {
-    if not drive.is_up { continue }
-    match state.quiet_since.get(name) {
-      some(since) => if now - since >= patience { overdue[name] = state.jobs_for(name) }
-      none => state.quiet_since.put(name, now)
-    }
-  }
-
-  overdue
+  Map.of(state.run_quiet_clocks(now, patience), name => (name, state.jobs_for(name)))
 }
 
 // The drive's blocks count as missing until it sends an inventory, and those that it left unsent
-// are a last resort after that. Returns false if it has called since it was found to be overdue.
+// are a last resort after that. If it leaves any TAKEs undone or unconfirmed, they count as one
+// failure, which may make it suspect. Returns false, and changes nothing, if it has been heard from
+// since it was found to be overdue.
 pub fn mark_down(edit state: State, name: Name, undone: [Job] = []) -> Bool {
   claim if (old state).is_valid() { state.is_valid() }
 
@@ -54,10 +47,5 @@ pub fn mark_down(edit state: State, name: Name, undone: [Job] = []) -> Bool {
 pub fn pass_over_idle_readers(edit state: State, now: MonotonicTime, patience: Duration) {
   claim scrubber.spares_repairs(old state, state)
 
-  for (name, reader) in state.readers.all().to_list() {
-    match reader.idle_since {
-      some(since) => if now - since >= patience { scrubber.give_up_on(edit state, name) }
-      none => state.readers.put(name, Reader { ..reader, idle_since: now })
-    }
-  }
+  for name in state.run_idle_clocks(now, patience) { scrubber.give_up_on(edit state, name) }
 }

@@ -274,11 +274,11 @@ test "a SEND that was overdue before a rewrite doesn't count against the new gen
   for drive in ["helper", "slow", "spare"] { agents.take_inventory(edit state, drive, 8, Set()) }
   record_without_footage(edit state, tiny_grid("reel"), row_parity_on: "slow")
   _ = overdue_drives(edit state, MonotonicTime.distant_past(), 1s)
-  unsent = overdue_drives(edit state, Clock.monotonic(), 1s)["slow"]
-  expect unsent.size == 1
+  undone = overdue_drives(edit state, Clock.monotonic(), 1s)["slow"]
+  expect undone.size == 1
 
   record_without_footage(edit state, Footage { ..tiny_grid("reel"), generation: 2 }, "slow")
-  expect mark_down(edit state, "slow", unsent)
+  expect mark_down(edit state, "slow", undone)
   expect not state.unsent.has("reel")
 }
 
@@ -381,9 +381,9 @@ fn Lab.outlast_patience(edit self) {
   }
 
   _ = overdue_drives(edit @state, MonotonicTime.distant_past(), 1s)
-  for drive, unsent in overdue_drives(edit @state, Clock.monotonic(), 1s) {
+  for drive, undone in overdue_drives(edit @state, Clock.monotonic(), 1s) {
     if not sends.any(source => source.drive == drive) { continue }
-    expect mark_down(edit @state, drive, unsent)
+    expect mark_down(edit @state, drive, undone)
     agents.take_inventory(edit @state, drive, 0, Set.of(@state.blocks_on(drive)))
   }
 }
