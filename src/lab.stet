@@ -22,11 +22,7 @@ pub fn record(edit state: State, manifest: Manifest, homes: Map<Cell, Name>) {
   }
 
   state.manifests.put(manifest.grid, manifest)
-  state.refuted.remove(manifest.grid)
-  state.unsent.remove(manifest.grid)
-  state.ever_doubted.remove(manifest.grid)
-  state.successors.remove(manifest.grid)
-  scrubber.drop_grid(edit state, manifest.grid)
+  end_generation(edit state, manifest.grid)
   var unlisted = Map<Name, Unlisted>()
   for cell, drive in homes {
     invariant if (old state).is_valid() {
@@ -56,13 +52,19 @@ pub fn forget(edit state: State, grid: Name) {
 
   state.forgotten.put(grid, state.manifest(grid).generation)
   state.manifests.remove(grid)
+  end_generation(edit state, grid)
+  state.short_of_drives.remove(grid)
+  scheduler.review(edit state, grid)
+}
+
+// Drops all that was known of the grid's latest generation, apart from where its copies are. Its
+// repair ends when the grid is next reviewed.
+fn end_generation(edit state: State, grid: Name) {
   state.refuted.remove(grid)
   state.unsent.remove(grid)
   state.ever_doubted.remove(grid)
   state.successors.remove(grid)
   scrubber.drop_grid(edit state, grid)
-  state.short_of_drives.remove(grid)
-  scheduler.review(edit state, grid)
 }
 
 // Forgets a drive, so that its blocks are rebuilt without waiting for it to go quiet. Those that

@@ -1,4 +1,5 @@
-// The peer's tables, and the rules that every change to them has to follow.
+// The peer's tables, by subject. Then come each subject's rows and helpers in the same order, and
+// the rules that every change has to follow.
 import server/saved_state
 import server/store
 import ./layout { Cell }
@@ -14,6 +15,76 @@ part quiet
 pub const max_grids = 10_000
 pub const max_drives = 1_000
 const failures_of_a_suspect = 2
+
+// The Unsaved tables start empty after a restart. A table that's "of the latest generation" has a
+// row for each grid, which `lab.end_generation` has to remove.
+pub type State {
+  // **Grids.** The latest generation of each.
+  pub manifests: store.Table<Name, Manifest> = store.Table(max_rows: max_grids),
+  // The last generation of each grid that's been forgotten, so that its number is never used again.
+  pub forgotten: store.Table<Name, Generation> = store.Table(),
+
+  // **Drives and their copies.**
+  pub drives: store.Table<Name, Drive> = store.Table(max_rows: max_drives),
+  pub copies: store.Table<CopyKey, Standing, store.InMemory, CopyIndexes> = store.Table(),
+  pub unlisted: store.Table<UnlistedKey, Unlisted, store.InMemory, UnlistedIndexes> = store.Table(),
+  // About when each drive was last heard from, as quiet.stet explains.
+  pub readonly quiet_since: store.Table<Name, MonotonicTime, store.Unsaved> = store.Table(),
+
+  // **Repairs.** They can be worked out again, apart from the blocks that they keep.
+  pub repairs: store.Table<Name, Repair, store.Unsaved> = store.Table(),
+  // The grids with a block that no drive could take.
+  pub short_of_drives: store.Table<Name, Bool, store.Unsaved> = store.Table(),
+  // Of the latest generation, the lines whose parity gave a wrong block.
+  pub refuted: store.Table<Name, List<Lines>, store.Unsaved> = store.Table(),
+
+  // **Kept blocks.** Of the latest generation, each copy that has been in `Evidence.doubted`.
+  pub ever_doubted: store.Table<Name, Set<(Cell, Name)>, store.Unsaved> = store.Table(),
+
+  // **Last resorts.** Of the latest generation, how many times each copy's drive has gone down
+  // without sending it.
+  pub unsent: store.Table<Name, Map<(Cell, Name), Int>, store.Unsaved> = store.Table(),
+
+  // **Successors.** Of the latest generation, the missing blocks that have one.
+  pub successors: store.Table<Name, Map<Cell, Successor>> = store.Table(),
+
+  // **Suspects.** How many times each drive has failed to store its replacements, since it was last
+  // trusted afresh.
+  pub failures: store.Table<Name, Size, store.Unsaved> = store.Table(),
+
+  // **Scrubs.** The one that's running, if any.
+  pub scrubs: store.Table<Name, Scrub, store.Unsaved> = store.Table(),
+  // The drives that it's waiting for.
+  pub readers: store.Table<Name, Reader, store.Unsaved> = store.Table(),
+  // The copies that it has gone on without.
+  pub faults: store.Table<(Cell, Name), Fault> = store.Table(),
+  // Of the latest generation, the last finished scrub.
+  pub reports: store.Table<Name, Report, store.InMemory, ReportIndexes> = store.Table(),
+  // Of the latest generation, the parities that a scrub has found not to add up.
+  pub wrong_parity: store.Table<Name, List<Cell>> = store.Table(),
+
+  // **Queues.** The grids that may need a repair.
+  pub readonly queue: Queue = store.Table(),
+  // The grids that are due to look for a drive again, for a block that's in hand and has none, or
+  // that's assigned to a suspect, or not to its successor.
+  pub readonly retries: Queue = store.Table(),
+  // The grids to be scrubbed. The first is running, and stays here until it ends.
+  pub readonly scrub_queue: store.Table<Name, Int, store.InMemory, QueueIndexes> = store.Table(),
+}
+
+pub State is store.Tables
+
+pub const database = saved_state.Database<State>.new()
+
+pub fn State.new() -> State { State {} }
+
+// ## Grids
+
+pub fn State.manifest(self, grid: Name) -> Manifest {
+  @manifests.get(grid) else fail Rejection.missing
+}
+
+// ## Drives and their copies
 
 pub data Drive {
   room: Size,  // how many more bytes it will take
@@ -50,93 +121,7 @@ pub UnlistedIndexes is store.Indexes<UnlistedKey, Unlisted> {
   fn add_keys(edit self, key: UnlistedKey, _unlisted: Unlisted) { @drive.add(key.2) }
 }
 
-// The drive that the lab has named for a missing block.
-pub data Successor { drive: Name }
-
-pub Successor is store.Row { removed = ["has_stalled"] }
-
-// A queue of grids is in the order of its tickets.
-pub type Queue = store.Table<Name, Int, store.Unsaved, QueueIndexes>
-
-pub data QueueIndexes { ticket: store.Index<Int> }
-
-pub QueueIndexes is store.Indexes<Name, Int> {
-  fn add_keys(edit self, _grid: Name, ticket: Int) { @ticket.add_unique(ticket) }
-}
-
-// What a scrub found.
-pub data Report { ended: Moment, findings: List<Finding> }
-
-pub data ReportIndexes { ended: store.Index<Moment> }
-
-pub ReportIndexes is store.Indexes<Name, Report> {
-  fn add_keys(edit self, _grid: Name, report: Report) { @ended.add(report.ended) }
-}
-
-pub type State {
-  // The latest generation of each grid.
-  pub manifests: store.Table<Name, Manifest> = store.Table(max_rows: max_grids),
-  // The last generation of each grid that's been forgotten, so that its number is never used again.
-  pub forgotten: store.Table<Name, Generation> = store.Table(),
-  pub drives: store.Table<Name, Drive> = store.Table(max_rows: max_drives),
-  pub copies: store.Table<CopyKey, Standing, store.InMemory, CopyIndexes> = store.Table(),
-  pub unlisted: store.Table<UnlistedKey, Unlisted, store.InMemory, UnlistedIndexes> = store.Table(),
-  // For each grid's latest generation, the missing blocks that have a successor.
-  pub successors: store.Table<Name, Map<Cell, Successor>> = store.Table(),
-
-  // The grids to be scrubbed. The first is running, and stays here until it ends.
-  pub readonly scrub_queue: store.Table<Name, Int, store.InMemory, QueueIndexes> = store.Table(),
-  // The copies that the running scrub has gone on without.
-  pub faults: store.Table<(Cell, Name), Fault> = store.Table(),
-  // For each grid's latest generation, its last finished scrub.
-  pub reports: store.Table<Name, Report, store.InMemory, ReportIndexes> = store.Table(),
-  // For each grid's latest generation, the parities that a scrub has found not to add up.
-  pub wrong_parity: store.Table<Name, List<Cell>> = store.Table(),
-
-  // The rest isn't saved. It can be worked out again, apart from the blocks that repairs keep.
-  pub repairs: store.Table<Name, Repair, store.Unsaved> = store.Table(),
-  // The grids that may need a repair.
-  pub readonly queue: Queue = store.Table(),
-  // The grids with a block that no drive could take.
-  pub short_of_drives: store.Table<Name, Bool, store.Unsaved> = store.Table(),
-  // The grids that are due to look for a drive again, for such a block that's in hand, or for one
-  // that's assigned to a suspect, or not to its successor.
-  pub readonly retries: Queue = store.Table(),
-  // For each grid's latest generation, the lines whose parity gave a wrong block.
-  pub refuted: store.Table<Name, List<Lines>, store.Unsaved> = store.Table(),
-  // For each grid's latest generation, the copies that are a last resort, and how many times each
-  // one's drive has gone down without sending it.
-  pub unsent: store.Table<Name, Map<(Cell, Name), Int>, store.Unsaved> = store.Table(),
-  // For each grid's latest generation, the copies that a kept block has ever depended on.
-  pub ever_doubted: store.Table<Name, Set<(Cell, Name)>, store.Unsaved> = store.Table(),
-  // How many times each drive has failed to store its replacements, since it last confirmed one.
-  pub failures: store.Table<Name, Size, store.Unsaved> = store.Table(),
-  // See quiet.stet.
-  pub readonly quiet_since: store.Table<Name, MonotonicTime, store.Unsaved> = store.Table(),
-  // The running scrub, if there is one.
-  pub scrubs: store.Table<Name, Scrub, store.Unsaved> = store.Table(),
-  pub readers: store.Table<Name, Reader, store.Unsaved> = store.Table(),
-}
-
-pub State is store.Tables
-
-pub const database = saved_state.Database<State>.new()
-
-pub fn State.new() -> State { State {} }
-
-pub fn State.manifest(self, grid: Name) -> Manifest {
-  @manifests.get(grid) else fail Rejection.missing
-}
-
 pub fn State.is_up(self, drive: Name) -> Bool { @drives.get(drive)?.is_up else false }
-
-// Returns the drive's count of failures if it's suspect, and otherwise 0.
-pub fn State.suspicion(self, drive: Name) -> Size {
-  failures = @failures.get(drive) else 0
-  if failures >= failures_of_a_suspect { failures } else { 0 }
-}
-
-pub fn State.is_suspect(self, drive: Name) -> Bool { @suspicion(drive) > 0 }
 
 pub fn State.has_taken(self, drive: Name, id: BlockId) -> Bool {
   @copies.get(copy_key(id, drive)) is some(:released(_))
@@ -146,9 +131,31 @@ pub fn State.can_send(self, drive: Name, id: BlockId) -> Bool {
   @copies.get(copy_key(id, drive)) is some(:sound) and @is_up(drive)
 }
 
+pub fn State.is_missing(self, manifest: Manifest, cell: Cell) -> Bool {
+  copies = @copies.all().under((manifest.grid, manifest.generation, cell))
+  manifest.shape.has(cell) and not copies.any(row => row.value() is :sound and @is_up(row.key().3))
+}
+
 pub fn State.blocks_on(self, drive: Name) -> List<BlockId> {
   keys = @copies.all_with_key(it => it.drive, drive).keys()
   keys.map(((grid, generation, cell, _)) => BlockId { grid, generation, cell })
+}
+
+// Notes that a drive is said to hold a block, and returns whether that's news. A damaged copy stays
+// damaged, since listing a block doesn't show that it can be read.
+pub fn State.note_copy(edit self, id: BlockId, drive: Name) -> Bool {
+  claim @copies.differs_only_at(old @copies, copy_key(id, drive))
+  claim result or identical(self, old self)
+
+  if @copies.get(copy_key(id, drive)) is some(:sound | :damaged) { return false }
+  @copies.put(copy_key(id, drive), :sound)
+  true
+}
+
+// ## Repairs
+
+pub fn State.jobs_for(self, drive: Name) -> List<Job> {
+  @repairs.all().map(row => row.value().jobs_for(drive)).flatten()
 }
 
 pub fn State.grids_assigned_to(self, drive: Name) -> List<Name> {
@@ -156,6 +163,57 @@ pub fn State.grids_assigned_to(self, drive: Name) -> List<Name> {
     @repairs.read(grid, repair => repair.assignments.values().has(drive)) == true
   })
 }
+
+// The grids that have a copy on the drive, or are about to.
+pub fn State.grids_relying_on(self, drive: Name) -> Set<Name> {
+  Set.of(@blocks_on(drive).map(id => id.grid) + @grids_assigned_to(drive))
+}
+
+// ## Kept blocks
+//
+// keeping.stet says what it is for a copy to be doubted or shown.
+
+pub fn State.note_doubted(edit self, grid: Name, copies: Map<Cell, Name>) {
+  if copies.is_empty() { return }
+  var doubted = @ever_doubted.get(grid) else Set()
+  for cell, drive in copies { doubted.add((cell, drive)) }
+  @ever_doubted.put(grid, doubted)
+}
+
+pub fn State.was_ever_doubted(self, drive: Name, id: BlockId) -> Bool {
+  @can_send(drive, id)
+    and @ever_doubted.read(id.grid, copies => copies.has((id.cell, drive))) == true
+}
+
+pub fn State.note_shown(edit self, id: BlockId, drive: Name) {
+  claim if (old self).is_valid() { @is_valid() }
+
+  _ = @repairs.update(id.grid, repair => repair.note_shown(drive, id))
+}
+
+// ## Last resorts
+
+pub fn State.note_unsent(edit self, id: BlockId, drive: Name) {
+  if @manifests.read(id.grid, manifest => manifest.generation) != id.generation { return }
+  var counts = @unsent.get(id.grid) else Map()
+  counts.increment((id.cell, drive))
+  @unsent.put(id.grid, counts)
+}
+
+// Returns whether the copy was a last resort until now.
+pub fn State.note_sent(edit self, id: BlockId, drive: Name) -> Bool {
+  var counts = @unsent.get(id.grid) else return false
+  if counts.swap_remove((id.cell, drive)) is none { return false }
+  @unsent.put(id.grid, counts)
+  true
+}
+
+// ## Successors
+
+// The drive that the lab has named for a missing block.
+pub data Successor { drive: Name }
+
+pub Successor is store.Row { removed = ["has_stalled"] }
 
 pub fn State.successors_in(self, grid: Name) -> Map<Cell, Name> {
   successors = @successors.get(grid) else return Map()
@@ -175,26 +233,6 @@ pub fn State.grids_awaiting(self, drive: Name) -> List<Name> {
   @repairs.all().keys().filter(grid => @awaited_successors(grid).has(drive))
 }
 
-// The grids that have a copy on the drive, or are about to.
-pub fn State.grids_relying_on(self, drive: Name) -> Set<Name> {
-  Set.of(@blocks_on(drive).map(id => id.grid) + @grids_assigned_to(drive))
-}
-
-// Notes that a drive is said to hold a block, and returns whether that's news. A damaged copy stays
-// damaged, since listing a block doesn't show that it can be read.
-pub fn State.note_copy(edit self, id: BlockId, drive: Name) -> Bool {
-  claim @copies.differs_only_at(old @copies, copy_key(id, drive))
-  claim result or identical(self, old self)
-
-  if @copies.get(copy_key(id, drive)) is some(:sound | :damaged) { return false }
-  @copies.put(copy_key(id, drive), :sound)
-  true
-}
-
-pub fn State.jobs_for(self, drive: Name) -> List<Job> {
-  @repairs.all().map(row => row.value().jobs_for(drive)).flatten()
-}
-
 // Call this when a block may have turned up. Its successor is forgotten at once, or it could get
 // the block when that's next lost.
 pub fn State.drop_spent_successors(edit self, grid: Name) {
@@ -209,25 +247,7 @@ pub fn State.drop_spent_successors(edit self, grid: Name) {
   }
 }
 
-pub fn State.is_missing(self, manifest: Manifest, cell: Cell) -> Bool {
-  copies = @copies.all().under((manifest.grid, manifest.generation, cell))
-  manifest.shape.has(cell) and not copies.any(row => row.value() is :sound and @is_up(row.key().3))
-}
-
-pub fn State.note_unsent(edit self, id: BlockId, drive: Name) {
-  if @manifests.read(id.grid, manifest => manifest.generation) != id.generation { return }
-  var counts = @unsent.get(id.grid) else Map()
-  counts.increment((id.cell, drive))
-  @unsent.put(id.grid, counts)
-}
-
-// Returns whether the copy was a last resort until now.
-pub fn State.note_sent(edit self, id: BlockId, drive: Name) -> Bool {
-  var counts = @unsent.get(id.grid) else return false
-  if counts.swap_remove((id.cell, drive)) is none { return false }
-  @unsent.put(id.grid, counts)
-  true
-}
+// ## Suspects
 
 pub fn State.note_failure(edit self, drive: Name, unstored: [BlockId]) {
   claim if (old self).is_valid() { @is_valid() }
@@ -238,22 +258,34 @@ pub fn State.note_failure(edit self, drive: Name, unstored: [BlockId]) {
   }
 }
 
-pub fn State.note_doubted(edit self, grid: Name, copies: Map<Cell, Name>) {
-  if copies.is_empty() { return }
-  var doubted = @ever_doubted.get(grid) else Set()
-  for cell, drive in copies { doubted.add((cell, drive)) }
-  @ever_doubted.put(grid, doubted)
+// Returns the drive's count of failures if it's suspect, and otherwise 0.
+pub fn State.suspicion(self, drive: Name) -> Size {
+  failures = @failures.get(drive) else 0
+  if failures >= failures_of_a_suspect { failures } else { 0 }
 }
 
-pub fn State.was_ever_doubted(self, drive: Name, id: BlockId) -> Bool {
-  @can_send(drive, id)
-    and @ever_doubted.read(id.grid, copies => copies.has((id.cell, drive))) == true
+pub fn State.is_suspect(self, drive: Name) -> Bool { @suspicion(drive) > 0 }
+
+// ## Scrubs
+
+// What a scrub found.
+pub data Report { ended: Moment, findings: List<Finding> }
+
+pub data ReportIndexes { ended: store.Index<Moment> }
+
+pub ReportIndexes is store.Indexes<Name, Report> {
+  fn add_keys(edit self, _grid: Name, report: Report) { @ended.add(report.ended) }
 }
 
-pub fn State.note_shown(edit self, id: BlockId, drive: Name) {
-  claim if (old self).is_valid() { @is_valid() }
+// ## Queues
 
-  _ = @repairs.update(id.grid, repair => repair.note_shown(drive, id))
+// A queue of grids is in the order of its tickets.
+pub type Queue = store.Table<Name, Int, store.Unsaved, QueueIndexes>
+
+pub data QueueIndexes { ticket: store.Index<Int> }
+
+pub QueueIndexes is store.Indexes<Name, Int> {
+  fn add_keys(edit self, _grid: Name, ticket: Int) { @ticket.add_unique(ticket) }
 }
 
 pub fn State.enqueue(edit self, grid: Name) { join(edit @queue, grid) }
