@@ -8,12 +8,40 @@ import ./scheduler
 import ./scrubber
 import ./state { copy_key, CopyKey, Drive, max_drives, State, Unlisted }
 
+// ## Inventories
+
 // Replaces what the peer knows of a drive. Blocks of every grid and generation are noted, since the
 // lab may record them later.
 pub fn take_inventory(edit state: State, drive: Name, room: Size, blocks: Set<BlockId>) {
   claim if succeeds and (old state).is_valid() { state.is_valid() }
 
   if not state.drives.has(drive) and state.drives.size() >= max_drives { fail Rejection.full }
+
+  // These go by the copies that the drive had, and `replace_copies` would hide which of them were
+  // unconfirmed replacements.
+  was_up = state.is_up(drive)
+  var changed = update_drive(edit state, drive, room)
+  note_repair_progress(edit state, drive, blocks, was_up)
+
+  note_unread_copies(edit state, drive, blocks)
+  changed.extend(count_omissions(edit state, drive, blocks))
+  replace_copies(edit state, drive, blocks, edit changed)
+
+  // Planning comes last, as it needs all the news and may withdraw the jobs that were counted
+  // above. The grids join the queue in the order that they were noticed.
+  for grid in changed {
+    invariant if (old state).is_valid() {
+      every other: Name { _rest.has(other) or state.is_valid_for(other) }
+    }
+
+    scheduler.review(edit state, grid)
+  }
+
+  scheduler.retry_unplaced(edit state)
+}
+
+// Marks the drive as up, with this much room. Returns the grids whose plans that may change.
+fn update_drive(edit state: State, drive: Name, room: Size) -> Set<Name> {
   var changed = Set<Name>()
   if state.drives.get(drive) is some(before) {
     if not before.is_up {
@@ -24,53 +52,39 @@ pub fn take_inventory(edit state: State, drive: Name, room: Size, blocks: Set<Bl
   }
 
   changed.extend(state.grids_awaiting(drive))
-  was_up = state.is_up(drive)
   state.drives.put(drive, Drive { room })
+  changed
+}
 
-  // As a sign of life, an inventory counts for the same as a poll, unless it finishes a job.
+// As a sign of life, an inventory counts for the same as a poll, unless it finishes a job by
+// leaving out a source or by listing a replacement.
+fn note_repair_progress(edit state: State, drive: Name, listed: Set<BlockId>, was_up: Bool) {
+  claim if (old state).is_valid() { state.is_valid() }
+
   jobs = state.check_in(drive)
-  has_lost_source = jobs.any(job => job is :read(id) and not blocks.has(id))
-  confirmed = blocks.filter(id => state.has_taken(drive, id))
-  if has_lost_source or not confirmed.is_empty() { state.note_repair_job_done(drive) }
-  if not confirmed.is_empty() { scheduler.trust_again(edit state, drive) }
+  if jobs.any(job => job is :read(id) and not listed.has(id)) { state.note_repair_job_done(drive) }
+
+  confirmed = listed.filter(id => state.has_taken(drive, id))
+  if confirmed.is_empty() { return }
+  state.note_repair_job_done(drive)
+  scheduler.trust_again(edit state, drive)
 
   // What a drive took before it went down is as doubtful as the rest of what it lists.
+  if not was_up { return }
   for id in confirmed {
     invariant if (old state).is_valid() { state.is_valid() }
 
-    if was_up { state.note_shown(id, drive) }
+    state.note_shown(id, drive)
   }
+}
 
+// The running scrub goes on without the copies that the inventory leaves out.
+fn note_unread_copies(edit state: State, drive: Name, listed: Set<BlockId>) {
   for id in scrubber.blocks_wanted_from(state, drive) {
-    if blocks.has(id) { continue }
+    if listed.has(id) { continue }
     state.note_scrub_job_done(drive)
     scrubber.note_fault(edit state, drive, id, :unread)
   }
-
-  changed.extend(count_omissions(edit state, drive, blocks))
-  for id in state.blocks_on(drive) {
-    if blocks.has(id) { continue }
-    state.copies.remove(copy_key(id, drive))
-    changed.add(id.grid)
-  }
-
-  for id in blocks {
-    invariant if (old state).is_valid() {
-      every grid: Name { changed.has(grid) or state.is_valid_for(grid) }
-    }
-
-    if state.note_copy(id, drive) { changed.add(id.grid) }
-  }
-
-  for grid in changed {
-    invariant if (old state).is_valid() {
-      every other: Name { _rest.has(other) or state.is_valid_for(other) }
-    }
-
-    scheduler.review(edit state, grid)
-  }
-
-  scheduler.retry_unplaced(edit state)
 }
 
 // Returns the grids with a recorded block that no longer bars its neighbors for being unlisted.
@@ -93,6 +107,29 @@ fn count_omissions(edit state: State, drive: Name, listed: Set<BlockId>) -> List
   freed
 }
 
+// Adds each grid that has gained or lost a copy to those that have `changed`.
+fn replace_copies(edit state: State, drive: Name, listed: Set<BlockId>, edit changed: Set<Name>) {
+  claim if (old state).is_valid() {
+    every grid: Name { changed.has(grid) or state.is_valid_for(grid) }
+  }
+
+  for id in state.blocks_on(drive) {
+    if listed.has(id) { continue }
+    state.copies.remove(copy_key(id, drive))
+    changed.add(id.grid)
+  }
+
+  for id in listed {
+    invariant if (old state).is_valid() {
+      every grid: Name { changed.has(grid) or state.is_valid_for(grid) }
+    }
+
+    if state.note_copy(id, drive) { changed.add(id.grid) }
+  }
+}
+
+// ## Jobs
+
 // Returns the drive's jobs, with those of the repairs first.
 pub fn poll(edit state: State, drive: Name) -> List<Job> {
   // **Scrubs.** A drive that polls is heard from whatever it owes a scrub, if it owes repairs
@@ -106,6 +143,18 @@ pub fn poll(edit state: State, drive: Name) -> List<Job> {
   jobs
 }
 
+// Why a drive was asked for a block.
+type Purpose =
+  | repair  // If the scrub wants it too, one delivery serves both.
+  | scrub
+  | past_doubt  // A kept block depended on this copy, but none does any more.
+
+fn purpose_of(state: State, drive: Name, id: BlockId) -> Purpose? {
+  if state.repairs.read(id.grid, repair => repair.wants(drive, id.cell)) == true { return :repair }
+  if scrubber.wants(state, drive, id) { return :scrub }
+  if state.was_ever_doubted(drive, id) { :past_doubt } else { none }
+}
+
 // Takes a block that the drive was asked for. Returns false if it's damaged, and plans around it.
 pub fn receive(edit state: State, drive: Name, block: Block) -> Bool {
   claim if succeeds and (old state).is_valid() { state.is_valid() }
@@ -113,17 +162,20 @@ pub fn receive(edit state: State, drive: Name, block: Block) -> Bool {
   check_up(state, drive)
   check_generation(state, block.id)
   is_sound = block.matches(state.manifest(block.id.grid))
-  if state.repairs.get(block.id.grid) is some(earlier) and earlier.wants(drive, block.id.cell) {
-    var repair = earlier
-    _ = repair.receive(drive, block)
-    state.repairs.put(block.id.grid, repair)
-    state.note_repair_job_done(drive)
-  } else if scrubber.wants(state, drive, block.id) {
-    if is_sound { state.note_shown(block.id, drive) }
-    state.note_scrub_job_done(drive)
-  } else if is_sound or not state.was_ever_doubted(drive, block.id) {
-    // A doubted copy's damage counts even if the kept blocks were stored while it was on its way.
-    fail Rejection.unwanted
+  purpose = purpose_of(state, drive, block.id) else fail Rejection.unwanted
+  match purpose {
+    :repair => {
+      var repair = state.repairs.get(block.id.grid) else panic("a repair wants the block")
+      _ = repair.receive(drive, block)
+      state.repairs.put(block.id.grid, repair)
+      state.note_repair_job_done(drive)
+    }
+    :scrub => {
+      if is_sound { state.note_shown(block.id, drive) }
+      state.note_scrub_job_done(drive)
+    }
+    // The job has been withdrawn, so only damage is still worth knowing of.
+    :past_doubt => if is_sound { fail Rejection.unwanted }
   }
 
   if is_sound { scrubber.receive(edit state, drive, block) }
