@@ -1,4 +1,6 @@
-// Chooses a drive for each of one grid's replacements.
+// Chooses a drive for each of one grid's replacements. There's a function for each rule, and each
+// leaves what it doesn't settle to the next: `place_suspects_last`, which a repair calls, then
+// `place_successors_first`, and then `place_saving_spares`.
 import ./layout { Cell }
 import ./manifest { Name }
 
@@ -21,6 +23,8 @@ type Placement {
 }
   claim is_spread_out(@assignments, @candidates)
   claim is_within_room(@assignments, @candidates)
+
+// ## Terms for the claims
 
 // No drive is assigned a block if it holds another from that row or column, or is to get one.
 pub spec fn is_spread_out(assignments: Map<Cell, Name>, candidates: Map<Name, Candidate>) -> Bool {
@@ -85,11 +89,17 @@ spec fn avoids_suspects(assignments: Map<Cell, Name>, candidates: Map<Name, Cand
   }
 }
 
+spec fn has_no_suspects(candidates: Map<Name, Candidate>) -> Bool {
+  every _, candidate in candidates { candidate.suspicion == 0 }
+}
+
+// ## Suspects
+
 // Leaves out a cell if no drive can be found for it. The `earlier` assignments are kept if they're
 // still allowed and aren't in the way, as their drives may be about to collect them.
 //
 // The drives that aren't suspect get what they can, and then the suspects get what's left in turn.
-pub fn place(
+pub fn place_suspects_last(
   cells: [Cell],
   candidates: Map<Name, Candidate>,
   earlier: Map<Cell, Name> = Map(),
@@ -110,10 +120,38 @@ pub fn place(
   // **Suspects.** That comes ahead of successors and earlier assignments.
   claim avoids_suspects(result, candidates)
 
-  if candidates.all((_, it) => it.suspicion == 0) {
-    return place_among_equals(cells, candidates, earlier, successors, in_hand)
+  // **Successors.** While no drive is suspect, naming them never leaves more cells without a drive
+  // than the `usual` answer, which is the one for when none is named.
+  spec usual = place_saving_spares([], cells, candidates, earlier)
+  claim if has_no_suspects(candidates) {
+    cells.count(cell => result.has(cell)) >= cells.count(cell => usual.has(cell))
   }
 
+  claim if has_no_suspects(candidates) and successors.is_empty() { result == usual }
+
+  if candidates.all((_, it) => it.suspicion == 0) {
+    return place_successors_first(cells, candidates, earlier, successors, in_hand)
+  }
+
+  // The proposal is pieced together from searches that each saw only some drives' room, and that
+  // move cells about, so nothing is proved of it. This second pass takes it a cell at a time, moves
+  // nothing, and overrules it if a less suspect drive may take the cell. The claims rest on that.
+  proposed = propose_by_suspicion(cells, candidates, earlier, successors, in_hand)
+  var placement = Placement { candidates }
+  placement.assign_rest(proposed.keys() + cells, proposed)
+  placement.assignments
+}
+
+// Offers what's left to each group of equally suspect drives in turn. A `Rank` alone wouldn't do,
+// as successors, earlier assignments and moves all bypass it. The other drives are shown as full,
+// and not left out, since what they hold and have taken still counts.
+fn propose_by_suspicion(
+  cells: [Cell],
+  candidates: Map<Name, Candidate>,
+  earlier: Map<Cell, Name>,
+  successors: Map<Cell, Name>,
+  in_hand: [Cell],
+) -> Map<Cell, Name> {
   var proposed = Map<Cell, Name>()
   for suspicion in Set.of(candidates.map((_, it) => it.suspicion)).keys().sorted() {
     var equals = copy candidates
@@ -122,19 +160,19 @@ pub fn place(
     }
 
     left = cells.filter(cell => not proposed.has(cell))
-    for cell, drive in place_among_equals(left, equals, earlier, successors, in_hand) {
+    for cell, drive in place_successors_first(left, equals, earlier, successors, in_hand) {
       proposed[cell] = drive
     }
   }
 
-  var placement = Placement { candidates }
-  placement.assign_rest(proposed.keys() + cells, proposed)
-  placement.assignments
+  proposed
 }
+
+// ## Successors
 
 // A cell that no drive has taken goes to its successor, if that may have it, unless fewer cells
 // would get a drive then, or fewer of those `in_hand`.
-fn place_among_equals(
+fn place_successors_first(
   cells: [Cell],
   candidates: Map<Name, Candidate>,
   earlier: Map<Cell, Name>,
@@ -147,25 +185,25 @@ fn place_among_equals(
     result.has(cell) or has_nowhere_to_go(cell, result, candidates)
   }
 
-  // **Successors.** Naming them never leaves more cells without a drive.
-  spec usual = place_around([], cells, candidates, earlier)
+  spec usual = place_saving_spares([], cells, candidates, earlier)
   claim cells.count(cell => result.has(cell)) >= cells.count(cell => usual.has(cell))
+  claim if successors.is_empty() { result == usual }
 
   // If a successor has room for only some, those that it was assigned keep it.
   wishes = cells
     .filter(cell => successors.has(cell) and not candidates.any((_, it) => it.taken.has(cell)))
     .sorted_by(cell => earlier.get(cell) != successors[cell])
     .map(cell => (cell, successors[cell]))
-  with_all = place_around(wishes, cells, candidates, earlier)
+  with_all = place_saving_spares(wishes, cells, candidates, earlier)
   if wishes.is_empty() or cells.all(cell => with_all.has(cell)) { return with_all }
 
-  var best = place_around([], cells, candidates, earlier)
+  var best = place_saving_spares([], cells, candidates, earlier)
   if places_as_many(with_all, best, cells, in_hand) { return with_all }
 
   var granted = List<(Cell, Name)>()
   for wish in wishes {
     granted.push(wish)
-    trial = place_around(granted, cells, candidates, earlier)
+    trial = place_saving_spares(granted, cells, candidates, earlier)
     if places_as_many(trial, best, cells, in_hand) { best = trial } else { _ = granted.pop() }
   }
 
@@ -181,8 +219,12 @@ fn places_as_many(a: Map<Cell, Name>, b: Map<Cell, Name>, cells: [Cell], in_hand
     and in_hand.count(cell => a.has(cell)) >= in_hand.count(cell => b.has(cell))
 }
 
-// Each wish is granted if it's allowed beside those before it, and then that cell isn't moved.
-fn place_around(
+// ## Spares
+
+// Each wish is granted if it's allowed beside those before it, and then that cell isn't moved. The
+// other cells keep their `earlier` drives if they can, and get a blank spare only if they have to.
+// But a lone one prefers a blank spare, if the grid has one block to a drive.
+fn place_saving_spares(
   wishes: [(Cell, Name)],
   cells: [Cell],
   candidates: Map<Name, Candidate>,
@@ -215,6 +257,8 @@ fn place_around(
   placement.assign_rest(cells)
   placement.assignments
 }
+
+// ## One cell at a time
 
 // Finds a drive for each cell that has none, without moving any other.
 fn Placement.assign_rest(edit self, cells: [Cell], proposed: Map<Cell, Name> = Map()) {
@@ -264,23 +308,43 @@ fn Placement.find_drive(edit self, cell: Cell, edit moved: Set<Cell>) -> Bool {
   false
 }
 
-// Among the least suspect drives, the one that's `proposed` comes first. Next is one that has taken
-// the block already, as a restart forgets whose it was. A lost drive's blocks share no line, so
-// once a blank spare has one of them it can take the rest. Beyond that, the best drive is the one
-// with the least of this grid, and then the most room.
+// How well a drive suits a cell. The lowest is best, and each field breaks the last one's ties.
+type Rank {
+  // These two are for the second pass of `place_suspects_last`. Elsewhere nothing is proposed, and
+  // the drives that have room are equally suspect.
+  suspicion: Size,
+  is_not_proposed: Bool,
+
+  has_not_taken: Bool,  // A restart forgets whose a block was, unless it has been taken.
+  // A lost drive's blocks share no line, so once a blank spare has one it can take the rest.
+  uses_blank_spare: Bool,
+  load: Int,
+  negated_room: Int,
+}
+
+Rank is Ordered
+
+fn Placement.rank(self, cell: Cell, drive: Name, proposed: Name?) -> Rank {
+  load = @load(drive)
+  candidate = @candidates[drive]
+  has_taken = candidate.taken.has(cell)
+  Rank {
+    suspicion: if has_taken { 0 } else { candidate.suspicion },
+    is_not_proposed: proposed != drive,
+    has_not_taken: not has_taken,
+    uses_blank_spare: @saves_blanks and load == 0,
+    load,
+    negated_room: -candidate.room,
+  }
+}
+
 fn Placement.assign_to_best(edit self, cell: Cell, proposed: Name? = none) -> Bool {
   claim if avoids_suspects(old @assignments, @candidates) and not (old @assignments).has(cell) {
     avoids_suspects(@assignments, @candidates)
   }
 
   allowed = @candidates.keys().filter(drive => @allows(cell, drive))
-  best = allowed.min_by(drive => {
-    load = @load(drive)
-    candidate = @candidates[drive]
-    is_taken = candidate.taken.has(cell)
-    suspicion = if is_taken { 0 } else { candidate.suspicion }
-    (suspicion, proposed != drive, not is_taken, @saves_blanks and load == 0, load, -candidate.room)
-  }) else return false
+  best = allowed.min_by(drive => @rank(cell, drive, proposed)) else return false
 
   prove every other, rival in @candidates {
     if rival.suspicion < @candidates[best].suspicion {

@@ -16,7 +16,7 @@ fn numbered(drives: [Candidate]) -> Map<Name, Candidate> {
 
 // Returns the drive for each cell, or "-".
 fn placed(names: Str, drives: [Candidate], earlier: Map<Cell, Name> = Map()) -> Text {
-  assignments = place(cells(names), numbered(drives), earlier)
+  assignments = place_suspects_last(cells(names), numbered(drives), earlier)
   cells(names).map(at => "{assignments.get(at) else "-"}").join(" ")
 }
 
@@ -59,7 +59,8 @@ test "two blank spares take any two diagonals that are lost at once" (side: Side
     [a, b].any(pick => (at.row - at.column - pick).floor_mod(count) == 0)
   })
 
-  expect place(lost, numbered([holding("", room: 17), holding("", room: 17)])).size == lost.size
+  expect place_suspects_last(lost, numbered([holding("", room: 17), holding("", room: 17)])).size
+    == lost.size
 }
 
 test "an earlier assignment is kept only while it's allowed" {
@@ -97,7 +98,7 @@ test "a row's replacements all get a drive whenever that's possible" {
 }
 
 test "no drive is given more than it has room for" (wanted: Set<Cell>, drives: List<Candidate>) {
-  assignments = place(wanted.keys(), numbered(drives))
+  assignments = place_suspects_last(wanted.keys(), numbered(drives))
   for i, drive in drives {
     expect assignments.count((at, name) => name == drive_name(i) and not drive.taken.has(at))
       <= drive.room
@@ -121,8 +122,13 @@ fn placed_with(
   earlier: Str = "",
   in_hand: Str = "",
 ) -> Text {
-  assignments =
-    place(cells(names), numbered(drives), on_drives(earlier), on_drives(successors), cells(in_hand))
+  assignments = place_suspects_last(
+    cells(names),
+    numbered(drives),
+    on_drives(earlier),
+    on_drives(successors),
+    cells(in_hand),
+  )
   cells(names).map(at => "{assignments.get(at) else "-"}").join(" ")
 }
 
@@ -188,13 +194,13 @@ test "successors cost no block a drive, and placing again moves nothing" (
     if successor is some(number) { successors[at] = drive_name(number) }
   }
 
-  usual = place(wanted, candidates)
-  first = place(wanted, candidates, Map(), successors, in_hand)
+  usual = place_suspects_last(wanted, candidates)
+  first = place_suspects_last(wanted, candidates, Map(), successors, in_hand)
   expect first.size >= usual.size
   expect in_hand.count(at => first.has(at)) >= in_hand.count(at => usual.has(at))
 
   // The search isn't complete, so a second one may do better.
-  second = place(wanted, candidates, first, successors, in_hand)
+  second = place_suspects_last(wanted, candidates, first, successors, in_hand)
   expect second == first
     or second.size > first.size
     or in_hand.count(at => second.has(at)) > in_hand.count(at => first.has(at))

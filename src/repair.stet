@@ -87,8 +87,13 @@ fn Repair.plan_with_blocks_in_hand(
 
   // A block that's in hand may be the last copy, so it has the first pick of the drives.
   in_order = recoverable.sorted_by(cell => not @in_hand.has(cell))
-  @assignments =
-    placement.place(in_order, candidates, @promises(), survey.successors, @in_hand.keys())
+  @assignments = placement.place_suspects_last(
+    in_order,
+    candidates,
+    @promises(),
+    survey.successors,
+    @in_hand.keys(),
+  )
   @unplaced = recoverable.filter(cell => not @assignments.has(cell))
   @unrecoverable = plan.unrecoverable
 
