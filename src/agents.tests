@@ -2,7 +2,7 @@
 // The checks look at what's on the drives, and not at the peer's own records of them.
 import server/saved_state
 import ./algebra
-import ./footage { Footage }
+import ./footage { Footage, named }
 import ./lab
 import ./layout { Cell, Shape }
 import ./manifest { Manifest }
@@ -209,7 +209,7 @@ fn World.replace(edit self, number: Int, successor: Int) {
 
 fn World.add_drives(edit self, count: Size) {
   for _ in 0..count {
-    @agents.push(Agent { name: Name.of("d{@agents.size}") else panic("a bad name") })
+    @agents.push(Agent { name: named("d{@agents.size}") })
     @report(@agents.size - 1)
   }
 }

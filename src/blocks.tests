@@ -1,8 +1,4 @@
-import ./footage { cell, Footage }
-import ./layout { Shape }
-import ./manifest { Name }
-
-const square: Shape = Shape { rows: 2, columns: 2 }
+import ./footage { cell, Footage, named, square }
 
 test "a block is rebuilt from the rest of its row or its column" {
   footage = Footage(square)
@@ -19,7 +15,7 @@ test "a result that doesn't match its checksum is withheld" {
 test "a source from another generation or grid is refused, even if its bytes are right" {
   footage = Footage(square, 2)
   (grid, generation) = each(("reel", 1), ("reel", 3), ("other", 2))
-  id = BlockId { grid: Name.of(grid) else panic("a bad name"), generation, cell: cell("1.2") }
+  id = BlockId { grid: named(grid), generation, cell: cell("1.2") }
   sources = [footage.block(cell("1.p")), Block(id, footage.blocks[id.cell])]
   expect rebuild(footage.manifest(), cell("1.1"), sources) fails :foreign_source
 }

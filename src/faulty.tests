@@ -1,7 +1,7 @@
 // Plays spares that fail to store what they're offered, a second at a time, with a patience of 2s.
 import ./agents
 import ./blocks { Block }
-import ./footage { cell, Footage }
+import ./footage { cell, Footage, named }
 import ./lab
 import ./layout { Shape }
 import ./manifest { BlockId, Manifest, Name }
@@ -31,8 +31,6 @@ type Site {
 
 fn Site.new() -> Site { Site { now: Clock.monotonic() } }
 
-fn named(text: Str) -> Name { Name.of(text) else panic("a bad name") }
-
 fn Site.add_drive(edit self, drive: Name, room: Size, habit: Habit = :sound) {
   @agents[drive] = Agent { room, habit }
   @report(drive)
@@ -60,20 +58,9 @@ fn Site.retire(edit self, drive: Name, successor: Name? = none) {
   lab.retire(edit @state, drive, successor)
 }
 
-fn Site.run_peer(edit self) {
-  loop {
-    while scheduler.can_start_repair(@state, @budget) {
-      scheduler.start_repairs(edit @state, @budget)
-    }
-
-    work = scheduler.next_work(@state) else return
-    scheduler.finish_work(edit @state, work, work.run())
-  }
-}
-
 fn Site.recover_from_failure(edit self, drive: Name) {
   @agents[drive].failures += 1
-  if not @is_slow { @run_peer() }
+  if not @is_slow { scheduler.run_peer(edit @state, @budget) }
   @report(drive)
 }
 
@@ -103,7 +90,7 @@ fn Site.do_job(edit self, drive: Name, job: Job) {
 fn Site.run(edit self, seconds: Size) {
   for _ in 0..seconds {
     for drive in @agents.keys() {
-      @run_peer()
+      scheduler.run_peer(edit @state, @budget)
       for job in agents.poll(edit @state, drive) {
         @do_job(drive, job) catch :unwanted {}
       }

@@ -12,7 +12,11 @@ pub data Footage {
   blocks: Map<Cell, List<u8>>,
 }
 
+pub const square: Shape = Shape { rows: 2, columns: 2 }
+
+pub fn named(text: Str) -> Name { Name.of(text) else panic("that isn't a name") }
 pub fn cell(name: Str) -> Cell { Cell.from_name(name) else panic("that isn't a cell") }
+pub fn cells(names: Str) -> List<Cell> { names.words().map(name => cell(name)) }
 
 // Each block has up to 32 bytes, which differ from those of other cells, generations and grids.
 pub fn Footage.new(

@@ -6,13 +6,11 @@ import server/scenarios {
 import ./clients {
   do_jobs, exchange, record_request, send, send_block, send_inventory, token_of, tokens_setting,
 }
-import ./footage { cell, Footage }
+import ./footage { cell, Footage, named, square }
 import ./layout { Shape }
 import ./manifest { Generation, Name }
 
 with scenarios
-
-const square: Shape = Shape { rows: 2, columns: 2 }
 
 fn with_server(scenario: fn()) { with_flags([], scenario) }
 
@@ -522,7 +520,7 @@ test "grids that are only keeping blocks leave room for other repairs" {
     wipe("a b c d e f g h")
     send_inventory("x", [])
     for number in 0..64 {
-      footage = Footage(square, grid: Name.of("g{number}") else panic("a bad name"))
+      footage = Footage(square, grid: named("g{number}"))
       expect send("lab", record_request(footage, "a b c - e f g h")) == "OK"
       expect do_jobs("c e", footage) == ""
     }
@@ -937,7 +935,7 @@ test "grids are scrubbed one at a time in the order asked, even with nothing to 
     set_up_small_grid()
     record(small_grid("h"))
     for grid in ["e", "f"] {
-      footage = Footage(Shape { rows: 1, columns: 1 }, grid: Name.of(grid) else panic("a bad name"))
+      footage = Footage(Shape { rows: 1, columns: 1 }, grid: named(grid))
       expect send("lab", record_request(footage)) == "OK"
     }
 
@@ -1239,9 +1237,7 @@ test "a scrub that read nothing counts for the whole interval, but the lab can a
   })
 }
 
-fn grids_named(words: Str) -> List<Name> {
-  words.words().map(word => Name.of(word) else panic("a bad name"))
-}
+fn grids_named(words: Str) -> List<Name> { words.words().map(word => named(word)) }
 
 fn finish_scrub_of(grid: Name) { deliver(square_cells, small_grid(grid)) }
 

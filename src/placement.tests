@@ -1,17 +1,13 @@
-import ./footage { cell }
+import ./footage { cell, cells, named }
 import ./layout { Shape, Side }
-
-fn cells(names: Str) -> List<Cell> { names.words().map(name => cell(name)) }
 
 fn holding(names: Str, room: Size = 9, is_replaceable: Bool = false) -> Candidate {
   Candidate { room, holdings: cells(names).map(at => Holding { cell: at, is_replaceable }) }
 }
 
-fn drive_name(number: Int) -> Name { Name.of("d{number}") else panic("a bad name") }
-
 // The drives are named d0, d1 and so on.
 fn numbered(drives: [Candidate]) -> Map<Name, Candidate> {
-  Map.of_pairs(List.filled_by(drives.size, i => (drive_name(i), drives[i])))
+  Map.of_pairs(List.filled_by(drives.size, i => (named("d{i}"), drives[i])))
 }
 
 // Returns the drive for each cell, or "-".
@@ -42,7 +38,7 @@ test "a lone replacement gets the roomiest blank drive, if the grid has one bloc
   expect placed("1.1", [holding("2.2 3.3", is_replaceable: true), holding("")]) == "d1"
 
   // The other one has its drive already.
-  earlier = Map.of_pairs([(cell("1.1"), drive_name(0))])
+  earlier = Map.of_pairs([(cell("1.1"), named("d0"))])
   expect placed("1.1 2.2", [holding(""), holding("")], earlier) == "d0 d1"
 }
 
@@ -64,7 +60,7 @@ test "two blank spares take any two diagonals that are lost at once" (side: Side
 }
 
 test "an earlier assignment is kept only while it's allowed" {
-  earlier = Map.of_pairs([(cell("1.1"), drive_name(1))])
+  earlier = Map.of_pairs([(cell("1.1"), named("d1"))])
   expect placed("1.1", [holding(""), holding("2.2")], earlier) == "d1"
   expect placed("1.1", [holding(""), holding("1.2")], earlier) == "d0"
 }
@@ -76,7 +72,7 @@ test "replacements move over for one that has only one place to go" {
 
 test "a cell that was passed over gets the drive that later moves have cleared" {
   drives = [holding(""), holding("3.1 3.3"), holding("1.3 3.3")]
-  earlier = Map.of(cells("1.2 2.1"), at => (at, drive_name(0)))
+  earlier = Map.of(cells("1.2 2.1"), at => (at, named("d0")))
   expect placed("1.1 1.2 2.1 2.3 3.2", drives, earlier) == "d0 d1 d2 d0 d0"
 }
 
@@ -100,7 +96,7 @@ test "a row's replacements all get a drive whenever that's possible" {
 test "no drive is given more than it has room for" (wanted: Set<Cell>, drives: List<Candidate>) {
   assignments = place_suspects_last(wanted.keys(), numbered(drives))
   for i, drive in drives {
-    expect assignments.count((at, name) => name == drive_name(i) and not drive.taken.has(at))
+    expect assignments.count((at, name) => name == named("d{i}") and not drive.taken.has(at))
       <= drive.room
   }
 }
@@ -111,7 +107,7 @@ test "no drive is given more than it has room for" (wanted: Set<Cell>, drives: L
 fn on_drives(pairs: Str) -> Map<Cell, Name> {
   Map.of(pairs.words().list(), pair => {
     (name, number) = pair.cut('=')
-    (cell(name), drive_name(number?.to_int() else panic("a bad pair")))
+    (cell(name), named("d{number else panic("a bad pair")}"))
   })
 }
 
@@ -191,7 +187,7 @@ test "successors cost no block a drive, and placing again moves nothing" (
     at = Cell { row, column }
     wanted.push_unique(at)
     if is_in_hand { in_hand.push_unique(at) }
-    if successor is some(number) { successors[at] = drive_name(number) }
+    if successor is some(number) { successors[at] = named("d{number}") }
   }
 
   usual = place_suspects_last(wanted, candidates)

@@ -1,8 +1,6 @@
 import random
 import ./algebra
-import ./footage { cell, Footage }
-
-fn cells(names: Str) -> List<Cell> { names.words().map(name => cell(name)) }
+import ./footage { cell, cells, Footage }
 
 fn describe(plan: Plan) -> List<Text> {
   plan.steps.map(step => "{step.target.name()} = {step.sources.map(at => at.name()).join(" ")}")

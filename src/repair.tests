@@ -1,8 +1,5 @@
-import ./footage { cell, Footage }
-import ./layout { Shape }
+import ./footage { cell, Footage, square }
 import ./placement { Holding }
-
-const square: Shape = Shape { rows: 2, columns: 2 }
 
 // Every surviving block is on the drive "old".
 fn after_losing(names: Str) -> Survey {

@@ -1,11 +1,18 @@
 import ./agents
-import ./footage { cell, Footage }
+import ./footage { cell, Footage, named }
 import ./lab
 import ./layout { Cell, Shape }
 import ./reports
 import ./state { copy_key, Standing }
 
-fn grid_name(number: Int) -> Name { Name.of("g{number}") else panic("a bad name") }
+// Does the background's work for the repairs, until there's none left. Other modules' tests use it.
+pub fn run_peer(edit state: State, budget: Int = max_budget) {
+  loop {
+    while can_start_repair(state, budget) { start_repairs(edit state, budget) }
+    work = next_work(state) else return
+    finish_work(edit state, work, work.run())
+  }
+}
 
 fn parity_homes() -> Map<Cell, Name> {
   var homes = Map<Cell, Name>()
@@ -23,7 +30,7 @@ fn with_damaged_grids(count: Size, room: Size, block_size: manifest.BlockSize = 
   for number in 0..count {
     lab.record(
       edit state,
-      Manifest { ..template, grid: grid_name(number), block_size },
+      Manifest { ..template, grid: named("g{number}"), block_size },
       parity_homes(),
     )
   }
@@ -150,9 +157,9 @@ test "each lost drive uses up one blank spare at most, wherever a restart falls"
 ) {
   set_time_limit(120s)
   drive_count = max(shape.rows, shape.columns) + 1 + Int(extra_drives) % 8
-  homes = Map.of(shape.cells(), at => (at, grid_name((at.row - at.column).floor_mod(drive_count))))
+  homes = Map.of(shape.cells(), at => (at, named("d{(at.row - at.column).floor_mod(drive_count)}")))
   var state = State.new(), drives = Set.of(homes.values()).keys()
-  var blank = List.filled_by(losses.size, number => grid_name(100 + number))
+  var blank = List.filled_by(losses.size, number => named("d{100 + number}"))
   for drive in drives + blank {
     agents.take_inventory(
       edit state,
@@ -251,8 +258,8 @@ test "a listed copy is asked for without waiting for a turn, and frees the kept 
 test "a kept block is offered while all 64 places are taken, but the rest of its grid waits" {
   var state = with_kept_blocks()
   for number in 0..64 {
-    record_small(edit state, grid_name(number))
-    agents.take_inventory(edit state, grid_name(number), 4, Set())
+    record_small(edit state, named("g{number}"))
+    agents.take_inventory(edit state, named("d{number}"), 4, Set())
   }
 
   while can_start_repair(state) { start_repairs(edit state) }
@@ -266,7 +273,7 @@ test "a kept block is offered while all 64 places are taken, but the rest of its
 }
 
 test "frequent inventories starve neither a kept block nor a new repair" {
-  others = List.filled_by(40, number => grid_name(number))
+  others = List.filled_by(40, number => named("g{number}"))
   var state = with_kept_blocks(others + ["kept"])
 
   // The drive that has room has a later 1.1 of each of the others, so it can take nothing of
@@ -286,13 +293,13 @@ test "repairs don't wait for each other for good, when kept blocks take part of 
   var state = with_kept_blocks()
   agents.take_inventory(edit state, "spare", 4, Set())
   agents.take_inventory(edit state, "spare2", 4, Set())
-  for grid in [grid_name(0), grid_name(1)] { record_small(edit state, grid) }
+  for grid in [named("g0"), named("g1")] { record_small(edit state, grid) }
   start_repairs(edit state)
 
   // Each grid loses p.1 too, so its plan grows from 8 bytes to 12.
   for number in 0..2 {
-    agents.take_inventory(edit state, grid_name(number), 4, Set())
-    id = BlockId { grid: grid_name(number), generation: 1, cell: cell("p.1") }
+    agents.take_inventory(edit state, named("d{number}"), 4, Set())
+    id = BlockId { grid: named("g{number}"), generation: 1, cell: cell("p.1") }
     agents.report_damage(edit state, "old", id)
   }
 
@@ -306,13 +313,13 @@ test "repairs don't wait for each other for good, when kept blocks take part of 
 test "the 1,001st drive is refused, but a known one can still report" {
   var state = State.new()
   for number in 0..1_000 {
-    agents.take_inventory(edit state, grid_name(number), 0, Set())
+    agents.take_inventory(edit state, named("d{number}"), 0, Set())
   }
 
   expect agents.take_inventory(edit state, "another", 0, Set()) fails :full
-  agents.take_inventory(edit state, "g0", 8, Set())
+  agents.take_inventory(edit state, "d0", 8, Set())
 
-  lab.retire(edit state, "g0")
+  lab.retire(edit state, "d0")
   agents.take_inventory(edit state, "another", 0, Set())
 }
 
@@ -321,7 +328,7 @@ test "the 10,001st grid is refused, but a known one can still be rewritten" {
   var state = State.new()
   template = Footage(Shape { rows: 1, columns: 1 }).manifest()
   for number in 0..10_000 {
-    lab.record(edit state, Manifest { ..template, grid: grid_name(number) }, Map())
+    lab.record(edit state, Manifest { ..template, grid: named("g{number}") }, Map())
   }
 
   expect lab.record(edit state, template, Map()) fails :full

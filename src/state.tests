@@ -1,8 +1,5 @@
 // These tests break each rule in `State.rules` on purpose, which the requests never do.
-import ./footage { cell, Footage }
-import ./layout { Shape }
-
-const square: Shape = Shape { rows: 2, columns: 2 }
+import ./footage { cell, Footage, square }
 
 // Returns whether the rules allow this edit, starting from a State with one grid in generation 1,
 // and another that was forgotten in generation 1.

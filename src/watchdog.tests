@@ -1,7 +1,7 @@
 import ./agents
 import ./algebra
 import ./blocks { Block }
-import ./footage { cell, Footage }
+import ./footage { cell, Footage, named }
 import ./lab
 import ./layout { Cell, Shape }
 import ./manifest { BlockId }
@@ -44,9 +44,7 @@ table Turn                   | finishes_job: Bool {
 
 const turn_count = 12
 
-fn tiny_grid(name: Str) -> Footage {
-  Footage(Shape { rows: 1, columns: 1 }, grid: Name.of(name) else panic("a bad name"))
-}
+fn tiny_grid(name: Str) -> Footage { Footage(Shape { rows: 1, columns: 1 }, grid: named(name)) }
 
 fn record_without_footage(edit state: State, footage: Footage, row_parity_on: Name) {
   var homes = Map<Cell, Name>()
@@ -222,14 +220,6 @@ fn do_job(edit state: State, drive: Name, job: Job, scrubbed: Footage) -> Bool {
   true
 }
 
-fn run_peer(edit state: State) {
-  loop {
-    while scheduler.can_start_repair(state) { scheduler.start_repairs(edit state) }
-    work = scheduler.next_work(state) else return
-    scheduler.finish_work(edit state, work, work.run())
-  }
-}
-
 // The grid's 1.1 turns up on "helper" if it's missing, and otherwise it's lost.
 fn lose_or_find(edit state: State, grid: Str) {
   id = tiny_grid(grid).block(cell("1.1")).id
@@ -257,7 +247,7 @@ test "a drive that does its jobs in order is never overdue, however repairs come
     for change in changes {
       if change is some(errand) { lose_or_find(edit state, errand.name) }
       for other in ["helper", "spare"] {
-        run_peer(edit state)
+        scheduler.run_peer(edit state)
         for job in agents.poll(edit state, other) { expect do_job(edit state, other, job, footage) }
       }
     }
@@ -289,7 +279,7 @@ test "a drive doesn't fail for a TAKE that came to it as it was going down" {
   footage = tiny_grid("reel")
   record_without_footage(edit state, footage, row_parity_on: "helper")
   expect agents.receive(edit state, "helper", footage.block(cell("1.p")))
-  run_peer(edit state)
+  scheduler.run_peer(edit state)
 
   _ = overdue_drives(edit state, MonotonicTime.distant_past(), 1s)
   overdue = overdue_drives(edit state, Clock.monotonic(), 1s)
@@ -321,12 +311,10 @@ type Lab {
 
 data BlockCopy { drive: Name, cell: Cell }
 
-fn drive_name(number: Int) -> Name { Name.of("d{number}") else panic("a bad name") }
-
 // A cell whose pace is none has been lost.
 fn Lab.new(shape: Shape, paces: [Pace?], drive_count: Int) -> Lab {
   var state = State.new(), homes = Map<Cell, Name>(), delays = Map<BlockCopy, Int>()
-  drives = List.filled_by(drive_count + shape.cell_count(), number => drive_name(number))
+  drives = List.filled_by(drive_count + shape.cell_count(), number => named("d{number}"))
   for number, drive in drives {
     agents.take_inventory(edit state, drive, if number < drive_count { 0 } else { 999 }, Set())
   }
@@ -415,7 +403,7 @@ test "whichever copies are stuck, all that can be repaired without them is, and 
   var world = Lab(shape, paces, if shares_drives { 4 } else { shape.cell_count() })
   for _ in 0..60 {
     loop {
-      run_peer(edit world.state)
+      scheduler.run_peer(edit world.state)
       world.check()
       if not world.do_job() { break }
     }
