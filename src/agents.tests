@@ -793,18 +793,35 @@ fn World.apply(edit self, event: Event) {
   @check_suspects()
 }
 
-fn play(events: [Event], budget: Int = scheduler.max_budget) {
+// Both grids are recorded without the blocks that d0 should have had, which are 1.3 and 2.2.
+fn World.new(budget: Int) -> World {
   var world = World { budget }
   world.add_drives(6)
   for grid in Grid.all { world.apply(:rewrite(grid, Rewrite {})) }
-  for event in events { world.apply(event) }
-  world.settle()
+  world
+}
+
+fn World.wind_up(edit self) {
+  @settle()
 
   // Every drive comes back, and there's a spare for each cell.
-  world.add_drives(Layout.square.shape.cell_count())
-  for number in 0..6 { world.report(number) }
-  world.settle()
-  for grid in Grid.all { world.scrub_in_peace(grid) }
+  @add_drives(Layout.square.shape.cell_count())
+  for number in 0..6 { @report(number) }
+  @settle()
+  for grid in Grid.all { @scrub_in_peace(grid) }
+}
+
+fn play(events: [Event], budget: Int = scheduler.max_budget) {
+  var world = World(budget)
+  for event in events { world.apply(event) }
+  world.wind_up()
+}
+
+// Puts a round of work before each event. The Bool says whether the drives confirm what they take.
+fn with_work_between(turns: [(Event, Bool)]) -> List<Event> {
+  var events = List<Event>()
+  for (event, confirms) in turns { events.extend([:everyone_works(confirms), event]) }
+  events
 }
 
 test "whatever happens, only true blocks are released, and all that can be is repaired" (
@@ -819,9 +836,7 @@ test "the same holds in a long run, where the mishaps strike in the middle of re
   turns: [(Event, Bool); 40],
 ) {
   set_time_limit(120s)
-  var events = List<Event>()
-  for (event, confirms) in turns { events.extend([:everyone_works(confirms), event]) }
-  play(events)
+  play(with_work_between(turns))
 }
 
 test "the same holds while the grids are scrubbed over and over" (turns: [(Event, Grid?); 40]) {
@@ -874,10 +889,17 @@ test "the same holds when the repairs don't all fit in memory" (
   budget: TightBudget,
 ) {
   set_time_limit(120s)
-  var events = List<Event>()
-  for (event, confirms) in turns { events.extend([:everyone_works(confirms), event]) }
-  play(events, budget)
+  play(with_work_between(turns), budget)
 }
+
+// ## Particular runs
+
+// The drives do their jobs, but confirm nothing.
+fn World.work(edit self, rounds: Size) {
+  for _ in 0..rounds { @apply(:everyone_works(false)) }
+}
+
+fn World.status(self, grid: Grid) -> Text { reports.status(@state, grid.title).join(", ") }
 
 test "the room that a drive's unconfirmed replacements take isn't promised to another grid" {
   mishap: Event = each(:restart, :forget(:reel))
@@ -900,15 +922,27 @@ test "a block isn't left waiting for good, after wrong parity has ended its repa
 }
 
 test "a block is unplaced if the last room is meant for one that's waiting for memory" {
-  var turns = List.filled(40, (Event.add_up, false))
-  turns[5].0 = :rewrite(:reel, Rewrite { has_small_blocks: true, skipping: 1 })
-  turns[6].0 = :set_room(0, 5)
-  turns[13].1 = true
-  turns[28].0 = :rewrite(:reel2, Rewrite { layout: :square, skipping: 1, wrong_parity: (none, 0) })
-  turns[39].0 = :wipe(0)
-  var events = List<Event>()
-  for (event, confirms) in turns { events.extend([:everyone_works(confirms), event]) }
-  play(events, budget: 1)
+  var world = World(budget: 1)
+  world.work(rounds: 3)
+
+  // reel is rewritten in small blocks, and repaired. d0 has room for just one more of them.
+  world.apply(:rewrite(:reel, Rewrite { has_small_blocks: true, skipping: 1 }))
+  world.work(rounds: 1)
+  world.apply(:set_room(0, 5))
+  world.work(rounds: 2)
+  world.apply(:everyone_works(true))
+
+  // reel2's repairs fill both spares, one before it's rewritten with a wrong p.1 and one after.
+  world.work(rounds: 3)
+  world.apply(:rewrite(:reel2, Rewrite { layout: :square, skipping: 1, wrong_parity: (none, 0) }))
+  world.work(rounds: 7)
+
+  // d0 is wiped. A kept block of reel2 fills the budget, and two of reel's want d0's room.
+  world.apply(:wipe(0))
+  world.settle()
+  expect reports.kept(world.state) == ["reel2 2 3.1"]
+  expect world.status(:reel) == "1.3 waiting, 2.2 unplaced"
+  world.wind_up()
 }
 
 test "a waiting block excuses an unplaced one only on a drive that can't take both" {
@@ -923,13 +957,28 @@ test "a waiting block excuses an unplaced one only on a drive that can't take bo
 }
 
 test "the choice ends when a retired drive comes back, even if its copy then proves rotten" {
-  var turns = List.filled(40, (Event.add_up, false))
-  turns[11].0 = :retire(1)
-  turns[14] = (:replace(0, 2), true)
-  turns[30].0 = :settle
-  turns[31].0 = :rot(0, 0, false)
-  turns[32].0 = :wipe(2)
-  var events = List<Event>()
-  for (event, confirms) in turns { events.extend([:everyone_works(confirms), event]) }
-  play(events, budget: 1)
+  var world = World(budget: 1)
+
+  // d0 gets reel's 1.3 and 2.2, and the spares get what d1 had of it.
+  world.work(rounds: 3)
+  world.apply(:retire(1))
+  world.work(rounds: 2)
+  world.apply(:everyone_works(true))
+
+  // d2 is named for d0's blocks, but holds their neighbors. reel2 takes the spares' last room.
+  world.apply(:replace(0, successor: 2))
+  world.work(rounds: 3)
+  world.apply(:settle)
+  expect world.status(:reel) == "1.3 unplaced, 2.2 unplaced"
+
+  // One of d0's copies rots while it's away, and d2 is wiped.
+  world.apply(:rot(0, position: 0, is_noticed: false))
+  world.apply(:wipe(2))
+  world.work(rounds: 3)
+  world.settle()
+  expect world.state.successors_in("reel").size == 2
+
+  // d0 comes back, and lists both.
+  world.wind_up()
+  expect not world.state.successors.has("reel")
 }
