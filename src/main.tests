@@ -21,14 +21,14 @@ fn with_flags(flags: List<Text>, scenario: fn()) {
 
 test "a grid's generation only goes up, even after a power failure" {
   with_server(() => {
-    expect send("lab", record_request(Footage(square, 2))) == "OK"
+    lab_says(record_request(Footage(square, 2)))
     power_loss()
     start([])
     expect send("lab", record_request(Footage(square, 1))) == "ERR generation"
-    expect send("lab", record_request(Footage(square, 2))) == "OK"
+    lab_says(record_request(Footage(square, 2)))
     expect send("lab", record_request(Footage(Shape { rows: 1, columns: 1 }, 2)))
       == "ERR generation"
-    expect send("lab", record_request(Footage(square, 3))) == "OK"
+    lab_says(record_request(Footage(square, 3)))
   })
 }
 
@@ -65,7 +65,7 @@ test "nothing is done for a stranger, and only the lab may record a grid" {
     reply = write_bytes("stranger", each("", "AUTH a-guess\n", "AUTH\n") + "{request}\n", 5s)
     expect reply.bytes() == "ERR denied\n" and reply.is_closed()
     expect send("a", request) == "ERR bad"
-    expect send("lab", record_request(Footage(square, 1))) == "OK"
+    lab_says(record_request(Footage(square, 1)))
   })
 }
 
@@ -74,7 +74,7 @@ test "a drive holds what the lab put on it, until its next inventory says otherw
     send_inventory("a", [])
     expect send("lab", record_request(Footage(square), "a b")) == "ERR missing"
     send_inventory("b", ["other 4 1.1"], room: 5)
-    expect send("lab", record_request(Footage(square), "a b - - a")) == "OK"
+    lab_says(record_request(Footage(square), "a b - - a"))
     power_loss()
     start([])
     expect send("lab", "DRIVES") == "OK 2\na up 1000 2\nb up 5 2"
@@ -96,41 +96,30 @@ test "an inventory that's malformed or cut short changes nothing" {
 
 // ## Surveys
 
-// Puts each of the square's eight blocks on a drive of its own:
-//
-//         .p  .1  .2
-//     p.       a   b
-//     1.   c   d   e
-//     2.   f   g   h
-fn set_up_square(footage: Footage = Footage(square)) {
-  for drive in "a b c d e f g h".words() { send_inventory(drive, [], room: 0) }
-  expect send("lab", record_request(footage, "a b c d e f g h")) == "OK"
-}
-
 fn wipe(drives: Str) {
   for drive in drives.words() { send_inventory(drive, [], room: 0) }
 }
 
 test "the lab is told which blocks are missing, and which of them can't be recovered" {
   with_server(() => {
-    expect send("lab", "STATUS reel") == "ERR missing"
-    set_up_square()
-    expect send("lab", "STATUS reel") == "OK 0"
+    expect send("lab", "STATUS g") == "ERR missing"
+    set_up_small_grid(spares: "")
+    expect send("lab", "STATUS g") == "OK 0"
 
-    wipe("a c d h")
-    expect send("lab", "GRIDS") == "OK 1\nreel 1 4 3"
-    expect send("lab", "STATUS reel")
+    wipe("dp1 d1p d11 d22")
+    expect send("lab", "GRIDS") == "OK 1\ng 1 4 3"
+    expect send("lab", "STATUS g")
       == "OK 4\np.1 unrecoverable\n1.p unrecoverable\n1.1 unrecoverable\n2.2 unplaced"
   })
 }
 
 test "a block from before or after the recorded generation doesn't count as surviving" {
   with_server(() => {
-    set_up_square(Footage(square, 2))
-    send_inventory("a", ["reel 1 p.1"], room: 0)
-    send_inventory("c", ["reel 3 1.p"], room: 0)
-    wipe("d")
-    expect send("lab", "GRIDS") == "OK 1\nreel 2 3 3"
+    set_up_small_grid(small_grid("g", 2), spares: "")
+    send_inventory("dp1", ["g 1 p.1"], room: 0)
+    send_inventory("d1p", ["g 3 1.p"], room: 0)
+    wipe("d11")
+    expect send("lab", "GRIDS") == "OK 1\ng 2 3 3"
   })
 }
 
@@ -138,71 +127,75 @@ test "a block from before or after the recorded generation doesn't count as surv
 
 test "a repair is planned once there's a drive for it, and again after a restart" {
   with_server(() => {
-    set_up_square()
-    wipe("c d")
-    expect send("x", "POLL") == "ERR inventory"
-    expect send("a", "POLL") == "OK 0"
+    set_up_small_grid(spares: "")
+    wipe("d1p d11")
+    expect send("s", "POLL") == "ERR inventory"
+    expect send("dp1", "POLL") == "OK 0"
 
-    send_inventory("x", [])
-    expect send("lab", "STATUS reel") == "OK 2\n1.p rebuilding x from 1.1 1.2\n1.1 unplaced"
-    expect send("a", "POLL") == "OK 1\nSEND reel 1 p.1"
-    expect send("b", "POLL") == "OK 0"
+    send_inventory("s", [])
+    expect send("lab", "STATUS g") == "OK 2\n1.p rebuilding s from 1.1 1.2\n1.1 unplaced"
+    expect send("dp1", "POLL") == "OK 1\nSEND g 1 p.1"
+    expect send("dp2", "POLL") == "OK 0"
 
     power_loss()
     start([])
-    expect send("a", "POLL") == "OK 1\nSEND reel 1 p.1"
+    expect send("dp1", "POLL") == "OK 1\nSEND g 1 p.1"
   })
 }
 
 test "an assignment is withdrawn if its drive gains a neighbor or a later copy, or fills up" {
   with_server(() => {
-    set_up_square()
-    send_inventory("x", [])
-    wipe("c")
-    expect send("lab", "STATUS reel") == "OK 1\n1.p rebuilding x from 1.1 1.2"
+    set_up_small_grid(spares: "")
+    send_inventory("s", [])
+    wipe("d1p")
+    expect send("lab", "STATUS g") == "OK 1\n1.p rebuilding s from 1.1 1.2"
 
-    (block, room) =
-      each(("reel 1 1.2", 99), ("reel 0 1.2", 99), ("reel 2 1.p", 99), ("reel 1 2.2", 7))
-    send_inventory("x", [block], room)
-    expect send("lab", "STATUS reel") == "OK 1\n1.p unplaced"
-    expect send("d", "POLL") == "OK 0"
+    (block, room) = each(("g 1 1.2", 99), ("g 0 1.2", 99), ("g 2 1.p", 99), ("g 1 2.2", 7))
+    send_inventory("s", [block], room)
+    expect send("lab", "STATUS g") == "OK 1\n1.p unplaced"
+    expect send("d11", "POLL") == "OK 0"
   })
 }
 
 test "a repair is called off if the block turns up" {
   with_server(() => {
-    set_up_square()
-    send_inventory("x", [])
-    wipe("c")
-    send_inventory("c", ["reel 1 1.p"])
-    expect send("lab", "STATUS reel") == "OK 0"
-    expect send("d", "POLL") == "OK 0"
+    set_up_small_grid(spares: "")
+    send_inventory("s", [])
+    wipe("d1p")
+    send_inventory("d1p", ["g 1 1.p"])
+    expect send("lab", "STATUS g") == "OK 0"
+    expect send("d11", "POLL") == "OK 0"
   })
 }
 
 // ## Reads
 
-fn send_cell(drive: Str, name: Str, footage: Footage = Footage(square)) -> Text {
-  send_block(drive, "reel {footage.generation} {name}", footage.blocks[cell(name)])
+// The ways that a drive's blocks can go missing at once.
+type Loss = wiped | retired
+
+fn lose(drives: Str, loss: Loss) {
+  match loss {
+    :wiped => wipe(drives)
+    :retired => for drive in drives.words() { lab_says("RETIRE {drive}") }
+  }
 }
 
-// Leaves 1.1 to be rebuilt for x, from 1.p on c and 1.2 on e.
-fn lose_one_block(footage: Footage = Footage(square)) {
-  set_up_square(footage)
-  send_inventory("x", [])
-  wipe("d")
-  expect send("lab", "STATUS reel") == "OK 1\n1.1 rebuilding x from 1.p 1.2"
+// Leaves 1.1 to be rebuilt from its row for s, which is the only spare.
+fn lose_one_block(footage: Footage = small_grid(), loss: Loss = :wiped) {
+  set_up_small_grid(footage, spares: "s")
+  lose("d11", loss)
+  expect send("lab", "STATUS g") == "OK 1\n1.1 rebuilding s from 1.p 1.2"
 }
 
 test "a block is taken once, and only from the drive that was asked for it" {
   with_server(() => {
     lose_one_block()
-    expect send_cell("e", "1.p") == "ERR unwanted"
-    expect send_block("c", "other 1 1.p", "12345678") == "ERR missing"
-    expect send("c", "SEND reel 1 1.p 16777217") == "ERR bad"
-    expect send_cell("c", "1.p") == "OK"
-    expect send_cell("c", "1.p") == "ERR unwanted"
-    expect send("c", "POLL") == "OK 0"
+    expect deliver_from("d12", "1.p") == "ERR unwanted"
+    expect send_block("d1p", "other 1 1.p", "12345678") == "ERR missing"
+    expect send("d1p", "SEND g 1 1.p 16777217") == "ERR bad"
+    expect deliver_from("d1p", "1.p") == "OK"
+    expect deliver_from("d1p", "1.p") == "ERR unwanted"
+    expect send("d1p", "POLL") == "OK 0"
   })
 }
 
@@ -210,17 +203,17 @@ test "a damaged source is planned around, and stays damaged while its drive stil
   with_server(() => {
     lose_one_block()
     match each(none, "rotten!!", "short", "") {
-      some(bytes) => expect send_block("c", "reel 1 1.p", bytes) == "ERR checksum"
-      none => expect send("c", "DAMAGED reel 1 1.p") == "OK"
+      some(bytes) => expect send_block("d1p", "g 1 1.p", bytes) == "ERR checksum"
+      none => expect send("d1p", "DAMAGED g 1 1.p") == "OK"
     }
 
-    send_inventory("c", ["reel 1 1.p"])
-    expect send("lab", "STATUS reel") == "OK 2\n1.p unplaced\n1.1 rebuilding x from p.1 2.1"
+    send_inventory("d1p", ["g 1 1.p"])
+    expect send("lab", "STATUS g") == "OK 2\n1.p unplaced\n1.1 rebuilding s from p.1 2.1"
 
-    send_inventory("c", [])
-    expect send("lab", "STATUS reel")
-      == "OK 2\n1.p rebuilding c from 1.1 1.2\n1.1 rebuilding x from p.1 2.1"
-    expect send("c", "DAMAGED reel 1 1.p") == "ERR missing"
+    send_inventory("d1p", [])
+    expect send("lab", "STATUS g")
+      == "OK 2\n1.p rebuilding d1p from 1.1 1.2\n1.1 rebuilding s from p.1 2.1"
+    expect send("d1p", "DAMAGED g 1 1.p") == "ERR missing"
   })
 }
 
@@ -228,7 +221,7 @@ test "one short delivery marks a sound copy damaged, until it's left out and lis
   with_server(() => {
     set_up_small_grid()
     send_inventory("t", [], room: 500)
-    for drive in ["d11", "dp1"] { lab_says("RETIRE {drive}") }
+    lose("d11 dp1", :retired)
     expect send_block("d1p", "g 1 1.p", small_grid().blocks[cell("1.p")][..4]) == "ERR checksum"
     expect deliver_from("d1p", "1.p") == "ERR unwanted"
     bring_back("1.p")
@@ -244,10 +237,10 @@ test "one short delivery marks a sound copy damaged, until it's left out and lis
 test "a rewrite throws away the blocks in hand, and refuses those that were on their way" {
   with_server(() => {
     lose_one_block()
-    expect send_cell("c", "1.p") == "OK"
-    expect send("lab", record_request(Footage(square, 2), "a b c - e f g h")) == "OK"
-    expect send_cell("e", "1.2") == "ERR generation"
-    expect send("c", "POLL") == "OK 1\nSEND reel 2 1.p"
+    expect deliver_from("d1p", "1.p") == "OK"
+    lab_says(record_request(small_grid("g", 2), homes_without_d11))
+    expect deliver_from("d12", "1.2") == "ERR generation"
+    expect send("d1p", "POLL") == "OK 1\nSEND g 2 1.p"
   })
 }
 
@@ -256,126 +249,129 @@ test "a rewrite throws away the blocks in hand, and refuses those that were on t
 test "a block is offered to its drive once its sources have arrived" {
   with_server(() => {
     lose_one_block()
-    expect send_cell("c", "1.p") == "OK"
-    expect send("x", "POLL") == "OK 0"
-    expect send_cell("e", "1.2") == "OK"
-    expect send("x", "POLL") == "OK 1\nTAKE reel 1 1.1"
-    expect send("lab", "STATUS reel") == "OK 1\n1.1 ready x"
+    expect deliver_from("d1p", "1.p") == "OK"
+    expect send("s", "POLL") == "OK 0"
+    expect deliver_from("d12", "1.2") == "OK"
+    expect send("s", "POLL") == "OK 1\nTAKE g 1 1.1"
+    expect send("lab", "STATUS g") == "OK 1\n1.1 ready s"
   })
 }
 
 // The lab has worked these parities out wrongly, and recorded the checksums of what it got.
 fn with_wrong_parity(names: Str) -> Footage {
-  var footage = Footage(square)
+  var footage = small_grid()
   for name in names.words() { footage.blocks[cell(name)][0] ^= 1 }
   footage
 }
 
 test "if a row's parity gives the wrong block, the column is tried, and then it's given up" {
   with_server(() => {
-    (wrong, outcome) = each(("1.p", "ready x"), ("1.p p.1", "unrecoverable"))
+    (wrong, outcome) = each(("1.p", "ready s"), ("1.p p.1", "unrecoverable"))
     footage = with_wrong_parity(wrong)
     lose_one_block(footage)
-    expect send_cell("c", "1.p", footage) == "OK" and send_cell("e", "1.2", footage) == "OK"
-    expect send("x", "POLL") == "OK 0"
-    expect send_cell("a", "p.1", footage) == "OK" and send_cell("g", "2.1", footage) == "OK"
-    expect send("lab", "STATUS reel") == "OK 1\n1.1 {outcome}"
+    expect deliver_from("d1p", "1.p", footage) == "OK"
+      and deliver_from("d12", "1.2", footage) == "OK"
+    expect send("s", "POLL") == "OK 0"
+    expect deliver_from("dp1", "p.1", footage) == "OK"
+      and deliver_from("d21", "2.1", footage) == "OK"
+    expect send("lab", "STATUS g") == "OK 1\n1.1 {outcome}"
 
     // A rewrite has new parity, so its row is trusted again.
-    expect send("lab", record_request(Footage(square, 2), "a b c - e f g h")) == "OK"
-    expect send("lab", "STATUS reel") == "OK 1\n1.1 rebuilding x from 1.p 1.2"
+    lab_says(record_request(small_grid("g", 2), homes_without_d11))
+    expect send("lab", "STATUS g") == "OK 1\n1.1 rebuilding s from 1.p 1.2"
   })
 }
 
 // ## Replacements
 
-fn rebuild_one_block() {
-  lose_one_block()
-  expect send_cell("c", "1.p") == "OK" and send_cell("e", "1.2") == "OK"
+// Leaves 1.1 ready for s to collect.
+fn rebuild_one_block(loss: Loss = :wiped) {
+  lose_one_block(loss: loss)
+  deliver("1.p 1.2")
 }
 
-fn expect_to_take(drive: Str, name: Str) {
-  expect exchange(drive, "TAKE reel 1 {name}\n")
-    == concat(["OK 8\n", Footage(square).blocks[cell(name)]])
+fn expect_to_take(drive: Str, name: Str, footage: Footage = small_grid()) {
+  expect exchange(drive, "TAKE {footage.grid} {footage.generation} {name}\n")
+    == concat(["OK 8\n", footage.blocks[cell(name)]])
 }
 
 test "a replacement goes only to its drive, and counts once it's stored" {
   with_server(() => {
     rebuild_one_block()
-    expect send("d", "TAKE reel 1 1.1") == "ERR unwanted"
-    expect send("x", each("TAKE reel 1 1.p", "STORED reel 1 1.1")) == "ERR unwanted"
-    for _ in 0..2 { expect_to_take("x", "1.1") }
-    expect send("lab", "GRIDS") == "OK 1\nreel 1 1 0"
+    expect send("d11", "TAKE g 1 1.1") == "ERR unwanted"
+    expect send("s", each("TAKE g 1 1.p", "STORED g 1 1.1")) == "ERR unwanted"
+    for _ in 0..2 { expect_to_take("s", "1.1") }
+    expect send("lab", "GRIDS") == "OK 1\ng 1 1 0"
 
-    for _ in 0..2 { expect send("x", "STORED reel 1 1.1") == "OK" }
-    expect send("lab", "GRIDS") == "OK 1\nreel 1 0 0"
-    expect send("lab", "DRIVES").ends_with("\nx up 992 1")
-    expect send("x", "POLL") == "OK 0"
+    for _ in 0..2 { expect send("s", "STORED g 1 1.1") == "OK" }
+    expect send("lab", "GRIDS") == "OK 1\ng 1 0 0"
+    expect send("lab", "DRIVES").ends_with("\ns up 992 1")
+    expect send("s", "POLL") == "OK 0"
   })
 }
 
 test "an inventory can confirm a replacement, or show that it never arrived" {
   with_server(() => {
     rebuild_one_block()
-    expect_to_take("x", "1.1")
-    send_inventory("x", [])
-    expect send("x", "POLL") == "OK 1\nTAKE reel 1 1.1"
-    expect_to_take("x", "1.1")
-    send_inventory("x", ["reel 1 1.1"])
-    expect send("lab", "STATUS reel") == "OK 0"
+    expect_to_take("s", "1.1")
+    send_inventory("s", [])
+    expect send("s", "POLL") == "OK 1\nTAKE g 1 1.1"
+    expect_to_take("s", "1.1")
+    send_inventory("s", ["g 1 1.1"])
+    expect send("lab", "STATUS g") == "OK 0"
   })
 }
 
 test "a replacement that turned out to be damaged can't be confirmed" {
   with_server(() => {
     rebuild_one_block()
-    expect_to_take("x", "1.1")
-    expect send("x", "DAMAGED reel 1 1.1") == "OK"
-    expect send("x", "STORED reel 1 1.1") == "ERR unwanted"
-    expect send("lab", "STATUS reel") == "OK 1\n1.1 unplaced"
+    expect_to_take("s", "1.1")
+    expect send("s", "DAMAGED g 1 1.1") == "OK"
+    expect send("s", "STORED g 1 1.1") == "ERR unwanted"
+    expect send("lab", "STATUS g") == "OK 1\n1.1 unplaced"
   })
 }
 
 test "a block that was rebuilt before a rewrite isn't released after it" {
   with_server(() => {
     rebuild_one_block()
-    expect send("lab", record_request(Footage(square, 2), "a b c - e f g h")) == "OK"
-    expect send("x", "TAKE reel 1 1.1") == "ERR generation"
-    expect send("x", "TAKE reel 2 1.1") == "ERR unwanted"
+    lab_says(record_request(small_grid("g", 2), homes_without_d11))
+    expect send("s", "TAKE g 1 1.1") == "ERR generation"
+    expect send("s", "TAKE g 2 1.1") == "ERR unwanted"
   })
 }
 
 test "a drive that has taken a block gets none of its neighbors, even after a power failure" {
   with_server(() => {
     rebuild_one_block()
-    expect_to_take("x", "1.1")
+    expect_to_take("s", "1.1")
     power_loss()
     start([])
-    send_inventory("d", ["reel 1 1.1"], room: 0)
-    wipe("e")
-    expect send("lab", "STATUS reel") == "OK 1\n1.2 unplaced"
-    expect send("x", "STORED reel 1 1.1") == "OK"
+    send_inventory("d11", ["g 1 1.1"], room: 0)
+    wipe("d12")
+    expect send("lab", "STATUS g") == "OK 1\n1.2 unplaced"
+    expect send("s", "STORED g 1 1.1") == "OK"
   })
 }
 
 test "a replacement uses up its drive's room from when it's taken, and only once" {
   with_server(() => {
     rebuild_one_block()
-    send_inventory("x", [], room: 8)
-    expect_to_take("x", "1.1")
+    send_inventory("s", [], room: 8)
+    expect_to_take("s", "1.1")
 
     // The drive is full, but keeps its job when the grid is planned again.
-    wipe("h")
-    expect send("lab", "STATUS reel") == "OK 2\n1.1 ready x\n2.2 unplaced"
-    expect_to_take("x", "1.1")
+    wipe("d22")
+    expect send("lab", "STATUS g") == "OK 2\n1.1 ready s\n2.2 unplaced"
+    expect_to_take("s", "1.1")
 
     // The block turns up, so the replacement is no longer wanted, but it's still on the drive.
-    send_inventory("d", ["reel 1 1.1"], room: 0)
+    send_inventory("d11", ["g 1 1.1"], room: 0)
     power_loss()
     start([])
-    expect send("lab", "STATUS reel") == "OK 1\n2.2 unplaced"
-    expect send("x", "{each("STORED", "DAMAGED")} reel 1 1.1") == "OK"
-    expect send("lab", "DRIVES").ends_with("\nx up 0 1")
+    expect send("lab", "STATUS g") == "OK 1\n2.2 unplaced"
+    expect send("s", "{each("STORED", "DAMAGED")} g 1 1.1") == "OK"
+    expect send("lab", "DRIVES").ends_with("\ns up 0 1")
   })
 }
 
@@ -388,12 +384,12 @@ fn set_up_diagonals(footage: Footage) -> List<Text> {
   drives = List.filled_by(count, number => "{Char(u8('a' + number))}") + ["x", "y"]
   for drive in drives { send_inventory(drive, []) }
   homes = footage.shape.cells().map(at => drives[(at.row - at.column).floor_mod(count)])
-  expect send("lab", record_request(footage, homes.join(" "))) == "OK"
+  lab_says(record_request(footage, homes.join(" ")))
   drives
 }
 
 fn retire(drive: Str, edit drives: List<Text>) {
-  expect send("lab", "RETIRE {drive}") == "OK"
+  lab_says("RETIRE {drive}")
   drives.retain(name => name != drive)
 }
 
@@ -428,57 +424,49 @@ test "a lost drive's last block joins the others after a restart" {
 
 test "a grid with one block to a drive gets a blank spare for a lone replacement" {
   with_server(() => {
-    for drive in "a b c d e f g h".words() { send_inventory(drive, [], room: 1_000_000) }
-    send_inventory("x", [])
-    expect send("lab", record_request(Footage(square), "a b c d e f g h")) == "OK"
-    expect send("lab", "RETIRE d") == "OK"
-    expect do_jobs("a b c e f g h x", Footage(square)) == "1.1 on x"
+    for drive in named_drives.words() { send_inventory(drive, [], room: 1_000_000) }
+    send_inventory("s", [])
+    record(small_grid())
+    lab_says("RETIRE d11")
+    expect do_jobs("dp1 dp2 d1p d12 d2p d21 d22 s", small_grid()) == "1.1 on s"
   })
 }
 
 test "a replacement that was taken before a restart doesn't go to a second spare" {
   with_server(() => {
     rebuild_one_block()
-    send_inventory("y", [])
-    expect_to_take("x", "1.1")
+    send_inventory("t", [])
+    expect_to_take("s", "1.1")
     kill()
     start([])
-    expect send("lab", "STATUS reel") == "OK 1\n1.1 rebuilding x from 1.p 1.2"
+    expect send("lab", "STATUS g") == "OK 1\n1.1 rebuilding s from 1.p 1.2"
   })
 }
 
 // ## Kept blocks
 
-const all_drives = "a b c d e f g h x y"
-
-// 1.1 is ready, and then both of its parities are lost and its drive fills up.
-fn leave_last_copy_with_peer() {
-  rebuild_one_block()
-  expect send("lab", "STATUS reel") == "OK 1\n1.1 ready x"
-  expect send("lab", "RETIRE c") == "OK" and send("lab", "RETIRE a") == "OK"
-  send_inventory("x", [], room: 0)
-}
+const all_drives = "dp1 dp2 d1p d11 d12 d2p d21 d22 s t"
 
 test "the last copy of a block is kept until there's room, and brings back the rest" {
   with_server(() => {
-    leave_last_copy_with_peer()
-    expect send("lab", "STATUS reel") == "OK 3\np.1 unplaced\n1.p unplaced\n1.1 unplaced"
-    expect send("lab", "GRIDS") == "OK 1\nreel 1 3 0"
+    keep_two_blocks(:wiped)
+    expect send("lab", "STATUS g") == "OK 3\np.1 unplaced\n1.p unplaced\n1.1 unplaced"
+    expect send("lab", "GRIDS") == "OK 1\ng 1 3 0"
 
-    for spare in ["x", "y"] { send_inventory(spare, []) }
-    expect do_jobs(all_drives, Footage(square)) == "p.1 on x, 1.p on x, 1.1 on y"
-    expect send("lab", "GRIDS") == "OK 1\nreel 1 0 0"
+    for spare in ["s", "t"] { send_inventory(spare, []) }
+    expect do_jobs(all_drives, small_grid()) == "p.1 on s, 1.p on s, 1.1 on t"
+    expect send("lab", "GRIDS") == "OK 1\ng 1 0 0"
   })
 }
 
 test "a block with nowhere to go is dropped once the drives can give it again" {
   with_server(() => {
-    leave_last_copy_with_peer()
-    send_inventory("c", ["reel 1 1.p"], room: 0)
-    send_inventory("a", ["reel 1 p.1"], room: 0)
-    expect send_cell("c", "1.p") == "OK"
-    send_inventory("x", [])
-    expect send("lab", "STATUS reel") == "OK 1\n1.1 rebuilding x from 1.p 1.2"
+    keep_two_blocks(:wiped)
+    send_inventory("d1p", ["g 1 1.p"], room: 0)
+    send_inventory("dp1", ["g 1 p.1"], room: 0)
+    expect deliver_from("d1p", "1.p") == "OK"
+    send_inventory("s", [])
+    expect send("lab", "STATUS g") == "OK 1\n1.1 rebuilding s from 1.p 1.2"
   })
 }
 
@@ -486,52 +474,52 @@ test "a block isn't dropped on the word of parity that hasn't been tried" {
   with_server(() => {
     footage = with_wrong_parity("p.1")
     lose_one_block(footage)
-    expect do_jobs("c e", footage) == ""
-    expect send("lab", "RETIRE c") == "OK"
-    send_inventory("x", [], room: 0)
+    expect do_jobs("d1p d12", footage) == ""
+    lab_says("RETIRE d1p")
+    send_inventory("s", [], room: 0)
 
-    for spare in ["x", "y"] { send_inventory(spare, []) }
-    expect do_jobs(all_drives, footage) == "1.p on x, 1.1 on y"
+    for spare in ["s", "t"] { send_inventory(spare, []) }
+    expect do_jobs(all_drives, footage) == "1.p on s, 1.1 on t"
   })
 }
 
 test "a rewrite, FORGET or a restart drops the kept blocks" {
   with_server(() => {
-    leave_last_copy_with_peer()
+    keep_two_blocks(:wiped)
     cause = each("rewrite", "forget", "restart")
     if cause == "restart" {
       power_loss()
       start([])
     } else {
-      if cause == "forget" { expect send("lab", "FORGET reel") == "OK" }
-      expect send("lab", record_request(Footage(square, 2), "- b - - e f g h")) == "OK"
+      if cause == "forget" { lab_says("FORGET g") }
+      lab_says(record_request(small_grid("g", 2), "- dp2 - - d12 d2p d21 d22"))
     }
 
-    for spare in ["x", "y"] { send_inventory(spare, []) }
-    expect send("lab", "STATUS reel")
+    for spare in ["s", "t"] { send_inventory(spare, []) }
+    expect send("lab", "STATUS g")
       == "OK 3\np.1 unrecoverable\n1.p unrecoverable\n1.1 unrecoverable"
-    for spare in ["x", "y"] { expect send(spare, "POLL") == "OK 0" }
+    for spare in ["s", "t"] { expect send(spare, "POLL") == "OK 0" }
   })
 }
 
 test "grids that are only keeping blocks leave room for other repairs" {
   set_time_limit(120s)
   with_server(() => {
-    wipe("a b c d e f g h")
-    send_inventory("x", [])
+    wipe(named_drives)
+    send_inventory("s", [])
     for number in 0..64 {
-      footage = Footage(square, grid: named("g{number}"))
-      expect send("lab", record_request(footage, "a b c - e f g h")) == "OK"
-      expect do_jobs("c e", footage) == ""
+      footage = small_grid(named("g{number}"))
+      lab_says(record_request(footage, homes_without_d11))
+      expect do_jobs("d1p d12", footage) == ""
     }
 
-    expect send("lab", "RETIRE c") == "OK" and send("lab", "RETIRE a") == "OK"
-    send_inventory("x", [], room: 0)
-    send_inventory("y", [], room: 7)
+    lose("d1p dp1", :retired)
+    send_inventory("s", [], room: 0)
+    send_inventory("t", [], room: 7)
 
     small = Footage(square, block_size: 7)
-    expect send("lab", record_request(small, "b h d - e f g b")) == "OK"
-    expect do_jobs(all_drives, small) == "1.1 on y"
+    lab_says(record_request(small, "dp2 d22 d11 - d12 d2p d21 dp2"))
+    expect do_jobs(all_drives, small) == "1.1 on t"
     expect send("lab", "GRIDS").count(" 1 3 0\n") == 64
   })
 }
@@ -547,46 +535,46 @@ fn outlast_patience(polling: Str) {
 
 test "a quiet drive's blocks are rebuilt, until it comes back with an inventory" {
   with_server(() => {
-    set_up_square()
-    send_inventory("x", [])
-    outlast_patience(polling: "a b c e f g h x")
-    expect send("lab", "DRIVES").contains("\nd down 0 1\ne up")
-    expect send("lab", "STATUS reel") == "OK 1\n1.1 rebuilding x from 1.p 1.2"
+    set_up_small_grid(spares: "")
+    send_inventory("s", [])
+    outlast_patience(polling: "dp1 dp2 d1p d12 d2p d21 d22 s")
+    expect send("lab", "DRIVES").contains("\nd11 down 0 1\nd12 up")
+    expect send("lab", "STATUS g") == "OK 1\n1.1 rebuilding s from 1.p 1.2"
 
     power_loss()
     start([])
-    expect send("d", "POLL") == "ERR inventory"
-    send_inventory("d", ["reel 1 1.1"])
-    expect send("lab", "STATUS reel") == "OK 0"
-    expect send("c", "POLL") == "OK 0"
+    expect send("d11", "POLL") == "ERR inventory"
+    send_inventory("d11", ["g 1 1.1"])
+    expect send("lab", "STATUS g") == "OK 0"
+    expect send("d1p", "POLL") == "OK 0"
   })
 }
 
 test "a drive that polls but never does its job is planned around" {
   with_server(() => {
     lose_one_block()
-    expect send_cell("c", "1.p") == "OK"
-    outlast_patience(polling: "a b c e f g h x")
-    expect send("lab", "STATUS reel") == "OK 2\n1.1 rebuilding x from p.1 2.1\n1.2 unplaced"
+    expect deliver_from("d1p", "1.p") == "OK"
+    outlast_patience(polling: "dp1 dp2 d1p d12 d2p d21 d22 s")
+    expect send("lab", "STATUS g") == "OK 2\n1.1 rebuilding s from p.1 2.1\n1.2 unplaced"
   })
 }
 
 test "a drive is heard from when it finishes a job, though it doesn't poll" {
   with_server(() => {
     job = each("SEND", "DAMAGED", "STORED")
-    drive = if job == "STORED" { "x" } else { "c" }
+    drive = if job == "STORED" { "s" } else { "d1p" }
     if job == "STORED" {
       rebuild_one_block()
-      expect_to_take("x", "1.1")
+      expect_to_take("s", "1.1")
     } else {
       lose_one_block()
     }
 
     wait(6m)
     reply = match job {
-      "SEND" => send_cell(drive, "1.p")
-      "DAMAGED" => send(drive, "DAMAGED reel 1 1.p")
-      else => send(drive, "STORED reel 1 1.1")
+      "SEND" => deliver_from(drive, "1.p")
+      "DAMAGED" => send(drive, "DAMAGED g 1 1.p")
+      else => send(drive, "STORED g 1 1.1")
     }
 
     expect reply == "OK"
@@ -598,17 +586,17 @@ test "a drive is heard from when it finishes a job, though it doesn't poll" {
 
 test "a drive is heard from when its inventory finishes a job" {
   with_server(() => {
-    drive = each("x", "c")
-    if drive == "x" {
+    drive = each("s", "d1p")
+    if drive == "s" {
       rebuild_one_block()
-      expect_to_take("x", "1.1")
+      expect_to_take("s", "1.1")
     } else {
       lose_one_block()
     }
 
-    // Either x has stored its replacement, or c no longer has the block that it was asked for.
+    // Either s has stored its replacement, or d1p no longer has the block that it was asked for.
     wait(6m)
-    if drive == "x" { send_inventory("x", ["reel 1 1.1"]) } else { wipe("c") }
+    if drive == "s" { send_inventory("s", ["g 1 1.1"]) } else { wipe("d1p") }
     wait(6m)
     expect send("lab", "DRIVES").contains("\n{drive} up ")
   })
@@ -617,149 +605,149 @@ test "a drive is heard from when its inventory finishes a job" {
 test "a drive that reports other damage but never does its job is planned around" {
   with_server(() => {
     lose_one_block()
-    send_inventory("e", ["reel 1 1.2", "other 1 1.1"], room: 0)
-    expect send_cell("c", "1.p") == "OK"
+    send_inventory("d12", ["g 1 1.2", "other 1 1.1"], room: 0)
+    expect deliver_from("d1p", "1.p") == "OK"
     wait(6m)
-    expect send("e", "DAMAGED other 1 1.1") == "OK"
+    expect send("d12", "DAMAGED other 1 1.1") == "OK"
     wait(6m)
-    expect send("lab", "DRIVES").contains("\ne down ")
+    expect send("lab", "DRIVES").contains("\nd12 down ")
   })
 }
 
 test "a replacement that's never collected goes to another drive, without more reads" {
   with_server(() => {
     rebuild_one_block()
-    send_inventory("y", [])
-    outlast_patience(polling: "a b c e f g h x y")
-    expect send("lab", "STATUS reel") == "OK 1\n1.1 ready y"
+    send_inventory("t", [])
+    outlast_patience(polling: "dp1 dp2 d1p d12 d2p d21 d22 s t")
+    expect send("lab", "STATUS g") == "OK 1\n1.1 ready t"
   })
 }
 
 test "the time that the peer was off doesn't count against a drive" {
   with_server(() => {
-    set_up_square()
+    set_up_small_grid(spares: "")
     power_loss()
     wait(1h)
     start([])
     wait(1m)
-    expect send("lab", "STATUS reel") == "OK 0"
+    expect send("lab", "STATUS g") == "OK 0"
   })
 }
 
 // ## Stuck drives
 
-// The other drives do their jobs, while e polls but never sends 1.2. It goes down, and answers
+// The other drives do their jobs, while d12 polls but never sends 1.2. It goes down, and answers
 // ERR inventory at once.
-fn let_e_go_down_and_return() {
-  send_inventory("y", [])
+fn let_d12_go_down_and_return() {
+  send_inventory("t", [])
   for _ in 0..2 {
-    expect do_jobs("a b c d f g h x y", Footage(square)) == ""
-    expect send("e", "POLL") == "OK 1\nSEND reel 1 1.2"
+    expect do_jobs("dp1 dp2 d1p d11 d2p d21 d22 s t", small_grid()) == ""
+    expect send("d12", "POLL") == "OK 1\nSEND g 1 1.2"
     wait(6m)
   }
 
-  expect send("e", "POLL") == "ERR inventory"
-  send_inventory("e", ["reel 1 1.2"], room: 0)
+  expect send("d12", "POLL") == "ERR inventory"
+  send_inventory("d12", ["g 1 1.2"], room: 0)
 }
 
 test "a copy that its drive never sends is passed over, even when the drive is back" {
   with_server(() => {
     lose_one_block()
-    let_e_go_down_and_return()
-    expect send("lab", "STATUS reel") == "OK 1\n1.1 rebuilding x from p.1 2.1"
-    expect send("e", "POLL") == "OK 0"
+    let_d12_go_down_and_return()
+    expect send("lab", "STATUS g") == "OK 1\n1.1 rebuilding s from p.1 2.1"
+    expect send("d12", "POLL") == "OK 0"
 
-    expect do_jobs(all_drives, Footage(square)) == "1.1 on x"
-    expect send("lab", "DRIVES").contains("\ne up ")
-    expect send("lab", "GRIDS") == "OK 1\nreel 1 0 0"
+    expect do_jobs(all_drives, small_grid()) == "1.1 on s"
+    expect send("lab", "DRIVES").contains("\nd12 up ")
+    expect send("lab", "GRIDS") == "OK 1\ng 1 0 0"
   })
 }
 
 test "a copy is a last resort until the grid is rewritten or the peer restarts" {
   with_server(() => {
     lose_one_block()
-    let_e_go_down_and_return()
+    let_d12_go_down_and_return()
     cause = each("retire", "repeat", "rewrite", "restart")
     if cause == "retire" {
-      expect send("lab", "RETIRE e") == "OK"
-      send_inventory("e", ["reel 1 1.2"], room: 0)
+      lab_says("RETIRE d12")
+      send_inventory("d12", ["g 1 1.2"], room: 0)
     } else if cause == "restart" {
       power_loss()
       start([])
     } else {
-      footage = Footage(square, if cause == "repeat" { 1 } else { 2 })
-      expect send("lab", record_request(footage, "a b c - e f g h")) == "OK"
+      footage = small_grid("g", if cause == "repeat" { 1 } else { 2 })
+      lab_says(record_request(footage, homes_without_d11))
     }
 
     sources = if cause is "retire" | "repeat" { "p.1 2.1" } else { "1.p 1.2" }
-    expect send("lab", "STATUS reel") == "OK 1\n1.1 rebuilding x from {sources}"
+    expect send("lab", "STATUS g") == "OK 1\n1.1 rebuilding s from {sources}"
   })
 }
 
 test "a copy that's delivered is no longer a last resort" {
   with_server(() => {
     lose_one_block()
-    wipe("a b")
-    let_e_go_down_and_return()
-    expect send_cell("e", "1.2") == "OK"
+    wipe("dp1 dp2")
+    let_d12_go_down_and_return()
+    expect deliver_from("d12", "1.2") == "OK"
 
     // The repair is called off, and starts again when the column is whole.
-    wipe("x y")
-    send_inventory("a", ["reel 1 p.1"], room: 0)
-    send_inventory("b", ["reel 1 p.2"], room: 0)
-    send_inventory("x", [])
-    expect send("lab", "STATUS reel") == "OK 1\n1.1 rebuilding x from 1.p 1.2"
+    wipe("s t")
+    send_inventory("dp1", ["g 1 p.1"], room: 0)
+    send_inventory("dp2", ["g 1 p.2"], room: 0)
+    send_inventory("s", [])
+    expect send("lab", "STATUS g") == "OK 1\n1.1 rebuilding s from 1.p 1.2"
   })
 }
 
 test "another copy of a last resort is read in its place" {
   with_server(() => {
     lose_one_block()
-    let_e_go_down_and_return()
-    other = each("d", "y")
-    send_inventory(other, ["reel 1 1.2"], room: 0)
-    expect send(other, "POLL") == "OK 1\nSEND reel 1 1.2"
+    let_d12_go_down_and_return()
+    other = each("d11", "t")
+    send_inventory(other, ["g 1 1.2"], room: 0)
+    expect send(other, "POLL") == "OK 1\nSEND g 1 1.2"
   })
 }
 
 test "a last resort is rebuilt, if that saves asking for it" {
   with_server(() => {
     lose_one_block()
-    wipe("a")
-    let_e_go_down_and_return()
-    expect do_jobs("a b c d f g h x y", Footage(square)) == "p.1 on y, 1.1 on x"
+    wipe("dp1")
+    let_d12_go_down_and_return()
+    expect do_jobs("dp1 dp2 d1p d11 d2p d21 d22 s t", small_grid()) == "p.1 on t, 1.1 on s"
   })
 }
 
 test "a kept block isn't dropped because its stuck drive comes back" {
   with_server(() => {
     lose_one_block()
-    send_inventory("y", [])
-    expect send_cell("c", "1.p") == "OK"
-    outlast_patience(polling: "a b c d e f g h x y")
-    expect do_jobs("a b g h", Footage(square)) == ""
-    expect send("lab", "STATUS reel") == "OK 2\n1.1 ready x\n1.2 ready y"
+    send_inventory("t", [])
+    expect deliver_from("d1p", "1.p") == "OK"
+    outlast_patience(polling: all_drives)
+    expect do_jobs("dp1 dp2 d21 d22", small_grid()) == ""
+    expect send("lab", "STATUS g") == "OK 2\n1.1 ready s\n1.2 ready t"
 
-    // Nothing but e and the peer can give 1.2 now.
-    wipe("b c x y")
-    send_inventory("e", ["reel 1 1.2"], room: 0)
-    expect send("lab", "RETIRE e") == "OK"
-    expect send("lab", "GRIDS") == "OK 1\nreel 1 4 0"
+    // Nothing but d12 and the peer can give 1.2 now.
+    wipe("dp2 d1p s t")
+    send_inventory("d12", ["g 1 1.2"], room: 0)
+    lab_says("RETIRE d12")
+    expect send("lab", "GRIDS") == "OK 1\ng 1 4 0"
   })
 }
 
 test "a stuck drive is asked again and again if there's no other way" {
   with_server(() => {
     lose_one_block()
-    wipe("a b")
+    wipe("dp1 dp2")
     for _ in 0..3 {
-      let_e_go_down_and_return()
-      expect send("e", "POLL") == "OK 1\nSEND reel 1 1.2"
-      expect send("lab", "GRIDS") == "OK 1\nreel 1 3 0"
+      let_d12_go_down_and_return()
+      expect send("d12", "POLL") == "OK 1\nSEND g 1 1.2"
+      expect send("lab", "GRIDS") == "OK 1\ng 1 3 0"
     }
 
-    expect do_jobs(all_drives, Footage(square)) == "p.1 on x, p.2 on y, 1.1 on y"
-    expect send("lab", "GRIDS") == "OK 1\nreel 1 0 0"
+    expect do_jobs(all_drives, small_grid()) == "p.1 on s, p.2 on t, 1.1 on t"
+    expect send("lab", "GRIDS") == "OK 1\ng 1 0 0"
   })
 }
 
@@ -768,38 +756,38 @@ test "a stuck drive is asked again and again if there's no other way" {
 test "a retired drive is planned around at once" {
   with_server(() => {
     lose_one_block()
-    send_inventory("y", [])
-    expect send("lab", "RETIRE x") == "OK"
-    expect send("lab", "RETIRE x") == "ERR missing"
-    expect send("lab", "RETIRE h") == "OK"
-    expect send("lab", "STATUS reel")
-      == "OK 2\n1.1 rebuilding y from 1.p 1.2\n2.2 rebuilding y from p.2 1.2"
-    expect send("x", "POLL") == "ERR inventory"
+    send_inventory("t", [])
+    lab_says("RETIRE s")
+    expect send("lab", "RETIRE s") == "ERR missing"
+    lab_says("RETIRE d22")
+    expect send("lab", "STATUS g")
+      == "OK 2\n1.1 rebuilding t from 1.p 1.2\n2.2 rebuilding t from p.2 1.2"
+    expect send("s", "POLL") == "ERR inventory"
   })
 }
 
 test "a damaged copy stays damaged if its drive is retired and comes back" {
   with_server(() => {
-    set_up_square()
-    expect send("c", "DAMAGED reel 1 1.p") == "OK"
-    expect send("lab", "RETIRE c") == "OK"
-    send_inventory("c", ["reel 1 1.p"])
-    expect send("lab", "STATUS reel") == "OK 1\n1.p unplaced"
+    set_up_small_grid(spares: "")
+    expect send("d1p", "DAMAGED g 1 1.p") == "OK"
+    lab_says("RETIRE d1p")
+    send_inventory("d1p", ["g 1 1.p"])
+    expect send("lab", "STATUS g") == "OK 1\n1.p unplaced"
 
-    send_inventory("c", [])
-    expect send("lab", "STATUS reel") == "OK 1\n1.p rebuilding c from 1.1 1.2"
+    send_inventory("d1p", [])
+    expect send("lab", "STATUS g") == "OK 1\n1.p rebuilding d1p from 1.1 1.2"
   })
 }
 
 test "a forgotten grid's repair ends, and its generation is never used again" {
   with_server(() => {
     rebuild_one_block()
-    expect send("lab", "FORGET reel") == "OK"
-    expect send("x", "POLL") == "OK 0"
-    expect send("x", "TAKE reel 1 1.1") == "ERR missing"
+    lab_says("FORGET g")
+    expect send("s", "POLL") == "OK 0"
+    expect send("s", "TAKE g 1 1.1") == "ERR missing"
     expect send("lab", "GRIDS") == "OK 0"
-    expect send("lab", record_request(Footage(square, 1))) == "ERR generation"
-    expect send("lab", record_request(Footage(square, 2))) == "OK"
+    expect send("lab", record_request(small_grid())) == "ERR generation"
+    lab_says(record_request(small_grid("g", 2)))
   })
 }
 
@@ -807,23 +795,23 @@ test "a forgotten grid's repair ends, and its generation is never used again" {
 
 // Each of the square's blocks is on the drive that's named for its cell.
 const named_drives = "dp1 dp2 d1p d11 d12 d2p d21 d22"
+const homes_without_d11 = "dp1 dp2 d1p - d12 d2p d21 d22"
 const square_cells = "p.1 p.2 1.p 1.1 1.2 2.p 2.1 2.2"
 
 fn small_grid(grid: Name = "g", generation: Generation = 1) -> Footage {
   Footage(square, generation, grid)
 }
 
-fn set_up_small_grid(footage: Footage = small_grid()) {
+// Only the spares have room.
+fn set_up_small_grid(footage: Footage = small_grid(), spares: Str = "s t") {
   wipe(named_drives)
-  for spare in ["s", "t"] { send_inventory(spare, []) }
+  for spare in spares.words() { send_inventory(spare, []) }
   record(footage)
 }
 
-fn record(footage: Footage) {
-  expect send("lab", record_request(footage, named_drives)) == "OK"
-}
+fn record(footage: Footage) { lab_says(record_request(footage, named_drives)) }
 
-fn scrub(grid: Str) { expect send("lab", "SCRUB {grid}") == "OK" }
+fn scrub(grid: Str) { lab_says("SCRUB {grid}") }
 fn home_of(name: Str) -> Text { "d" + name.replace(".", "") }
 
 fn deliver_from(drive: Str, name: Str, footage: Footage = small_grid()) -> Text {
@@ -839,7 +827,7 @@ fn deliver(names: Str, footage: Footage = small_grid()) {
 }
 
 fn expect_no_jobs() {
-  for drive in "{named_drives} s t".words() { expect send(drive, "POLL") == "OK 0" }
+  for drive in all_drives.words() { expect send(drive, "POLL") == "OK 0" }
 }
 
 fn findings(grid: Str = "g") -> Text {
@@ -901,7 +889,7 @@ test "a scrub finds a rotten copy, which is rebuilt, and the next scrub reads it
     }
 
     expect findings() == "1.1 damaged d11, 1.p unchecked, p.1 unchecked"
-    expect do_jobs("{named_drives} s t", small_grid()) == "1.1 on s"
+    expect do_jobs(all_drives, small_grid()) == "1.1 on s"
 
     scrub("g")
     expect scrubs() == "g 1 running T 3" and send("d11", "POLL") == "OK 0"
@@ -936,7 +924,7 @@ test "grids are scrubbed one at a time in the order asked, even with nothing to 
     record(small_grid("h"))
     for grid in ["e", "f"] {
       footage = Footage(Shape { rows: 1, columns: 1 }, grid: named(grid))
-      expect send("lab", record_request(footage)) == "OK"
+      lab_says(record_request(footage))
     }
 
     // None of these is a block of the latest generation.
@@ -962,11 +950,11 @@ test "a rewrite or FORGET ends a grid's scrub and drops its report, but a retrie
     record(small_grid())
     expect scrubs().starts_with("g 1 {if is_running { "running" } else { "waiting" }} T 0")
 
-    if each(true, false) { expect send("lab", "FORGET g") == "OK" }
+    if each(true, false) { lab_says("FORGET g") }
     record(small_grid("g", 2))
     expect scrubs() == "g 2 never - 0, h 1 running - 0"
       and send("lab", "FINDINGS g") == "ERR missing"
-    _ = do_jobs("{named_drives} s t", small_grid("h"))
+    _ = do_jobs(all_drives, small_grid("h"))
     expect findings("h")
       == if is_running { "" } else { "2.2 damaged d22, 2.p unchecked, p.2 unchecked" }
   })
@@ -986,7 +974,7 @@ test "a copy is unread if it's dropped from an inventory, or its drive is retire
     deliver("p.1 p.2 1.p 1.1 2.p 2.1 2.2")
     match cause {
       "inventory" => wipe("d12")
-      "retire" => expect send("lab", "RETIRE d12") == "OK"
+      "retire" => lab_says("RETIRE d12")
       else => wait(5m)
     }
 
@@ -1026,7 +1014,7 @@ test "a repair goes ahead during a scrub, and one delivery serves both" {
   with_server(() => {
     set_up_small_grid()
     scrub("g")
-    expect send("lab", "RETIRE d11") == "OK"
+    lab_says("RETIRE d11")
     expect send("lab", "STATUS g") == "OK 1\n1.1 rebuilding s from 1.p 1.2"
     deliver("1.2 1.p")
     expect do_jobs("s t d12 d1p", small_grid()) == "1.1 on s"
@@ -1104,7 +1092,7 @@ test "repairs do without parity that a scrub found wrong, across a restart and u
     start([])
     expect send("lab", "SCRUBS") == report and findings() == "1.p wrong"
 
-    expect send("lab", "RETIRE d11") == "OK"
+    lab_says("RETIRE d11")
     expect send("lab", "STATUS g") == "OK 1\n1.1 rebuilding s from p.1 2.1"
     expect send("d1p", "POLL") == "OK 0"
     expect do_jobs("dp1 d21 s", footage) == "1.1 on s"
@@ -1130,16 +1118,13 @@ test "wrong parity is still reported when its line can't be checked, and can't s
 
 test "two wrong parities aren't used, though their mistakes would cancel out" {
   with_server(() => {
-    var footage = small_grid()
-    for name in ["1.p", "p.2"] { footage.blocks[cell(name)][0] ^= 1 }
-    wipe(named_drives)
-    send_inventory("s", [])
-    record(footage)
+    footage = with_wrong_parity("1.p p.2")
+    set_up_small_grid(footage, spares: "s")
     scrub("g")
     deliver(square_cells, footage)
     expect send("lab", "FINDINGS g") == "OK 2\np.2 wrong\n1.p wrong"
 
-    for drive in ["d11", "dp1"] { lab_says("RETIRE {drive}") }
+    lose("d11 dp1", :retired)
     expect status() == "p.1 unrecoverable, 1.1 unrecoverable"
   })
 }
@@ -1280,7 +1265,7 @@ fn set_up_with_spares(homes: Str = named_drives, room: Int = 0, t_room: Int = 1_
   for drive in homes.words() { send_inventory(drive, [], room) }
   send_inventory("s", [], room: 2_000)
   send_inventory("t", [], t_room)
-  expect send("lab", record_request(small_grid(), homes)) == "OK"
+  lab_says(record_request(small_grid(), homes))
 }
 
 // d11 has 2.2 as well.
@@ -1371,7 +1356,7 @@ test "a block that's only assigned moves to the successor, and nothing is read a
 test "a block that another drive has taken stays with it, unless it never arrives" {
   with_server(() => {
     rebuild_damaged_block_for_s()
-    expect exchange("s", "TAKE g 1 1.1\n").starts_with("OK 8\n")
+    expect_to_take("s", "1.1")
     lab_says("RETIRE d11 t")
     expect status() == "1.1 ready s" and send("t", "POLL") == "OK 0"
     if each(true, false) {
@@ -1398,7 +1383,7 @@ test "a block goes elsewhere while its successor is down, retired or full, and t
 
     expect status() == "1.1 ready s"
     is_taken = each(false, true)
-    if is_taken { expect exchange("s", "TAKE g 1 1.1\n").starts_with("OK 8\n") }
+    if is_taken { expect_to_take("s", "1.1") }
     send_inventory("t", [])
     expect do_jobs("s t", small_grid()) == if is_taken { "1.1 on s" } else { "1.1 on t" }
   })
@@ -1411,7 +1396,7 @@ test "a successor that keeps coming back but never collects can't hold up its bl
     deliver("1.p 1.2")
     takes_without_storing = each(false, true)
     for chosen in ["t", "s"] {
-      if takes_without_storing { expect exchange("t", "TAKE g 1 1.1\n").starts_with("OK 8\n") }
+      if takes_without_storing { expect_to_take("t", "1.1") }
       while send("t", "POLL") != "ERR inventory" {
         for drive in "dp1 dp2 d1p d12 d2p d21 d22 s".words() {
           expect send(drive, "POLL") == "OK 0"
@@ -1442,7 +1427,7 @@ test "a drive that's down can be named, and gets the block if it's back in time"
 test "a block moves to its successor when another grid gives up the room" {
   with_server(() => {
     set_up_with_spares(t_room: 8)
-    lab_says(record_request(small_grid("f"), named_drives))
+    record(small_grid("f"))
     lab_says("RETIRE d11 t")
     expect status() == "1.1 rebuilding s from 1.p 1.2"
     lab_says("FORGET f")
@@ -1457,7 +1442,7 @@ test "a rewrite or FORGET ends the choice of a successor, but a retried RECORD d
     (forgets, generation, chosen) = each((false, 2, "s"), (true, 2, "s"), (false, 1, "t"))
     if forgets { lab_says("FORGET g") }
     footage = small_grid("g", generation)
-    lab_says(record_request(footage, named_drives.replace("d11", "-")))
+    lab_says(record_request(footage, homes_without_d11))
     expect do_jobs(survivors, footage) == "1.1 on {chosen}"
   })
 }
@@ -1519,8 +1504,8 @@ test "a successor's block can use the only room that another grid's could have h
 
 // ## Suspects
 
-fn spoil(drive: Str, grid: Str = "g") {
-  expect exchange(drive, "TAKE {grid} 1 1.1\n").starts_with("OK 8\n")
+fn spoil(drive: Str, grid: Name = "g") {
+  expect_to_take(drive, "1.1", small_grid(grid))
   for _ in 0..2 { expect send(drive, "DAMAGED {grid} 1 1.1") == "OK" }
 }
 
@@ -1530,7 +1515,7 @@ test "a second failure moves what a drive hasn't taken, in every grid" {
     for grid in grids_named("e f h") { record(small_grid(grid)) }
     lab_says("RETIRE d11 t")
     for grid in grids_named("e f g h") { expect do_jobs("d1p d12", small_grid(grid)) == "" }
-    expect exchange("t", "TAKE h 1 1.1\n").starts_with("OK 8\n")
+    expect_to_take("t", "1.1", small_grid("h"))
     spoil("t", "e")
     expect status() == "1.1 ready t"
     spoil("t", "f")
@@ -1546,7 +1531,7 @@ test "a suspect is trusted again once it confirms a replacement or is named, or 
     for grid in grids_named("g h") { expect do_jobs("d1p d12", small_grid(grid)) == "" }
     spoil("t")
     send_inventory("t", [])
-    expect exchange("t", "TAKE h 1 1.1\n").starts_with("OK 8\n")
+    expect_to_take("t", "1.1", small_grid("h"))
     spoil("t")
 
     cause = each("nothing", "retired", "stored", "listed", "named", "restart")
@@ -1573,7 +1558,7 @@ test "a suspect is trusted again once it confirms a replacement or is named, or 
 
 test "a block leaves a suspect as soon as another drive may take it, with no more reads" {
   with_server(() => {
-    rebuild_for_lone_spare()
+    rebuild_one_block(:retired)
     for _ in 0..2 {
       spoil("s")
       send_inventory("s", [])
@@ -1604,26 +1589,17 @@ test "a drive that confirms a block and then loses it is given it again, until i
 
 // ## Last copies
 
-// s is the only spare, and hasn't collected yet.
-fn rebuild_for_lone_spare() {
-  wipe(named_drives)
-  send_inventory("s", [])
-  record(small_grid())
-  lab_says("RETIRE d11")
-  deliver("1.p 1.2")
-}
-
 const both_kept = "OK 2\ng 1 1.p\ng 1 1.1"
 
 test "KEPT lists the blocks that a restart would lose, even while their repair is under way" {
   with_server(() => {
-    rebuild_for_lone_spare()
+    rebuild_one_block(:retired)
     expect status() == "1.1 ready s" and send("lab", "KEPT") == "OK 0"
-    for drive in ["d1p", "dp1"] { lab_says("RETIRE {drive}") }
+    lose("d1p dp1", :retired)
     expect send("lab", "KEPT") == both_kept
     expect send("s", "KEPT") == "ERR bad" and send("lab", "KEPT g") == "ERR bad"
 
-    expect exchange("s", "TAKE g 1 1.1\n").starts_with("OK 8\n")
+    expect_to_take("s", "1.1")
     expect send("lab", "KEPT") == both_kept
     send_inventory("t", [])
     expect do_jobs(survivors, small_grid()) == "p.1 on t, 1.p on t, 1.1 on s"
@@ -1642,10 +1618,12 @@ test "KEPT is in order of grid and then of cell, whatever order the blocks came 
   })
 }
 
-// The peer has the last copies of 1.p and 1.1, and no drive has room.
-fn keep_two_blocks() {
-  rebuild_for_lone_spare()
-  for drive in ["d1p", "dp1"] { lab_says("RETIRE {drive}") }
+// 1.1 is ready, and then both of its parities are lost and s fills up. So the peer has the last
+// copies of 1.p and 1.1, and no drive has room.
+fn keep_two_blocks(loss: Loss) {
+  rebuild_one_block(loss)
+  expect send("lab", "STATUS g") == "OK 1\n1.1 ready s"
+  lose("d1p dp1", :retired)
   wipe("s")
 }
 
@@ -1653,7 +1631,7 @@ fn bring_back(name: Str) { send_inventory(home_of(name), ["g 1 {name}"], room: 0
 
 test "a returning drive's rotten copy costs nothing, whether it's of a kept block or of its parity" {
   with_server(() => {
-    keep_two_blocks()
+    keep_two_blocks(:retired)
     name = each("1.1", "1.p")
     drive = home_of(name)
     bring_back(name)
@@ -1677,7 +1655,7 @@ test "a returning drive's rotten copy costs nothing, whether it's of a kept bloc
 
 test "a returning drive's wrong bytes count even if the spares have made them unnecessary" {
   with_server(() => {
-    keep_two_blocks()
+    keep_two_blocks(:retired)
     bring_back("1.1")
     for spare in ["s", "t"] { send_inventory(spare, []) }
     expect do_jobs("d12 d21 s t", small_grid()) == "p.1 on s, 1.p on s"
@@ -1691,9 +1669,9 @@ test "a returning drive's wrong bytes count even if the spares have made them un
 
 test "an inventory that confirms a kept block lets it go, unless its drive has been down" {
   with_server(() => {
-    keep_two_blocks()
+    keep_two_blocks(:retired)
     send_inventory("s", [], room: 8)
-    expect exchange("s", "TAKE g 1 1.p\n").starts_with("OK 8\n")
+    expect_to_take("s", "1.p")
     was_down = each(false, true)
     if was_down { outlast_patience(polling: "dp2 d12 d2p d21 d22") }
     send_inventory("s", ["g 1 1.p"], room: 0)
@@ -1704,7 +1682,7 @@ test "an inventory that confirms a kept block lets it go, unless its drive has b
 
 test "kept blocks are dropped once a returning drive has sent a sound copy" {
   with_server(() => {
-    keep_two_blocks()
+    keep_two_blocks(:retired)
     name = each("1.1", "1.p")
     bring_back(name)
 
@@ -1722,7 +1700,7 @@ test "kept blocks are dropped once a returning drive has sent a sound copy" {
 
 test "a last resort isn't asked for on account of kept blocks that are about to be safe" {
   with_server(() => {
-    keep_two_blocks()
+    keep_two_blocks(:retired)
     bring_back("1.1")
     outlast_patience(polling: "dp2 d12 d2p d21 d22 s")
     bring_back("1.1")
@@ -1734,7 +1712,7 @@ test "a last resort isn't asked for on account of kept blocks that are about to 
 
 test "a listed copy is asked for only once a kept block depends on it" {
   with_server(() => {
-    keep_two_blocks()
+    keep_two_blocks(:retired)
     lab_says("RETIRE d12")
     for name in ["1.2", "p.1"] {
       bring_back(name)
@@ -1751,7 +1729,7 @@ test "a listed copy is asked for only once a kept block depends on it" {
 
 test "a returning drive isn't asked for a block that the drives have shown they can give" {
   with_server(() => {
-    rebuild_for_lone_spare()
+    rebuild_one_block(:retired)
     bring_back("1.1")
     expect send("d11", "POLL") == "OK 0" and send("lab", "KEPT") == "OK 0"
   })
@@ -1759,7 +1737,7 @@ test "a returning drive isn't asked for a block that the drives have shown they 
 
 test "a second copy doesn't stand in for the one that was sent, until it's been sent too" {
   with_server(() => {
-    rebuild_for_lone_spare()
+    rebuild_one_block(:retired)
     send_inventory("u", ["g 1 1.p"], room: 0)
     expect send("u", "POLL") == "OK 0"
     lab_says("RETIRE d1p")
@@ -1821,7 +1799,7 @@ test "a recorded block that's been left out once is gone for all other purposes"
     expect send("lab", "DRIVES").contains("\nd12 up 3000 0\n")
 
     // d12 is the roomiest blank spare.
-    expect do_jobs("{named_drives} s t", small_grid()) == "1.2 on d12"
+    expect do_jobs(all_drives, small_grid()) == "1.2 on d12"
   })
 }
 
@@ -1829,61 +1807,63 @@ test "a recorded block that's been left out once is gone for all other purposes"
 
 test "damage, a retirement and a forgotten generation are all remembered after a power failure" {
   with_server(() => {
-    set_up_square()
-    expect send("c", "DAMAGED reel 1 1.p") == "OK"
-    expect send("lab", "RETIRE h") == "OK"
+    set_up_small_grid(spares: "")
+    expect send("d1p", "DAMAGED g 1 1.p") == "OK"
+    lab_says("RETIRE d22")
     power_loss()
     start([])
-    expect send("lab", "STATUS reel") == "OK 2\n1.p unplaced\n2.2 unplaced"
+    expect send("lab", "STATUS g") == "OK 2\n1.p unplaced\n2.2 unplaced"
 
-    expect send("lab", "FORGET reel") == "OK"
+    lab_says("FORGET g")
     power_loss()
     start([])
     expect send("lab", "GRIDS") == "OK 0"
-    expect send("lab", record_request(Footage(square, 1))) == "ERR generation"
+    expect send("lab", record_request(small_grid())) == "ERR generation"
   })
 }
 
 test "when the last source races a rewrite, nothing old is released as new" {
   with_server(() => {
     lose_one_block()
-    expect send_cell("c", "1.p") == "OK"
-    rewritten = Footage(square, 2)
+    expect deliver_from("d1p", "1.p") == "OK"
+    rewritten = small_grid("g", 2)
     (sent, recorded) = simulate(
       only: [],
       () => tasks.all(
-        () => send_cell("e", "1.2"),
-        () => send("lab", record_request(rewritten, "a b c - e f g h")),
+        () => deliver_from("d12", "1.2"),
+        () => send("lab", record_request(rewritten, homes_without_d11)),
       ),
     )
     expect sent is "OK" | "ERR generation" and recorded == "OK"
-    expect send("x", "POLL") == "OK 0"
+    expect send("s", "POLL") == "OK 0"
 
-    replies =
-      tasks.all(() => send_cell("c", "1.p", rewritten), () => send_cell("e", "1.2", rewritten))
+    replies = tasks.all(
+      () => deliver_from("d1p", "1.p", rewritten),
+      () => deliver_from("d12", "1.2", rewritten),
+    )
     expect replies == ("OK", "OK")
-    expect exchange("x", "TAKE reel 2 1.1\n") == concat(["OK 8\n", rewritten.blocks[cell("1.1")]])
+    expect_to_take("s", "1.1", rewritten)
   })
 }
 
 test "the last copy is kept, in whatever order its sources go and the spares fill and empty" {
   with_server(() => {
     rebuild_one_block()
-    wipe("c")
+    wipe("d1p")
     _ = simulate(
       only: [],
-      () => tasks.all(() => wipe("a"), () => wipe("x"), () => send_inventory("y", [])),
+      () => tasks.all(() => wipe("dp1"), () => wipe("s"), () => send_inventory("t", [])),
     )
-    expect send("lab", "GRIDS") == "OK 1\nreel 1 3 0"
-    send_inventory("x", [])
-    _ = do_jobs(all_drives, Footage(square))
-    expect send("lab", "GRIDS") == "OK 1\nreel 1 0 0"
+    expect send("lab", "GRIDS") == "OK 1\ng 1 3 0"
+    send_inventory("s", [])
+    _ = do_jobs(all_drives, small_grid())
+    expect send("lab", "GRIDS") == "OK 1\ng 1 0 0"
   })
 }
 
 test "nothing is lost when a rotten copy races a sound one and the spares' inventories" {
   with_server(() => {
-    keep_two_blocks()
+    keep_two_blocks(:retired)
     for name in ["1.1", "1.p"] { bring_back(name) }
     (rotten, sound, _) = simulate(
       only: [],
@@ -1901,23 +1881,23 @@ test "nothing is lost when a rotten copy races a sound one and the spares' inven
 
 test "kept blocks outlast a change that can't be saved" {
   with_server(() => {
-    leave_last_copy_with_peer()
+    keep_two_blocks(:wiped)
     set_disk_fault(:full)
-    expect send("lab", record_request(Footage(square, 2))) == "ERR down"
+    expect send("lab", record_request(small_grid("g", 2))) == "ERR down"
     set_disk_fault(:ok)
     wait(1m)
-    expect send("lab", "GRIDS") == "OK 1\nreel 1 3 0"
+    expect send("lab", "GRIDS") == "OK 1\ng 1 3 0"
   })
 }
 
 test "when two blocks of a row are lost at once, they go to different drives" {
   with_server(() => {
-    set_up_square()
-    send_inventory("x", [], room: 1_000_000)
-    send_inventory("y", [])
-    _ = simulate(only: [], () => tasks.map(["d", "e"], drive => wipe(drive)))
-    status = send("lab", "STATUS reel")
-    expect status.count("rebuilding x") == 1 and status.count("rebuilding y") == 1
+    set_up_small_grid(spares: "")
+    send_inventory("s", [], room: 1_000_000)
+    send_inventory("t", [])
+    _ = simulate(only: [], () => tasks.map(["d11", "d12"], drive => wipe(drive)))
+    status = send("lab", "STATUS g")
+    expect status.count("rebuilding s") == 1 and status.count("rebuilding t") == 1
   })
 }
 
@@ -1927,23 +1907,22 @@ test "whatever fails, a confirmed replacement is remembered, and any other is ma
   set_time_limit(120s)
   with_server(() => {
     rebuild_one_block()
-    (taken, stored) =
-      simulate(() => (exchange("x", "TAKE reel 1 1.1\n"), send("x", "STORED reel 1 1.1")))
+    (taken, stored) = simulate(() => (exchange("s", "TAKE g 1 1.1\n"), send("s", "STORED g 1 1.1")))
 
     // A drive that got the bytes is on record as holding them.
     if taken.starts_with("OK") { expect send("lab", "DRIVES").ends_with(" 1") }
 
     if stored != "OK" {
-      send_inventory("x", [])
-      for (drive, name) in [("c", "1.p"), ("e", "1.2")] {
-        if send(drive, "POLL") != "OK 0" { expect send_cell(drive, name) == "OK" }
+      send_inventory("s", [])
+      for (drive, name) in [("d1p", "1.p"), ("d12", "1.2")] {
+        if send(drive, "POLL") != "OK 0" { expect deliver_from(drive, name) == "OK" }
       }
 
-      expect_to_take("x", "1.1")
-      expect send("x", "STORED reel 1 1.1") == "OK"
+      expect_to_take("s", "1.1")
+      expect send("s", "STORED g 1 1.1") == "OK"
     }
 
-    expect send("lab", "STATUS reel") == "OK 0"
+    expect send("lab", "STATUS g") == "OK 0"
   })
 }
 
@@ -1976,10 +1955,10 @@ test "when a TAKE races the naming of a successor, just one drive gets the block
 test "whatever fails, a rewrite is recorded whole or not at all" {
   set_time_limit(120s)
   with_server(() => {
-    set_up_square()
-    reply = simulate(() => send("lab", record_request(Footage(square, 2), "a b c - e f g h")))
+    set_up_small_grid(spares: "")
+    reply = simulate(() => send("lab", record_request(small_grid("g", 2), homes_without_d11)))
     grids = send("lab", "GRIDS")
-    expect grids == "OK 1\nreel 2 1 0" or (grids == "OK 1\nreel 1 0 0" and reply != "OK")
+    expect grids == "OK 1\ng 2 1 0" or (grids == "OK 1\ng 1 0 0" and reply != "OK")
   })
 }
 
@@ -2051,7 +2030,7 @@ test "whatever fails, a scrub that was confirmed ends with all that there was to
     var footage = Footage(Shape { rows: 1, columns: 1 }, grid: "g")
     footage.spoil(cell("1.p"))
     wipe("a")
-    expect send("lab", record_request(footage, "a a a")) == "OK"
+    lab_says(record_request(footage, "a a a"))
     send_inventory("s", ["g 1 1.1"], room: 0)
     asked = simulate(() => {
       reply = send("lab", "SCRUB g")
@@ -2073,7 +2052,7 @@ test "whatever fails, a scrub that was confirmed ends with all that there was to
 test "a shutdown waits for neither an idle agent nor a repair" {
   with_server(() => {
     lose_one_block()
-    expect write_bytes("idle", "AUTH {token_of("a")}\n", 1s).bytes() == "OK a\n"
+    expect write_bytes("idle", "AUTH {token_of("dp1")}\n", 1s).bytes() == "OK dp1\n"
     since = checkpoint()
     send_sigterm()
     expect since.exit_codes() == [0] and checkpoint().at - since.at < 1_000
