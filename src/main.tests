@@ -3,18 +3,24 @@ import tasks
 import server/scenarios {
   checkpoint, kill, move_clock, power_loss, send_sigterm, set_disk_fault, start, wait, write_bytes,
 }
-import ./clients {
-  do_jobs, exchange, record_request, send, send_block, send_inventory, token_of, tokens_setting,
-}
 import ./footage { cell, Footage, named, square }
 import ./layout { Shape }
-import ./manifest { Generation, Name }
+import ./manifest { Name }
+import ./scenes/clients {
+  do_jobs, exchange, lab_says, outlast_patience, record_request, send, send_block, send_inventory,
+  token_of, tokens_setting, wipe,
+}
+import ./scenes/small_grid {
+  all_drives, bring_back, deliver, deliver_from, expect_to_take, grids_named, home_of,
+  homes_without_d11, lose, lose_one_block, Loss, named_drives, rebuild_one_block, record,
+  set_up_small_grid, small_grid, square_cells, status, survivors, with_wrong_parity,
+}
 
 with scenarios
 
-fn with_server(scenario: fn()) { with_flags([], scenario) }
+pub fn with_server(scenario: fn()) { with_flags([], scenario) }
 
-fn with_flags(flags: List<Text>, scenario: fn()) {
+pub fn with_flags(flags: List<Text>, scenario: fn()) {
   settings: List<Text> = ["--listen", "127.0.0.1:8090", tokens_setting()]
   scenarios.run(main, settings: settings + flags, scenario)
 }
@@ -96,10 +102,6 @@ test "an inventory that's malformed or cut short changes nothing" {
 
 // ## Surveys
 
-fn wipe(drives: Str) {
-  for drive in drives.words() { send_inventory(drive, [], room: 0) }
-}
-
 test "the lab is told which blocks are missing, and which of them can't be recovered" {
   with_server(() => {
     expect send("lab", "STATUS g") == "ERR missing"
@@ -169,23 +171,6 @@ test "a repair is called off if the block turns up" {
 }
 
 // ## Reads
-
-// The ways that a drive's blocks can go missing at once.
-type Loss = wiped | retired
-
-fn lose(drives: Str, loss: Loss) {
-  match loss {
-    :wiped => wipe(drives)
-    :retired => for drive in drives.words() { lab_says("RETIRE {drive}") }
-  }
-}
-
-// Leaves 1.1 to be rebuilt from its row for s, which is the only spare.
-fn lose_one_block(footage: Footage = small_grid(), loss: Loss = :wiped) {
-  set_up_small_grid(footage, spares: "s")
-  lose("d11", loss)
-  expect send("lab", "STATUS g") == "OK 1\n1.1 rebuilding s from 1.p 1.2"
-}
 
 test "a block is taken once, and only from the drive that was asked for it" {
   with_server(() => {
@@ -257,13 +242,6 @@ test "a block is offered to its drive once its sources have arrived" {
   })
 }
 
-// The lab has worked these parities out wrongly, and recorded the checksums of what it got.
-fn with_wrong_parity(names: Str) -> Footage {
-  var footage = small_grid()
-  for name in names.words() { footage.blocks[cell(name)][0] ^= 1 }
-  footage
-}
-
 test "if a row's parity gives the wrong block, the column is tried, and then it's given up" {
   with_server(() => {
     (wrong, outcome) = each(("1.p", "ready s"), ("1.p p.1", "unrecoverable"))
@@ -283,17 +261,6 @@ test "if a row's parity gives the wrong block, the column is tried, and then it'
 }
 
 // ## Replacements
-
-// Leaves 1.1 ready for s to collect.
-fn rebuild_one_block(loss: Loss = :wiped) {
-  lose_one_block(loss: loss)
-  deliver("1.p 1.2")
-}
-
-fn expect_to_take(drive: Str, name: Str, footage: Footage = small_grid()) {
-  expect exchange(drive, "TAKE {footage.grid} {footage.generation} {name}\n")
-    == concat(["OK 8\n", footage.blocks[cell(name)]])
-}
 
 test "a replacement goes only to its drive, and counts once it's stored" {
   with_server(() => {
@@ -445,8 +412,6 @@ test "a replacement that was taken before a restart doesn't go to a second spare
 
 // ## Kept blocks
 
-const all_drives = "dp1 dp2 d1p d11 d12 d2p d21 d22 s t"
-
 test "the last copy of a block is kept until there's room, and brings back the rest" {
   with_server(() => {
     keep_two_blocks(:wiped)
@@ -525,13 +490,6 @@ test "grids that are only keeping blocks leave room for other repairs" {
 }
 
 // ## Quiet drives
-
-// Twelve minutes pass, and these drives poll halfway through.
-fn outlast_patience(polling: Str) {
-  wait(6m)
-  for drive in polling.words() { expect send(drive, "POLL").starts_with("OK") }
-  wait(6m)
-}
 
 test "a quiet drive's blocks are rebuilt, until it comes back with an inventory" {
   with_server(() => {
@@ -793,38 +751,7 @@ test "a forgotten grid's repair ends, and its generation is never used again" {
 
 // ## Scrubs
 
-// Each of the square's blocks is on the drive that's named for its cell.
-const named_drives = "dp1 dp2 d1p d11 d12 d2p d21 d22"
-const homes_without_d11 = "dp1 dp2 d1p - d12 d2p d21 d22"
-const square_cells = "p.1 p.2 1.p 1.1 1.2 2.p 2.1 2.2"
-
-fn small_grid(grid: Name = "g", generation: Generation = 1) -> Footage {
-  Footage(square, generation, grid)
-}
-
-// Only the spares have room.
-fn set_up_small_grid(footage: Footage = small_grid(), spares: Str = "s t") {
-  wipe(named_drives)
-  for spare in spares.words() { send_inventory(spare, []) }
-  record(footage)
-}
-
-fn record(footage: Footage) { lab_says(record_request(footage, named_drives)) }
-
 fn scrub(grid: Str) { lab_says("SCRUB {grid}") }
-fn home_of(name: Str) -> Text { "d" + name.replace(".", "") }
-
-fn deliver_from(drive: Str, name: Str, footage: Footage = small_grid()) -> Text {
-  send_block(drive, "{footage.grid} {footage.generation} {name}", footage.blocks[cell(name)])
-}
-
-// Each cell's drive is asked for its block and nothing else, and sends it.
-fn deliver(names: Str, footage: Footage = small_grid()) {
-  for name in names.words() {
-    expect send(home_of(name), "POLL") == "OK 1\nSEND {footage.grid} {footage.generation} {name}"
-    expect deliver_from(home_of(name), name, footage) == "OK"
-  }
-}
 
 fn expect_no_jobs() {
   for drive in all_drives.words() { expect send(drive, "POLL") == "OK 0" }
@@ -1222,8 +1149,6 @@ test "a scrub that read nothing counts for the whole interval, but the lab can a
   })
 }
 
-fn grids_named(words: Str) -> List<Name> { words.words().map(word => named(word)) }
-
 fn finish_scrub_of(grid: Name) { deliver(square_cells, small_grid(grid)) }
 
 test "due grids wait behind the lab's requests, never-scrubbed first and then stalest" {
@@ -1270,10 +1195,6 @@ fn set_up_with_spares(homes: Str = named_drives, room: Int = 0, t_room: Int = 1_
 
 // d11 has 2.2 as well.
 const shared_homes = "dp1 dp2 d1p d11 d12 d2p d21 d11"
-const survivors = "dp1 dp2 d1p d12 d2p d21 s t"
-
-fn lab_says(request: Str) { expect send("lab", request) == "OK" }
-fn status() -> Text { send("lab", "STATUS g").lines()[1..].join(", ") }
 
 test "a retired drive's block goes to its successor, and otherwise to the roomier spare" {
   with_server(() => {
@@ -1627,8 +1548,6 @@ fn keep_two_blocks(loss: Loss) {
   wipe("s")
 }
 
-fn bring_back(name: Str) { send_inventory(home_of(name), ["g 1 {name}"], room: 0) }
-
 test "a returning drive's rotten copy costs nothing, whether it's of a kept block or of its parity" {
   with_server(() => {
     keep_two_blocks(:retired)
@@ -1896,8 +1815,8 @@ test "when two blocks of a row are lost at once, they go to different drives" {
     send_inventory("s", [], room: 1_000_000)
     send_inventory("t", [])
     _ = simulate(only: [], () => tasks.map(["d11", "d12"], drive => wipe(drive)))
-    status = send("lab", "STATUS g")
-    expect status.count("rebuilding s") == 1 and status.count("rebuilding t") == 1
+    outlook = status()
+    expect outlook.count("rebuilding s") == 1 and outlook.count("rebuilding t") == 1
   })
 }
 

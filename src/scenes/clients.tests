@@ -1,8 +1,8 @@
 // Plays the peer's clients, against the real main on a simulated network, disk and clock.
 import codec
-import server/scenarios { close, write_bytes }
-import ./footage { cell, Footage }
-import ./layout { Cell }
+import server/scenarios { close, wait, write_bytes }
+import ../footage { cell, Footage }
+import ../layout { Cell }
 
 // The lab has a token, and so do the drives a to q, those that are named for the cells of a 2 x 2
 // grid, and the spares s, t, u, x and y.
@@ -26,6 +26,8 @@ pub fn send(client: Str, request: Str) -> Text {
   exchange(client, "{request}\n").utf8_lossy().trim_end()
 }
 
+pub fn lab_says(request: Str) { expect send("lab", request) == "OK" }
+
 pub fn send_block(drive: Str, id: Str, bytes: [u8]) -> Text {
   exchange(drive, concat(["SEND {id} {bytes.size}\n", bytes])).utf8_lossy().trim_end()
 }
@@ -47,6 +49,18 @@ pub fn record_request(footage: Footage, homes: Str = "") -> Text {
 pub fn send_inventory(drive: Str, blocks: [Str], room: Int = 1_000) {
   request = "INVENTORY {room} {blocks.size}" + blocks.map(block => "\n{block}").join("")
   expect send(drive, request) == "OK"
+}
+
+// Each drive says that it has no blocks and no room.
+pub fn wipe(drives: Str) {
+  for drive in drives.words() { send_inventory(drive, [], room: 0) }
+}
+
+// Twelve minutes pass, and these drives poll halfway through.
+pub fn outlast_patience(polling: Str) {
+  wait(6m)
+  for drive in polling.words() { expect send(drive, "POLL").starts_with("OK") }
+  wait(6m)
 }
 
 // Has the drives do their jobs for this footage until none is left, or `limit` replacements have
