@@ -71,11 +71,7 @@ fn note_repair_progress(edit state: State, drive: Name, listed: Set<BlockId>, wa
 
   // What a drive took before it went down is as doubtful as the rest of what it lists.
   if not was_up { return }
-  for id in confirmed {
-    invariant if (old state).is_valid() { state.is_valid() }
-
-    state.note_shown(id, drive)
-  }
+  for id in confirmed { state.note_shown(id, drive) }
 }
 
 // The running scrub goes on without the copies that the inventory leaves out.
